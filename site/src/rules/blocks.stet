@@ -1,0 +1,110 @@
+// The things that a crew can put on the creature.
+import json { Json }
+import ./healing { Healing, Stage }
+import ./spots { Spot }
+
+// Pieces that are glued or strapped on claim their spot. Mud and notes go over anything.
+pub table Kind | label: Str   | claims_spot: Bool {
+  prosthetic   | "Prosthetic" | true
+  costume      | "Costume"    | true
+  wound        | "Wound"      | true
+  mud          | "Mud"        | false
+  note         | "Note"       | false
+}
+
+// What the stages are called, for each way that a block can age.
+pub table Course | first: Str | second: Str | third: Str  | last: Str {
+  cut            | "Fresh"    | "Clotted"   | "Scabbed"   | "Scar"
+  burn           | "Raw"      | "Blistered" | "Peeling"   | "Scar"
+  bruise         | "Red"      | "Purple"    | "Yellowing" | "Shadow"
+  mud            | "Wet"      | "Tacky"     | "Dried"     | "Dusty"
+}
+
+pub table Shape | label: Str    | kind: Kind  | course: Course? {
+  horn          | "Horn"        | :prosthetic | none
+  stump         | "Broken horn" | :prosthetic | none
+  ear           | "Ear"         | :prosthetic | none
+  scales        | "Scales"      | :prosthetic | none
+  spines        | "Spines"      | :prosthetic | none
+  armour        | "Armour"      | :costume    | none
+  shackle       | "Shackle"     | :costume    | none
+  pendant       | "Pendant"     | :costume    | none
+  bandage       | "Bandage"     | :costume    | none
+  gash          | "Gash"        | :wound      | :cut
+  claw_marks    | "Claw marks"  | :wound      | :cut
+  bite          | "Bite"        | :wound      | :cut
+  burn          | "Burn"        | :wound      | :burn
+  bruise        | "Bruise"      | :wound      | :bruise
+  splatter      | "Splatter"    | :mud        | :mud
+  caked_mud     | "Caked mud"   | :mud        | :mud
+  note          | "Note"        | :note       | none
+}
+
+// A block keeps its number in every scene, and the sheets call it by that.
+pub type BlockId = Int where 1 <= it <= 1_000_000
+pub type Percent = Int where 50 <= it <= 200
+pub type Degrees = Int where -180 <= it <= 180
+
+// All that a crew needs to know to put a block on, apart from its stage.
+pub data Design {
+  shape: Shape,
+  name: Text,
+  spot: Spot,
+  claims_spot: Bool,
+  size: Percent = 100,
+  turn: Degrees = 0,
+  detail: Text = "",
+}
+
+// A block with no healing stays as it is.
+pub data Block { design: Design, healing: Healing? = none }
+
+// A block as it's seen in one scene.
+pub data Piece { design: Design, stage: Stage }
+
+// How the creature looks in one scene.
+pub type Look = Map<BlockId, Piece>
+
+pub Shape is Json
+pub Design is Json
+pub Block is Json
+
+pub fn Block.new(shape: Shape, spot: Spot) -> Block {
+  Block {
+    design: Design { shape, name: shape.label, spot, claims_spot: shape.kind.claims_spot },
+    healing: shape.course.map(course => usual_healing(course)),
+  }
+}
+
+table usual_healing(course: Course) -> Healing {
+  :cut    => Healing { first: 1, second: 2, third: 7, leaves_mark: true }
+  :burn   => Healing { first: 1, second: 4, third: 9, leaves_mark: true }
+  :bruise => Healing { first: 1, second: 3, third: 5, leaves_mark: false }
+  :mud    => Healing { first: 1, second: 1, third: 2, leaves_mark: true }
+}
+
+pub fn Course.name_of(self, stage: Stage) -> Str {
+  match stage {
+    :first => @first
+    :second => @second
+    :third => @third
+    :last => @last
+  }
+}
+
+// A block whose name has been cleared goes by its shape.
+pub fn Design.title(self) -> Text {
+  if @name.is_blank() { @shape.label } else { @name.trim() }
+}
+
+pub fn Piece.stage_name(self) -> Str? { @design.shape.course.map(course => course.name_of(@stage)) }
+
+test "wounds and mud age, and nothing else does" {
+  for shape in Shape.all {
+    expect (Block(shape, :belly).healing is not none) == (shape.kind is :wound | :mud)
+  }
+}
+
+test "a block with no name goes by its shape" {
+  expect Design { ..Block(:gash, :belly).design, name: "  " }.title() == "Gash"
+}
