@@ -1,0 +1,30 @@
+// A scene records only what happens to the creature in it. How the creature looks is never stored,
+// and carry.stet works it out.
+import json { Json }
+import ./blocks { Block, BlockId }
+
+pub const max_day = 99_999
+
+pub type Day = Int where 1 <= it <= max_day, "A story day is a whole number from 1 to 99,999."
+pub type SceneId = Int where 1 <= it <= 1_000_000
+
+pub type Entry =
+  | begin(Block)   // It goes on, and its healing counts from this scene's day.
+  | revise(Block)  // It's different from here on, but its healing goes on counting.
+  | end            // It's off from this scene on.
+
+// `number` is what the script calls the scene, such as 12A.
+pub data Scene {
+  key id: SceneId,
+  number: Text,
+  title: Text,
+  day: Day,
+  entries: Map<BlockId, Entry> = Map(),
+}
+
+pub Entry is Json
+pub Scene is Json
+
+pub fn Scene.label(self) -> Text {
+  if @number.is_blank() { "Sc ?" } else { "Sc {@number.trim()}" }
+}
