@@ -1,0 +1,133 @@
+// The scenes in story order, and every way to edit them.
+import json { Json }
+import ./blocks { BlockId }
+import ./carry { looks }
+import ./scenes { Day, Entry, Scene, SceneId }
+
+// Other files can't write `scenes`, so every edit goes through `apply`.
+pub type Story { pub readonly scenes: List<Scene> }
+  claim @scenes.size > 0
+  // The story's days never run backward, so no wound is seen before it's made.
+  // allow(slow-guard): a film has a few hundred scenes at most.
+  claim every later in 0..@scenes.size {
+    every earlier in 0..later { @scenes[earlier].day <= @scenes[later].day }
+  }
+  // allow(slow-guard): a film has a few hundred scenes at most.
+  claim every later in 0..@scenes.size {
+    every earlier in 0..later { @scenes[earlier].id != @scenes[later].id }
+  }
+
+pub Story is Json
+
+// Something to do at one place in the story.
+pub type Edit =
+  | set_number(Text)
+  | set_title(Text)
+  | set_day(Day)            // Later scenes that would be left behind move up to this day.
+  | record(BlockId, Entry)  // The scene has this entry for the block, in place of any other.
+  | revert(BlockId)         // The scene leaves the block as it found it.
+  | erase(BlockId)          // So does every later scene.
+  | insert(number: Text)    // A new scene takes this place, on the day of the one before.
+  | remove
+  | move(to: Size)  // The scene's day changes as little as will fit its new place.
+
+pub type Refusal = no_such_scene | only_scene | before_day(Day)
+
+pub fn Story.new() -> Story {
+  Story { scenes: [Scene { id: 1, number: "1", title: "", day: 1 }] }
+}
+
+pub fn Story.apply(edit self, at: Size, change: Edit) {
+  // An edit affects only its own and later scenes. A scene that moves counts from the earlier of
+  // its two places.
+  spec own = if change is :move(to) { min(at, to) } else { at }
+  claim if succeeds {
+    every earlier in 0..own {
+      @scenes[earlier] == (old @scenes)[earlier]
+        and looks(@scenes)[earlier] == looks(old @scenes)[earlier]
+    }
+  }
+
+  claim if fails { identical(self, old self) }
+
+  if at > @scenes.size or (at == @scenes.size and change is not :insert(_)) {
+    fail Refusal.no_such_scene
+  }
+
+  match change {
+    :set_number(number) => @scenes[at].number = number
+    :set_title(title) => @scenes[at].title = title
+    :set_day(day) => @set_day(at, day)
+    :record(id, entry) => @scenes[at].entries[id] = entry
+    :revert(id) => _ = @scenes[at].entries.swap_remove(id)
+    :erase(id) => @erase(at, id)
+    :insert(number) => @insert(at, number)
+    :remove => @remove(at)
+    :move(to) => @move(at, to)
+  }
+}
+
+fn Story.set_day(edit self, at: Size, day: Day) {
+  require at < @scenes.size
+
+  if at > 0 and day < @scenes[at - 1].day { fail Refusal.before_day(@scenes[at - 1].day) }
+  @scenes[at].day = day
+  for later in at + 1..@scenes.size { @scenes[later].day = max(@scenes[later].day, day) }
+}
+
+fn Story.erase(edit self, at: Size, id: BlockId) {
+  for later in at..@scenes.size { _ = @scenes[later].entries.swap_remove(id) }
+}
+
+fn Story.insert(edit self, at: Size, number: Str) {
+  require at <= @scenes.size
+
+  id = SceneId((@scenes.map(scene => scene.id).max() else 0) + 1)
+  @scenes.insert(at, Scene { id, number, title: "", day: @scenes[max(at - 1, 0)].day })
+}
+
+fn Story.remove(edit self, at: Size) {
+  require at < @scenes.size
+
+  if @scenes.size == 1 { fail Refusal.only_scene }
+  _ = @scenes.remove(at)
+}
+
+fn Story.move(edit self, from: Size, to: Size) {
+  require from < @scenes.size
+
+  if to >= @scenes.size { fail Refusal.no_such_scene }
+  var scene = @scenes.remove(from)
+  if to > 0 { scene.day = max(scene.day, @scenes[to - 1].day) }
+  if to < @scenes.size { scene.day = min(scene.day, @scenes[to].day) }
+  @scenes.insert(to, scene)
+}
+
+pub fn Story.position_of(self, id: SceneId) -> Size? { @scenes.find_where(scene => scene.id == id) }
+
+// A number that no scene has used, so that a new block can't be taken for an old one.
+pub fn Story.unused_block_id(self) -> BlockId {
+  claim every scene in @scenes { not scene.entries.has(result) }
+
+  var highest = 0
+  for at, scene in @scenes {
+    invariant every done in 0..at {
+      every id, _ in @scenes[done].entries { id <= highest }
+    }
+
+    highest = max(highest, scene.entries.keys().max() else 0)
+  }
+
+  BlockId(highest + 1)
+}
+
+// The script number after the highest so far, where 12A counts as 12.
+pub fn Story.unused_scene_number(self) -> Text {
+  digits = ascii_set("0123456789")
+  numbers = @scenes.filter_map(scene => {
+    number = scene.number.trim()
+    number.first_bytes(min(number.bytes.skip(0, digits), 9)).to_int()
+  })
+
+  "{(numbers.max() else 0) + 1}"
+}
