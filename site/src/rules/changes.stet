@@ -1,0 +1,87 @@
+// What a crew has to do to turn one look into another.
+import ./blocks { BlockId, Look, Piece }
+import ./healing { Stage }
+
+// The piece stays where it is, and is painted to another stage.
+pub data Restage { piece: Piece, to: Stage }
+
+// The steps are taken in this order, so a spot is cleared before anything goes on it. A piece that
+// has been moved or altered is removed and then added.
+pub data ChangeList {
+  remove: Map<BlockId, Piece>,
+  restage: Map<BlockId, Restage>,
+  add: Map<BlockId, Piece>,
+}
+
+// What following the list makes of one block.
+pub spec fn ChangeList.applied_to(self, id: BlockId, piece: Piece?) -> Piece? {
+  if @add.has(id) { return @add.get(id) }
+  if @remove.has(id) { return none }
+  step = @restage.get(id) else return piece
+  Piece { design: (try piece).design, stage: step.to }
+}
+
+pub fn between(before: Look, after: Look) -> ChangeList {
+  // Applying the list to one setup gives exactly the next.
+  claim every id: BlockId { result.applied_to(id, before.get(id)) == after.get(id) }
+
+  // Every step can be done: it finds the piece that it describes, and puts nothing on twice.
+  claim every id, piece in result.remove { before.get(id) == piece }
+  claim every id, step in result.restage {
+    before.get(id) == step.piece and not result.remove.has(id)
+  }
+
+  claim every id, _ in result.add { result.remove.has(id) or not before.has(id) }
+
+  // Nobody is sent to touch a piece that's already right.
+  claim every id: BlockId {
+    if before.get(id) == after.get(id) {
+      not (result.remove.has(id) or result.restage.has(id) or result.add.has(id))
+    }
+  }
+
+  ChangeList {
+    remove: missing_from(after, before),
+    restage: restaged(before, after),
+    add: missing_from(before, after),
+  }
+}
+
+// Whether a look has this piece, at any stage.
+fn wears(look: Look, id: BlockId, piece: Piece) -> Bool {
+  look.get(id) is some(worn) and worn.design == piece.design
+}
+
+fn missing_from(other: Look, look: Look) -> Map<BlockId, Piece> {
+  claim every id: BlockId {
+    result.get(id)
+      == if look.get(id) is some(piece) and not wears(other, id, piece) { piece } else { none }
+  }
+
+  var missing = Map<BlockId, Piece>()
+  for id, piece in look {
+    if not wears(other, id, piece) { missing[id] = piece }
+  }
+
+  missing
+}
+
+fn restaged(before: Look, after: Look) -> Map<BlockId, Restage> {
+  claim every id: BlockId {
+    result.get(id) == if before.get(id) is some(piece) { restage(id, piece, after) } else { none }
+  }
+
+  var steps = Map<BlockId, Restage>()
+  for id, piece in before {
+    if restage(id, piece, after) is some(step) { steps[id] = step }
+  }
+
+  steps
+}
+
+fn restage(id: BlockId, piece: Piece, after: Look) -> Restage? {
+  stage = (try after.get(id)).stage
+  if wears(after, id, piece) and stage != piece.stage { Restage { piece, to: stage } } else { none }
+}
+
+pub fn ChangeList.size(self) -> Int { @remove.size + @restage.size + @add.size }
