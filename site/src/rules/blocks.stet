@@ -108,3 +108,8 @@ test "wounds and mud age, and nothing else does" {
 test "a block with no name goes by its shape" {
   expect Design { ..Block(:gash, :belly).design, name: "  " }.title() == "Gash"
 }
+
+// Whatever is kept for each block, from the lowest number up.
+pub fn in_order<T: Copy>(by_block: Map<BlockId, T>) -> List<(BlockId, T)> {
+  by_block.map((id, it) => (id, copy it)).sorted_by(((id, _)) => id)
+}

@@ -1,0 +1,75 @@
+// One side of the creature, wearing a look.
+import ../rules/blocks { BlockId, Look, Piece, in_order }
+import ../rules/clashes
+import ../rules/spots { Side }
+import ./art { Art }
+import ./layout { Tag }
+import ./outline { Outline }
+
+pub view Figure(look: Look, side: Side) {
+  live flagged = clashes.flagged(look)
+
+  <svg
+    class="figure"
+    data-side={side.name}
+    viewBox="{-layout.width / 2} 0 {layout.width} {layout.height}"
+    role="img"
+    aria-label="{side.label} outline"
+  >
+    <Captions side={side}/>
+    <g transform="scale(-1 1)">
+      for (id, piece) in in_order(look) key id {
+        if piece.design.spot.side != side and art.sticks_out(piece.design.shape) {
+          <Placed piece={piece}/>
+        }
+      }
+    </g>
+    <Outline side={side}/>
+    for (id, piece) in in_order(look) key id {
+      if piece.design.spot.side == side {
+        <g class="piece" data-block={id}><Placed piece={piece}/></g>
+      }
+    }
+    for tag in layout.tags(look, side) {
+      piece = look.get(tag.id) else continue
+      <g
+        class="tag"
+        class.clash={@flagged.has(tag.id)}
+        data-kind={piece.design.shape.kind.name}
+        data-block={tag.id}
+      >
+        <Callout tag={tag}/>
+      </g>
+    }
+  </svg>
+}
+
+view Captions(side: Side) {
+  <g class="captions">
+    <text x="0" y="18">{side.label}</text>
+    <text x="-130" y="18">
+      if side == :front { "R" } else { "L" }
+    </text>
+    <text x="130" y="18">
+      if side == :front { "L" } else { "R" }
+    </text>
+  </g>
+}
+
+// Shapes are drawn for the right of the picture, and are flipped on the left to point outward.
+view Placed(piece: Piece) {
+  design = piece.design
+  size = F64(design.size) / 100.0
+  across = if design.spot.x < 0 { -size } else { size }
+
+  <g transform="translate({design.spot.x} {design.spot.y}) rotate({design.turn}) scale({across} {size})">
+    <Art shape={design.shape} stage={piece.stage}/>
+  </g>
+}
+
+view Callout(tag: Tag) {
+  <circle class="ring" cx={tag.spot.x} cy={tag.spot.y} r="28"/>
+  <line x1={tag.spot.x} y1={tag.spot.y} x2={tag.x} y2={tag.y}/>
+  <circle class="disc" cx={tag.x} cy={tag.y} r="13"/>
+  <text x={tag.x} y={tag.y}>{tag.id}</text>
+}
