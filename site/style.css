@@ -16,5 +16,12 @@
 [data-kind=mud] { --kind: #7a5527 }
 [data-kind=note] { --kind: #7650a8 }
 
-.paper { background: var(--paper) }
-.paper.row { flex-wrap: nowrap }
+main { padding: 1rem 1.25rem }
+
+.caption {
+  margin: 0;
+  color: var(--muted-foreground);
+  font: 700 .72rem var(--font-sans);
+  letter-spacing: .1em;
+  text-transform: uppercase;
+}

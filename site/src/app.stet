@@ -1,14 +1,23 @@
-import ./rules/spots { Side }
-import ./views/figure { Figure }
+// Carries a creature's wounds, dirt and costume forward in story order, and prints the changes that
+// a crew needs in filming order.
+import widgets/toasts
+import widgets/tooltips
+import ./views/bench { Bench }
+import ./views/top_bar { TopBar }
 import ./workshop
 
 view Page() {
-  <main>
-    for at, scene in workshop.scenes {
-      <button on.click={workshop.open_scene(at)}>{scene.label()}</button>
-    }
-    <div class="paper row">
-      for side in Side.all key side { <Figure look={workshop.look} side={side}/> }
-    </div>
-  </main>
+  <div class="app" on.focusout={workshop.end_burst()}>
+    <TopBar/>
+    <main>
+      if workshop.is_unreadable {
+        <p class="alert warning" role="alert">
+          "The book that was saved in this browser couldn’t be read, so this is the sample."
+        </p>
+      }
+      <Bench/>
+    </main>
+    <toasts.ToastList/>
+    <tooltips.Tooltips/>
+  </div>
 }

@@ -1,13 +1,45 @@
-import test_tabs { css, open_tab }
+import test_tabs { css, open_blank_tab, open_tab }
 
 with test_tabs
 
-test "each piece is drawn on its own side and spot, at the stage for the scene's day" {
+test "a burst of typing is one step to undo, in the scene where it was typed" {
   tab = open_tab("/")
-  tab.click("Sc 12")
-  expect tab.texts(css("[data-side=front] .tag")) == ["1", "4", "9", "6", "2", "8", "5"]
-  expect tab.texts(css("[data-side=back] .tag")) == ["7", "3"]
-  expect tab.attribute(css(".piece[data-block='5'] > g"), "transform")
-    == "translate(48 364) rotate(30) scale(1 1)"
-  expect tab.attribute(css(".piece[data-block='5'] .art"), "data-stage") == "second"
+  expect tab.is_disabled("Undo") and tab.is_disabled("Redo")
+  tab.click("Open Sc 8")
+  for title in ["T", "Tr", "Trap"] { tab.type("What happens", title) }
+  tab.type("Creature", "Grendel")
+  tab.click("Open Sc 44")
+
+  tab.click("Undo")
+  expect tab.value("Creature") == "Mossback" and tab.value("What happens") == "Trap"
+  tab.click("Undo")
+  expect tab.value("What happens") == "The trappers’ pit" and tab.is_disabled("Undo")
+  tab.click("Redo")
+  expect tab.value("What happens") == "Trap"
+}
+
+test "the book is still there after a reload" {
+  tab = open_tab("/")
+  tab.type("Film", "Beowulf")
+  tab.reload()
+  expect tab.value("Film") == "Beowulf"
+}
+
+test "two tabs share the book, and neither can undo the other's work" {
+  (first, second) = (open_tab("/"), open_tab("/"))
+  first.click("Open Sc 8")
+  first.type("Film", "Beowulf")
+  second.click("Open Sc 8")
+  second.click("Delete scene")
+  expect second.value("Film") == "Beowulf"
+  expect first.value("Scene") == "3" and first.is_disabled("Undo")
+}
+
+test "a saved book that can't be read is reported, and isn't thrown away" {
+  tab = open_blank_tab()
+  tab.store(:local, "book", "damaged")
+  tab.visit("/")
+  expect tab.has_text(css(".alert"), "couldn’t be read")
+  tab.type("Film", "Beowulf")
+  expect tab.stored(:local, "book.unread") == "damaged"
 }

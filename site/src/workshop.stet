@@ -1,20 +1,82 @@
-// The book that's open, and the scene that's on the bench.
+// The book that's open, and the scene that's on the bench. Every change is saved in the browser,
+// and can be undone.
+import storage
+import extra/undo
+import ./rules/book { Book }
 import ./rules/carry
 import ./rules/sample
 import ./rules/scenes { SceneId }
+import ./rules/story { Edit }
 
-pub var book = sample.book()
+// Undo goes back to the scene where a change was made, so that it can be seen to go.
+data Version { book: Book, scene_id: SceneId }
 
+// Undoing after another tab has saved would throw away that tab's work.
+live store = storage.slot("book", sample.book(), on.outside_change: forget_history())
+
+var history = undo.History<Version>.new(max_steps: 200)
 var scene_id: SceneId = 1
 
+// Whether a field is being typed in or slid, which is all one step to undo.
+var is_in_burst = false
+
+pub live book = @store.value
+pub live is_unreadable = @store.is_unreadable
+pub live can_undo = @history.can_undo()
+pub live can_redo = @history.can_redo()
 pub live scenes = @book.story.scenes
 pub live looks = carry.looks(@scenes)
 
 // The open scene's place in the story.
-pub live at = @book.story.position_of(@scene_id) else 0
+pub live at: Size = @book.story.position_of(@scene_id) else 0
 pub live scene = @scenes[@at]
 pub live look = @looks[@at]
 
 pub fn open_scene(position: Int) {
   if @scenes.get(position) is some(found) { @scene_id = found.id }
+}
+
+// Edits the open scene.
+pub fn apply(change: Edit, in_burst: Bool = false) { apply_at(@at, change, in_burst: in_burst) }
+
+pub fn apply_at(position: Size, change: Edit, in_burst: Bool = false) {
+  var next = copy @book
+  next.apply(position, change) catch _ { panic("the page offered an edit that the story refuses") }
+  save(next, in_burst: in_burst)
+}
+
+pub fn save(next: Book, in_burst: Bool = false) {
+  if next == @book { return }
+
+  // The first scene stands in for one that has gone, and has to stay open if it's moved.
+  @scene_id = @scene.id
+  if not (in_burst and @is_in_burst) {
+    @history.record(Version { book: @book, scene_id: @scene_id })
+  }
+
+  @is_in_burst = in_burst
+  @store.set(next)
+}
+
+pub fn end_burst() { @is_in_burst = false }
+
+pub fn undo() {
+  var version = Version { book: @book, scene_id: @scene_id }
+  if @history.undo(edit version) { restore(version) }
+}
+
+pub fn redo() {
+  var version = Version { book: @book, scene_id: @scene_id }
+  if @history.redo(edit version) { restore(version) }
+}
+
+fn restore(version: Version) {
+  @store.set(version.book)
+  @scene_id = version.scene_id
+  end_burst()
+}
+
+fn forget_history() {
+  @history.clear()
+  end_burst()
 }

@@ -1,0 +1,9 @@
+.bench {
+  display: grid;
+  grid-template-columns: 15rem minmax(0, 1fr) 21rem;
+  gap: 1.25rem;
+  align-items: start;
+}
+
+.worktop { display: grid; gap: .75rem }
+.board { display: grid; grid-template-columns: 1fr 1fr; background: var(--paper) }

@@ -1,0 +1,59 @@
+// The scenes in story order, to open, add to and rearrange.
+import icons { Icon }
+import extra/sortable { Sortable }
+import widgets/toasts
+import ../rules/clashes
+import ../rules/scenes { Scene, SceneId }
+import ../workshop
+
+pub view SceneList() {
+  <section class="scene-list" aria-label="Scenes">
+    <h2 class="caption">"Story order"</h2>
+    <Sortable
+      items={workshop.scenes}
+      id={scene => scene.id}
+      name={scene => scene.label()}
+      label="Story order"
+      on.move={move_scene(value)}
+    >
+      view row(scene) { <SceneButton scene={scene}/> }
+    </Sortable>
+    <button on.click={add_scene()}>
+      <Icon name={icons.plus}/>"Add a scene after {workshop.scene.label()}"
+    </button>
+  </section>
+}
+
+view SceneButton(scene: Scene) {
+  at = workshop.book.story.position_of(scene.id) else return
+
+  <button
+    class="plain scene-button"
+    aria-label="Open {scene.label()}"
+    aria-current={if at == workshop.at { "true" }}
+    on.click={workshop.open_scene(at)}
+  >
+    <strong>{scene.label()}</strong>
+    if not clashes.flagged(workshop.looks[at]).is_empty() {
+      <span class="badge warning">"Clash"</span>
+    }
+    <small class="day">"Day {scene.day}"</small>
+    <span class="title">{scene.title}</span>
+  </button>
+}
+
+fn add_scene() {
+  at = workshop.at + 1
+  workshop.apply_at(at, :insert(workshop.book.story.unused_scene_number()))
+  workshop.open_scene(at)
+  Window.focus("scene-title")
+}
+
+fn move_scene(move: sortable.Move<SceneId>) {
+  day = workshop.scenes[move.from.index].day
+  workshop.apply_at(move.from.index, :move(move.to.index))
+  moved = workshop.scenes[move.to.index]
+  if moved.day != day {
+    toasts.show("{moved.label()} is now on day {moved.day}, to fit its new place.")
+  }
+}

@@ -1,0 +1,72 @@
+import test_tabs { BrowserTab, css, open_tab }
+
+with test_tabs
+
+fn story(tab: BrowserTab) -> Text {
+  tab.texts(css(".scene-button strong")).join(",").replace("Sc ", "")
+}
+
+fn days(tab: BrowserTab) -> Text {
+  tab.texts(css(".scene-button .day")).join(",").replace("Day ", "")
+}
+
+test "a new scene follows the open one, on its day and with its look" {
+  tab = open_tab("/")
+  tab.click("Open Sc 12")
+  before = tab.texts(css(".tag"))
+  tab.click("Add a scene after Sc 12")
+  expect story(tab) == "3,8,12,45,17,21A,26,33,38,44"
+  expect days(tab) == "1,1,2,2,3,4,6,10,12,30"
+  expect tab.value("Scene") == "45" and tab.is_focused("What happens")
+  expect tab.texts(css(".tag")) == before
+}
+
+test "a later day takes along the scenes that it passes, and says so" {
+  tab = open_tab("/")
+  tab.click("Open Sc 12")
+  tab.type("Story day", "6")
+  tab.press("enter")
+  expect days(tab) == "1,1,6,6,6,6,10,12,30"
+  expect tab.is_visible("2 later scenes moved to day 6 too.")
+}
+
+test "a day that's too early, or isn't a day, changes nothing" {
+  tab = open_tab("/")
+  tab.click("Open Sc 26")
+  for day in ["3", "0", "", "100000"] {
+    tab.type("Story day", day)
+    tab.focus("Scene")
+    expect tab.value("Story day") == "6"
+  }
+
+  expect tab.has_text(css(".toasts"), "The scene before is on day 4.")
+  expect tab.is_disabled("Undo")
+}
+
+test "a day that's typed and left goes to the scene it was typed in" {
+  tab = open_tab("/")
+  tab.click("Open Sc 26")
+  tab.type("Story day", "7")
+  tab.click("Open Sc 33")
+  expect days(tab) == "1,1,2,3,4,7,10,12,30"
+}
+
+test "a scene can be moved in the story" {
+  tab = open_tab("/")
+  tab.focus("Move Sc 12")
+  for key in ["space", "down", "space"] { tab.press(key) }
+  expect story(tab) == "3,8,17,12,21A,26,33,38,44"
+  expect tab.is_visible("Sc 12 is now on day 3, to fit its new place.")
+}
+
+test "scenes can be deleted down to the last one, and brought back" {
+  tab = open_tab("/")
+  tab.click("Open Sc 12")
+  tab.click("Delete scene")
+  expect tab.is_visible("Deleted Sc 12 and its 2 changes to the creature. Undo brings it back.")
+  expect tab.value("Scene") == "8"
+  for _ in 0..7 { tab.click("Delete scene") }
+  expect story(tab) == "44" and tab.is_disabled("Delete scene")
+  for _ in 0..8 { tab.click("Undo") }
+  expect story(tab) == "3,8,12,17,21A,26,33,38,44"
+}

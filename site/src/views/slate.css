@@ -1,0 +1,5 @@
+.slate { display: flex; gap: .6rem; align-items: end }
+.short { flex: 0 0 5.2rem }
+.long { flex: 1 }
+label { min-width: 0; gap: .15rem; color: var(--muted-foreground); font-size: .85em }
+input { width: 100%; color: var(--foreground); font-size: var(--font-size); font-weight: 600 }

@@ -1,0 +1,50 @@
+// The book's names, and what can be done from any screen.
+import icons { Icon }
+import ../rules/book { Book }
+import ../workshop
+
+pub view TopBar() {
+  live book = workshop.book
+
+  <header class="top-bar">
+    <h1><Icon name={icons.clapperboard}/><span>"Creature Continuity"</span></h1>
+    <div class="names">
+      <input
+        class="creature"
+        aria-label="Creature"
+        placeholder="Name the creature"
+        maxlength="40"
+        value={@book.creature}
+        on.input={workshop.save(Book { ..@book, creature: value }, in_burst: true)}
+      />
+      <span class="muted">"in"</span>
+      <input
+        aria-label="Film"
+        placeholder="Name the film"
+        maxlength="60"
+        value={@book.film}
+        on.input={workshop.save(Book { ..@book, film: value }, in_burst: true)}
+      />
+    </div>
+    <div class="tools">
+      <button
+        class="ghost icon"
+        aria-label="Undo"
+        data-tip="Undo"
+        disabled={not workshop.can_undo}
+        on.click={workshop.undo()}
+      >
+        <Icon name={icons.undo_2}/>
+      </button>
+      <button
+        class="ghost icon"
+        aria-label="Redo"
+        data-tip="Redo"
+        disabled={not workshop.can_redo}
+        on.click={workshop.redo()}
+      >
+        <Icon name={icons.redo_2}/>
+      </button>
+    </div>
+  </header>
+}
