@@ -2,12 +2,13 @@
 // a crew needs in filming order.
 import widgets/toasts
 import widgets/tooltips
+import ./commands
 import ./views/bench { Bench }
 import ./views/top_bar { TopBar }
 import ./workshop
 
 view Page() {
-  <div class="app" on.focusout={workshop.end_burst()}>
+  <div class="app" on.keydown={commands.press(event)} on.focusout={workshop.end_burst()}>
     <TopBar/>
     <main>
       if workshop.is_unreadable {

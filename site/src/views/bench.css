@@ -6,4 +6,3 @@
 }
 
 .worktop { display: grid; gap: .75rem }
-.board { display: grid; grid-template-columns: 1fr 1fr; background: var(--paper) }

@@ -1,18 +1,18 @@
 // The screen where the creature is dressed, one scene at a time.
-import ../rules/spots { Side }
+import ../hand
 import ../workshop
-import ./figure { Figure }
+import ./board { Board }
 import ./scene_list { SceneList }
 import ./slate { Slate }
+import ./tray { Tray }
 
 pub view Bench() {
-  <div class="bench">
+  <div class="bench" on.touchmove={if hand.dragged is not none { event.prevent_default() }}>
     <SceneList/>
     <section class="worktop" aria-label="The open scene">
       <Slate key={workshop.scene.id}/>
-      <div class="board">
-        for side in Side.all key side { <Figure look={workshop.look} side={side}/> }
-      </div>
+      <Board/>
+      <Tray/>
     </section>
   </div>
 }

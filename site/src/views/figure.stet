@@ -6,7 +6,13 @@ import ./art { Art }
 import ./layout { Tag }
 import ./outline { Outline }
 
-pub view Figure(look: Look, side: Side) {
+pub view Figure(
+  look: Look,
+  side: Side,
+  selected: BlockId? = none,
+  on.pick: BlockId,
+  on.grab: (BlockId, EventHandle),
+) {
   live flagged = clashes.flagged(look)
 
   <svg
@@ -27,7 +33,14 @@ pub view Figure(look: Look, side: Side) {
     <Outline side={side}/>
     for (id, piece) in in_order(look) key id {
       if piece.design.spot.side == side {
-        <g class="piece" data-block={id}><Placed piece={piece}/></g>
+        <g
+          class="piece"
+          data-block={id}
+          on.click={on.pick(id)}
+          on.pointerdown={on.grab((id, event.handle))}
+        >
+          <Placed piece={piece}/>
+        </g>
       }
     }
     for tag in layout.tags(look, side) {
@@ -37,6 +50,9 @@ pub view Figure(look: Look, side: Side) {
         class.clash={@flagged.has(tag.id)}
         data-kind={piece.design.shape.kind.name}
         data-block={tag.id}
+        class.chosen={selected == tag.id}
+        on.click={on.pick(tag.id)}
+        on.pointerdown={on.grab((tag.id, event.handle))}
       >
         <Callout tag={tag}/>
       </g>

@@ -5,6 +5,9 @@ import ../rules/spots { Side, Spot }
 pub const width = 400
 pub const height = 560
 
+// A drag that ends further than this from every spot is given up.
+const reach = 45
+
 const tag_x = 180
 const top_tag_y = 48
 const bottom_tag_y = 540
@@ -43,4 +46,21 @@ fn spread(take column: List<Tag>) -> List<Tag> {
   }
 
   column
+}
+
+// The spot that's nearest to a point, if any is in reach. The point is in fractions of the figure's
+// width and height.
+pub fn spot_near(side: Side, across: F64, down: F64) -> Spot? {
+  (x, y) = ((across - 0.5) * F64(width), down * F64(height))
+  nearest = try side.spots().min_by(spot => distance(spot, x, y))
+  if distance(nearest, x, y) <= reach { nearest } else { none }
+}
+
+fn distance(spot: Spot, x: F64, y: F64) -> Int {
+  (F64(spot.x) - x).hypot(F64(spot.y) - y).to_int_clamped(0, width + height)
+}
+
+// How far across and down the figure a spot is, in percent.
+pub fn percents(spot: Spot) -> (F64, F64) {
+  (50.0 + 100.0 * F64(spot.x) / F64(width), 100.0 * F64(spot.y) / F64(height))
 }

@@ -20,3 +20,12 @@ test "every piece has one tag, inside the figure" (spots: List<Spot>) {
   expect placed.map(tag => tag.id).sorted() == look_at(spots).keys()
   expect placed.all(tag => 0 < tag.y < height)
 }
+
+test "a point on a spot finds that spot, and one in the margin finds none" {
+  for spot in Spot.all {
+    (across, down) = percents(spot)
+    expect spot_near(spot.side, across / 100.0, down / 100.0) == spot
+  }
+
+  expect spot_near(:front, 0.02, 0.1) is none
+}

@@ -1,0 +1,83 @@
+// What the person is holding or has selected, and what becomes of it when it's put down.
+import page
+import extra/sortable/dragging
+import ./rules/blocks { Block, BlockId, Design, Shape }
+import ./rules/carry
+import ./rules/dressing
+import ./rules/spots { Side, Spot }
+import ./views/layout
+import ./workshop
+
+pub type Held = new(Shape) | placed(BlockId)
+
+// A shape that has been pressed in the tray, and is waiting for a spot to be pressed.
+pub var armed: Shape? = none
+pub var selected: BlockId? = none
+pub var dragged: Held? = none
+
+// The spot that what's being dragged would land on.
+pub var target: Spot? = none
+
+live drag =
+  dragging.drag<Held>(on.lift: lift(value), on.follow: aim(), on.drop: drop(), on.cancel: let_go())
+
+live worn = carry.worn_after(workshop.scenes[..workshop.at + 1])
+
+pub live pointer = @drag.pointer
+pub live is_full = @armed is not none or @dragged is not none
+
+pub fn select(id: BlockId?) { (@selected, @armed) = (id, none) }
+
+pub fn toggle(shape: Shape) {
+  @armed = if @armed == shape { none } else { shape }
+}
+
+pub fn grab(held: Held, handle: EventHandle) { @drag.begin(held, handle) }
+
+pub fn put_down() {
+  @drag.stop()
+  let_go()
+  select(none)
+}
+
+pub fn place(shape: Shape, spot: Spot) {
+  id = workshop.book.story.unused_block_id()
+  workshop.apply(:record(id, :begin(Block(shape, spot))))
+  select(id)
+}
+
+// Changes a block from the open scene on. It may have gone meanwhile, as by an undo during a drag.
+pub fn alter(id: BlockId, change: fn(edit Block), in_burst: Bool = false) {
+  var block = copy (@worn.get(id) else return).block
+  change(edit block)
+  workshop.apply(dressing.alteration(workshop.scenes, workshop.at, id, block), in_burst: in_burst)
+}
+
+fn lift(held: Held) {
+  (@dragged, @armed) = (held, none)
+  if held is :placed(id) { select(id) }
+  aim()
+}
+
+fn aim() {
+  @target = Side.all.filter_map(side => spot_under_pointer(side)).first()
+}
+
+fn spot_under_pointer(side: Side) -> Spot? {
+  box = try page.rect(".board [data-side={side.name}]")
+  layout.spot_near(side, (@pointer.x - box.x) / box.width, (@pointer.y - box.y) / box.height)
+}
+
+fn drop() {
+  aim()
+  if @target is some(spot) and @dragged is some(held) {
+    match held {
+      :new(shape) => place(shape, spot)
+      :placed(id) => alter(id, block => block.design.spot = spot)
+    }
+  }
+
+  let_go()
+}
+
+fn let_go() { (@dragged, @target) = (none, none) }

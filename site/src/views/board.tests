@@ -1,0 +1,95 @@
+import test_tabs { BrowserTab, css, open_tab }
+
+with test_tabs
+
+// Where a block is drawn in the open scene, or nothing if it isn't.
+fn place_of(tab: BrowserTab, id: Int) -> Text {
+  for side in ["front", "back"] {
+    piece = css("[data-side={side}] .piece[data-block='{id}'] > g")
+    if tab.count(piece) > 0 {
+      return "{side} {(tab.attribute(piece, "transform") else "").cut(')').0.replace("translate(", "")}"
+    }
+  }
+
+  ""
+}
+
+// Points at a place in a figure, in the units of its drawing.
+fn point(tab: BrowserTab, side: Str, x: F64, y: F64) {
+  tab.point_at(css("[data-side={side}]"), x, y)
+}
+
+fn lift(tab: BrowserTab, selector: Str) {
+  tab.hover(css(selector))
+  tab.pointer_down()
+  point(tab, "front", 0.0, 280.0)
+}
+
+test "a block that's placed shows in its own and later scenes, and not in earlier ones" {
+  tab = open_tab("/")
+  tab.click("Open Sc 12")
+  tab.click("Add Gash")
+  tab.click("Place on Left knee")
+  expect place_of(tab, 18) == "front 54 414" and tab.count(css(".spot")) == 0
+  tab.press("]")
+  expect place_of(tab, 18) == "front 54 414"
+  tab.click("Open Sc 8")
+  expect place_of(tab, 18) == ""
+}
+
+test "Escape, or a second press, puts a shape down" {
+  tab = open_tab("/")
+  tab.click("Add Gash")
+  expect tab.count(css(".spot")) == 51
+  tab.press("escape")
+  expect tab.count(css(".spot")) == 0
+  for _ in 0..2 { tab.click("Add Gash") }
+  expect tab.count(css(".spot")) == 0 and tab.is_disabled("Undo")
+}
+
+test "a shape that's dragged from the tray lands on the nearest spot" {
+  tab = open_tab("/")
+  lift(tab, "[aria-label='Add Bite']")
+  point(tab, "back", -108.0, 258.0)
+  expect tab.is_visible("Let go to put it here: Left elbow")
+  tab.pointer_up()
+  expect place_of(tab, 18) == "back -115 250" and tab.count(css(".spot")) == 0
+}
+
+test "a carried piece that's dragged moves from this scene on" {
+  tab = open_tab("/")
+  tab.click("Open Sc 17")
+  lift(tab, ".tag[data-block='5'] .disc")
+  point(tab, "back", 0.0, 124.0)
+  tab.pointer_up()
+  expect place_of(tab, 5) == "back 0 124"
+  tab.press("]")
+  expect place_of(tab, 5) == "back 0 124"
+  tab.click("Open Sc 12")
+  expect place_of(tab, 5) == "front 48 364"
+}
+
+test "a drag that's canceled, ends off the creature or ends where it began changes nothing" {
+  tab = open_tab("/")
+  tab.click("Open Sc 17")
+  lift(tab, "[aria-label='Add Bite']")
+  tab.press("escape")
+  tab.pointer_up()
+  for (x, y) in [(-190.0, 540.0), (48.0, 364.0)] {
+    lift(tab, ".tag[data-block='5'] .disc")
+    point(tab, "front", x, y)
+    tab.pointer_up()
+  }
+
+  expect tab.is_disabled("Undo") and tab.count(css(".spot")) == 0
+}
+
+test "a block that's undone while it's being dragged stays gone" {
+  tab = open_tab("/")
+  tab.click("Add Gash")
+  tab.click("Place on Jaw")
+  lift(tab, ".tag[data-block='18'] .disc")
+  tab.press("ctrl+z")
+  tab.pointer_up()
+  expect place_of(tab, 18) == "" and tab.is_disabled("Undo")
+}

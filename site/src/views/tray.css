@@ -1,0 +1,29 @@
+.tray { display: flex; flex-wrap: wrap; gap: .35rem .75rem }
+
+.kind {
+  display: grid;
+  grid-auto-columns: minmax(3.9rem, 1fr);
+  grid-auto-flow: column;
+  grid-template-rows: auto auto;
+  position: relative;
+  padding-top: 1.3rem;
+}
+
+.caption { position: absolute; inset: 0 0 auto; padding-bottom: 2px; border-bottom: 2px solid var(--kind) }
+
+.tile {
+  display: grid;
+  grid-row: 1 / 3;
+  gap: 1px;
+  justify-content: center;
+  justify-items: center;
+  padding: .2rem 0;
+  border-radius: var(--radius);
+  font-size: .72rem;
+  white-space: nowrap;
+  cursor: grab;
+  user-select: none;
+}
+
+.tile:hover { background: var(--secondary) }
+.tile[aria-pressed=true] { background: var(--selected); box-shadow: inset 0 0 0 2px var(--primary) }
