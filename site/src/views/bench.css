@@ -6,3 +6,12 @@
 }
 
 .worktop { display: grid; gap: .75rem }
+
+.side-panel {
+  display: grid;
+  gap: .6rem;
+  padding: .9rem;
+  border: 1px solid var(--border);
+  border-radius: 12px;
+  background: var(--card);
+}

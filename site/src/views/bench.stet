@@ -2,9 +2,11 @@
 import ../hand
 import ../workshop
 import ./board { Board }
+import ./labels { ClashWarnings }
 import ./scene_list { SceneList }
 import ./slate { Slate }
 import ./tray { Tray }
+import ./wearing { Wearing }
 
 pub view Bench() {
   <div class="bench" on.touchmove={if hand.dragged is not none { event.prevent_default() }}>
@@ -14,5 +16,6 @@ pub view Bench() {
       <Board/>
       <Tray/>
     </section>
+    <aside class="side-panel"><ClashWarnings look={workshop.look}/><Wearing/></aside>
   </div>
 }
