@@ -14,4 +14,5 @@
   border: 1px solid var(--border);
   border-radius: 12px;
   background: var(--card);
+  outline: none;
 }

@@ -1,7 +1,9 @@
 // The screen where the creature is dressed, one scene at a time.
 import ../hand
+import ../rules/dressing
 import ../workshop
 import ./board { Board }
+import ./inspector { Inspector }
 import ./labels { ClashWarnings }
 import ./scene_list { SceneList }
 import ./slate { Slate }
@@ -16,6 +18,18 @@ pub view Bench() {
       <Board/>
       <Tray/>
     </section>
-    <aside class="side-panel"><ClashWarnings look={workshop.look}/><Wearing/></aside>
+    <SidePanel/>
   </div>
+}
+
+view SidePanel() {
+  <aside class="side-panel" tabindex="-1">
+    <ClashWarnings look={workshop.look}/>
+    if hand.selected is some(id)
+        and dressing.standing(workshop.scenes, workshop.at, id) is some(standing) {
+      <Inspector key="{workshop.scene.id} {id}" id={id} standing={standing}/>
+    } else {
+      <Wearing/>
+    }
+  </aside>
 }

@@ -45,7 +45,12 @@ view SpotButton(spot: Spot) {
     style.top="{down}%"
     aria-label="Place on {spot.label}"
     data-tip={if is_claimed { "{spot.label}, already claimed" } else { "{spot.label}" }}
-    on.click={if hand.armed is some(shape) { hand.place(shape, spot) }}
+    on.click={
+      if hand.armed is some(shape) {
+        hand.place(shape, spot)
+        if event.click_count == 0 { Window.focus("inspector") }
+      }
+    }
   ></button>
 }
 

@@ -1,0 +1,118 @@
+import test_tabs { BrowserTab, css, open_tab }
+
+with test_tabs
+
+// Opens a block's fields in a scene of the sample.
+fn inspect(scene: Str, block: Str) -> BrowserTab {
+  tab = open_tab("/")
+  tab.click("Open Sc {scene}")
+  tab.click("Edit {block}")
+  tab
+}
+
+// A block's row in each of these scenes, without its number.
+fn rows(tab: BrowserTab, id: Int, scenes: [Str]) -> List<Text> {
+  tab.press("escape")
+  scenes.map(scene => {
+    tab.click("Open Sc {scene}")
+    tab.texts(css(".wearing li"))
+      .filter_map(row => row.strip_prefix("{id} ").map(it => Text(it)))
+      .join("")
+  })
+}
+
+test "an edit to a carried wound applies from that scene on, and it goes on healing" {
+  tab = inspect("17", "#5 Stake gash")
+  expect tab.is_visible("Carried from Sc 8. Edits apply from Sc 17 to the end of the story.")
+  tab.type("Block name", "Stitched gash")
+  tab.type("Spot", "Left knee")
+  expect rows(tab, 5, ["12", "17", "21A"]) == [
+    "Stake gash Left thigh · Clotted",
+    "Stitched gash Left knee · Clotted Altered",
+    "Stitched gash Left knee · Scabbed",
+  ]
+}
+
+test "an edit where a block begins lasts until its next change" {
+  tab = inspect("26", "#5 Stake gash")
+  tab.type("Block name", "Stitched gash")
+  tab.click("Go to Sc 8")
+  expect tab.is_visible(
+    "Begins in this scene. Edits apply from Sc 8 until its next change, in Sc 26."
+  )
+  tab.type("Block name", "Cut")
+  expect rows(tab, 5, ["21A", "33"])
+    == ["Cut Left thigh · Scabbed", "Stitched gash Left thigh · Scabbed"]
+}
+
+test "an edit that's typed back leaves no change behind" {
+  tab = inspect("17", "#5 Stake gash")
+  for name in ["Stake gashed", "Stake gash"] { tab.type("Block name", name) }
+  expect rows(tab, 5, ["17"]) == ["Stake gash Left thigh · Clotted"]
+}
+
+test "size and turn are drawn" {
+  tab = inspect("8", "#5 Stake gash")
+  tab.type("Size", "150")
+  tab.type("Turn", "-45")
+  expect tab.attribute(css(".piece[data-block='5'] > g"), "transform")
+    == "translate(48 364) rotate(-45) scale(1.5 1.5)"
+}
+
+test "the stages show their story days, and can be lengthened" {
+  tab = inspect("17", "#11 Dog claws")
+  expect tab.texts(css(".stages small"))
+    == ["from day 3", "from day 4", "from day 6", "from day 13"]
+  for (stage, days) in [("Fresh", "2"), ("Clotted", "5"), ("Scabbed", "1"), ("Fresh", "0")] {
+    tab.type("Days {stage}", days)
+    tab.focus("Block name")
+  }
+
+  expect tab.texts(css(".stages small"))
+    == ["from day 3", "from day 5", "from day 10", "from day 11"]
+  tab.click("Open Sc 26")
+  expect tab.texts(css(".stages [aria-current] b")) == ["Clotted"]
+  tab.click("Leaves a mark")
+  expect rows(tab, 11, ["33", "38"]) == ["Dog claws Left chest · Scabbed", ""]
+}
+
+test "days that are typed and left go to the block they were typed for" {
+  tab = inspect("17", "#11 Dog claws")
+  tab.type("Days Fresh", "9")
+  tab.click(css(".tag[data-block='12'] .disc"))
+  expect tab.value("Days Fresh") == "1"
+  expect rows(tab, 11, ["33"]) == ["Dog claws Left chest · Fresh"]
+}
+
+test "a wound that's fresh again heals from there, until that change is dropped" {
+  tab = inspect("33", "#5 Stake gash")
+  tab.click("Fresh again here")
+  expect rows(tab, 5, ["26", "38", "33"]) == [
+    "Stake gash Left thigh · Scabbed",
+    "Stake gash Left thigh · Clotted",
+    "Stake gash Left thigh · Fresh Begins",
+  ]
+  tab.click("Edit #5 Stake gash")
+  tab.click("Drop this change")
+  expect rows(tab, 5, ["38"]) == ["Stake gash Left thigh · Scar"]
+}
+
+test "a piece that's taken off stays on in the earlier scenes" {
+  tab = inspect("17", "#3 Back ridge")
+  tab.click("Take off here")
+  expect rows(tab, 3, ["12", "17", "44"]) == ["Back ridge Upper spine", "", ""]
+}
+
+test "a block that's deleted where it begins leaves no trace" {
+  tab = inspect("12", "#8 Iron shackle")
+  tab.click("Delete block")
+  expect rows(tab, 8, ["12", "17", "33"]) == ["", "", ""]
+  expect not tab.has_text(css(".gone"), "shackle") and tab.has_text(css(".gone"), "Left horn")
+}
+
+test "a piece that gives up its claim is no longer flagged" {
+  tab = inspect("38", "#17 Roofing-iron guard")
+  expect tab.count(css(".clash-warning")) == 1
+  tab.click("Claims the spot")
+  expect tab.count(css(".clash-warning")) == 0 and tab.count(css(".tag.clash")) == 0
+}
