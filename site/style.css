@@ -8,6 +8,7 @@
   --font-heading: "Iowan Old Style", "Palatino Linotype", Georgia, "Liberation Serif", serif;
   --paper: #fbf8ee;
   --clash: #f07800;
+  --column-height: calc(100dvh - 5.6rem);
 }
 
 [data-kind=prosthetic] { --kind: #22705a }
@@ -24,4 +25,29 @@ main { padding: 1rem 1.25rem }
   font: 700 .72rem var(--font-sans);
   letter-spacing: .1em;
   text-transform: uppercase;
+}
+
+/* The story's scenes and the filming order are the same kind of list. */
+.scene-rows { position: relative; gap: .25rem; min-height: 0; overflow-y: auto; scrollbar-width: thin }
+.scene-rows > li { flex: none; gap: 0; padding: 0 0 0 .15rem }
+.scene-rows > li:has([aria-current]) { border-color: var(--primary); background: var(--selected) }
+
+.scene-button {
+  display: flex;
+  flex: 1;
+  flex-wrap: wrap;
+  gap: 0 .4rem;
+  align-items: baseline;
+  min-width: 0;
+  padding: .45rem .6rem .45rem .2rem;
+  text-align: start;
+
+  .aside { margin-inline-start: auto; color: var(--muted-foreground) }
+  .title { flex: 100%; color: var(--muted-foreground); font-size: .92em; overflow-wrap: anywhere }
+}
+
+@page { margin: 12mm }
+
+@media print {
+  main { padding: 0 }
 }

@@ -1,9 +1,12 @@
 // Carries a creature's wounds, dirt and costume forward in story order, and prints the changes that
 // a crew needs in filming order.
+import widgets/tabs
 import widgets/toasts
 import widgets/tooltips
 import ./commands
+import ./screens
 import ./views/bench { Bench }
+import ./views/filming { Filming }
 import ./views/top_bar { TopBar }
 import ./workshop
 
@@ -16,7 +19,12 @@ view Page() {
           "The book that was saved in this browser couldn’t be read, so this is the sample."
         </p>
       }
-      <Bench/>
+      <tabs.Panel id="screens">
+        match screens.showing {
+          :bench => <Bench/>
+          :sheets => <Filming/>
+        }
+      </tabs.Panel>
     </main>
     <toasts.ToastList/>
     <tooltips.Tooltips/>

@@ -15,4 +15,7 @@
   border-radius: 12px;
   background: var(--card);
   outline: none;
+  max-height: var(--column-height);
+  overflow-y: auto;
+  scrollbar-width: thin;
 }

@@ -14,6 +14,7 @@ pub view SceneList() {
       id={scene => scene.id}
       name={scene => scene.label()}
       label="Story order"
+      class="scene-rows"
       on.move={move_scene(value)}
     >
       view row(scene) { <SceneButton scene={scene}/> }
@@ -37,7 +38,7 @@ view SceneButton(scene: Scene) {
     if not clashes.flagged(workshop.looks[at]).is_empty() {
       <span class="badge warning">"Clash"</span>
     }
-    <small class="day">"Day {scene.day}"</small>
+    <small class="aside">"Day {scene.day}"</small>
     <span class="title">{scene.title}</span>
   </button>
 }

@@ -7,7 +7,7 @@ fn story(tab: BrowserTab) -> Text {
 }
 
 fn days(tab: BrowserTab) -> Text {
-  tab.texts(css(".scene-button .day")).join(",").replace("Day ", "")
+  tab.texts(css(".scene-button .aside")).join(",").replace("Day ", "")
 }
 
 test "a new scene follows the open one, on its day and with its look" {

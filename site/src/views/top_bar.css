@@ -33,3 +33,8 @@ h1 {
 .names input:hover { border-color: var(--input) }
 .names .creature { font-style: normal; font-weight: 700 }
 .tools { display: flex; gap: .25rem }
+.screens { align-self: stretch; margin: -.5rem 0; border: 0; box-shadow: none }
+
+@media print {
+  .top-bar { display: none }
+}

@@ -1,12 +1,14 @@
 // The book's names, and what can be done from any screen.
 import icons { Icon }
+import widgets/tabs
 import ../rules/book { Book }
+import ../screens { Screen }
 import ../workshop
 
 pub view TopBar() {
   live book = workshop.book
 
-  <header class="top-bar">
+  <header class="top-bar" id="top">
     <h1><Icon name={icons.clapperboard}/><span>"Creature Continuity"</span></h1>
     <div class="names">
       <input
@@ -26,6 +28,16 @@ pub view TopBar() {
         on.input={workshop.save(Book { ..@book, film: value }, in_burst: true)}
       />
     </div>
+    <tabs.Tabs
+      id="screens"
+      class="screens"
+      aria-label="Screens"
+      items={Screen.all}
+      selected={screens.showing}
+      on.select={screens.show(value)}
+    >
+      view label(screen) { {screen.label} }
+    </tabs.Tabs>
     <div class="tools">
       <button
         class="ghost icon"
@@ -44,6 +56,9 @@ pub view TopBar() {
         on.click={workshop.redo()}
       >
         <Icon name={icons.redo_2}/>
+      </button>
+      <button class="primary" aria-label="Print sheets" on.click={screens.print_sheets()}>
+        <Icon name={icons.printer}/><span class="wide-only">"Print sheets"</span>
       </button>
     </div>
   </header>

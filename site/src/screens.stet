@@ -1,0 +1,31 @@
+// Which screen is showing.
+import ./hand
+import ./rules/blocks { BlockId }
+import ./workshop
+
+pub table Screen | label: Str {
+  bench          | "Dress the story"
+  sheets         | "Filming sheets"
+}
+
+pub var showing = Screen.bench
+
+pub fn show(screen: Screen) {
+  hand.put_down()
+  @showing = screen
+  Window.scroll_to("top")
+}
+
+pub fn open_on_bench(at: Int, block: BlockId? = none) {
+  show(:bench)
+  workshop.open_scene(at)
+  hand.select(block)
+}
+
+pub action print_sheets() {
+  skip if running
+
+  show(:sheets)
+  await next_draw()
+  Window.print()
+}

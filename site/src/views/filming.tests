@@ -1,0 +1,107 @@
+import test_tabs { BrowserTab, css, open_tab }
+
+with test_tabs
+
+fn open_sheets() -> BrowserTab {
+  tab = open_tab("/")
+  tab.click("Filming sheets")
+  tab
+}
+
+fn order(tab: BrowserTab) -> Text { tab.texts(css(".sheet h3")).join(",").replace("Sc ", "") }
+
+// The sample's scenes have the ids 1 to 9, in story order.
+fn lines(tab: BrowserTab, scene: Int, list: Str) -> List<Text> {
+  tab.texts(css(".sheet[data-scene='{scene}'] {list} li"))
+}
+
+// Does to each look what the next sheet's words say, as a crew would, and checks the result.
+fn follow_the_sheets(tab: BrowserTab, scenes: [Int]) {
+  var worn = List<Text>()
+  for scene in scenes {
+    for line in lines(tab, scene, ".remove") {
+      _ = worn.remove(worn.find_where(it => it.starts_with(line)) else panic("{line} isn't on"))
+    }
+
+    for line in lines(tab, scene, ".restage") {
+      (before, some(stage)) = line.cut_text(" → ") else panic("{line} has no new stage")
+      at = worn.find_where(it => it.starts_with(before)) else panic("{before} isn't on")
+      worn[at] = worn[at].replace(before, "{before.cut_text(" · ").0} · {stage}")
+    }
+
+    worn.extend(lines(tab, scene, ".add"))
+    expect worn.sorted() == lines(tab, scene, ".look").sorted()
+  }
+}
+
+test "a sheet says what to remove, restage and add after the setup before" {
+  tab = open_sheets()
+  expect order(tab) == "8,44,3,26,12,17,38,33,21A"
+  expect tab.texts(css("#sheet-3 dd")) == ["2", "5 of 9"]
+  expect tab.texts(css("#sheet-3 .changes h4")) == ["Changes from Sc 26"]
+  expect lines(tab, 3, ".remove") == [
+    "10 Snapped horn Left temple",
+    "11 Dog claws Left chest · Scabbed",
+    "12 Dog bite Right calf · Scabbed",
+    "14 Flour-sack wrap Right forearm",
+    "15 Ada’s whistle Throat",
+  ]
+  expect lines(tab, 3, ".restage") == [
+    "5 Stake gash Left thigh · Scabbed → Clotted",
+    "9 Rifle-butt bruise Right ribs · Yellowing → Red",
+  ]
+  expect lines(tab, 3, ".add") == [
+    "2 Left horn Left temple (Horn)",
+    "6 Pit clay Right shin · Tacky (Caked mud, 130% size)",
+    "7 Clay splash Left flank · Tacky (Splatter, 130% size)",
+  ]
+  expect tab.texts(css("#sheet-3 .tag")).sorted() == ["1", "2", "3", "4", "5", "6", "7", "8", "9"]
+  expect tab.texts(css(".sheet:has(.clash-warning) h3")) == ["Sc 38"]
+}
+
+test "following each printed list gives exactly the next look, even for altered pieces" {
+  tab = open_tab("/")
+  tab.click("Open Sc 17")
+  tab.click("Edit #5 Stake gash")
+  tab.type("For the crew", "Stitched")
+  tab.click("Open Sc 33")
+  tab.type("Turn", "90")
+  tab.click("Filming sheets")
+  follow_the_sheets(tab, [2, 9, 1, 6, 3, 4, 8, 7, 5])
+  expect lines(tab, 7, ".look").has("5 Stake gash Left thigh · Scabbed (Gash, turned 90°) Stitched")
+}
+
+test "a new filming order changes the lists, and no scene's look" {
+  tab = open_sheets()
+  looks = List.filled_by(9, at => lines(tab, at + 1, ".look"))
+  tab.focus("Move Sc 8")
+  for key in ["space", "down", "down", "space"] { tab.press(key) }
+  expect order(tab) == "44,3,8,26,12,17,38,33,21A"
+  expect List.filled_by(9, at => lines(tab, at + 1, ".look")) == looks
+  expect tab.texts(css("#sheet-9 .changes h4")) == ["Changes from the bare creature"]
+  follow_the_sheets(tab, [9, 1, 2, 6, 3, 4, 8, 7, 5])
+}
+
+test "the changes are counted for each setup, and in all" {
+  tab = open_sheets()
+  tab.click("Use story order")
+  expect order(tab) == "3,8,12,17,21A,26,33,38,44"
+  expect tab.texts(css(".scene-button .aside"))
+    == [4, 3, 5, 7, 6, 6, 2, 5, 4].map(n => "{n} changes")
+  expect tab.texts(css(".total")) == ["42 changes over 9 setups"]
+}
+
+test "a sheet leads back to its scene" {
+  tab = open_sheets()
+  tab.click("Dress Sc 26")
+  expect tab.value("Scene") == "26"
+}
+
+test "printing from any screen gives the sheets and nothing else" {
+  tab = open_tab("/")
+  tab.click("Print sheets")
+  expect tab.is_visible("Use story order") and tab.is_visible("Undo")
+  tab.set_printing(true)
+  expect order(tab) == "8,44,3,26,12,17,38,33,21A"
+  expect not tab.is_visible("Use story order") and not tab.is_visible("Undo")
+}

@@ -1,0 +1,73 @@
+.sheet {
+  display: grid;
+  gap: .8rem;
+  padding: 1.4rem 1.6rem;
+  border: 1px solid var(--border);
+  border-radius: 4px;
+  background: white;
+  box-shadow: 0 2px 10px #0000000f;
+  color: var(--foreground);
+  overflow-wrap: anywhere;
+  scroll-margin-top: 1rem;
+  print-color-adjust: exact;
+}
+
+header {
+  display: flex;
+  flex-wrap: wrap;
+  gap: .4rem 1rem;
+  align-items: center;
+  padding-bottom: .7rem;
+  border-bottom: 3px solid var(--foreground);
+}
+
+h3 { margin: 0; font: 700 2.3em/1 var(--font-heading) }
+.about { display: grid; flex: 1 1 9rem }
+.about strong { font-size: 1.15em }
+dl { display: flex; gap: 1rem; margin: 0 }
+dl div { padding-inline-start: 1rem; border-inline-start: 1px solid var(--border) }
+dt, small { color: var(--muted-foreground); font-size: .88em }
+dd { margin: 0; font-size: 1.25em; font-weight: 700 }
+
+.body { display: grid; grid-template-columns: 7fr 5fr; gap: 1rem 1.75rem; align-items: start }
+.figures { display: grid; grid-template-columns: 1fr 1fr }
+.look { grid-column: 1 / -1; padding-top: .7rem; border-top: 1px solid var(--border) }
+.look ul { columns: 22rem; column-gap: 1.75rem }
+
+h4 { margin: 0 0 .35em; font: 700 1.2em var(--font-heading) }
+h5.caption { margin: .7em 0 .2em }
+h5.remove { color: var(--destructive) }
+h5.restage { color: var(--warning) }
+h5.add { color: var(--success) }
+p { margin: 0 }
+ul { margin: 0; padding: 0; list-style: none }
+li { display: flex; gap: .45em; align-items: baseline; padding: .14em 0; font-size: .93em; line-height: 1.3; break-inside: avoid }
+li small { display: inline-block }
+em { display: block; white-space: pre-line }
+
+@media screen and (width < 68rem) {
+  .sheet { padding: 1rem }
+  .body { grid-template-columns: 1fr }
+}
+
+@media print {
+  .sheet { display: block; padding: 0; border: 0; box-shadow: none; font-size: 9.5pt }
+  .sheet + .sheet { break-before: page }
+  header { margin-bottom: .8rem }
+  button { display: none }
+  .body { grid-template-columns: 1fr 1fr; margin-top: .5rem }
+  .figures { grid-column: 1 / -1; justify-self: center; width: 140mm; break-inside: avoid }
+  .look { grid-column: auto; padding: 0; border: 0 }
+  .look ul { columns: auto }
+
+  /* Each change has a box to tick. */
+  .changes li::before {
+    content: "";
+    flex: none;
+    width: .95em;
+    height: .95em;
+    translate: 0 .12em;
+    border: 1.5px solid var(--input);
+    border-radius: 2px;
+  }
+}

@@ -1,0 +1,105 @@
+// One setup's sheet, as it's printed.
+import ../rules/blocks { BlockId, Design, Piece, in_order }
+import ../rules/book { Sheet }
+import ../rules/changes { ChangeList }
+import ../rules/scenes { Scene }
+import ../rules/spots { Side }
+import ../screens
+import ../workshop
+import ./figure { Figure }
+import ./labels { ClashWarnings, Number }
+
+// `setup` counts from 0, and `previous` is the scene that's filmed just before.
+pub view SheetPage(sheet: Sheet, setup: Int, scene: Scene, previous: Scene?) {
+  <article class="sheet light" id="sheet-{scene.id}" data-scene={scene.id}>
+    <Heading at={sheet.at} setup={setup} scene={scene}/>
+    <ClashWarnings look={sheet.look}/>
+    <div class="body">
+      <div class="figures">
+        for side in Side.all key side { <Figure look={sheet.look} side={side}/> }
+      </div>
+      <section class="changes">
+        <h4>"Changes from {previous?.label() else "the bare creature"}"</h4>
+        <Changes list={sheet.changes}/>
+      </section>
+      <section class="look">
+        <h4>"The finished look"</h4>
+        if sheet.look.is_empty() { <p>"The creature is bare."</p> }
+        <ul>
+          for (id, piece) in in_order(sheet.look) key id { <PieceLine id={id} piece={piece}/> }
+        </ul>
+      </section>
+    </div>
+  </article>
+}
+
+view Heading(at: Size, setup: Int, scene: Scene) {
+  names = [workshop.book.creature, workshop.book.film].filter(name => not name.is_blank())
+
+  <header>
+    <h3>{scene.label()}</h3>
+    <div class="about">
+      <strong>{scene.title}</strong>
+      <small>{names.join(" · ")}</small>
+    </div>
+    <button
+      class="small ghost"
+      aria-label="Dress {scene.label()}"
+      on.click={screens.open_on_bench(at)}
+    >
+      "Edit"
+    </button>
+    <dl>
+      <div><dt>"Story day"</dt><dd>{scene.day}</dd></div>
+      <div><dt>"Setup"</dt><dd>"{setup + 1} of {workshop.scenes.size}"</dd></div>
+    </dl>
+  </header>
+}
+
+view Changes(list: ChangeList) {
+  if list.size() == 0 { <p>"Nothing to change."</p> }
+  if not list.remove.is_empty() {
+    <h5 class="caption remove">"Remove"</h5>
+    <ul class="remove">
+      for (id, piece) in in_order(list.remove) key id {
+        <Line id={id} design={piece.design} summary={labels.summary(piece)}></Line>
+      }
+    </ul>
+  }
+  if not list.restage.is_empty() {
+    <h5 class="caption restage">"Change stage"</h5>
+    <ul class="restage">
+      for (id, step) in in_order(list.restage) key id {
+        next = Piece { ..step.piece, stage: step.to }.stage_name() else ""
+        <Line
+          id={id}
+          design={step.piece.design}
+          summary="{labels.summary(step.piece)} → {next}"
+        ></Line>
+      }
+    </ul>
+  }
+  if not list.add.is_empty() {
+    <h5 class="caption add">"Add"</h5>
+    <ul class="add">
+      for (id, piece) in in_order(list.add) key id { <PieceLine id={id} piece={piece}/> }
+    </ul>
+  }
+}
+
+// A piece, with all that's needed to put it on.
+view PieceLine(id: BlockId, piece: Piece) {
+  particulars = labels.particulars(piece.design)
+
+  <Line id={id} design={piece.design} summary={labels.summary(piece)}>
+    if not particulars.is_empty() { " " <small>"({particulars})"</small> }
+    if not piece.design.detail.is_blank() { " " <em>{piece.design.detail}</em> }
+  </Line>
+}
+
+view Line(id: BlockId, design: Design, summary: Str, children: view()) {
+  <li>
+    <Number id={id} design={design}/>
+    <span><b>{design.title()}</b> " {summary}" children()</span>
+  </li>
+}
