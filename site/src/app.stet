@@ -6,6 +6,7 @@ import widgets/tooltips
 import ./commands
 import ./screens
 import ./views/bench { Bench }
+import ./views/chart { Chart }
 import ./views/filming { Filming }
 import ./views/top_bar { TopBar }
 import ./workshop
@@ -22,6 +23,7 @@ view Page() {
       <tabs.Panel id="screens">
         match screens.showing {
           :bench => <Bench/>
+          :chart => <Chart/>
           :sheets => <Filming/>
         }
       </tabs.Panel>

@@ -5,6 +5,7 @@ import ./workshop
 
 pub table Screen | label: Str {
   bench          | "Dress the story"
+  chart | "Chart"
   sheets         | "Filming sheets"
 }
 

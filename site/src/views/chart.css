@@ -1,0 +1,36 @@
+.chart { display: flex; flex-direction: column; gap: .75rem; max-height: var(--column-height) }
+.toolbar { display: flex; flex-wrap: wrap; gap: .5rem; align-items: center }
+.segmented { margin-inline-start: auto }
+.chart-table { min-height: 0 }
+.chart :global(td) { height: auto; padding-block: 2px }
+.chart :global(td.scene-cell) { padding-inline: 0 }
+
+.name { display: flex; gap: .5rem; align-items: center; line-height: 1.15 }
+.name > span:last-child, small { overflow: hidden; text-overflow: ellipsis }
+b { color: var(--foreground); font-weight: 600 }
+small { display: block; color: var(--muted-foreground); font-weight: 400 }
+.scene-header { padding-block: .4rem; line-height: 1.25 }
+
+.bar {
+  display: flex;
+  gap: .35rem;
+  justify-content: start;
+  align-items: center;
+  width: 100%;
+  height: 1.9rem;
+  padding: 0 .5rem;
+  border-radius: 0;
+  background: color-mix(in srgb, var(--kind) 24%, var(--background));
+  font-size: .85em;
+  print-color-adjust: exact;
+  --swatch: 1.5rem;
+}
+
+.bar:hover { background: color-mix(in srgb, var(--kind) 40%, var(--background)) }
+.bar.begins { border-inline-start: 4px solid var(--kind) }
+.bar.clash { box-shadow: inset 0 0 0 2px var(--clash) }
+
+@media print {
+  .chart { max-height: none }
+  .toolbar { display: none }
+}

@@ -1,0 +1,134 @@
+// Every block against every scene, to see the whole story at once.
+import fields
+import icons { Icon }
+import extra/data_table
+import ../rules/blocks { BlockId, Design, in_order }
+import ../rules/clashes
+import ../screens
+import ../workshop
+import ./art { Swatch }
+import ./labels { Number }
+
+// A block goes by the name and spot that it has when it's first seen.
+data Row { id: BlockId, name: Text, spot: Text, kind: Text }
+
+pub Row is fields.Fields
+
+pub view Chart() {
+  var is_in_filming_order = false
+
+  live designs = first_designs()
+  live rows = in_order(@designs).map(((id, design)) => Row {
+    id,
+    name: design.title(),
+    spot: design.spot.label,
+    kind: design.shape.kind.label,
+  })
+
+  live order = if @is_in_filming_order {
+    workshop.book.filming()
+  } else {
+    List.filled_by(workshop.scenes.size, at => Size(at))
+  }
+
+  live columns = [
+    data_table.column("name", "Block", width: 190, also_shows: ["spot"]),
+    data_table.column("kind", "Kind", filter: true, hidden: true),
+  ] + @order.map(at => scene_column(at))
+  live table = data_table.table(@rows, row => "{row.id}", @columns, is_paged: false)
+
+  <div class="chart">
+    <div class="toolbar">
+      <data_table.Search table={@table} label="Find a block or a spot"/>
+      <data_table.Filter table={@table} field="kind"/>
+      <div class="segmented" role="group" aria-label="Order of the scenes">
+        <button aria-pressed={not @is_in_filming_order} on.click={@is_in_filming_order = false}>
+          "Story order"
+        </button>
+        <button aria-pressed={@is_in_filming_order} on.click={@is_in_filming_order = true}>
+          "Filming order"
+        </button>
+      </div>
+    </div>
+    <data_table.Table
+      table={@table}
+      label="Continuity chart"
+      empty="Blocks show here once they’re on the creature."
+      cards={false}
+      class="pin-first chart-table"
+    >
+      view header(index, column) {
+        if column.field.to_int() is some(at) {
+          <SceneHeader at={at}/>
+        } else {
+          <data_table.Header table={@table} index={index} column={column}/>
+        }
+      }
+      view cell(row, field) {
+        if field.to_int() is some(at) {
+          <Cell id={row.id} at={at}/>
+        } else if @designs.get(row.id) is some(design) {
+          <span class="name">
+            <Number id={row.id} design={design}/>
+            <span><b>{row.name}</b><small>{row.spot}</small></span>
+          </span>
+        }
+      }
+    </data_table.Table>
+  </div>
+}
+
+// A scene's column is named by its place in the story.
+fn scene_column(at: Size) -> data_table.Column {
+  data_table.column(
+    "{at}",
+    workshop.scenes[at].label(),
+    width: 112,
+    cell_class: "scene-cell",
+    has_data: false,
+  )
+}
+
+fn first_designs() -> Map<BlockId, Design> {
+  var designs = Map<BlockId, Design>()
+  for look in workshop.looks {
+    for id, piece in look {
+      if not designs.has(id) { designs[id] = piece.design }
+    }
+  }
+
+  designs
+}
+
+view SceneHeader(at: Int) {
+  scene = workshop.scenes.get(at) else return
+
+  <th scope="col" class="scene-header" data-tip={scene.title}>
+    <b>{scene.label()}</b><small>"Day {scene.day}"</small>
+  </th>
+}
+
+view Cell(id: BlockId, at: Int) {
+  look = workshop.looks.get(at) else return
+  piece = look.get(id) else return
+  scene = workshop.scenes[at]
+  is_clash = not clashes.rivals(look, id).is_empty()
+  description =
+    "#{id} in {scene.label()}: {labels.summary(piece)}{if is_clash { ", clashing" } else { "" }}"
+
+  <button
+    class="plain bar"
+    class.clash={is_clash}
+    class.begins={scene.entries.get(id) is some(:begin(_))}
+    data-kind={piece.design.shape.kind.name}
+    aria-label={description}
+    data-tip={description}
+    on.click={screens.open_on_bench(at, block: id)}
+  >
+    if piece.stage_name() is not none or scene.entries.has(id) {
+      <Swatch shape={piece.design.shape} stage={piece.stage}/>
+    }
+    {piece.stage_name() else ""}
+    if is_clash { <Icon name={icons.triangle_alert}/> }
+  </button>
+}
