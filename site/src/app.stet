@@ -1,5 +1,6 @@
 // Carries a creature's wounds, dirt and costume forward in story order, and prints the changes that
 // a crew needs in filming order.
+import widgets/dialog
 import widgets/tabs
 import widgets/toasts
 import widgets/tooltips
@@ -28,6 +29,7 @@ view Page() {
         }
       </tabs.Panel>
     </main>
+    <dialog.ConfirmDialog/>
     <toasts.ToastList/>
     <tooltips.Tooltips/>
   </div>

@@ -4,6 +4,7 @@ import widgets/tabs
 import ../rules/book { Book }
 import ../screens { Screen }
 import ../workshop
+import ./book_menu { BookMenu }
 
 pub view TopBar() {
   live book = workshop.book
@@ -57,6 +58,7 @@ pub view TopBar() {
       >
         <Icon name={icons.redo_2}/>
       </button>
+      <BookMenu/>
       <button class="primary" aria-label="Print sheets" on.click={screens.print_sheets()}>
         <Icon name={icons.printer}/><span class="wide-only">"Print sheets"</span>
       </button>

@@ -1,0 +1,68 @@
+import json
+import test_tabs { BrowserTab, css, open_tab }
+
+with test_tabs
+
+fn choose(tab: BrowserTab, item: Str) {
+  tab.click("Book menu")
+  tab.click(item)
+}
+
+fn open_file(tab: BrowserTab, contents: [u8]) {
+  tab.add_file("book.json", "application/json", contents)
+  choose(tab, "Open a file…")
+  tab.drop_files(css(".drop-zone"), ["book.json"])
+}
+
+test "a new book is bare on every screen, and can be undone" {
+  tab = open_tab("/")
+  choose(tab, "New book")
+  tab.click("Replace")
+  expect tab.texts(css(".scene-button")) == ["Sc 1 Day 1"]
+  expect tab.is_visible("Nothing yet. Put each block on in the scene where it begins.")
+  tab.click("Chart")
+  expect tab.is_visible("Blocks show here once they’re on the creature.")
+  tab.click("Filming sheets")
+  expect tab.is_visible("Nothing to change.") and tab.is_visible("The creature is bare.")
+  tab.click("Undo")
+  expect tab.count(css(".sheet")) == 9
+}
+
+test "the book is kept if its replacement is declined" {
+  tab = open_tab("/")
+  choose(tab, "New book")
+  tab.click("Cancel")
+  expect tab.value("Creature") == "Mossback" and tab.is_disabled("Undo")
+}
+
+test "a book that's saved to a file opens in another browser" {
+  tab = open_tab("/")
+  tab.type("Creature", "Grendel")
+  choose(tab, "Save to a file")
+  [saved] = tab.downloads() else panic("one file is saved")
+  expect saved.name == "Grendel continuity.json"
+
+  other = open_tab("/", browser: "trailer")
+  open_file(other, saved.body)
+  other.click("Replace")
+  expect other.stored(:local, "book") == tab.stored(:local, "book")
+  expect other.value("Creature") == "Grendel"
+}
+
+test "a file that isn't a sound book is refused" {
+  backward = json.encode(sample.book()).replace(`"day":30`, `"day":2`)
+  for contents in ["", "\{}", backward] {
+    tab = open_tab("/")
+    open_file(tab, contents)
+    expect tab.is_visible("book.json isn’t a continuity book, or is damaged.")
+    expect tab.is_disabled("Undo")
+  }
+}
+
+test "the help lists the shortcuts" {
+  tab = open_tab("/")
+  choose(tab, "How it works")
+  expect tab.has_text(css("dialog"), "Next scene in the story")
+  tab.click("Close")
+  expect tab.count(css("dialog")) == 0
+}
