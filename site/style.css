@@ -46,6 +46,10 @@ main { padding: 1rem 1.25rem }
   .title { flex: 100%; color: var(--muted-foreground); font-size: .92em; overflow-wrap: anywhere }
 }
 
+@media (width < 44rem) {
+  main { padding: .75rem }
+}
+
 @page { margin: 12mm }
 
 @media print {

@@ -1,5 +1,6 @@
 // Carries a creature's wounds, dirt and costume forward in story order, and prints the changes that
 // a crew needs in filming order.
+import site
 import widgets/dialog
 import widgets/tabs
 import widgets/toasts
@@ -11,6 +12,8 @@ import ./views/chart { Chart }
 import ./views/filming { Filming }
 import ./views/top_bar { TopBar }
 import ./workshop
+
+const config = site.Config { base: "./" }
 
 view Page() {
   <div class="app" on.keydown={commands.press(event)} on.focusout={workshop.end_burst()}>

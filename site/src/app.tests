@@ -43,3 +43,27 @@ test "a saved book that can't be read is reported, and isn't thrown away" {
   tab.type("Film", "Beowulf")
   expect tab.stored(:local, "book.unread") == "damaged"
 }
+
+test "a first visit opens on a dressed scene, and a saved book on its first" {
+  tab = open_tab("/")
+  expect tab.value("Scene") == "17"
+  tab.type("Film", "Beowulf")
+  tab.reload()
+  expect tab.value("Scene") == "3"
+}
+
+test "every screen fits a phone and a tablet" {
+  width = each(360, 820)
+  tab = open_tab("/")
+  tab.resize(width, 800)
+  tab.click("Edit #5 Stake gash")
+  for screen in ["Story", "Chart", "Sheets"] {
+    tab.click(screen)
+    expect not tab.overflows_horizontally(css("html"))
+  }
+}
+
+test "random use never breaks the page" {
+  set_time_limit(120s)
+  open_tab("/").run_random_steps(80)
+}

@@ -4,9 +4,9 @@ import ./rules/blocks { BlockId }
 import ./workshop
 
 pub table Screen | label: Str {
-  bench          | "Dress the story"
-  chart | "Chart"
-  sheets         | "Filming sheets"
+  bench          | "Story"
+  chart          | "Chart"
+  sheets         | "Sheets"
 }
 
 pub var showing = Screen.bench

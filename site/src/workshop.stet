@@ -15,7 +15,12 @@ data Version { book: Book, scene_id: SceneId }
 live store = storage.slot("book", sample.book(), on.outside_change: forget_history())
 
 var history = undo.History<Version>.new(max_steps: 200)
-var scene_id: SceneId = 1
+
+var scene_id: SceneId = if @store.found is some(saved) {
+  saved.story.scenes[0].id
+} else {
+  sample.showpiece
+}
 
 // Whether a field is being typed in or slid, which is all one step to undo.
 var is_in_burst = false

@@ -1,7 +1,7 @@
 // The book that a first visit opens with. It has one clash left in it, for the visitor to find.
 import ./blocks { Block, Degrees, Design, Percent, Shape }
 import ./book { Book }
-import ./scenes { Day }
+import ./scenes { Day, SceneId }
 import ./spots { Spot }
 
 // These are each scene's number, story day and title.
@@ -16,6 +16,9 @@ const script: List<(Text, Day, Text)> = [
   ("38", 12, "Stand at the saddle"),
   ("44", 30, "Home to the valley"),
 ]
+
+// The scene with the most to look at, which a first visit opens on.
+pub const showpiece: SceneId = 4
 
 pub fn book() -> Book {
   var sample = Book { ..Book(), film: "The Hollow Range", creature: "Mossback" }

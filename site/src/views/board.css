@@ -43,3 +43,8 @@
   pointer-events: none;
   --swatch: 2.6rem;
 }
+
+@media (width < 44rem) {
+  .board { grid-template-columns: minmax(0, 26rem); order: 1 }
+  .hint { order: -1; min-height: 3.2rem }
+}

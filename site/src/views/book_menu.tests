@@ -22,7 +22,7 @@ test "a new book is bare on every screen, and can be undone" {
   expect tab.is_visible("Nothing yet. Put each block on in the scene where it begins.")
   tab.click("Chart")
   expect tab.is_visible("Blocks show here once they’re on the creature.")
-  tab.click("Filming sheets")
+  tab.click("Sheets")
   expect tab.is_visible("Nothing to change.") and tab.is_visible("The creature is bare.")
   tab.click("Undo")
   expect tab.count(css(".sheet")) == 9

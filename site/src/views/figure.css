@@ -1,4 +1,4 @@
-.figure { display: block; width: 100%; user-select: none }
+.figure { display: block; width: 100%; overflow: visible; user-select: none }
 text { text-anchor: middle; dominant-baseline: central }
 
 .captions {

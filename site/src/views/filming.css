@@ -20,6 +20,11 @@
 .orders { display: flex; flex-wrap: wrap; gap: .35rem }
 .sheets { display: grid; gap: 1.25rem }
 
+@media screen and (width < 44rem) {
+  .filming { grid-template-columns: minmax(0, 1fr) }
+  .order { position: static; max-height: 24rem }
+}
+
 @media print {
   .filming, .sheets { display: block }
   .order { display: none }

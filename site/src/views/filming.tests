@@ -4,7 +4,7 @@ with test_tabs
 
 fn open_sheets() -> BrowserTab {
   tab = open_tab("/")
-  tab.click("Filming sheets")
+  tab.click("Sheets")
   tab
 }
 
@@ -66,7 +66,7 @@ test "following each printed list gives exactly the next look, even for altered 
   tab.type("For the crew", "Stitched")
   tab.click("Open Sc 33")
   tab.type("Turn", "90")
-  tab.click("Filming sheets")
+  tab.click("Sheets")
   follow_the_sheets(tab, [2, 9, 1, 6, 3, 4, 8, 7, 5])
   expect lines(tab, 7, ".look").has("5 Stake gash Left thigh · Scabbed (Gash, turned 90°) Stitched")
 }

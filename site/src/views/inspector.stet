@@ -25,7 +25,15 @@ pub view Inspector(id: BlockId, standing: Standing) {
         <Icon name={icons.x}/>
       </button>
     </header>
-    <p class="scope">{scope(standing)}</p>
+    <p class="scope">
+      <span>{scope(standing)}</span>
+      if standing.began != workshop.at and workshop.scenes.get(standing.began) is some(began) {
+        " "
+        <button class="link" on.click={workshop.open_scene(standing.began)}>
+          "Go to {began.label()}"
+        </button>
+      }
+    </p>
     <Actions id={id} standing={standing}/>
     <Placement id={id} design={@block.design}/>
     if @block.healing is some(healing) and @block.design.shape.course is some(course) {
@@ -95,11 +103,6 @@ view Actions(id: BlockId, standing: Standing) {
     }
     if standing.origin is :renewed | :altered {
       <button class="small" on.click={workshop.apply(:revert(id))}>"Drop this change"</button>
-    }
-    if standing.began != workshop.at {
-      <button class="small ghost" on.click={workshop.open_scene(standing.began)}>
-        "Go to {workshop.scenes.get(standing.began)?.label() else ""}"
-      </button>
     }
   </div>
 }

@@ -7,6 +7,13 @@ import ../rules/scenes { Scene, SceneId }
 import ../workshop
 
 pub view SceneList() {
+  task keep_open_scene_in_sight {
+    restart on workshop.at
+
+    await next_draw()
+    Window.scroll_into_view("scene-{workshop.scene.id}")
+  }
+
   <section class="scene-list" aria-label="Scenes">
     <h2 class="caption">"Story order"</h2>
     <Sortable
@@ -29,6 +36,7 @@ view SceneButton(scene: Scene) {
   at = workshop.book.story.position_of(scene.id) else return
 
   <button
+    id="scene-{scene.id}"
     class="plain scene-button"
     aria-label="Open {scene.label()}"
     aria-current={if at == workshop.at { "true" }}

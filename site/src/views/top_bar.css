@@ -35,6 +35,18 @@ h1 {
 .tools { display: flex; gap: .25rem }
 .screens { align-self: stretch; margin: -.5rem 0; border: 0; box-shadow: none }
 
+@media (width < 68rem) {
+  h1 { width: auto }
+  h1 span { position: absolute; clip-path: inset(50%) }
+}
+
+@media (width < 44rem) {
+  .top-bar { gap: .2rem .5rem; padding-inline: .75rem }
+  .names { flex-basis: 80% }
+  .screens { flex: 1 0 auto; margin-top: 0 }
+  .tools { gap: 0 }
+}
+
 @media print {
   .top-bar { display: none }
 }

@@ -27,3 +27,8 @@
 
 .tile:hover { background: var(--secondary) }
 .tile[aria-pressed=true] { background: var(--selected); box-shadow: inset 0 0 0 2px var(--primary) }
+
+@media (width < 44rem) {
+  .tray { flex-wrap: nowrap; overflow-x: auto }
+  .kind { flex: none; grid-auto-columns: 4.3rem }
+}
