@@ -58,6 +58,7 @@ test "every screen fits a phone and a tablet" {
   tab.resize(width, 800)
   tab.click("Edit #5 Stake gash")
   for screen in ["Story", "Chart", "Sheets"] {
+    expect tab.bounding_box(css("[role=tablist]")).width > 140.0
     tab.click(screen)
     expect not tab.overflows_horizontally(css("html"))
   }

@@ -30,6 +30,7 @@ pub fn select(id: BlockId?) { (@selected, @armed) = (id, none) }
 
 pub fn toggle(shape: Shape) {
   @armed = if @armed == shape { none } else { shape }
+  @selected = none
 }
 
 pub fn grab(held: Held, handle: EventHandle) { @drag.begin(held, handle) }
@@ -54,8 +55,9 @@ pub fn alter(id: BlockId, change: fn(edit Block), in_burst: Bool = false) {
 }
 
 fn lift(held: Held) {
-  (@dragged, @armed) = (held, none)
-  if held is :placed(id) { select(id) }
+  // On a small screen, a selected block's fields would cover some of the spots.
+  select(none)
+  @dragged = held
   aim()
 }
 
@@ -73,7 +75,10 @@ fn drop() {
   if @target is some(spot) and @dragged is some(held) {
     match held {
       :new(shape) => place(shape, spot)
-      :placed(id) => alter(id, block => block.design.spot = spot)
+      :placed(id) => {
+        alter(id, block => block.design.spot = spot)
+        select(id)
+      }
     }
   }
 

@@ -26,6 +26,9 @@ pub fn open_on_bench(at: Int, block: BlockId? = none) {
 pub action print_sheets() {
   skip if running
 
+  // A number that's being typed is only stored once its field has lost the focus.
+  Window.focus("print")
+  await next_draw()
   show(:sheets)
   await next_draw()
   Window.print()

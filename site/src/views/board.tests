@@ -93,3 +93,18 @@ test "a block that's undone while it's being dragged stays gone" {
   tab.pointer_up()
   expect place_of(tab, 18) == "" and tab.is_disabled("Undo")
 }
+
+test "a block can be placed and named with the keyboard alone" {
+  tab = open_tab("/")
+  tab.focus("Add Note")
+  for key in ["enter", "tab", "enter", "tab"] { tab.press(key) }
+  expect place_of(tab, 18) == "front 0 54" and tab.is_focused("Block name")
+}
+
+test "a block can be placed by tapping on a phone" {
+  tab = open_tab("/")
+  tab.resize(390, 800)
+  tab.tap("Add Burn")
+  tab.tap("Place on Left cheek")
+  expect place_of(tab, 18) == "front 25 103" and tab.value("Block name") == "Burn"
+}

@@ -6,6 +6,7 @@ import ./art { Art }
 import ./layout { Tag }
 import ./outline { Outline }
 
+// Pressing a piece is a shortcut for a pointer. The keyboard reaches it from the list beside it.
 pub view Figure(
   look: Look,
   side: Side,
@@ -35,6 +36,7 @@ pub view Figure(
       if piece.design.spot.side == side {
         <g
           class="piece"
+          role="presentation"
           data-block={id}
           on.click={on.pick(id)}
           on.pointerdown={on.grab((id, event.handle))}
@@ -47,6 +49,7 @@ pub view Figure(
       piece = look.get(tag.id) else continue
       <g
         class="tag"
+        role="presentation"
         class.clash={@flagged.has(tag.id)}
         data-kind={piece.design.shape.kind.name}
         data-block={tag.id}

@@ -105,3 +105,11 @@ test "printing from any screen gives the sheets and nothing else" {
   expect order(tab) == "8,44,3,26,12,17,38,33,21A"
   expect not tab.is_visible("Use story order") and not tab.is_visible("Undo")
 }
+
+test "a day that's still being typed is on the sheets that the keys print" {
+  tab = open_tab("/")
+  tab.click("Open Sc 44")
+  tab.type("Story day", "31")
+  tab.press("ctrl+p")
+  expect tab.texts(css("#sheet-9 dd")) == ["31", "2 of 9"]
+}
