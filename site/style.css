@@ -53,5 +53,6 @@ main { padding: 1rem 1.25rem }
 @page { margin: 12mm }
 
 @media print {
+  :root, body { background: white }
   main { padding: 0 }
 }

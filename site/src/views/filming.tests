@@ -1,4 +1,4 @@
-import test_tabs { BrowserTab, css, open_tab }
+import test_tabs { BrowserTab, css, open_tab, wait }
 
 with test_tabs
 
@@ -112,4 +112,11 @@ test "a day that's still being typed is on the sheets that the keys print" {
   tab.type("Story day", "31")
   tab.press("ctrl+p")
   expect tab.texts(css("#sheet-9 dd")) == ["31", "2 of 9"]
+}
+
+test "pressing a setup brings its sheet to the top" {
+  tab = open_sheets()
+  tab.click("Show the sheet for Sc 38")
+  wait(1s)
+  expect 0.0 <= tab.bounding_box(css("#sheet-8")).y < 30.0
 }

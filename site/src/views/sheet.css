@@ -45,6 +45,11 @@ li { display: flex; gap: .45em; align-items: baseline; padding: .14em 0; font-si
 li small { display: inline-block }
 em { display: block; white-space: pre-line }
 
+/* A feature film has over a hundred sheets, so only those in sight are laid out. */
+@media screen {
+  .sheet { content-visibility: auto; contain-intrinsic-size: auto 46rem }
+}
+
 @media screen and (width < 68rem) {
   .sheet { padding: 1rem }
   .body { grid-template-columns: 1fr }
