@@ -50,6 +50,13 @@ pub fn Story.apply(edit self, at: Size, change: Edit) {
 
   claim if fails { identical(self, old self) }
 
+  // A block can be put on, altered or taken off in any scene, and the other blocks are left alone.
+  claim if change is :record(id, entry) and at < old @scenes.size {
+    succeeds and @scenes[at].entries.get(id) == entry and every other: BlockId {
+      other == id or @scenes[at].entries.get(other) == (old @scenes)[at].entries.get(other)
+    }
+  }
+
   if at > @scenes.size or (at == @scenes.size and change is not :insert(_)) {
     fail Refusal.no_such_scene
   }

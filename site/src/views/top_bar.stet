@@ -59,7 +59,12 @@ pub view TopBar() {
         <Icon name={icons.redo_2}/>
       </button>
       <BookMenu/>
-      <button id="print" class="primary" aria-label="Print sheets" on.click={screens.print_sheets()}>
+      <button
+        id="print"
+        class="primary"
+        aria-label="Print sheets"
+        on.click={screens.print_sheets()}
+      >
         <Icon name={icons.printer}/><span class="wide-only">"Print sheets"</span>
       </button>
     </div>
