@@ -20,6 +20,10 @@
   scrollbar-width: thin;
 }
 
+@media (width < 78rem) {
+  .bench { grid-template-columns: 13rem minmax(0, 1fr) 19rem; gap: .75rem }
+}
+
 @media (width < 68rem) {
   .bench { grid-template-columns: 13rem minmax(0, 1fr) }
   .side-panel { grid-column: 2; max-height: none }

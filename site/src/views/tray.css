@@ -2,7 +2,8 @@
 
 .kind {
   display: grid;
-  grid-auto-columns: minmax(3.9rem, 1fr);
+  grid-auto-columns: minmax(3.3rem, 1fr);
+  flex-basis: min-content;
   grid-auto-flow: column;
   grid-template-rows: auto auto;
   position: relative;
@@ -15,12 +16,13 @@
   display: grid;
   grid-row: 1 / 3;
   gap: 1px;
-  justify-content: center;
+  place-content: start center;
   justify-items: center;
   padding: .2rem 0;
   border-radius: var(--radius);
   font-size: .72rem;
-  white-space: nowrap;
+  line-height: 1.2;
+  text-align: center;
   cursor: grab;
   user-select: none;
 }
