@@ -108,3 +108,12 @@ test "a block can be placed by tapping on a phone" {
   tab.tap("Place on Left cheek")
   expect place_of(tab, 18) == "front 25 103" and tab.value("Block name") == "Burn"
 }
+
+test "the spots that are claimed are marked, but not one that only has mud" {
+  tab = open_tab("/")
+  tab.click("Open Sc 8")
+  tab.click("Add Gash")
+  expect tab.count(css(".spot.claimed")) == 5
+  expect tab.attribute("Place on Left thigh", "data-tip") == "Left thigh, already claimed"
+  expect tab.attribute("Place on Right shin", "data-tip") == "Right shin"
+}

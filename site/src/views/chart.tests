@@ -35,3 +35,10 @@ test "blocks can be found by their spot" {
   wait(1s)
   expect tab.texts(css(".name b")) == ["Right horn", "Left horn", "Snapped horn"]
 }
+
+test "blocks can be narrowed to one kind" {
+  tab = open_chart()
+  tab.click("Filter by Kind")
+  tab.click("Mud")
+  expect tab.texts(css(".name b")) == ["Pit clay", "Clay splash"]
+}

@@ -24,7 +24,7 @@ pub view Figure(
     aria-label="{side.label} outline"
   >
     <Captions side={side}/>
-    <g transform="scale(-1 1)">
+    <g class="far-side" transform="scale(-1 1)">
       for (id, piece) in in_order(look) key id {
         if piece.design.spot.side != side and art.sticks_out(piece.design.shape) {
           <Placed piece={piece}/>
