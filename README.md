@@ -26,10 +26,10 @@ A scene stores only what happens in it. Looks and change lists are always worked
 | Rule | What's proved | Where |
 |-|-|-|
 | Changing the filming order never changes a scene's appearance. | Whatever the order, each scene has exactly one sheet, with the look that the story gives it. | book.stet |
-| Applying a change list to one setup gives exactly the next. | That, for every sheet, starting from the bare creature. Each step finds the piece that it describes, and none touches a piece that's already right. | changes.stet, book.stet |
+| Applying a change list to one setup gives exactly the next. | Every sheet's list gives exactly its look, and the first starts from the bare creature. Each step finds the piece that it describes, and none touches a piece that's already right. | changes.stet, book.stet |
 | An edit affects only its own and later story scenes. | Every edit leaves the earlier scenes and their looks as they were. A scene that's moved counts from the earlier of its two places. | story.stet |
 | Pieces that claim the same attachment spot are flagged. | A piece is flagged exactly when it and another in that scene both claim one spot. | clashes.stet |
-| Blocks carry forward. | A block never shows before it begins, stays on while it's left alone, and stays off once it's taken off, until it's put back. | carry.stet |
+| Blocks carry forward. | A block never shows before it begins, stays on while it's left alone (though a wound may heal out of sight), and stays off once it's taken off, until it's put back. | carry.stet |
 | Healing advances by story day. | Each stage lasts its number of days, counted from the day that the block began. Story days never run backward, and neither does healing with the same timings. | healing.stet, carry.stet, story.stet |
 
 **These are only tested:** that the sheets follow the order that was dragged; which edit each control makes, and what the edits to scenes do beyond the rule above; all that's drawn, worded and printed; and undo, saving and files. One page test reads the sheets' words, follows each list as a crew would, and compares the result with the next sheet.
