@@ -53,6 +53,12 @@ pub fn Book.sheets(self) -> List<Sheet> {
     }
   }
 
+  // So all that's claimed of `between` is true of every list that's printed.
+  claim every setup, sheet in result {
+    sheet.changes
+      == changes.between(if setup > 0 { result[setup - 1].look } else { Look() }, sheet.look)
+  }
+
   all = looks(@story.scenes)
   order = @filming()
   List.filled_by(order.size, setup => {

@@ -40,6 +40,14 @@ pub fn between(before: Look, after: Look) -> ChangeList {
     }
   }
 
+  // A piece that differs only in its stage stays on, and is repainted.
+  claim every id, piece in before {
+    if after.get(id) is some(next) and next.design == piece.design and next.stage != piece.stage {
+      result.restage.get(id) == Restage { piece, to: next.stage }
+        and not (result.remove.has(id) or result.add.has(id))
+    }
+  }
+
   ChangeList {
     remove: missing_from(after, before),
     restage: restaged(before, after),
