@@ -16,16 +16,37 @@ pub data Sheet { at: Size, look: Look, changes: ChangeList }
 
 pub fn Book.new() -> Book { Book { film: "", creature: "", story: Story(), order: [1] } }
 
-// A new scene is filmed last, and a removed one gives up its place.
 pub fn Book.apply(edit self, at: Size, change: Edit) {
+  // A new scene is filmed last, a removed one gives up its place, and the rest keep their order.
+  claim if succeeds {
+    @filmed_ids() == match change {
+      :insert(_) => old @filmed_ids() + [@story.scenes[at].id]
+      :remove => (old @filmed_ids()).filter(id => id != (old @story.scenes)[at].id)
+      else => old @filmed_ids()
+    }
+  }
+
+  // This is read before the edit, or a stray id in `order` could be taken for a new scene's.
+  var order = @filmed_ids()
+  ids = @story.ids()
   @story.apply(at, change)
-  @order = @filming().map(position => @story.scenes[position].id)
+  match change {
+    :insert(_) => order.push(@story.scenes[at].id)
+    :remove => order.retain(id => id != ids[at])
+    else => {}
+  }
+
+  prove is_permutation(order, @story.ids())
+  @order = order
 }
 
 pub fn Book.film_in(edit self, take order: List<SceneId>) {
+  // The scenes are filmed in the order that was asked for.
+  claim if is_permutation(order, @story.ids()) { @filmed_ids() == order }
+
   // Changing the filming order never changes a scene's appearance.
   claim looks(@story.scenes) == looks(old @story.scenes)
-  claim identical(self, Book { ..old self, order: @order })
+  claim identical(self, Book { ..old self, order })
 
   @order = order
 }
@@ -34,13 +55,39 @@ pub fn Book.film_in(edit self, take order: List<SceneId>) {
 pub fn Book.filming(self) -> List<Size> {
   claim is_permutation(result, range_list(0, @story.scenes.size))
 
-  List
-    .filled_by(@story.scenes.size, at => Size(at))
-    .sorted_by(at => @order.find(@story.scenes[at].id) else @order.size)
+  List.filled_by(@story.scenes.size, at => Size(at)).sorted_by(at => @rank(@story.scenes[at].id))
+}
+
+fn Book.rank(self, id: SceneId) -> Int { @order.find(id) else @order.size }
+
+// The scenes' ids, in filming order.
+pub fn Book.filmed_ids(self) -> List<SceneId> {
+  claim is_permutation(result, @story.ids())
+  claim if is_permutation(@order, @story.ids()) { result == @order }
+
+  filming = @filming()
+  ids = filming.map(at => @story.scenes[at].id)
+  prove range_list(0, @story.scenes.size).map(at => @story.scenes[at].id) == @story.ids()
+  proof permutation_map(filming, range_list(0, @story.scenes.size), at => @story.scenes[at].id)
+  prove is_permutation(ids, @story.ids())
+
+  // No two scenes have the same rank, so there's only one way to sort them.
+  prove if is_permutation(@order, @story.ids()) { ids == @order } by {
+    prove @story.ids().all_distinct(id => id)
+    permutation_distinct(@order, @story.ids(), id => id)
+    prove every i in 0..@order.size { @rank(@order[i]) == i }
+    prove is_permutation(ids, @order)
+    prove ids.sorted((a, b) => @rank(a) < @rank(b))
+    permutation_sorted(ids, @order, (a, b) => @rank(a) < @rank(b))
+  }
+
+  ids
 }
 
 pub fn Book.sheets(self) -> List<Sheet> {
+  // Each scene has one sheet, and they come in filming order.
   claim result.map(sheet => sheet.at) == @filming()
+  claim result.map(sheet => @story.scenes[sheet.at].id) == @filmed_ids()
 
   // A sheet shows the look that the story gives its scene, wherever that's filmed.
   claim every sheet in result { sheet.look == looks(@story.scenes)[sheet.at] }

@@ -16,6 +16,13 @@ test "a new scene is filmed last, even if it has a removed scene's id" {
   expect numbers(book) == "8 3 26 12 17 38 33 21A 1"
 }
 
+test "a new scene is filmed last, even if a saved order has its id or leaves others out" {
+  var book = sample.book()
+  book.film_in([10, 9, 2])
+  book.apply(0, :insert("1"))
+  expect numbers(book) == "44 8 3 12 17 21A 26 33 38 1"
+}
+
 test "moving a scene in the story leaves the filming order alone" {
   var book = sample.book()
   book.apply(0, :move(5))

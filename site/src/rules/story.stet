@@ -50,6 +50,17 @@ pub fn Story.apply(edit self, at: Size, change: Edit) {
 
   claim if fails { identical(self, old self) }
 
+  // Only the scene that's named is added, removed or moved.
+  spec ids = old @ids()
+  claim if succeeds {
+    @ids() == match change {
+      :insert(_) => ids[..at] + [@scenes[at].id] + ids[at..]
+      :remove => ids.without(at)
+      :move(to) => ids.without(at)[..to] + [ids[at]] + ids.without(at)[to..]
+      else => ids
+    }
+  }
+
   // A block can be put on, altered or taken off in any scene, and the other blocks are left alone.
   claim if change is :record(id, entry) and at < old @scenes.size {
     succeeds and @scenes[at].entries.get(id) == entry and every other: BlockId {
@@ -109,6 +120,8 @@ fn Story.move(edit self, from: Size, to: Size) {
   if to < @scenes.size { scene.day = min(scene.day, @scenes[to].day) }
   @scenes.insert(to, scene)
 }
+
+pub fn Story.ids(self) -> List<SceneId> { @scenes.map(scene => scene.id) }
 
 pub fn Story.position_of(self, id: SceneId) -> Size? { @scenes.find_where(scene => scene.id == id) }
 

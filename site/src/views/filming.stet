@@ -69,7 +69,7 @@ view SetupButton(setup: Setup) {
 }
 
 fn move_setup(move: sortable.Move<SceneId>) {
-  var order = workshop.book.filming().map(at => workshop.scenes[at].id)
+  var order = workshop.book.filmed_ids()
   move.apply(edit order, id => id)
   film_in(order)
 }
