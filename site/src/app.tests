@@ -1,4 +1,6 @@
+import json
 import test_tabs { css, open_blank_tab, open_tab }
+import ./rules/sample
 
 with test_tabs
 
@@ -36,12 +38,14 @@ test "two tabs share the book, and neither can undo the other's work" {
 }
 
 test "a saved book that can't be read is reported, and isn't thrown away" {
+  healing_horn = json.encode(sample.book()).replace(`"shape":"gash"`, `"shape":"horn"`)
+  saved: Str = each("damaged", healing_horn)
   tab = open_blank_tab()
-  tab.store(:local, "book", "damaged")
+  tab.store(:local, "book", saved)
   tab.visit("/")
   expect tab.has_text(css(".alert"), "couldn’t be read")
   tab.type("Film", "Beowulf")
-  expect tab.stored(:local, "book.unread") == "damaged"
+  expect tab.stored(:local, "book.unread") == saved
 }
 
 test "a first visit opens on a dressed scene, and a saved book on its first" {

@@ -17,8 +17,8 @@ pub action open_file(file: File) {
   queue if running
 
   text = await Files.read_text(file) else ""
-  if json.try_decode<Book>(text) is some(book) {
-    await replace_with(book, "Open {Files.name(file)}?")
+  if book.read(text) is some(opened) {
+    await replace_with(opened, "Open {Files.name(file)}?")
   } else {
     toasts.show("{Files.name(file)} isn’t a continuity book, or is damaged.", kind: :error)
   }

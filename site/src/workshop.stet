@@ -2,7 +2,7 @@
 // and can be undone.
 import storage
 import extra/undo
-import ./rules/book { Book }
+import ./rules/book { Book, read }
 import ./rules/carry
 import ./rules/sample
 import ./rules/scenes { SceneId }
@@ -12,7 +12,8 @@ import ./rules/story { Edit }
 data Version { book: Book, scene_id: SceneId }
 
 // Undoing after another tab has saved would throw away that tab's work.
-live store = storage.slot("book", sample.book(), on.outside_change: forget_history())
+live store =
+  storage.slot("book", sample.book(), from_text: read, on.outside_change: forget_history())
 
 var history = undo.History<Version>.new(max_steps: 200)
 
@@ -51,6 +52,8 @@ pub fn apply_at(position: Size, change: Edit, in_burst: Bool = false) {
 }
 
 pub fn save(next: Book, in_burst: Bool = false) {
+  require next.is_sound()  // Any other book would be refused at the next visit.
+
   if next == @book { return }
 
   // The first scene stands in for one that has gone, and has to stay open if it's moved.

@@ -70,11 +70,16 @@ pub Design is Json
 pub Block is Json
 
 pub fn Block.new(shape: Shape, spot: Spot) -> Block {
+  claim result.is_sound()
+
   Block {
     design: Design { shape, name: shape.label, spot, claims_spot: shape.kind.claims_spot },
     healing: shape.course.map(course => usual_healing(course)),
   }
 }
+
+// Wounds and mud have a healing. Nothing else may, since it has no stages for a sheet to name.
+pub fn Block.is_sound(self) -> Bool { (@healing is none) == (@design.shape.course is none) }
 
 table usual_healing(course: Course) -> Healing {
   :cut    => Healing { first: 1, second: 2, third: 7, leaves_mark: true }
@@ -96,6 +101,8 @@ pub fn Course.name_of(self, stage: Stage) -> Str {
 pub fn Design.title(self) -> Text {
   if @name.is_blank() { @shape.label } else { @name.trim() }
 }
+
+pub spec fn Piece.is_sound(self) -> Bool { @stage == :first or @design.shape.course is not none }
 
 pub fn Piece.stage_name(self) -> Str? { @design.shape.course.map(course => course.name_of(@stage)) }
 

@@ -1,7 +1,7 @@
 // A continuity book is one creature's story, and the order that it's filmed in.
 import json { Json }
 import ./blocks { BlockId, Look }
-import ./carry { looks }
+import ./carry { looks, stays_sound }
 import ./changes { ChangeList }
 import ./scenes { SceneId }
 import ./story { Edit, Story }
@@ -15,6 +15,22 @@ pub Book is Json
 pub data Sheet { at: Size, look: Look, changes: ChangeList }
 
 pub fn Book.new() -> Book { Book { film: "", creature: "", story: Story(), order: [1] } }
+
+// Reads a book from a file or from the browser's storage, where it may have been written by hand.
+pub fn read(saved: Str) -> Book? {
+  claim if result is some(book) { book.is_sound() }
+
+  book = try json.try_decode<Book>(saved)
+  if book.is_sound() { book } else { none }
+}
+
+pub fn Book.is_sound(self) -> Bool { @story.scenes.all(scene => scene.is_sound()) }
+
+// A sound book is never refused, and loses nothing.
+pub proof fn reads_back(book: Book) {
+  require book.is_sound()
+  claim read(json.encode(book)) == book
+}
 
 pub fn Book.apply(edit self, at: Size, change: Edit) {
   // A new scene is filmed last, a removed one gives up its place, and the rest keep their order.
@@ -113,4 +129,19 @@ pub fn Book.sheets(self) -> List<Sheet> {
     before = if setup > 0 { all[order[setup - 1]] } else { Look() }
     Sheet { at: order[setup], look, changes: changes.between(before, look) }
   })
+}
+
+// Whichever two scenes are filmed in a row, each change of stage names two different stages.
+pub proof fn restages_are_named(book: Book, from: Size, to: Size, id: BlockId) {
+  spec scenes = book.story.scenes
+
+  require book.is_sound() and from < scenes.size and to < scenes.size
+
+  claim if changes.between(looks(scenes)[from], looks(scenes)[to]).restage.get(id) is some(step) {
+    step.piece.design.shape.course is some(course)
+      and course.name_of(step.piece.stage) != course.name_of(step.to)
+  }
+
+  stays_sound(scenes[..from + 1], id)
+  stays_sound(scenes[..to + 1], id)
 }

@@ -1,3 +1,4 @@
+import ./blocks { Block }
 import ./clashes
 import ./sample
 
@@ -41,5 +42,19 @@ test "the sample has one clash, in scene 38" {
 }
 
 test "a book reads back as it was saved" {
-  expect json.try_decode<Book>(json.encode(sample.book())) == sample.book()
+  expect read(json.encode(sample.book())) == sample.book()
+}
+
+test "a book isn't read if a block has a healing that doesn't go with its shape" {
+  (is_revision, is_horn) = (each(false, true), each(false, true))
+  (horn, gash) = (Block(:horn, :jaw), Block(:gash, :jaw))
+  block = if is_horn {
+    Block { ..horn, healing: gash.healing }
+  } else {
+    Block { ..gash, healing: none }
+  }
+
+  var book = sample.book()
+  book.apply(8, :record(1, if is_revision { :revise(block) } else { :begin(block) }))
+  expect read(json.encode(book)) is none
 }

@@ -112,3 +112,9 @@ pub proof fn stays_off(scenes: [Scene], end: Size, id: BlockId) {
 
   claim worn_by(scenes, id) is none and seen_in(scenes, id) is none
 }
+
+pub proof fn stays_sound(scenes: [Scene], id: BlockId) {
+  require every scene in scenes { scene.is_sound() }
+  claim if worn_by(scenes, id) is some(worn) { worn.block.is_sound() }
+  claim if seen_in(scenes, id) is some(piece) { piece.is_sound() }
+}

@@ -25,6 +25,15 @@ pub data Scene {
 pub Entry is Json
 pub Scene is Json
 
+pub fn Entry.is_sound(self) -> Bool {
+  match self {
+    :begin(block) | :revise(block) => block.is_sound()
+    :end => true
+  }
+}
+
+pub fn Scene.is_sound(self) -> Bool { @entries.all((_, entry) => entry.is_sound()) }
+
 pub fn Scene.label(self) -> Text {
   if @number.is_blank() { "Sc ?" } else { "Sc {@number.trim()}" }
 }

@@ -51,7 +51,8 @@ test "a book that's saved to a file opens in another browser" {
 
 test "a file that isn't a sound book is refused" {
   backward = json.encode(sample.book()).replace(`"day":30`, `"day":2`)
-  for contents in ["", "\{}", backward] {
+  healing_horn = json.encode(sample.book()).replace(`"shape":"gash"`, `"shape":"horn"`)
+  for contents in ["", "\{}", backward, healing_horn] {
     tab = open_tab("/")
     open_file(tab, contents)
     expect tab.is_visible("book.json isn’t a continuity book, or is damaged.")
