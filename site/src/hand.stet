@@ -1,6 +1,7 @@
 // What the person is holding or has selected, and what becomes of it when it's put down.
 import page
 import extra/sortable/dragging
+import widgets/toasts
 import ./rules/blocks { Block, BlockId, Design, Shape }
 import ./rules/carry
 import ./rules/dressing
@@ -42,7 +43,11 @@ pub fn put_down() {
 }
 
 pub fn place(shape: Shape, spot: Spot) {
-  id = workshop.book.story.unused_block_id()
+  id = workshop.book.story.unused_block_id() else {
+    toasts.show("This book has used up its block numbers.", kind: :error)
+    return
+  }
+
   workshop.apply(:record(id, :begin(Block(shape, spot))))
   select(id)
 }

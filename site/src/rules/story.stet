@@ -2,6 +2,7 @@
 import json { Json }
 import ./blocks { BlockId }
 import ./carry { looks }
+import ./ids { Id }
 import ./scenes { Day, Entry, Scene, SceneId }
 
 // Other files can't write `scenes`, so every edit goes through `apply`.
@@ -31,7 +32,7 @@ pub type Edit =
   | remove
   | move(to: Size)  // The scene's day changes as little as will fit its new place.
 
-pub type Refusal = no_such_scene | only_scene | before_day(Day)
+pub type Refusal = no_such_scene | only_scene | before_day(Day) | no_ids_left
 
 pub fn Story.new() -> Story {
   Story { scenes: [Scene { id: 1, number: "1", title: "", day: 1 }] }
@@ -48,16 +49,18 @@ pub fn Story.apply(edit self, at: Size, change: Edit) {
     }
   }
 
+  claim never panics
+  claim succeeds == (old self).allows(at, change)
   claim if fails { identical(self, old self) }
 
   // Only the scene that's named is added, removed or moved.
-  spec ids = old @ids()
+  spec was = old @ids()
   claim if succeeds {
     @ids() == match change {
-      :insert(_) => ids[..at] + [@scenes[at].id] + ids[at..]
-      :remove => ids.without(at)
-      :move(to) => ids.without(at)[..to] + [ids[at]] + ids.without(at)[to..]
-      else => ids
+      :insert(_) => was[..at] + [@scenes[at].id] + was[at..]
+      :remove => was.without(at)
+      :move(to) => was.without(at)[..to] + [was[at]] + was.without(at)[to..]
+      else => was
     }
   }
 
@@ -85,6 +88,16 @@ pub fn Story.apply(edit self, at: Size, change: Edit) {
   }
 }
 
+pub spec fn Story.allows(self, at: Size, change: Edit) -> Bool {
+  match change {
+    :insert(_) => at <= @scenes.size and any id: SceneId { not @ids().has(id) }
+    :remove => at < @scenes.size and @scenes.size > 1
+    :move(to) => at < @scenes.size and to < @scenes.size
+    :set_day(day) => at < @scenes.size and (at == 0 or day >= @scenes[at - 1].day)
+    else => at < @scenes.size
+  }
+}
+
 fn Story.set_day(edit self, at: Size, day: Day) {
   require at < @scenes.size
 
@@ -100,7 +113,7 @@ fn Story.erase(edit self, at: Size, id: BlockId) {
 fn Story.insert(edit self, at: Size, number: Str) {
   require at <= @scenes.size
 
-  id = SceneId((@scenes.map(scene => scene.id).max() else 0) + 1)
+  id = ids.unused(@ids().map(it => Id(it))) else fail Refusal.no_ids_left
   @scenes.insert(at, Scene { id, number, title: "", day: @scenes[max(at - 1, 0)].day })
 }
 
@@ -126,19 +139,17 @@ pub fn Story.ids(self) -> List<SceneId> { @scenes.map(scene => scene.id) }
 pub fn Story.position_of(self, id: SceneId) -> Size? { @scenes.find_where(scene => scene.id == id) }
 
 // A number that no scene has used, so that a new block can't be taken for an old one.
-pub fn Story.unused_block_id(self) -> BlockId {
-  claim every scene in @scenes { not scene.entries.has(result) }
-
-  var highest = 0
-  for at, scene in @scenes {
-    invariant every done in 0..at {
-      every id, _ in @scenes[done].entries { id <= highest }
+pub fn Story.unused_block_id(self) -> BlockId? {
+  claim never panics
+  claim if result is some(id) {
+    every scene in @scenes { not scene.entries.has(id) }
+  } else {
+    every id: BlockId {
+      any scene in @scenes { scene.entries.has(id) }
     }
-
-    highest = max(highest, scene.entries.keys().max() else 0)
   }
 
-  BlockId(highest + 1)
+  ids.unused(@scenes.flat_map(scene => scene.entries.keys().map(it => Id(it))))
 }
 
 // The script number after the highest so far, where 12A counts as 12.

@@ -60,6 +60,20 @@ test "a file that isn't a sound book is refused" {
   }
 }
 
+test "a book that has the highest ids can still be added to" {
+  saved =
+    json.encode(sample.book()).replace(`"id":9,`, `"id":1000000,`).replace(`[17,`, `[1000000,`)
+  tab = open_tab("/")
+  open_file(tab, saved)
+  tab.click("Replace")
+  tab.click("Add a scene after Sc 3")
+  expect tab.value("Scene") == "45" and tab.count(css(".scene-button")) == 10
+  tab.click("Add Gash")
+  tab.click("Place on Jaw")
+  tab.press("escape")
+  expect tab.texts(css(".wearing li")).last() == "17 Gash Jaw · Fresh Begins"
+}
+
 test "the help lists the shortcuts" {
   tab = open_tab("/")
   choose(tab, "How it works")
