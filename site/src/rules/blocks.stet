@@ -2,6 +2,7 @@
 import json { Json }
 import ./healing { Healing, Stage }
 import ./spots { Spot }
+import ./tidy
 
 // Pieces that are glued or strapped on claim their spot. Mud and notes go over anything.
 pub table Kind | label: Str   | claims_spot: Bool {
@@ -59,7 +60,7 @@ pub data Design {
 // A block with no healing stays as it is.
 pub data Block { design: Design, healing: Healing? = none }
 
-// A block as it's seen in one scene.
+// A block as it's seen in one scene, with its design tidied.
 pub data Piece { design: Design, stage: Stage }
 
 // How the creature looks in one scene.
@@ -99,7 +100,13 @@ pub fn Course.name_of(self, stage: Stage) -> Str {
 
 // A block whose name has been cleared goes by its shape.
 pub fn Design.title(self) -> Text {
-  if @name.is_blank() { @shape.label } else { @name.trim() }
+  name = tidy.line(@name)
+  if name.is_empty() { @shape.label } else { name }
+}
+
+// The design as it's printed. A block keeps what was typed, since a space may begin another word.
+pub fn Design.tidied(self) -> Design {
+  Design { ..self, name: @title(), detail: tidy.lines(@detail) }
 }
 
 pub spec fn Piece.is_sound(self) -> Bool { @stage == :first or @design.shape.course is not none }

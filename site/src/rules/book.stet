@@ -137,7 +137,8 @@ pub proof fn restages_are_named(book: Book, from: Size, to: Size, id: BlockId) {
 
   require book.is_sound() and from < scenes.size and to < scenes.size
 
-  claim if changes.between(looks(scenes)[from], looks(scenes)[to]).restage.get(id) is some(step) {
+  claim if looks(scenes) returns all
+      and changes.between(all[from], all[to]).restage.get(id) is some(step) {
     step.piece.design.shape.course is some(course)
       and course.name_of(step.piece.stage) != course.name_of(step.to)
   }

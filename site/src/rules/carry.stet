@@ -1,5 +1,6 @@
 // Carries blocks forward through the scenes, in story order.
-import ./blocks { Block, BlockId, Look, Piece }
+import ./blocks { Block, BlockId, Design, Look, Piece }
+import ./healing { Stage }
 import ./scenes { Day, Entry, Scene }
 
 // A block that's on the creature, and the day that its healing counts from.
@@ -32,22 +33,38 @@ pub spec fn seen_in(scenes: [Scene], id: BlockId) -> Piece? {
   seen_on((try scenes.last()).day, worn_by(scenes, id))
 }
 
+// Tidying changes only a design's name and detail.
+spec fn is_tidied(shown: Design, typed: Design) -> Bool {
+  shown == typed.tidied() and shown == Design { ..typed, name: shown.name, detail: shown.detail }
+}
+
+// Whether a look shows this piece, and no other, for a block.
+spec fn shows(look: Look, id: BlockId, piece: Piece?) -> Bool {
+  seen = piece else return not look.has(id)
+  look.get(id) is some(shown) and shown.stage == seen.stage and is_tidied(shown.design, seen.design)
+}
+
 // How the creature looks in each scene. No look depends on a scene that comes after it.
 pub fn looks(scenes: [Scene]) -> List<Look> {
   claim result.size == scenes.size
   claim every at in 0..scenes.size {
-    every id: BlockId { result[at].get(id) == seen_in(scenes[..at + 1], id) }
+    every id: BlockId { shows(result[at], id, seen_in(scenes[..at + 1], id)) }
   }
 
   var worn = Map<BlockId, Worn>(), found = List<Look>()
+
+  // Tidying is slow, so a design is tidied only in the scenes that change it.
+  var designs = Map<BlockId, Design>()
   for at, scene in scenes {
+    invariant are_tidied(designs, worn)
     invariant every id: BlockId { worn.get(id) == worn_by(scenes[..at], id) }
     invariant found.size == at and every done in 0..at {
-      every id: BlockId { found[done].get(id) == seen_in(scenes[..done + 1], id) }
+      every id: BlockId { shows(found[done], id, seen_in(scenes[..done + 1], id)) }
     }
 
     advance(edit worn, scene)
-    found.push(look_on(scene.day, worn))
+    retidy(edit designs, scene)
+    found.push(look_on(scene.day, worn, designs))
   }
 
   found
@@ -74,20 +91,41 @@ fn advance(edit worn: Map<BlockId, Worn>, scene: Scene) {
   }
 }
 
-fn look_on(day: Day, worn: Map<BlockId, Worn>) -> Look {
-  claim every id: BlockId { result.get(id) == seen_on(day, worn.get(id)) }
+fn retidy(edit designs: Map<BlockId, Design>, scene: Scene) {
+  claim every id: BlockId {
+    match scene.entries.get(id) {
+      some(:begin(block)) | some(:revise(block)) =>
+        designs.get(id) is some(design) and is_tidied(design, block.design)
+      else => designs.get(id) == (old designs).get(id)
+    }
+  }
+
+  for id, entry in scene.entries {
+    if entry is :begin(block) | :revise(block) { designs[id] = block.design.tidied() }
+  }
+}
+
+spec fn are_tidied(designs: Map<BlockId, Design>, worn: Map<BlockId, Worn>) -> Bool {
+  every id, it in worn {
+    designs.get(id) is some(design) and is_tidied(design, it.block.design)
+  }
+}
+
+fn look_on(day: Day, worn: Map<BlockId, Worn>, designs: Map<BlockId, Design>) -> Look {
+  proved require are_tidied(designs, worn)
+  claim every id: BlockId { shows(result, id, seen_on(day, worn.get(id))) }
 
   var look = Map<BlockId, Piece>()
   for id, it in worn {
-    if it.piece_on(day) is some(piece) { look[id] = piece }
+    design = designs.get(id) else panic("each worn block has a design")
+    if it.stage_on(day) is some(stage) { look[id] = Piece { design, stage } }
   }
 
   look
 }
 
-fn Worn.piece_on(self, day: Day) -> Piece? {
-  stage = if @block.healing is some(healing) { try healing.stage_at(day - @since) } else { :first }
-  Piece { design: @block.design, stage }
+fn Worn.stage_on(self, day: Day) -> Stage? {
+  if @block.healing is some(healing) { healing.stage_at(day - @since) } else { :first }
 }
 
 // Nothing shows before it has begun.

@@ -43,3 +43,13 @@ test "a bruise fades away by itself" {
   expect told([scene(1, [(1, bruise)]), scene(9, []), scene(10, [])])
     == ["Jaw: Red", "Jaw: Yellowing", "-"]
 }
+
+test "a name that's cleared is the same as the shape's own" {
+  horn = Block(:horn, :skull)
+  unnamed = Block { ..horn, design: Design { ..horn.design, name: "" } }
+  [first, second] = looks([scene(1, [(1, :begin(horn))]), scene(1, [(1, :revise(unnamed))])]) else {
+    panic("each scene has a look")
+  }
+
+  expect first == second
+}

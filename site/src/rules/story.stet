@@ -43,10 +43,11 @@ pub fn Story.apply(edit self, at: Size, change: Edit) {
   // its two places.
   spec own = if change is :move(to) { min(at, to) } else { at }
   claim if succeeds {
-    every earlier in 0..own {
-      @scenes[earlier] == (old @scenes)[earlier]
-        and looks(@scenes)[earlier] == looks(old @scenes)[earlier]
-    }
+    every earlier in 0..own { @scenes[earlier] == (old @scenes)[earlier] }
+  }
+
+  claim if succeeds and looks(@scenes) returns now and looks(old @scenes) returns before {
+    every earlier in 0..own { now[earlier] == before[earlier] }
   }
 
   claim never panics

@@ -4,6 +4,7 @@ import icons { Icon }
 import extra/data_table
 import ../rules/blocks { BlockId, Design, in_order }
 import ../rules/clashes
+import ../rules/wording
 import ../screens
 import ../workshop
 import ./art { Swatch }
@@ -114,7 +115,7 @@ view Cell(id: BlockId, at: Int) {
   scene = workshop.scenes[at]
   is_clash = not clashes.rivals(look, id).is_empty()
   description =
-    "#{id} in {scene.label()}: {labels.summary(piece)}{if is_clash { ", clashing" } else { "" }}"
+    "#{id} in {scene.label()}: {wording.summary(piece)}{if is_clash { ", clashing" } else { "" }}"
 
   <button
     class="plain bar"

@@ -71,6 +71,23 @@ test "following each printed list gives exactly the next look, even for altered 
   expect lines(tab, 7, ".look").has("5 Stake gash Left thigh · Scabbed (Gash, turned 90°) Stitched")
 }
 
+test "typing that can't be seen on paper changes no sheet" {
+  (field, typed): (Str, Str) = each(
+    ("Block name", "Right horn "),
+    ("Block name", "Right \u{a0}ho\u{200b}rn"),
+    ("For the crew", " \n"),
+  )
+
+  tab = open_sheets()
+  before = tab.texts(css(".sheet"))
+  tab.click("Dress Sc 17")
+  tab.click("Edit #1 Right horn")
+  tab.type(field, typed)
+  expect tab.value(field) == typed
+  tab.click("Sheets")
+  expect tab.texts(css(".sheet")) == before
+}
+
 test "a new filming order changes the lists, and no scene's look" {
   tab = open_sheets()
   looks = List.filled_by(9, at => lines(tab, at + 1, ".look"))

@@ -1,6 +1,6 @@
 // How pieces are named, the same on the screen and on paper.
 import icons { Icon }
-import ../rules/blocks { BlockId, Design, Look, Piece }
+import ../rules/blocks { BlockId, Design, Look }
 import ../rules/clashes
 
 // A block's number, in its kind's colour.
@@ -25,23 +25,4 @@ fn clash_warnings(look: Look) -> List<Text> {
   }
 
   claimants.map((spot, names) => "{spot} is claimed by {names.join(" and ")}.")
-}
-
-// The spot, and then the stage if the piece has stages.
-pub fn summary(piece: Piece) -> Text {
-  stage = piece.stage_name() else return piece.design.spot.label
-  "{piece.design.spot.label} · {stage}"
-}
-
-// The rest of a design, so that two which differ never read the same on a sheet.
-pub fn particulars(design: Design) -> Text {
-  var parts = List<Text>()
-  if design.title() != design.shape.label { parts.push(design.shape.label) }
-  if design.size != 100 { parts.push("{design.size}% size") }
-  if design.turn != 0 { parts.push("turned {design.turn}°") }
-  if design.claims_spot != design.shape.kind.claims_spot {
-    parts.push(if design.claims_spot { "claims the spot" } else { "shares the spot" })
-  }
-
-  parts.join(", ")
 }

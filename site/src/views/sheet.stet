@@ -4,6 +4,7 @@ import ../rules/book { Sheet }
 import ../rules/changes { ChangeList }
 import ../rules/scenes { Scene }
 import ../rules/spots { Side }
+import ../rules/wording
 import ../screens
 import ../workshop
 import ./figure { Figure }
@@ -62,7 +63,7 @@ view Changes(list: ChangeList) {
     <h5 class="caption remove">"Remove"</h5>
     <ul class="remove">
       for (id, piece) in in_order(list.remove) key id {
-        <Line id={id} design={piece.design} summary={labels.summary(piece)}></Line>
+        <Line id={id} design={piece.design} summary={wording.summary(piece)}></Line>
       }
     </ul>
   }
@@ -74,7 +75,7 @@ view Changes(list: ChangeList) {
         <Line
           id={id}
           design={step.piece.design}
-          summary="{labels.summary(step.piece)} → {next}"
+          summary="{wording.summary(step.piece)} → {next}"
         ></Line>
       }
     </ul>
@@ -89,17 +90,17 @@ view Changes(list: ChangeList) {
 
 // A piece, with all that's needed to put it on.
 view PieceLine(id: BlockId, piece: Piece) {
-  particulars = labels.particulars(piece.design)
+  particulars = wording.particulars(piece.design).map(it => it.words()).join(", ")
 
-  <Line id={id} design={piece.design} summary={labels.summary(piece)}>
+  <Line id={id} design={piece.design} summary={wording.summary(piece)}>
     if not particulars.is_empty() { " " <small>"({particulars})"</small> }
-    if not piece.design.detail.is_blank() { " " <em>{piece.design.detail}</em> }
+    if not piece.design.detail.is_empty() { " " <em>{piece.design.detail}</em> }
   </Line>
 }
 
 view Line(id: BlockId, design: Design, summary: Str, children: view()) {
   <li>
     <Number id={id} design={design}/>
-    <span><b>{design.title()}</b> " {summary}" children()</span>
+    <span><b>{design.name}</b> " {summary}" children()</span>
   </li>
 }

@@ -3,6 +3,7 @@ import ../hand
 import ../rules/blocks { BlockId, Design, in_order }
 import ../rules/carry
 import ../rules/dressing { Shed }
+import ../rules/wording
 import ../workshop
 import ./art { Swatch }
 import ./labels { Number }
@@ -19,7 +20,7 @@ pub view Wearing() {
   <ul class="wearing" tabindex="-1">
     for (id, piece) in in_order(workshop.look) key id {
       <li>
-        <Row id={id} design={piece.design} summary={labels.summary(piece)}>
+        <Row id={id} design={piece.design} summary={wording.summary(piece)}>
           match workshop.scene.entries.get(id) {
             some(:begin(_)) => <span class="badge success">"Begins"</span>
             some(_) => <span class="badge primary">"Altered"</span>
