@@ -4,7 +4,7 @@ import ./blocks { BlockId, Look }
 import ./carry { looks, stays_sound }
 import ./changes { ChangeList }
 import ./scenes { SceneId }
-import ./story { Edit, Story }
+import ./story { Edit, Story, keeps_earlier }
 
 // `order` only ranks the story's scenes. Whatever it holds, no scene is dropped or filmed twice.
 pub data Book { film: Text, creature: Text, story: Story, order: List<SceneId> }
@@ -33,6 +33,16 @@ pub proof fn reads_back(book: Book) {
 }
 
 pub fn Book.apply(edit self, at: Size, change: Edit) {
+  claim never panics
+  claim succeeds == (old @story).allows(at, change)
+  claim if fails { identical(self, old self) }
+
+  // The story gets this edit and no other, so the earlier scenes look as they did.
+  claim if succeeds {
+    self == Book { ..old self, story: (old @story).edited(at, change), order: @order }
+      and keeps_earlier(old @story, @story, at, change)
+  }
+
   // A new scene is filmed last, a removed one gives up its place, and the rest keep their order.
   claim if succeeds {
     @filmed_ids() == match change {

@@ -39,17 +39,7 @@ pub fn Story.new() -> Story {
 }
 
 pub fn Story.apply(edit self, at: Size, change: Edit) {
-  // An edit affects only its own and later scenes. A scene that moves counts from the earlier of
-  // its two places.
-  spec own = if change is :move(to) { min(at, to) } else { at }
-  claim if succeeds {
-    every earlier in 0..own { @scenes[earlier] == (old @scenes)[earlier] }
-  }
-
-  claim if succeeds and looks(@scenes) returns now and looks(old @scenes) returns before {
-    every earlier in 0..own { now[earlier] == before[earlier] }
-  }
-
+  claim if succeeds { keeps_earlier(old self, self, at, change) }
   claim never panics
   claim succeeds == (old self).allows(at, change)
   claim if fails { identical(self, old self) }
@@ -87,6 +77,24 @@ pub fn Story.apply(edit self, at: Size, change: Edit) {
     :remove => @remove(at)
     :move(to) => @move(at, to)
   }
+}
+
+// An edit affects only its own and later scenes. A scene that moves counts from the earlier of its
+// two places.
+pub spec fn keeps_earlier(was: Story, now: Story, at: Size, change: Edit) -> Bool {
+  own = if change is :move(to) { min(at, to) } else { at }
+  own <= min(was.scenes.size, now.scenes.size)
+    and every earlier in 0..own { now.scenes[earlier] == was.scenes[earlier] }
+    and if looks(now.scenes) returns after and looks(was.scenes) returns before {
+      every earlier in 0..own { after[earlier] == before[earlier] }
+    }
+}
+
+// The story that an edit would give, for claims to speak of.
+pub fn Story.edited(self, at: Size, change: Edit) -> Story {
+  var next = copy self
+  next.apply(at, change)
+  next
 }
 
 pub spec fn Story.allows(self, at: Size, change: Edit) -> Bool {
