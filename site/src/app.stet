@@ -15,6 +15,19 @@ import ./workshop
 
 const config = site.Config { base: "./" }
 
+// The book changes only through these, and the first three prove what they leave alone.
+claim never uses workshop.save except [
+  workshop.try_apply_at,
+  workshop.film_in,
+  workshop.rename,
+  workshop.replace,
+]
+
+claim never uses Storage.set except [workshop.save, workshop.undo, workshop.redo]
+
+// A whole book takes the place of the open one only after a yes.
+claim before workshop.replace(_) { dialog.confirm returned true }
+
 view Page() {
   <div class="app" on.keydown={commands.press(event)} on.focusout={workshop.end_burst()}>
     <TopBar/>

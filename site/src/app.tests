@@ -24,7 +24,7 @@ test "the book is still there after a reload" {
   tab = open_tab("/")
   tab.type("Film", "Beowulf")
   tab.reload()
-  expect tab.value("Film") == "Beowulf"
+  expect tab.value("Film") == "Beowulf" and tab.value("Creature") == "Mossback"
 }
 
 test "two tabs share the book, and neither can undo the other's work" {

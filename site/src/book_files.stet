@@ -34,7 +34,7 @@ pub action start(book: Book, question: Text) {
 fn replace_with(book: Book, question: Str) {
   detail = "It takes the place of the book that’s open. To keep that one, save it to a file first."
   if await dialog.confirm(question, detail: detail, accept: "Replace") {
-    workshop.save(book)
+    workshop.replace(book)
     screens.open_on_bench(0)
   }
 }

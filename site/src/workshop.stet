@@ -6,7 +6,7 @@ import ./rules/book { Book, read }
 import ./rules/carry
 import ./rules/sample
 import ./rules/scenes { SceneId }
-import ./rules/story { Edit }
+import ./rules/story { Edit, keeps_earlier }
 
 // Undo goes back to the scene where a change was made, so that it can be seen to go.
 data Version { book: Book, scene_id: SceneId }
@@ -46,12 +46,38 @@ pub fn open_scene(position: Int) {
 pub fn apply(change: Edit, in_burst: Bool = false) { apply_at(@at, change, in_burst: in_burst) }
 
 pub fn apply_at(position: Size, change: Edit, in_burst: Bool = false) {
+  try_apply_at(position, change, in_burst: in_burst) catch _ {
+    panic("the page offered an edit that the story refuses")
+  }
+}
+
+// This fails, and changes nothing, if the story refuses the edit.
+pub fn try_apply_at(position: Size, change: Edit, in_burst: Bool = false) {
+  claim before save(next) { keeps_earlier(@book.story, next.story, position, change) }
+
   var next = copy @book
-  next.apply(position, change) catch _ { panic("the page offered an edit that the story refuses") }
+  next.apply(position, change)
   save(next, in_burst: in_burst)
 }
 
-pub fn save(next: Book, in_burst: Bool = false) {
+pub fn film_in(order: List<SceneId>) {
+  claim before save(next) { next == Book { ..@book, order } }
+
+  var next = copy @book
+  next.film_in(order)
+  save(next)
+}
+
+pub fn rename(creature: Text, film: Text) {
+  claim before save(next) { next.story == @book.story and next.order == @book.order }
+
+  save(Book { ..@book, creature, film }, in_burst: true)
+}
+
+// Puts another book in place of the open one.
+pub fn replace(other: Book) { save(other) }
+
+fn save(next: Book, in_burst: Bool = false) {
   require next.is_sound()  // Any other book would be refused at the next visit.
 
   if next == @book { return }

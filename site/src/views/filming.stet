@@ -23,7 +23,7 @@ pub view Filming() {
         " over {@sheets.size.with_noun("setup", "setups")}"
       </p>
       <div class="orders">
-        <button class="small" on.click={film_in(workshop.scenes.map(scene => scene.id))}>
+        <button class="small" on.click={workshop.film_in(workshop.book.story.ids())}>
           "Use story order"
         </button>
       </div>
@@ -71,11 +71,5 @@ view SetupButton(setup: Setup) {
 fn move_setup(move: sortable.Move<SceneId>) {
   var order = workshop.book.filmed_ids()
   move.apply(edit order, id => id)
-  film_in(order)
-}
-
-fn film_in(order: List<SceneId>) {
-  var next = copy workshop.book
-  next.film_in(order)
-  workshop.save(next)
+  workshop.film_in(order)
 }

@@ -99,6 +99,18 @@ test "a new filming order changes the lists, and no scene's look" {
   follow_the_sheets(tab, [9, 1, 2, 6, 3, 4, 8, 7, 5])
 }
 
+test "a setup can be moved earlier, and the order outlasts edits to the story and a reload" {
+  tab = open_sheets()
+  tab.focus("Move Sc 26")
+  for key in ["space", "up", "up", "space"] { tab.press(key) }
+  tab.click("Dress Sc 12")
+  tab.click("Delete scene")
+  tab.click("Add a scene after Sc 8")
+  tab.reload()
+  tab.click("Sheets")
+  expect order(tab) == "8,26,44,3,17,38,33,21A,45"
+}
+
 test "the changes are counted for each setup, and in all" {
   tab = open_sheets()
   tab.click("Use story order")

@@ -42,8 +42,8 @@ pub view Slate() {
 }
 
 fn set_day(day: Day) {
-  var next = copy workshop.book
-  next.apply(workshop.at, :set_day(day)) catch refusal {
+  passed = workshop.scenes[workshop.at + 1..].count(later => later.day < day)
+  workshop.try_apply_at(workshop.at, :set_day(day)) catch refusal {
     :before_day(earliest) = refusal else panic("the open scene is in the story")
     toasts.show(
       "The scene before is on day {earliest}. Move this one up the story to set it earlier.",
@@ -52,8 +52,6 @@ fn set_day(day: Day) {
     return
   }
 
-  passed = workshop.scenes[workshop.at + 1..].count(later => later.day < day)
-  workshop.save(next)
   if passed > 0 {
     toasts.show("{passed.with_noun("later scene", "later scenes")} moved to day {day} too.")
   }

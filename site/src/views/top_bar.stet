@@ -1,7 +1,6 @@
 // The book's names, and what can be done from any screen.
 import icons { Icon }
 import widgets/tabs
-import ../rules/book { Book }
 import ../screens { Screen }
 import ../workshop
 import ./book_menu { BookMenu }
@@ -18,7 +17,7 @@ pub view TopBar() {
         placeholder="Name the creature"
         maxlength="40"
         value={@book.creature}
-        on.input={workshop.save(Book { ..@book, creature: value }, in_burst: true)}
+        on.input={workshop.rename(value, @book.film)}
       />
       <span class="muted">"in"</span>
       <input
@@ -26,7 +25,7 @@ pub view TopBar() {
         placeholder="Name the film"
         maxlength="60"
         value={@book.film}
-        on.input={workshop.save(Book { ..@book, film: value }, in_burst: true)}
+        on.input={workshop.rename(@book.creature, value)}
       />
     </div>
     <tabs.Tabs
