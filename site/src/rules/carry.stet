@@ -156,3 +156,15 @@ pub proof fn stays_sound(scenes: [Scene], id: BlockId) {
   claim if worn_by(scenes, id) is some(worn) { worn.block.is_sound() }
   claim if seen_in(scenes, id) is some(piece) { piece.is_sound() }
 }
+
+// A block depends on nothing but its own entries and the story days.
+pub proof fn goes_by_own_entries(a: [Scene], b: [Scene], id: BlockId) {
+  require a.size == b.size
+  require every at in 0..a.size {
+    a[at].day == b[at].day and a[at].entries.get(id) == b[at].entries.get(id)
+  }
+
+  claim worn_by(a, id) == worn_by(b, id) and seen_in(a, id) == seen_in(b, id)
+
+  if a.size > 0 { goes_by_own_entries(a[..a.size - 1], b[..b.size - 1], id) }
+}

@@ -1,7 +1,7 @@
 // The scenes in story order, and every way to edit them.
 import json { Json }
 import ./blocks { BlockId }
-import ./carry { looks }
+import ./carry { goes_by_own_entries, looks, seen_in }
 import ./ids { Id }
 import ./scenes { Day, Entry, Scene, SceneId }
 
@@ -62,6 +62,9 @@ pub fn Story.apply(edit self, at: Size, change: Edit) {
     }
   }
 
+  // No edit loses, adds or changes anything but what it's about.
+  claim if succeeds { is_result_of(@scenes, old @scenes, at, change) }
+
   if at > @scenes.size or (at == @scenes.size and change is not :insert(_)) {
     fail Refusal.no_such_scene
   }
@@ -90,8 +93,45 @@ pub spec fn keeps_earlier(was: Story, now: Story, at: Size, change: Edit) -> Boo
     }
 }
 
+spec fn is_result_of(now: [Scene], was: [Scene], at: Size, change: Edit) -> Bool {
+  match change {
+    :insert(number) => now.without(at) == was
+      and now[at].number == number
+      and now[at].entries.is_empty()
+      and now[at].day == was[max(at - 1, 0)].day
+    :remove => now == was.without(at)
+    :move(to) => now.without(to) == was.without(at)
+      and now[to] == Scene { ..was[at], day: now[to].day }
+      and (now[to].day == was[at].day
+        or (to > 0 and was[at].day < now[to].day == now[to - 1].day)
+        or (to + 1 < now.size and was[at].day > now[to].day == now[to + 1].day))
+    else => now.size == was.size
+      and every later in at..was.size { is_edited(now[later], was[later], later == at, change) }
+  }
+}
+
+// What an edit that moves no scene does to its own scene, or to a later one.
+spec fn is_edited(now: Scene, was: Scene, is_own: Bool, change: Edit) -> Bool {
+  number = if is_own and change is :set_number(it) { it } else { was.number }
+  title = if is_own and change is :set_title(it) { it } else { was.title }
+  day = if change is :set_day(it) and (is_own or was.day < it) { it } else { was.day }
+  now == Scene { id: was.id, number, title, day, entries: now.entries } and every id: BlockId {
+    now.entries.get(id) == match change {
+      :record(block, entry) if is_own and block == id => entry
+      :revert(block) if is_own and block == id => none
+      :erase(block) if block == id => none
+      else => was.entries.get(id)
+    }
+  }
+}
+
 // The story that an edit would give, for claims to speak of.
 pub fn Story.edited(self, at: Size, change: Edit) -> Story {
+  claim succeeds == @allows(at, change)
+  claim if succeeds {
+    keeps_earlier(self, result, at, change) and is_result_of(result.scenes, @scenes, at, change)
+  }
+
   var next = copy self
   next.apply(at, change)
   next
@@ -170,4 +210,29 @@ pub fn Story.unused_scene_number(self) -> Text {
   })
 
   "{(numbers.max() else 0) + 1}"
+}
+
+// Whatever is done to one block, or typed about a scene, no other block looks different anywhere.
+pub proof fn spares_other_blocks(
+  story: Story,
+  at: Size,
+  change: Edit,
+  other: BlockId,
+  scene: Size,
+) {
+  require at < story.scenes.size and scene < story.scenes.size
+  require match change {
+    :record(id, _) | :revert(id) | :erase(id) => id != other
+    :set_number(_) | :set_title(_) => true
+    else => false
+  }
+
+  claim seen_in(story.edited(at, change).scenes[..scene + 1], other)
+    == seen_in(story.scenes[..scene + 1], other)
+
+  goes_by_own_entries(
+    story.edited(at, change).scenes[..scene + 1],
+    story.scenes[..scene + 1],
+    other,
+  )
 }
