@@ -7,7 +7,7 @@ import ./scenes { Day, Entry, Scene }
 pub data Worn { block: Block, since: Day }
 
 // What one scene does to one block.
-spec fn worn_in(scene: Scene, id: BlockId, before: Worn?) -> Worn? {
+pub spec fn worn_in(scene: Scene, id: BlockId, before: Worn?) -> Worn? {
   match scene.entries.get(id) {
     none => before
     some(:begin(block)) => Worn { block, since: scene.day }
@@ -167,4 +167,20 @@ pub proof fn goes_by_own_entries(a: [Scene], b: [Scene], id: BlockId) {
   claim worn_by(a, id) == worn_by(b, id) and seen_in(a, id) == seen_in(b, id)
 
   if a.size > 0 { goes_by_own_entries(a[..a.size - 1], b[..b.size - 1], id) }
+}
+
+// If two stories agree on a block's healing day, they go on agreeing while their scenes do.
+pub proof fn keeps_counting(a: [Scene], b: [Scene], from: Size, to: Size, id: BlockId) {
+  require from <= to <= min(a.size, b.size)
+  require worn_by(a[..from], id)?.since == worn_by(b[..from], id)?.since
+  require every at in from..to {
+    a[at].day == b[at].day and a[at].entries.get(id) == b[at].entries.get(id)
+  }
+
+  claim worn_by(a[..to], id)?.since == worn_by(b[..to], id)?.since
+  claim if every at in from..to { not b[at].entries.has(id) } {
+    worn_by(a[..to], id) == worn_by(a[..from], id)
+  }
+
+  if to > from { keeps_counting(a, b, from, to - 1, id) }
 }

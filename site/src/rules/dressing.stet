@@ -1,15 +1,49 @@
 // Where each block stands in one scene, and the edits that alter it there.
 import ./blocks { Block, BlockId, in_order }
-import ./carry { Worn, worn_after }
+import ./carry { Worn, worn_after, worn_by }
 import ./scenes { Scene }
-import ./story { Edit }
+import ./story { Edit, Story }
 
 // The edit that makes a block so from this scene on, without restarting its healing. A block that's
 // put back as it came in needs no entry, and so follows the earlier scenes again.
 pub fn alteration(scenes: [Scene], at: Size, id: BlockId, block: Block) -> Edit {
+  require at < scenes.size
+  claim never panics
+  claim is_about(result, id)
+
   if scenes[at].entries.get(id) is some(:begin(_)) { return :record(id, :begin(block)) }
   if worn_after(scenes[..at]).get(id)?.block == block { return :revert(id) }
   :record(id, :revise(block))
+}
+
+spec fn is_about(change: Edit, id: BlockId) -> Bool {
+  change is :record(it, _) | :revert(it) and it == id
+}
+
+// An alteration shows until the block's next change. In no scene does it put the block on, take it
+// off, or change the day that its healing counts from.
+pub proof fn alteration_keeps_the_day(
+  before: Story,
+  after: Story,
+  at: Size,
+  id: BlockId,
+  block: Block,
+  later: Size,
+) {
+  spec (was, now) = (before.scenes, after.scenes)
+
+  require at <= later < was.size and worn_by(was[..at + 1], id) is not none
+  require before.edited(at, alteration(was, at, id, block)) == after
+
+  claim worn_by(now[..later + 1], id)?.since == worn_by(was[..later + 1], id)?.since
+  claim if every between in at + 1..=later { not was[between].entries.has(id) } {
+    worn_by(now[..later + 1], id)?.block == block
+  }
+
+  carry.goes_by_own_entries(now[..at], was[..at], id)
+  prove worn_by(now[..at + 1], id) == carry.worn_in(now[at], id, worn_by(was[..at], id))
+  prove worn_by(was[..at + 1], id) == carry.worn_in(was[at], id, worn_by(was[..at], id))
+  carry.keeps_counting(now, was, at + 1, later + 1, id)
 }
 
 pub type Origin =
@@ -23,6 +57,16 @@ pub data Standing { worn: Worn, origin: Origin, began: Size, next_change: Size? 
 
 // This is none if the block isn't on in the scene.
 pub fn standing(scenes: [Scene], at: Size, id: BlockId) -> Standing? {
+  claim result?.worn == worn_by(scenes[..at + 1], id)
+
+  // The panel's word on how far an edit will go is true.
+  claim if result is some(it) {
+    (if it.next_change is some(next) { at < next < scenes.size and scenes[next].entries.has(id) })
+      and every later in at + 1..(it.next_change else scenes.size) {
+        not scenes[later].entries.has(id)
+      }
+  }
+
   worn = copy try worn_after(scenes[..at + 1]).get(id)
   began = try scenes[..at + 1].find_last_where(scene => scene.entries.get(id) is some(:begin(_)))
   origin: Origin = match scenes[at].entries.get(id) {
@@ -38,10 +82,22 @@ pub fn standing(scenes: [Scene], at: Size, id: BlockId) -> Standing? {
 // A block that has come off, as it was when it did, and the place in the story where that was.
 pub data Shed { block: Block, at: Size }
 
+spec fn is_shed(scenes: [Scene], id: BlockId, shed: Shed) -> Bool {
+  shed.at < scenes.size
+    and scenes[shed.at].entries.get(id) == some(:end)
+    and worn_by(scenes[..shed.at], id)?.block == shed.block
+}
+
 pub fn shed_by(scenes: [Scene], at: Size) -> List<(BlockId, Shed)> {
+  claim every (id, shed) in result { shed.at <= at and is_shed(scenes, id, shed) }
+
   var shed = Map<BlockId, Shed>()
   for position, scene in scenes[..at + 1] {
+    invariant every id, it in shed { it.at <= at and is_shed(scenes, id, it) }
+
     for id, entry in scene.entries {
+      invariant every other, it in shed { it.at <= at and is_shed(scenes, other, it) }
+
       if entry is :begin(_) { _ = shed.swap_remove(id) }
       if entry is :end and worn_after(scenes[..position]).get(id) is some(worn) {
         shed[id] = Shed { block: worn.block, at: position }
@@ -54,5 +110,21 @@ pub fn shed_by(scenes: [Scene], at: Size) -> List<(BlockId, Shed)> {
 
 // The edit that puts a block back on. One that came off in this very scene just stays on.
 pub fn restoration(at: Size, id: BlockId, shed: Shed) -> Edit {
+  claim is_about(result, id)
+
   if shed.at == at { :revert(id) } else { :record(id, :begin(shed.block)) }
+}
+
+// A block comes back as it was. If it's kept on, it goes on healing, and otherwise it starts fresh.
+pub proof fn restoration_puts_it_back(story: Story, at: Size, id: BlockId, shed: Shed) {
+  spec was = story.scenes
+  spec now = story.edited(at, restoration(at, id, shed)).scenes
+
+  require shed.at <= at < was.size and is_shed(was, id, shed)
+
+  claim worn_by(now[..at + 1], id)?.block == shed.block
+  claim worn_by(now[..at + 1], id)?.since
+    == if shed.at == at { worn_by(was[..at], id)?.since } else { was[at].day }
+
+  carry.goes_by_own_entries(now[..at], was[..at], id)
 }
