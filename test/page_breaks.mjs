@@ -1,0 +1,117 @@
+#!/usr/bin/env node
+// Prints the built site to PDF in Chromium, and checks that each sheet starts a new page. A page test
+// can't, since it sees the print styles but no pages.
+import assert from "node:assert/strict";
+import { spawn } from "node:child_process";
+import { once } from "node:events";
+import { mkdtempSync, rmSync } from "node:fs";
+import { readFile } from "node:fs/promises";
+import { createServer } from "node:http";
+import { tmpdir } from "node:os";
+import { extname, join } from "node:path";
+import { setTimeout as sleep } from "node:timers/promises";
+
+const filmingOrder = ["8", "44", "3", "26", "12", "17", "38", "33", "21A"].map(n => `Sc ${n}`);
+
+// The sizes are in inches. Several sheets would fit on the tall paper, and none fits on the short.
+const papers = [
+  { name: "A4", width: 8.27, height: 11.69, fits: true },
+  { name: "Letter", width: 8.5, height: 11, fits: true },
+  { name: "tall", width: 8.5, height: 40, fits: true },
+  { name: "short", width: 8.5, height: 6, fits: false },
+];
+
+async function serveSite() {
+  const types = { ".html": "text/html", ".js": "text/javascript", ".css": "text/css" };
+  const server = createServer(async (request, response) => {
+    const { pathname } = new URL(request.url, "http://127.0.0.1");
+    const file = join(process.env.SITE, pathname === "/" ? "index.html" : pathname);
+    const body = await readFile(file).catch(() => null);
+    response.writeHead(body ? 200 : 404, { "content-type": types[extname(file)] ?? "text/plain" });
+    response.end(body);
+  });
+
+  await once(server.listen(0, "127.0.0.1"), "listening");
+  return server;
+}
+
+// Returns the process, and a function that calls its DevTools protocol.
+function startChromium(profile) {
+  const flags = ["--headless", "--remote-debugging-pipe", `--user-data-dir=${profile}`];
+  if (process.getuid() === 0) flags.push("--no-sandbox"); // It won't start as root otherwise.
+  const chromium = spawn(process.env.CHROME_PATH ?? process.env.CHROME ?? "chromium", flags, {
+    stdio: ["ignore", "ignore", "ignore", "pipe", "pipe"],
+    timeout: 120_000,
+  });
+
+  const waiting = new Map();
+  let unread = "";
+  chromium.stdio[4].setEncoding("utf8").on("data", text => {
+    const messages = (unread + text).split("\0");
+    unread = messages.pop();
+    for (const reply of messages.map(it => JSON.parse(it))) waiting.get(reply.id)?.(reply);
+  });
+
+  chromium.on("exit", () => waiting.forEach(answer => answer({ error: "Chromium has stopped" })));
+
+  async function call(method, params, sessionId) {
+    const id = waiting.size + 1;
+    chromium.stdio[3].write(JSON.stringify({ id, method, params, sessionId }) + "\0");
+    const reply = await new Promise(answer => waiting.set(id, answer));
+    assert.equal(reply.error, undefined, `${method}: ${JSON.stringify(reply.error)}`);
+    return reply.result;
+  }
+
+  return { chromium, call };
+}
+
+// Opens the sample's sheets, and returns a function that prints them.
+async function openSheets(call, url) {
+  const { targetId } = await call("Target.createTarget", { url });
+  const { sessionId } = await call("Target.attachToTarget", { targetId, flatten: true });
+  const expression = `
+    [...document.querySelectorAll("[role=tab]")].find(tab => tab.innerText == "Sheets")?.click();
+    document.querySelector(".sheet") != null`;
+  while (!(await call("Runtime.evaluate", { expression }, sessionId)).result.value) await sleep(100);
+
+  return async ({ width, height }) => {
+    const options = { paperWidth: width, paperHeight: height, generateDocumentOutline: true };
+    const { data } = await call("Page.printToPDF", { ...options, generateTaggedPDF: true }, sessionId);
+    return Buffer.from(data, "base64").toString("latin1");
+  };
+}
+
+// The PDF's outline says which page each heading is on, and how high up, in points.
+function readPdf(pdf) {
+  const pages = [...pdf.matchAll(/(\d+) 0 obj\s*<<\/Type \/Page\s/g)].map(found => found[1]);
+  const headings = [...pdf.matchAll(/\/Title \((Sc \w+)\)\s*\/Dest \[(\d+) 0 R \/XYZ \S+ (\S+)/g)]
+    .map(([, title, page, y]) => ({ title, page: pages.indexOf(page), y: Number(y) }))
+    .sort((a, b) => a.page - b.page || b.y - a.y);
+  return { pageCount: pages.length, headings };
+}
+
+function check(paper, { pageCount, headings }) {
+  assert.deepEqual(headings.map(it => it.title), filmingOrder, `the sheets on ${paper.name} paper`);
+  for (const { title, y } of headings) {
+    const inchesDown = paper.height - y / 72;
+    assert.ok(inchesDown < 0.75, `${title} starts ${inchesDown} inches down ${paper.name} paper`);
+  }
+
+  assert.equal(headings[0].page, 0, "there's a page before the first sheet");
+  if (paper.fits) assert.equal(pageCount, filmingOrder.length, `the pages of ${paper.name} paper`);
+  else assert.ok(pageCount > filmingOrder.length, "no sheet ran on to another page");
+}
+
+const server = await serveSite();
+const profile = mkdtempSync(join(tmpdir(), "page-breaks-"));
+const { chromium, call } = startChromium(profile);
+const exited = once(chromium, "exit");
+try {
+  const print = await openSheets(call, `http://127.0.0.1:${server.address().port}/`);
+  for (const paper of papers) check(paper, readPdf(await print(paper)));
+} finally {
+  chromium.kill();
+  await exited;
+  server.close();
+  rmSync(profile, { recursive: true, force: true, maxRetries: 10 });
+}
