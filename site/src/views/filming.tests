@@ -1,4 +1,11 @@
-import test_tabs { BrowserTab, css, open_tab, wait }
+import json
+import random
+import test_tabs { BrowserTab, css, open_blank_tab, open_tab, wait }
+import ../rules/blocks { Block, Shape }
+import ../rules/book { Book }
+import ../rules/carry
+import ../rules/dressing
+import ../rules/spots { Spot }
 
 with test_tabs
 
@@ -69,6 +76,86 @@ test "following each printed list gives exactly the next look, even for altered 
   tab.click("Sheets")
   follow_the_sheets(tab, [2, 9, 1, 6, 3, 4, 8, 7, 5])
   expect lines(tab, 7, ".look").has("5 Stake gash Left thigh · Scabbed (Gash, turned 90°) Stitched")
+}
+
+// Eight scenes in a shuffled order, where a few blocks come, go and change on two spots. Each
+// alteration is to one field, so that a sheet which left that field out would be caught.
+fn busy_book(seed: Int) -> Book {
+  var rng = random.new(seed), busy = Book()
+  for at in 1..8 {
+    busy.apply(at, :insert("{at + 1}"))
+    busy.apply(at, :set_day(busy.story.scenes[at].day + rng.below(4)))
+  }
+
+  for at in 0..8 {
+    for index, shape in [Shape.horn, :armour, :gash, :bruise, :splatter, :note] {
+      id = index + 1
+      spot = [Spot.jaw, :nape][rng.below(2)]
+      worn = carry.worn_after(busy.story.scenes[..at])
+      var block = copy (worn.get(id) else {
+        busy.apply(at, :record(id, :begin(Block(shape, spot))))
+        continue
+      }).block
+
+      match rng.below(10) {
+        0 => block.design.name = [shape.label, "", "Hero", "Hero "][rng.below(4)]
+        1 => block.design.detail = ["", " ", "Foam"][rng.below(3)]
+        2 => block.design.size = 100 + 10 * rng.below(3)
+        3 => block.design.turn = 15 * rng.below(3)
+        4 => block.design.claims_spot = not block.design.claims_spot
+        5 => block.design.spot = spot
+        6 => {
+          busy.apply(at, :record(id, :end))
+          continue
+        }
+        else => {}
+      }
+
+      busy.apply(at, dressing.alteration(busy.story.scenes, at, id, block))
+    }
+  }
+
+  var ids = busy.story.ids()
+  rng.shuffle(edit ids)
+  busy.film_in(ids)
+  busy
+}
+
+// Whether a printed line says that its piece claims its spot. Blocks 1 to 4 usually do.
+fn claims(line: Str) -> Bool {
+  line.contains("claims the spot") or (line < "5" and not line.contains("shares the spot"))
+}
+
+test "a busy book's sheets can be followed, waste no work, and warn of each clash that they list" {
+  set_time_limit(120s)
+  busy = busy_book(each(1..=6))
+  tab = open_blank_tab()
+  tab.store(:local, "book", json.encode(busy))
+  tab.visit("/")
+  tab.click("Sheets")
+  expect order(tab) == busy.order.map(id => "{id}").join(",")
+  follow_the_sheets(tab, busy.order.map(id => Int(id)))
+
+  // This has the lines of the look before, without their stages.
+  var before = List<Text>()
+  for scene in busy.order {
+    expect not lines(tab, scene, ".add").any(line => before.has(unstaged(line)))
+    look = lines(tab, scene, ".look")
+    before = look.map(line => unstaged(line))
+
+    warnings = tab.texts(css("#sheet-{scene} .clash-warning"))
+    for spot in ["Jaw", "Nape"] {
+      rivals = look.filter(line => line.contains(spot) and claims(line))
+      warning = warnings.filter(it => it.starts_with(spot)).join("")
+      expect warning.bytes.count(c => c == '#') == if rivals.size > 1 { rivals.size } else { 0 }
+      expect warning == "" or rivals.all(line => warning.contains("#{line.cut(' ').0} "))
+    }
+  }
+}
+
+fn unstaged(line: Str) -> Text {
+  (start, some(rest)) = line.cut_text(" · ") else return line
+  "{start} {rest.cut(' ').1 else ""}"
 }
 
 test "typing that can't be seen on paper changes no sheet" {
