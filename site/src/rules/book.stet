@@ -111,6 +111,8 @@ pub fn Book.filmed_ids(self) -> List<SceneId> {
 }
 
 pub fn Book.sheets(self) -> List<Sheet> {
+  claim never panics
+
   // Each scene has one sheet, and they come in filming order.
   claim result.map(sheet => sheet.at) == @filming()
   claim result.map(sheet => @story.scenes[sheet.at].id) == @filmed_ids()

@@ -28,6 +28,7 @@ pub fn rivals(look: Look, id: BlockId) -> List<BlockId> {
 
 // Every piece that has a rival, by number.
 pub fn flagged(look: Look) -> List<BlockId> {
+  claim never panics
   claim every id: BlockId { result.has(id) == not rivals(look, id).is_empty() }
 
   // With nothing flagged, the crew can attach every piece.

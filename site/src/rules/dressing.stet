@@ -57,6 +57,8 @@ pub data Standing { worn: Worn, origin: Origin, began: Size, next_change: Size? 
 
 // This is none if the block isn't on in the scene.
 pub fn standing(scenes: [Scene], at: Size, id: BlockId) -> Standing? {
+  require at < scenes.size
+  claim never panics
   claim result?.worn == worn_by(scenes[..at + 1], id)
 
   // The panel's word on how far an edit will go is true.
@@ -89,6 +91,8 @@ spec fn is_shed(scenes: [Scene], id: BlockId, shed: Shed) -> Bool {
 }
 
 pub fn shed_by(scenes: [Scene], at: Size) -> List<(BlockId, Shed)> {
+  require at < scenes.size
+  claim never panics
   claim every (id, shed) in result { shed.at <= at and is_shed(scenes, id, shed) }
 
   var shed = Map<BlockId, Shed>()

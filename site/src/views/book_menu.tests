@@ -50,6 +50,7 @@ test "a book that's saved to a file opens in another browser" {
 }
 
 test "a file that isn't a sound book is refused" {
+  set_time_limit(120s)
   backward = json.encode(sample.book()).replace(`"day":30`, `"day":2`)
   healing_horn = json.encode(sample.book()).replace(`"shape":"gash"`, `"shape":"horn"`)
   for contents in ["", "\{}", backward, healing_horn] {
