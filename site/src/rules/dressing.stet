@@ -100,8 +100,6 @@ pub fn shed_by(scenes: [Scene], at: Size) -> List<(BlockId, Shed)> {
     invariant every id, it in shed { it.at <= at and is_shed(scenes, id, it) }
 
     for id, entry in scene.entries {
-      invariant every other, it in shed { it.at <= at and is_shed(scenes, other, it) }
-
       if entry is :begin(_) { _ = shed.swap_remove(id) }
       if entry is :end and worn_after(scenes[..position]).get(id) is some(worn) {
         shed[id] = Shed { block: worn.block, at: position }
@@ -129,6 +127,4 @@ pub proof fn restoration_puts_it_back(story: Story, at: Size, id: BlockId, shed:
   claim worn_by(now[..at + 1], id)?.block == shed.block
   claim worn_by(now[..at + 1], id)?.since
     == if shed.at == at { worn_by(was[..at], id)?.since } else { was[at].day }
-
-  carry.goes_by_own_entries(now[..at], was[..at], id)
 }
