@@ -5,7 +5,7 @@ Films are shot out of sequence, and an effects crew has to know how its creature
 It's written in Stet, whose pages are experimental, and it has been tried only in Chromium. There's no server.
 
     stet run --watch    # serves it at http://127.0.0.1:8080, with Node 22.15 or later
-    stet test           # runs the tests, many of them in Chromium
+    stet test           # runs the tests, many of them in Chromium; --scripts adds the page breaks
     stet prove          # proves the claims
     stet release        # writes the site to site/dist
 
@@ -25,16 +25,36 @@ A scene stores only what happens in it. Looks and change lists are always worked
 
 | Rule | What's proved | Where |
 |-|-|-|
+| Sheets come in filming order. | Given an order that lists each scene once, the sheets come in exactly that order. Editing the story keeps it, and a new scene is filmed last. | book.stet |
 | Changing the filming order never changes a scene's appearance. | Whatever the order, each scene has exactly one sheet, with the look that the story gives it. | book.stet |
-| Applying a change list to one setup gives exactly the next. | Every sheet's list gives exactly its look, and the first starts from the bare creature. Each step finds the piece that it describes, and none touches a piece that's already right. | changes.stet, book.stet |
-| An edit affects only its own and later story scenes. | Every edit leaves the earlier scenes and their looks as they were. A scene that's moved counts from the earlier of its two places. | story.stet |
+| Applying a change list to one setup gives exactly the next. | Every sheet's list gives exactly its look, and the first starts from the bare creature. Each step finds the piece that it describes, and none touches a piece that's already right. A piece that differs only in its stage stays on and is repainted. | changes.stet, book.stet |
+| An edit affects only its own and later story scenes. | Every edit leaves the earlier scenes and their looks as they were, and changes only what it's about. A scene that's moved counts from the earlier of its two places. Editing one block never changes how another looks. | story.stet, book.stet |
 | Pieces that claim the same attachment spot are flagged. | A piece is flagged exactly when it and another in that scene both claim one spot. | clashes.stet |
-| Blocks carry forward. | A block never shows before it begins, stays on while it's left alone (though a wound may heal out of sight), and stays off once it's taken off, until it's put back. | carry.stet |
-| Healing advances by story day. | Each stage lasts its number of days, counted from the day that the block began. Story days never run backward, and neither does healing with the same timings. | healing.stet, carry.stet, story.stet |
+| Blocks carry forward. | A block never shows before it begins, stays on while it's left alone (though a wound may heal out of sight), and stays off once it's taken off, until it's put back. An alteration lasts until the block's next change, and a block that's put back is as it was. | carry.stet, dressing.stet |
+| Healing advances by story day. | Each stage lasts its number of days, counted from the day that the block began. Altering a block or keeping it on doesn't change that day, and putting it back in a later scene starts it again. Story days never run backward, and neither does healing with the same timings. | healing.stet, carry.stet, dressing.stet, story.stet |
+| A fair edit is never refused. | An edit is refused only for a scene that isn't there, a day before the previous scene's, deleting the only scene, or a million scenes. A new block gets a number that's not in use, if any is left. Neither editing nor working out the sheets panics. | story.stet, ids.stet, book.stet |
+| A saved book reads back. | A book is read only if its wounds and mud have a healing and its other blocks have none. Every such book reads back as it was written. | book.stet |
+| A sheet shows what differs. | In such a book, a change of stage names two different stages. Two pieces that differ have a different name, spot, stage, detail or list of particulars, such as size and turn. | book.stet, wording.stet |
 
-**These are only tested:** that the sheets follow the order that was dragged; which edit each control makes, and what the edits to scenes do beyond the rule above; all that's drawn, worded and printed; and undo, saving and files. One page test reads the sheets' words, follows each list as a crew would, and compares the result with the next sheet.
+**The page can't go around these.** It's proved, in app.stet and workshop.stet, that the page saves a book only in these ways:
 
-Page breaks were checked only by hand: the sample prints on nine pages of A4 or Letter. A sheet with a great many pieces runs on to another page.
+- by an edit that leaves the earlier scenes as they were;
+- by a new filming order, or a new name for the film or the creature, which leave the story alone;
+- by opening another book, after a yes;
+- by undo or redo.
+
+Those proofs rest on Stet's model of a page, which is experimental. All of the proofs suppose that memory doesn't run out, and that Stet's libraries do what they say.
+
+**This is checked at run time,** before each edit is saved: that no block has gained or lost a healing against its shape.
+
+**These are only tested:**
+
+- Which edit each control makes, and in which scene, and turning a drag into a filming order.
+- Tidying names and details, the words for each particular, and the stages' names and usual lengths.
+- That every block which has come off is offered to be put back.
+- All that's drawn and printed. Page tests read the sheets' words, for the sample and for generated books, follow each list as a crew would, and compare the result with the next sheet.
+- That each sheet starts a new page. test/page_breaks.mjs prints the sample to PDF on four sizes of paper, and gets nine pages of A4 or Letter. A sheet with a great many pieces runs on to another page.
+- Undo, the browser's storage, and files.
 
 ## Where the brief was silent
 
@@ -45,11 +65,14 @@ Page breaks were checked only by hand: the sample prints on nine pages of A4 or 
 - A scene's day can't be before the previous scene's, so a flashback goes where it happens in the creature's life. A later day takes along any scenes that it passes, and a moved scene takes the nearest day that fits.
 - What happens in a scene moves with it, and is deleted with it. Taking off or altering a block has no effect in a scene that has been moved to before the block begins.
 - A piece that differs between two setups in anything but its stage is listed to remove and add again.
+- Names and details are tidied before they're compared or printed: extra spaces, blank lines and invisible characters are dropped, and a macron counts the same however it was typed. Letters that only look alike, such as a Latin and a Greek O, still differ.
+- A saved book is refused if its days run backward, two scenes share an id, a number is out of range, or a block's healing doesn't go with its shape. Other things that no control makes, such as a size between the slider's steps or stray ids in the filming order, are read, since the rules above hold for them too.
+- A new block takes the number after the highest. Once that's 1,000,000, it takes the lowest that's free.
 - A new scene is filmed last. The sheets know nothing of shooting days, so a morning that starts from a clean suit goes by "The finished look".
 
 ## The code
 
-site/src/rules has no vars or views. workshop.stet holds the open book and its undo, hand.stet what's being placed, and site/src/views the screens, with their styles and page tests.
+site/src/rules has no vars or views. workshop.stet holds the open book and its undo, and is the only file that saves it. hand.stet holds what's being placed, and site/src/views the screens, with their styles and page tests.
 
 It uses Stet's look, icons, sortable lists and dragging, data table, undo, tabs, menus, dialogs, toasts, tooltips, shortcuts and uploads. Three parts were left out:
 
