@@ -43,7 +43,7 @@ A scene stores only what happens in it. Looks and change lists are always worked
 - by opening another book, after a yes;
 - by undo or redo.
 
-Those proofs rest on Stet's model of a page, which is experimental. All of the proofs suppose that memory doesn't run out, and that Stet's libraries do what they say.
+Those proofs stop at the book that's handed to `workshop.save`, and that it's then stored is only tested. They rest on Stet's model of a page, which is experimental. All of the proofs suppose that memory doesn't run out, and that Stet's libraries do what they say.
 
 **This is checked at run time,** before each edit is saved: that no block has gained or lost a healing against its shape.
 
