@@ -76,6 +76,28 @@ test "the stages show their story days, and can be lengthened" {
   expect rows(tab, 11, ["33", "38"]) == ["Dog claws Left chest · Scabbed", ""]
 }
 
+test "a scar doesn't scab again in a scene that only gave it a note for the crew" {
+  tab = inspect("33", "#5 Stake gash")
+  tab.type("For the crew", "Stitched")
+  tab.click("Go to Sc 8")
+  tab.type("Days Scabbed", "1")
+  tab.press("enter")
+  expect rows(tab, 5, ["21A", "26", "33"]) == [
+    "Stake gash Left thigh · Scabbed",
+    "Stake gash Left thigh · Scar",
+    "Stake gash Left thigh · Scar Altered",
+  ]
+}
+
+test "a bruise that has faded doesn't come back in a scene that only renamed it" {
+  tab = inspect("33", "#9 Rifle-butt bruise")
+  tab.type("Block name", "Old bruise")
+  tab.click("Go to Sc 12")
+  for stage in ["Purple", "Yellowing"] { tab.type("Days {stage}", "1") }
+  tab.press("enter")
+  expect rows(tab, 9, ["21A", "26", "33"]) == ["Rifle-butt bruise Right ribs · Yellowing", "", ""]
+}
+
 test "days that are typed and left go to the block they were typed for" {
   tab = inspect("17", "#11 Dog claws")
   tab.type("Days Fresh", "9")
