@@ -236,3 +236,24 @@ pub proof fn spares_other_blocks(
     other,
   )
 }
+
+// However it's altered or retimed, a wound never gets fresher, and one that has healed away doesn't
+// come back, until it begins again.
+pub proof fn healing_only_advances(story: Story, from: Size, to: Size, id: BlockId) {
+  spec scenes = story.scenes
+
+  require from <= to < scenes.size
+  require every at in from + 1..=to {
+    match scenes[at].entries.get(id) {
+      some(:begin(_)) => false
+      some(:revise(block)) => block.healing is not none  // It's still a wound, or mud.
+      else => true
+    }
+  }
+
+  claim if looks(scenes) returns all and all[to].get(id) is some(later) {
+    all[from].get(id) is some(earlier) and Int(earlier.stage) <= Int(later.stage)
+  }
+
+  if to > from { healing_only_advances(story, from, to - 1, id) }
+}
