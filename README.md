@@ -31,7 +31,7 @@ A scene stores only what happens in it. Looks and change lists are always worked
 | An edit affects only its own and later story scenes. | Every edit leaves the earlier scenes and their looks as they were, and changes only what it's about. A scene that's moved counts from the earlier of its two places. Editing one block never changes how another looks. | story.stet, book.stet |
 | Pieces that claim the same attachment spot are flagged. | A piece is flagged exactly when it and another in that scene both claim one spot. | clashes.stet |
 | Blocks carry forward. | A block never shows before it begins, stays on while it's left alone (though a wound may heal out of sight), and stays off once it's taken off, until it's put back. An alteration lasts until the block's next change, and a block that's put back is as it was. | carry.stet, dressing.stet |
-| Healing advances by story day. | Each stage lasts its number of days, counted from the day that the block began. Altering a block or keeping it on doesn't change that day, and putting it back in a later scene starts it again. Story days never run backward, and neither does healing with the same timings. | healing.stet, carry.stet, dressing.stet, story.stet |
+| Healing advances by story day. | While a block keeps the timings that it began with, each stage lasts its number of days, counted from the day that it began. Altering a block or keeping it on doesn't change that day, and putting it back in a later scene starts it again. Story days never run backward. However a wound is altered or retimed, it never gets fresher, or comes back once it has faded, until it's started again. | healing.stet, carry.stet, dressing.stet, story.stet |
 | A fair edit is never refused. | An edit is refused only for a scene that isn't there, a day before the previous scene's, deleting the only scene, or a million scenes. A new block gets a number that's not in use, if any is left. Neither editing nor working out the sheets panics. | story.stet, ids.stet, book.stet |
 | A saved book reads back. | A book is read only if its wounds and mud have a healing and its other blocks have none. Every such book reads back as it was written. | book.stet |
 | A sheet shows what differs. | In such a book, a change of stage names two different stages. Two pieces that differ have a different name, spot, stage, detail or list of particulars, such as size and turn. | book.stet, wording.stet |
@@ -61,6 +61,7 @@ Those proofs stop at the book that's handed to `workshop.save`, and that it's th
 - A book has one creature, with one outline and 51 named spots. Left and right are the creature's own.
 - Prosthetics, costume pieces and wounds claim their spot, and mud and notes don't. Any block can say otherwise, as for a bandage that's meant to cover a wound. A clash is flagged, and never refused.
 - Editing a carried block makes a new version of it from that scene on, and its healing keeps counting. An edit in an earlier scene then reaches only as far as that version. The panel says how far each edit will go.
+- New timings count from the day that the block began too. If they would take it back a stage, it stays at the stage that it had in the scene before until they catch up, and the panel says so. One that has faded stays gone. "Fresh again here" reopens a wound.
 - Wounds and mud have four stages. Mud dries, but stays until it's taken off. A bruise fades away, unless it's set to leave a mark. A block that's put back in a later scene starts fresh.
 - A scene's day can't be before the previous scene's, so a flashback goes where it happens in the creature's life. A later day takes along any scenes that it passes, and a moved scene takes the nearest day that fits.
 - What happens in a scene moves with it, and is deleted with it. Taking off or altering a block has no effect in a scene that has been moved to before the block begins.

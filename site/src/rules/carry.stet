@@ -21,16 +21,22 @@ pub spec fn worn_by(scenes: [Scene], id: BlockId) -> Worn? {
   worn_in(try scenes.last(), id, worn_by(scenes[..scenes.size - 1], id))
 }
 
-// How a block looks on a story day, if it's on and hasn't healed away.
-spec fn seen_on(day: Day, worn: Worn?) -> Piece? {
+// How a block looks in a scene, if it's on and hasn't healed away. `reached` is its stage in the
+// scene before, if it showed there. An alteration may bring longer timings, which can't undo that.
+spec fn seen_after(reached: Stage?, scene: Scene, id: BlockId, worn: Worn?) -> Piece? {
   Worn { block, since } = try worn
   healing = block.healing else return Piece { design: block.design, stage: :first }
-  Piece { design: block.design, stage: try healing.stage_at(day - since) }
+  due = try healing.stage_at(scene.day - since)
+  Piece {
+    design: block.design,
+    stage: if scene.begins(id) { due } else { due.at_least(try reached) },
+  }
 }
 
 // How one block looks in the last of these scenes.
 pub spec fn seen_in(scenes: [Scene], id: BlockId) -> Piece? {
-  seen_on((try scenes.last()).day, worn_by(scenes, id))
+  scene = try scenes.last()
+  seen_after(seen_in(scenes[..scenes.size - 1], id)?.stage, scene, id, worn_by(scenes, id))
 }
 
 // Tidying changes only a design's name and detail.
@@ -64,7 +70,8 @@ pub fn looks(scenes: [Scene]) -> List<Look> {
 
     advance(edit worn, scene)
     retidy(edit designs, scene)
-    found.push(look_on(scene.day, worn, designs))
+    before = found.last() else Look()
+    found.push(look_after(before, scene, worn, designs))
   }
 
   found
@@ -111,21 +118,30 @@ spec fn are_tidied(designs: Map<BlockId, Design>, worn: Map<BlockId, Worn>) -> B
   }
 }
 
-fn look_on(day: Day, worn: Map<BlockId, Worn>, designs: Map<BlockId, Design>) -> Look {
+fn look_after(
+  before: Look,
+  scene: Scene,
+  worn: Map<BlockId, Worn>,
+  designs: Map<BlockId, Design>,
+) -> Look {
   proved require are_tidied(designs, worn)
-  claim every id: BlockId { shows(result, id, seen_on(day, worn.get(id))) }
+  claim every id: BlockId {
+    shows(result, id, seen_after(before.get(id)?.stage, scene, id, worn.get(id)))
+  }
 
   var look = Map<BlockId, Piece>()
   for id, it in worn {
     design = designs.get(id) else panic("each worn block has a design")
-    if it.stage_on(day) is some(stage) { look[id] = Piece { design, stage } }
+    reached: Stage? = if scene.begins(id) { :first } else { before.get(id)?.stage }
+    if it.stage_on(scene.day, reached) is some(stage) { look[id] = Piece { design, stage } }
   }
 
   look
 }
 
-fn Worn.stage_on(self, day: Day) -> Stage? {
-  if @block.healing is some(healing) { healing.stage_at(day - @since) } else { :first }
+fn Worn.stage_on(self, day: Day, reached: Stage?) -> Stage? {
+  healing = @block.healing else return :first
+  (try healing.stage_at(day - @since)).at_least(try reached)
 }
 
 // Nothing shows before it has begun.

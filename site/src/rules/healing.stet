@@ -35,6 +35,10 @@ pub fn Healing.begins(self, stage: Stage) -> Int {
   }
 }
 
+pub fn Stage.at_least(self, other: Stage) -> Stage {
+  if Int(self) < Int(other) { other } else { self }
+}
+
 // A wound never gets fresher as days pass, and one that has gone doesn't come back.
 pub proof fn never_runs_backward(healing: Healing, age: Int, later_age: Int) {
   require age <= later_age

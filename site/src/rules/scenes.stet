@@ -34,6 +34,8 @@ pub fn Entry.is_sound(self) -> Bool {
 
 pub fn Scene.is_sound(self) -> Bool { @entries.all((_, entry) => entry.is_sound()) }
 
+pub fn Scene.begins(self, id: BlockId) -> Bool { @entries.get(id) is some(:begin(_)) }
+
 pub fn Scene.label(self) -> Text {
   if @number.is_blank() { "Sc ?" } else { "Sc {@number.trim()}" }
 }

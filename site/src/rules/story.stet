@@ -1,7 +1,8 @@
 // The scenes in story order, and every way to edit them.
 import json { Json }
 import ./blocks { BlockId }
-import ./carry { goes_by_own_entries, looks, seen_in }
+import ./carry { goes_by_own_entries, looks, seen_in, worn_by }
+import ./healing { Healing }
 import ./ids { Id }
 import ./scenes { Day, Entry, Scene, SceneId }
 
@@ -256,4 +257,26 @@ pub proof fn healing_only_advances(story: Story, from: Size, to: Size, id: Block
   }
 
   if to > from { healing_only_advances(story, from, to - 1, id) }
+}
+
+// While a wound keeps the timings that it began with, they alone give its stage.
+pub proof fn heals_on_time(story: Story, start: Size, to: Size, id: BlockId, healing: Healing) {
+  spec scenes = story.scenes
+
+  require start <= to < scenes.size
+  require scenes[start].entries.get(id) is some(:begin(block)) and block.healing == healing
+  require every at in start + 1..=to {
+    match scenes[at].entries.get(id) {
+      some(:revise(block)) => block.healing == healing
+      some(_) => false
+      none => true
+    }
+  }
+
+  claim worn_by(scenes[..to + 1], id) is some(worn)
+    and worn.block.healing == healing
+    and worn.since == scenes[start].day
+  claim seen_in(scenes[..to + 1], id)?.stage == healing.stage_at(scenes[to].day - scenes[start].day)
+
+  if to > start { heals_on_time(story, start, to - 1, id, healing) }
 }

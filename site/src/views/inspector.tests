@@ -98,6 +98,16 @@ test "a bruise that has faded doesn't come back in a scene that only renamed it"
   expect rows(tab, 9, ["21A", "26", "33"]) == ["Rifle-butt bruise Right ribs · Yellowing", "", ""]
 }
 
+test "longer timings can't undo healing, and the panel says why" {
+  tab = inspect("44", "#5 Stake gash")
+  expect tab.count(css(".ahead")) == 0
+  tab.type("Days Fresh", "40")
+  tab.press("enter")
+  expect tab.texts(css(".stages [aria-current] b")) == ["Scar"]
+  expect tab.has_text(css(".ahead"), "healing never goes back")
+  expect rows(tab, 5, ["44"]) == ["Stake gash Left thigh · Scar Altered"]
+}
+
 test "days that are typed and left go to the block they were typed for" {
   tab = inspect("17", "#11 Dog claws")
   tab.type("Days Fresh", "9")

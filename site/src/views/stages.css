@@ -7,3 +7,4 @@ b { font-weight: 600 }
 small, .days, label { color: var(--muted-foreground); font-size: .88em }
 .days { display: grid; grid-template-columns: 3.8rem 2rem; gap: .4rem; align-items: center }
 .days input { min-width: 0; color: var(--foreground) }
+.ahead { margin: 0; color: var(--muted-foreground); font-size: .92em }

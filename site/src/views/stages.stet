@@ -7,7 +7,8 @@ import ../workshop
 import ./art { Swatch }
 
 pub view Stages(id: BlockId, shape: Shape, course: Course, healing: Healing, since: Day) {
-  live now = healing.stage_at(workshop.scene.day - since) else Stage.last
+  live shown = workshop.look.get(id)?.stage
+  live now = @shown else Stage.last
 
   fn change(make_change: fn(edit Healing)) {
     hand.alter(id, block => if edit block.healing is some(it) { make_change(edit it) })
@@ -42,6 +43,11 @@ pub view Stages(id: BlockId, shape: Shape, course: Course, healing: Healing, sin
       </li>
     }
   </ol>
+  if @shown != healing.stage_at(workshop.scene.day - since) {
+    <p class="ahead" role="status">
+      "It’s already further on than these days say, and healing never goes back. To slow it, edit it in an earlier scene."
+    </p>
+  }
 }
 
 view Days(name: Str, days: StageDays, on.set: StageDays) {
