@@ -27,6 +27,7 @@ export function startChromium(profile) {
   const chromium = spawn(process.env.CHROME_PATH ?? process.env.CHROME ?? "chromium", flags, {
     stdio: ["ignore", "ignore", "ignore", "pipe", "pipe"],
     timeout: 120_000,
+    detached: true, // It leads a process group, so that its helpers can be killed with it.
   });
 
   const waiting = new Map();
