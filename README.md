@@ -5,7 +5,7 @@ Films are shot out of sequence, and an effects crew has to know how its creature
 It's written in Stet, whose pages are experimental, and it has been tried only in Chromium. There's no server.
 
     stet run --watch    # serves it at http://127.0.0.1:8080, with Node 22.15 or later
-    stet test           # runs the tests, many of them in Chromium; --scripts adds the page breaks
+    stet test           # runs the tests, many of them in Chromium; --scripts adds test/
     stet prove          # proves the claims
     stet release        # writes the site to site/dist
 
@@ -17,7 +17,7 @@ It opens on a sample film, which has one clash left in it to find.
 - **Chart.** See every block against every scene, in either order.
 - **Sheets.** Drag the scenes into filming order, and print. Each sheet starts a new page.
 
-The book is kept in the browser, and the ⋯ menu saves it to a file or opens one. Undo goes back 200 steps, until the page is reloaded or another tab changes the book.
+The book is kept in the browser, where it outlasts a crash, and the ⋯ menu saves it to a file or opens one. Undo goes back 200 steps, until the page is reloaded or another tab changes the book.
 
 ## The rules, and what's proved
 
@@ -54,7 +54,7 @@ Those proofs stop at the book that's handed to `workshop.save`, and that it's th
 - That every block which has come off is offered to be put back.
 - All that's drawn and printed. Page tests read the sheets' words, for the sample and for generated books, follow each list as a crew would, and compare the result with the next sheet.
 - That each sheet starts a new page. test/page_breaks.mjs prints the sample to PDF on four sizes of paper, and gets nine pages of A4 or Letter. A sheet with a great many pieces runs on to another page.
-- Undo, the browser's storage, and files.
+- Undo, the browser's storage, and files. test/crash.mjs kills Chromium after an edit, and finds the edit at the next visit.
 
 ## Where the brief was silent
 

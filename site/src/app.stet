@@ -34,7 +34,7 @@ view Page() {
     <main>
       if workshop.is_unreadable {
         <p class="alert warning" role="alert">
-          "The book that was saved in this browser couldn’t be read, so this is the sample."
+          "The book that was saved in this browser couldn’t be read, so this one stands in for it."
         </p>
       }
       <tabs.Panel id="screens">

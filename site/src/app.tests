@@ -40,12 +40,31 @@ test "two tabs share the book, and neither can undo the other's work" {
 test "a saved book that can't be read is reported, and isn't thrown away" {
   healing_horn = json.encode(sample.book()).replace(`"shape":"gash"`, `"shape":"horn"`)
   saved: Str = each("damaged", healing_horn)
+  tab = open_tab("/")
+  tab.store(:unsent, "book", saved)
+  tab.reload()
+  expect tab.has_text(css(".alert"), "couldn’t be read")
+  tab.type("Film", "Beowulf")
+  expect tab.stored(:unsent, "book.unread") == saved
+}
+
+test "a book that an earlier version of the page saved is opened, and can be worked on" {
   tab = open_blank_tab()
-  tab.store(:local, "book", saved)
+  tab.store(:local, "book", json.encode(sample.book()).replace("Mossback", "Grendel"))
+  tab.visit("/")
+  expect tab.value("Creature") == "Grendel" and tab.value("Scene") == "3"
+  tab.type("Film", "Beowulf")
+  tab.reload()
+  expect tab.value("Creature") == "Grendel" and tab.value("Film") == "Beowulf"
+}
+
+test "an earlier version's book that can't be read is reported, and is left where it is" {
+  tab = open_blank_tab()
+  tab.store(:local, "book", "damaged")
   tab.visit("/")
   expect tab.has_text(css(".alert"), "couldn’t be read")
   tab.type("Film", "Beowulf")
-  expect tab.stored(:local, "book.unread") == saved
+  expect tab.count(css(".alert")) == 0 and tab.stored(:local, "book") == "damaged"
 }
 
 test "a first visit opens on a dressed scene, and a saved book on its first" {

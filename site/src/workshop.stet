@@ -11,13 +11,21 @@ import ./rules/story { Edit, keeps_earlier }
 // Undo goes back to the scene where a change was made, so that it can be seen to go.
 data Version { book: Book, scene_id: SceneId }
 
-// Undoing after another tab has saved would throw away that tab's work.
-live store =
-  storage.slot("book", sample.book(), from_text: read, on.outside_change: forget_history())
+// Earlier versions of the page kept the book here. It's only read, and stands in until a save.
+live old_store = storage.slot("book", sample.book(), from_text: read)
+
+// Only :unsent outlasts a crash. Undoing after another tab has saved would throw away its work.
+live store = storage.slot(
+  "book",
+  @old_store.value,
+  from_text: read,
+  area: :unsent,
+  on.outside_change: forget_history(),
+)
 
 var history = undo.History<Version>.new(max_steps: 200)
 
-var scene_id: SceneId = if @store.found is some(saved) {
+var scene_id: SceneId = if (@store.found else @old_store.found) is some(saved) {
   saved.story.scenes[0].id
 } else {
   sample.showpiece
@@ -27,7 +35,7 @@ var scene_id: SceneId = if @store.found is some(saved) {
 var is_in_burst = false
 
 pub live book = @store.value
-pub live is_unreadable = @store.is_unreadable
+pub live is_unreadable = @store.is_unreadable or (@store.found is none and @old_store.is_unreadable)
 pub live can_undo = @history.can_undo()
 pub live can_redo = @history.can_redo()
 pub live scenes = @book.story.scenes

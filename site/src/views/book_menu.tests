@@ -45,7 +45,8 @@ test "a book that's saved to a file opens in another browser" {
   other = open_tab("/", browser: "trailer")
   open_file(other, saved.body)
   other.click("Replace")
-  expect other.stored(:local, "book") == tab.stored(:local, "book")
+  expect other.stored(:unsent, "book") == saved.text()
+  expect tab.stored(:unsent, "book") == saved.text()
   expect other.value("Creature") == "Grendel"
 }
 

@@ -1,6 +1,6 @@
 import json
 import random
-import test_tabs { BrowserTab, css, open_blank_tab, open_tab, wait }
+import test_tabs { BrowserTab, css, open_tab, wait }
 import ../rules/blocks { Block, Shape }
 import ../rules/book { Book }
 import ../rules/carry
@@ -129,9 +129,9 @@ fn claims(line: Str) -> Bool {
 test "a busy book's sheets can be followed, waste no work, and warn of each clash that they list" {
   set_time_limit(120s)
   busy = busy_book(each(1..=6))
-  tab = open_blank_tab()
-  tab.store(:local, "book", json.encode(busy))
-  tab.visit("/")
+  tab = open_tab("/")
+  tab.store(:unsent, "book", json.encode(busy))
+  tab.reload()
   tab.click("Sheets")
   expect order(tab) == busy.order.map(id => "{id}").join(",")
   follow_the_sheets(tab, busy.order.map(id => Int(id)))
