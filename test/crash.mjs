@@ -2,7 +2,6 @@
 // Kills Chromium a moment after an edit, as a crash would, and checks that the edit is still there.
 // A page test can't, since its browser always closes in good order.
 import assert from "node:assert/strict";
-import { once } from "node:events";
 import { mkdtempSync, rmSync } from "node:fs";
 import { tmpdir } from "node:os";
 import { join } from "node:path";
@@ -11,10 +10,9 @@ import { serveSite, startChromium } from "./lib/chromium.mjs";
 
 const field = `document.querySelector("[aria-label=Film]")`;
 
-// Opens the page, runs `steps` on its Film field, and then kills the browser and all its helpers.
+// Opens the page, runs `steps` on its Film field, and then kills the browser.
 async function visit(url, profile, steps) {
-  const { chromium, call } = startChromium(profile);
-  const exited = once(chromium, "exit");
+  const { call, kill } = startChromium(profile);
   try {
     const { targetId } = await call("Target.createTarget", { url });
     const { sessionId } = await call("Target.attachToTarget", { targetId, flatten: true });
@@ -28,8 +26,7 @@ async function visit(url, profile, steps) {
     while ((await read()) === undefined) await sleep(100);
     await steps({ read, type });
   } finally {
-    process.kill(-chromium.pid, "SIGKILL");
-    await exited;
+    await kill();
   }
 }
 

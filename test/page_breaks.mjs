@@ -2,7 +2,6 @@
 // Prints the built site to PDF in Chromium, and checks that each sheet starts a new page. A page test
 // can't, since it sees the print styles but no pages.
 import assert from "node:assert/strict";
-import { once } from "node:events";
 import { mkdtempSync, rmSync } from "node:fs";
 import { tmpdir } from "node:os";
 import { join } from "node:path";
@@ -58,14 +57,12 @@ function check(paper, { pageCount, headings }) {
 
 const server = await serveSite();
 const profile = mkdtempSync(join(tmpdir(), "page-breaks-"));
-const { chromium, call } = startChromium(profile);
-const exited = once(chromium, "exit");
+const { call, kill } = startChromium(profile);
 try {
   const print = await openSheets(call, `http://127.0.0.1:${server.address().port}/`);
   for (const paper of papers) check(paper, readPdf(await print(paper)));
 } finally {
-  chromium.kill();
-  await exited;
+  await kill();
   server.close();
   rmSync(profile, { recursive: true, force: true, maxRetries: 10 });
 }

@@ -20,7 +20,7 @@ export async function serveSite() {
   return server;
 }
 
-// Returns the process, and a function that calls its DevTools protocol.
+// Returns a function that calls its DevTools protocol, and one that kills it.
 export function startChromium(profile) {
   const flags = ["--headless", "--remote-debugging-pipe", `--user-data-dir=${profile}`];
   if (process.getuid() === 0) flags.push("--no-sandbox"); // It won't start as root otherwise.
@@ -48,5 +48,12 @@ export function startChromium(profile) {
     return reply.result;
   }
 
-  return { chromium, call };
+  // Its helpers go too, or they would still be writing to the profile.
+  const exited = once(chromium, "exit");
+  async function kill() {
+    if (chromium.exitCode === null && chromium.signalCode === null) process.kill(-chromium.pid, "SIGKILL");
+    await exited;
+  }
+
+  return { call, kill };
 }
