@@ -1,4 +1,4 @@
-import test_tabs { BrowserTab, css, open_tab }
+import test_tabs { BrowserTab, css, open_tab, wait }
 
 with test_tabs
 
@@ -82,6 +82,14 @@ test "a drag that's canceled, ends off the creature or ends where it began chang
   }
 
   expect tab.is_disabled("Undo") and tab.count(css(".spot")) == 0
+}
+
+test "a slow tap on a piece's number selects it, and doesn't move it to the spot beside that" {
+  tab = open_tab("/")
+  tab.finger_down(css("[data-side=front]"), 172.0, 364.0)
+  wait(1s)
+  tab.finger_up()
+  expect tab.value("Block name") == "Stake gash" and tab.value("Spot") == "left_thigh"
 }
 
 test "a block that's undone while it's being dragged stays gone" {
