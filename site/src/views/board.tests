@@ -1,4 +1,9 @@
+import json
+import random
 import test_tabs { BrowserTab, css, open_tab, wait }
+import ../rules/blocks { Block }
+import ../rules/book { Book }
+import ../rules/carry
 
 with test_tabs
 
@@ -90,6 +95,36 @@ test "a slow tap on a piece's number selects it, and doesn't move it to the spot
   wait(1s)
   tab.finger_up()
   expect tab.value("Block name") == "Stake gash" and tab.value("Spot") == "left_thigh"
+}
+
+// One scene, with a piece on every spot that's large enough to reach over its neighbours.
+fn covered_book() -> Book {
+  var covered = Book()
+  for at, spot in Spot.all {
+    var block = Block(:burn, spot)
+    (block.design.size, block.design.claims_spot) = (200, false)
+    covered.apply(0, :record(at + 1, :begin(block)))
+  }
+
+  covered
+}
+
+test "a press that slips a little selects a piece and moves none, wherever it lands" {
+  set_time_limit(120s)
+  (side, covered) = (each(Side.all), covered_book())
+  tab = open_tab("/")
+  tab.store(:unsent, "book", json.encode(covered))
+  var rng = random.new(1)
+  for tag in layout.tags(carry.looks(covered.story.scenes)[0], side) {
+    (x, y, reach) = if rng.below(2) == 0 { (tag.x, tag.y, 8) } else { (tag.spot.x, tag.spot.y, 20) }
+    (across, down) = (F64(x - reach + rng.below(2 * reach)), F64(y - reach + rng.below(2 * reach)))
+    point(tab, side.name, across, down)
+    tab.pointer_down()
+    point(tab, side.name, across + [-8.0, 8.0][rng.below(2)], down + [-8.0, 8.0][rng.below(2)])
+    tab.pointer_up()
+    expect tab.value("Block name") == "Burn" and tab.is_disabled("Undo")
+    tab.press("escape")
+  }
 }
 
 test "a block that's undone while it's being dragged stays gone" {
