@@ -11,6 +11,9 @@ import ./workshop
 
 pub type Held = new(Shape) | placed(BlockId)
 
+// A piece stays on its spot until the pointer is this many pixels from where it was pressed.
+const slip = 12.0
+
 // A shape that has been pressed in the tray, and is waiting for a spot to be pressed.
 pub var armed: Shape? = none
 pub var selected: BlockId? = none
@@ -18,6 +21,8 @@ pub var dragged: Held? = none
 
 // The spot that what's being dragged would land on.
 pub var target: Spot? = none
+
+var pressed_at = dragging.Point { x: 0.0, y: 0.0 }
 
 live drag =
   dragging.drag<Held>(on.lift: lift(value), on.follow: aim(), on.drop: drop(), on.cancel: let_go())
@@ -34,7 +39,9 @@ pub fn toggle(shape: Shape) {
   @selected = none
 }
 
-pub fn grab(held: Held, handle: EventHandle) { @drag.begin(held, handle) }
+pub fn grab(held: Held, press: PointerEvent) {
+  if @drag.begin(held, press.handle) { @pressed_at = dragging.Point { x: press.client_x, y: press.client_y } }
+}
 
 pub fn put_down() {
   @drag.stop()
@@ -67,7 +74,13 @@ fn lift(held: Held) {
 }
 
 fn aim() {
-  @target = Side.all.filter_map(side => spot_under_pointer(side)).first()
+  // A slow tap lifts a piece too, and may be on its number or its edge, nearer to another spot.
+  has_traveled = (@pointer.x - @pressed_at.x).hypot(@pointer.y - @pressed_at.y) >= slip
+  @target = if @dragged is some(:placed(id)) and not has_traveled {
+    workshop.look.get(id)?.design.spot
+  } else {
+    Side.all.filter_map(side => spot_under_pointer(side)).first()
+  }
 }
 
 fn spot_under_pointer(side: Side) -> Spot? {

@@ -89,6 +89,16 @@ test "a drag that's canceled, ends off the creature or ends where it began chang
   expect tab.is_disabled("Undo") and tab.count(css(".spot")) == 0
 }
 
+test "a piece can be dragged to the very next spot, on the smallest outline" {
+  tab = open_tab("/")
+  tab.resize(1280, 640)
+  point(tab, "front", 27.0, 51.0)
+  tab.pointer_down()
+  point(tab, "front", 0.0, 54.0)
+  tab.pointer_up()
+  expect place_of(tab, 10) == "front 0 54"
+}
+
 test "a slow tap on a piece's number selects it, and doesn't move it to the spot beside that" {
   tab = open_tab("/")
   tab.finger_down(css("[data-side=front]"), 172.0, 364.0)

@@ -12,7 +12,7 @@ pub view Figure(
   side: Side,
   selected: BlockId? = none,
   on.pick: BlockId,
-  on.grab: (BlockId, EventHandle),
+  on.grab: (BlockId, PointerEvent),
 ) {
   live flagged = clashes.flagged(look)
 
@@ -39,7 +39,7 @@ pub view Figure(
           role="presentation"
           data-block={id}
           on.click={on.pick(id)}
-          on.pointerdown={on.grab((id, event.handle))}
+          on.pointerdown={on.grab((id, event))}
         >
           <Placed piece={piece}/>
         </g>
@@ -55,7 +55,7 @@ pub view Figure(
         data-block={tag.id}
         class.chosen={selected == tag.id}
         on.click={on.pick(tag.id)}
-        on.pointerdown={on.grab((tag.id, event.handle))}
+        on.pointerdown={on.grab((tag.id, event))}
       >
         <Callout tag={tag}/>
       </g>

@@ -26,7 +26,7 @@ view Tile(shape: Shape) {
     class="plain tile"
     aria-label="Add {shape.label}"
     aria-pressed={hand.armed == shape}
-    on.pointerdown={hand.grab(:new(shape), event.handle)}
+    on.pointerdown={hand.grab(:new(shape), event)}
     on.click={
       hand.toggle(shape)
 
