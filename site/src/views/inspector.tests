@@ -116,6 +116,12 @@ test "days that are typed and left go to the block they were typed for" {
   expect rows(tab, 11, ["33"]) == ["Dog claws Left chest · Fresh"]
 }
 
+test "days that are typed are kept when Escape closes the block" {
+  tab = inspect("17", "#11 Dog claws")
+  tab.type("Days Fresh", "9")
+  expect rows(tab, 11, ["33"]) == ["Dog claws Left chest · Fresh"]
+}
+
 test "a wound that's fresh again heals from there, until that change is dropped" {
   tab = inspect("33", "#5 Stake gash")
   tab.click("Fresh again here")
