@@ -1,4 +1,4 @@
-import test_tabs { BrowserTab, css, open_tab }
+import test_tabs { BrowserTab, css, open_tab, wait }
 
 with test_tabs
 
@@ -120,6 +120,33 @@ test "days that are typed are kept when Escape closes the block" {
   tab = inspect("17", "#11 Dog claws")
   tab.type("Days Fresh", "9")
   expect rows(tab, 11, ["33"]) == ["Dog claws Left chest · Fresh"]
+}
+
+type Exit = escape | finger_drag | reload
+
+test "whatever is typed about a block is kept, however its panel goes away" {
+  set_time_limit(120s)
+  exit = each(Exit.all)
+  tab = inspect("17", "#11 Dog claws")
+  for field in [
+    "Block name", "For the crew", "Size", "Turn", "Days Fresh", "Days Clotted", "Days Scabbed",
+  ] {
+    tab.type(field, "60")
+    match exit {
+      :escape => tab.press("escape")
+      :finger_drag => {
+        tab.finger_down("Add Bite", 10.0, 10.0)
+        wait(1s)
+        tab.finger_up()
+        tab.press("escape")
+      }
+      :reload => tab.reload()
+    }
+
+    tab.click("Open Sc 17")
+    tab.click(css(".wearing [aria-label^='Edit #11 ']"))
+    expect tab.value(field) == "60"
+  }
 }
 
 test "a wound that's fresh again heals from there, until that change is dropped" {
