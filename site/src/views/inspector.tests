@@ -122,6 +122,17 @@ test "days that are typed are kept when Escape closes the block" {
   expect rows(tab, 11, ["33"]) == ["Dog claws Left chest · Fresh"]
 }
 
+test "too many days go back to the number from before, and the field follows Undo" {
+  tab = inspect("17", "#11 Dog claws")
+  tab.type("Days Scabbed", "12")
+  tab.focus("Block name")
+  tab.type("Days Scabbed", "345")
+  tab.focus("Block name")
+  expect tab.value("Days Scabbed") == "12" and tab.is_visible("from day 18")
+  for _ in 0..2 { tab.click("Undo") }
+  expect tab.value("Days Scabbed") == "7" and tab.is_disabled("Undo")
+}
+
 type Exit = escape | finger_drag | reload
 
 test "whatever is typed about a block is kept, however its panel goes away" {

@@ -10,8 +10,8 @@ pub view Stages(id: BlockId, shape: Shape, course: Course, healing: Healing, sin
   live shown = workshop.look.get(id)?.stage
   live now = @shown else Stage.last
 
-  fn change(make_change: fn(edit Healing)) {
-    hand.alter(id, block => if edit block.healing is some(it) { make_change(edit it) })
+  fn change(make_change: fn(edit Healing), in_burst: Bool = true) {
+    hand.alter(id, block => if edit block.healing is some(it) { make_change(edit it) }, in_burst: in_burst)
   }
 
   <ol class="stages" aria-label="Stages">
@@ -35,7 +35,7 @@ pub view Stages(id: BlockId, shape: Shape, course: Course, healing: Healing, sin
             <input
               type="checkbox"
               checked={healing.leaves_mark}
-              on.change={change(it => it.leaves_mark = checked)}
+              on.change={change(it => it.leaves_mark = checked, in_burst: false)}
             />
             "Leaves a mark"
           </label>
@@ -50,15 +50,25 @@ pub view Stages(id: BlockId, shape: Shape, course: Course, healing: Healing, sin
   }
 }
 
+// Each key is stored, since the panel may close with the focus still here. The field is tied to a
+// var, so that 100 goes back to the days from before, and isn't left as 10.
 view Days(name: Str, days: StageDays, on.set: StageDays) {
+  var typed = days
+
+  task follow_undo {
+    restart on days
+
+    @typed = days
+  }
+
   <span class="days">
     <input
       type="number"
       aria-label="Days {name}"
       min="1"
       max="99"
-      value={days}
-      on.change={on.set(value)}
+      value={edit @typed}
+      on.input={on.set(@typed)}
     />
     if days == 1 { "day" } else { "days" }
   </span>
