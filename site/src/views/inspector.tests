@@ -192,3 +192,10 @@ test "a piece that gives up its claim is no longer flagged" {
   tab.click("Claims the spot")
   expect tab.count(css(".clash-warning")) == 0 and tab.count(css(".tag.clash")) == 0
 }
+
+test "the keyboard is told what claiming a spot means" {
+  tab = inspect("38", "#17 Roofing-iron guard")
+  tab.press_in("Spot", "tab")
+  wait(1s)
+  expect tab.is_visible("Untick it for a piece that’s meant to go over another.")
+}
