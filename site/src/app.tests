@@ -87,6 +87,17 @@ test "every screen fits a phone and a tablet" {
   }
 }
 
+// A chart's heading has its scene's title for a tip, and the keyboard finds that under Story.
+test "every tip is on something that the keyboard can reach" {
+  tab = open_tab("/")
+  for step in ["Add Gash", "Edit #5 Stake gash", "Chart", "Sheets"] {
+    tab.click(step)
+    expect tab.count(css("[data-tip]")) > 0
+    expect tab.texts(css("[data-tip]:not(button, input, .scene-header, :has(input[data-tip]))"))
+      == []
+  }
+}
+
 test "random use never breaks the page" {
   set_time_limit(120s)
   open_tab("/").run_random_steps(80)
