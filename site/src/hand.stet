@@ -40,7 +40,9 @@ pub fn toggle(shape: Shape) {
 }
 
 pub fn grab(held: Held, press: PointerEvent) {
-  if @drag.begin(held, press.handle) { @pressed_at = dragging.Point { x: press.client_x, y: press.client_y } }
+  if @drag.begin(held, press.handle) {
+    @pressed_at = dragging.Point { x: press.client_x, y: press.client_y }
+  }
 }
 
 pub fn put_down() {

@@ -107,6 +107,9 @@ view Actions(id: BlockId, standing: Standing) {
   </div>
 }
 
+// It's on the label for a pointer, and on the box for the keyboard.
+const claim_tip = "Untick it for a piece that’s meant to go over another."
+
 view Placement(id: BlockId, design: Design) {
   <div class="pair">
     <label>
@@ -119,9 +122,10 @@ view Placement(id: BlockId, design: Design) {
         }
       </select>
     </label>
-    <label class="claims" data-tip="Untick it for a piece that’s meant to go over another.">
+    <label class="claims" data-tip={claim_tip}>
       <input
         type="checkbox"
+        data-tip={claim_tip}
         checked={design.claims_spot}
         on.change={hand.alter(id, it => it.design.claims_spot = checked)}
       />

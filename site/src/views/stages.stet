@@ -11,7 +11,11 @@ pub view Stages(id: BlockId, shape: Shape, course: Course, healing: Healing, sin
   live now = @shown else Stage.last
 
   fn change(make_change: fn(edit Healing), in_burst: Bool = true) {
-    hand.alter(id, block => if edit block.healing is some(it) { make_change(edit it) }, in_burst: in_burst)
+    hand.alter(
+      id,
+      block => if edit block.healing is some(it) { make_change(edit it) },
+      in_burst: in_burst,
+    )
   }
 
   <ol class="stages" aria-label="Stages">
