@@ -30,7 +30,7 @@ A scene stores only what happens in it. Looks and change lists are always worked
 | Applying a change list to one setup gives exactly the next. | Every sheet's list gives exactly its look, and the first starts from the bare creature. Each step finds the piece that it describes, and none touches a piece that's already right. A piece that differs only in its stage stays on and is repainted. | changes.stet, book.stet |
 | An edit affects only its own and later story scenes. | Every edit leaves the earlier scenes and their looks as they were, and changes only what it's about. A scene that's moved counts from the earlier of its two places. Editing one block never changes how another looks. | story.stet, book.stet |
 | Pieces that claim the same attachment spot are flagged. | A piece is flagged exactly when it and another in that scene both claim one spot. | clashes.stet |
-| Blocks carry forward. | A block never shows before it begins, stays on while it's left alone (though a wound may heal out of sight), and stays off once it's taken off, until it's put back. An alteration lasts until the block's next change, and a block that's put back is as it was. | carry.stet, dressing.stet |
+| Blocks carry forward. | A block never shows before it begins, stays on while it's left alone (though a wound may heal out of sight), and stays off once it's taken off, until it's put back. An alteration lasts until the block's next change, and the list of blocks to put back has just those that have come off. One that's put back is as it was in the last scene that it was on in. | carry.stet, dressing.stet |
 | Healing advances by story day. | While a block keeps the timings that it began with, each stage lasts its number of days, counted from the day that it began. Altering a block or keeping it on doesn't change that day, and putting it back in a later scene starts it again. Story days never run backward. However a wound is altered or retimed, it never gets fresher, or comes back once it has faded, until it's started again. | healing.stet, carry.stet, dressing.stet, story.stet |
 | A fair edit is never refused. | An edit is refused only for a scene that isn't there, a day before the previous scene's, deleting the only scene, or a million scenes. A new block gets a number that's not in use, if any is left. Neither editing nor working out the sheets panics. | story.stet, ids.stet, book.stet |
 | A saved book reads back. | A book is read only if its wounds and mud have a healing and its other blocks have none. Every such book reads back as it was written. | book.stet |
@@ -51,7 +51,6 @@ Those proofs stop at the book that's handed to `workshop.save`, and that it's th
 
 - Which edit each control makes, and in which scene, and turning a drag into a filming order.
 - Tidying names and details, the words for each particular, and the stages' names and usual lengths.
-- That every block which has come off is offered to be put back.
 - All that's drawn and printed. Page tests read the sheets' words, for the sample and for generated books, follow each list as a crew would, and compare the result with the next sheet.
 - That each sheet starts a new page. test/page_breaks.mjs prints the sample to PDF on four sizes of paper, and gets nine pages of A4 or Letter. A sheet with a great many pieces runs on to another page.
 - Undo, the browser's storage, and files. test/crash.mjs kills Chromium after an edit, and finds the edit at the next visit.

@@ -90,18 +90,38 @@ spec fn is_shed(scenes: [Scene], id: BlockId, shed: Shed) -> Bool {
     and worn_by(scenes[..shed.at], id)?.block == shed.block
 }
 
+spec fn is_off(scenes: [Scene], id: BlockId) -> Bool {
+  worn_by(scenes, id) is none and any scene in scenes { scene.begins(id) }
+}
+
 pub fn shed_by(scenes: [Scene], at: Size) -> List<(BlockId, Shed)> {
   require at < scenes.size
   claim never panics
   claim every (id, shed) in result { shed.at <= at and is_shed(scenes, id, shed) }
 
+  // Every block that has come off is listed, and none that's on.
+  claim every id: BlockId {
+    result.any(((it, _)) => it == id) == is_off(scenes[..at + 1], id)
+  }
+
   var shed = Map<BlockId, Shed>()
   for position, scene in scenes[..at + 1] {
     invariant every id, it in shed { it.at <= at and is_shed(scenes, id, it) }
+    invariant every id: BlockId { shed.has(id) == is_off(scenes[..position], id) }
 
     for id, entry in scene.entries {
+      invariant every it: BlockId {
+        shed.has(it) == is_off(scenes[..if _rest.has(it) { position } else { position + 1 }], it)
+      }
+
       if entry is :begin(_) { _ = shed.swap_remove(id) }
       if entry is :end and worn_after(scenes[..position]).get(id) is some(worn) {
+        prove any earlier in scenes[..position] { earlier.begins(id) } by {
+          if every earlier in scenes[..position] { not earlier.begins(id) } {
+            carry.never_shows_early(scenes[..position], id)
+          }
+        }
+
         shed[id] = Shed { block: worn.block, at: position }
       }
     }
