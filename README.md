@@ -38,7 +38,7 @@ A scene stores only what happens in it. Looks and change lists are always worked
 
 **The page can't go around these.** It's proved, in app.stet and workshop.stet, that the page saves a book only in these ways:
 
-- by an edit that leaves the earlier scenes as they were;
+- by an edit, which does to the story just what was asked, and leaves the earlier scenes as they were;
 - by a new filming order, or a new name for the film or the creature, which leave the story alone;
 - by opening another book, after a yes;
 - by undo or redo.

@@ -63,6 +63,13 @@ pub fn apply_at(position: Size, change: Edit, in_burst: Bool = false) {
 pub fn try_apply_at(position: Size, change: Edit, in_burst: Bool = false) {
   claim before save(next) { keeps_earlier(@book.story, next.story, position, change) }
 
+  // What's saved has that edit and no other, so nothing in a later scene can be lost with it.
+  claim before save(next) {
+    next == Book { ..@book, story: @book.story.edited(position, change), order: next.order }
+  }
+
+  claim if succeeds { save called }
+
   var next = copy @book
   next.apply(position, change)
   save(next, in_burst: in_burst)
