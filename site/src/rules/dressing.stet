@@ -104,14 +104,27 @@ pub fn shed_by(scenes: [Scene], at: Size) -> List<(BlockId, Shed)> {
     result.any(((it, _)) => it == id) == is_off(scenes[..at + 1], id)
   }
 
+  // One that has come off more than once is listed as it was the last time.
+  claim every (id, shed) in result {
+    every later in shed.at + 1..=at { not scenes[later].begins(id) }
+  }
+
   var shed = Map<BlockId, Shed>()
   for position, scene in scenes[..at + 1] {
     invariant every id, it in shed { it.at <= at and is_shed(scenes, id, it) }
     invariant every id: BlockId { shed.has(id) == is_off(scenes[..position], id) }
+    invariant every id, it in shed {
+      every later in it.at + 1..position { not scenes[later].begins(id) }
+    }
 
     for id, entry in scene.entries {
       invariant every it: BlockId {
         shed.has(it) == is_off(scenes[..if _rest.has(it) { position } else { position + 1 }], it)
+      }
+
+      invariant every other, it in shed {
+        (_rest.has(other) or not scene.begins(other))
+          and every later in it.at + 1..position { not scenes[later].begins(other) }
       }
 
       if entry is :begin(_) { _ = shed.swap_remove(id) }
