@@ -9,6 +9,18 @@ It's written in Stet, whose pages are experimental, and it has been tried only i
     stet prove          # proves the claims
     stet release        # writes the site to site/dist
 
+## Open questions for the owner
+
+The brief doesn't settle these. Each says what the page does today, and then what it could do.
+
+1. **Should an edit pass through a later alteration?** Give the gash a note in Sc 33, and then move it to the right thigh in Sc 8. It jumps back to the left in Sc 33, since an alteration copies the whole block. It could hold only what it changed.
+2. **Should a piece be replaced when nothing about it looks different?** Rename the lichen plates in Sc 38, or untick "Claims the spot" there, and the sheet says to remove them and add them again. So does a turn of 180° after one of -180°. The list could leave such a piece on.
+3. **Should moving or deleting a scene ask first?** Deleting Sc 3 takes the horns out of the whole film, and the notice only counts "4 changes". Moving Sc 21A after Sc 26 leaves "Soaked through" on to the end, since it now comes off before it begins. The page could name the blocks that are affected.
+4. **What should "Take off here" override?** It drops an alteration in its own scene, which "Keep on" doesn't bring back, though Undo does. It leaves a later "Fresh again here", so the wound returns there. It could keep the one and drop the other.
+5. **May two scenes have one number?** They may, so a sheet for Sc 12 can say "Changes from Sc 12". That could be flagged.
+6. **Is it enough that a book which can't be read is set aside?** Its text stays in the browser's storage, but the page has no way to download it.
+7. **Do two tabs need to be safe at the same instant?** If both save within a few milliseconds, one change can be lost, since a browser has no lock on this storage. A second tab could be made read-only.
+
 ## Using it
 
 It opens on a sample film, which has one clash left in it to find.
@@ -68,6 +80,8 @@ Those proofs stop at the book that's handed to `workshop.save`, and that it's th
 - Names and details are tidied before they're compared or printed: extra spaces, blank lines and invisible characters are dropped, and a macron counts the same however it was typed. Letters that only look alike, such as a Latin and a Greek O, still differ.
 - A saved book is refused if its days run backward, two scenes share an id, a number is out of range, or a block's healing doesn't go with its shape. Other things that no control makes, such as a size between the slider's steps or stray ids in the filming order, are read, since the rules above hold for them too.
 - A new block takes the number after the highest. Once that's 1,000,000, it takes the lowest that's free.
+- A story day is stored at Enter, or when its field is left. Every other field is stored at each key.
+- The browser's own Print menu prints the screen that's showing. "Print sheets" and its shortcut always print the sheets.
 - A new scene is filmed last. The sheets know nothing of shooting days, so a morning that starts from a clean suit goes by "The finished look".
 
 ## The code
