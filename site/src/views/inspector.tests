@@ -21,6 +21,22 @@ fn rows(tab: BrowserTab, id: Int, scenes: [Str]) -> List<Text> {
   })
 }
 
+// What one of the open block's fields holds in each of these scenes.
+fn values(tab: BrowserTab, field: Str, scenes: [Str]) -> List<Text> {
+  scenes.map(scene => {
+    tab.click("Open Sc {scene}")
+    tab.value(field)
+  })
+}
+
+// Types in one of the open block's fields, in another scene.
+fn set(tab: BrowserTab, scene: Str, field: Str, value: Str) {
+  tab.click("Open Sc {scene}")
+  tab.type(field, value)
+}
+
+const from_8: List<Str> = ["8", "12", "17", "21A", "26", "33", "38", "44"]
+
 test "an edit to a carried wound applies from that scene on, and it goes on healing" {
   tab = inspect("17", "#5 Stake gash")
   expect tab.is_visible("Carried from Sc 8. Edits apply from Sc 17 to the end of the story.")
@@ -43,6 +59,56 @@ test "an edit where a block begins lasts until its next change" {
   tab.type("Block name", "Cut")
   expect rows(tab, 5, ["21A", "33"])
     == ["Cut Left thigh · Scabbed", "Stitched gash Left thigh · Scabbed"]
+}
+
+test "a wound that's moved stays moved in a scene that only gave it a note" {
+  tab = inspect("26", "#5 Stake gash")
+  tab.type("For the crew", "Mould G5")
+  set(tab, "8", "Spot", "Right thigh")
+  expect values(tab, "Spot", from_8) == List.filled(8, Text("right_thigh"))
+  expect values(tab, "For the crew", from_8)
+    == List.filled(4, Text("Silicone, mould G4")) + List.filled(4, Text("Mould G5"))
+}
+
+test "a scene keeps its own spot until that's set back to the one that it came in with" {
+  tab = inspect("26", "#5 Stake gash")
+  tab.type("Spot", "Right thigh")
+  for spot in ["Right thigh", "Belly"] { set(tab, "8", "Spot", spot) }
+  expect values(tab, "Spot", from_8)
+    == List.filled(4, Text("belly")) + List.filled(4, Text("right_thigh"))
+  set(tab, "26", "Spot", "Belly")
+  set(tab, "8", "Spot", "Waist")
+  expect values(tab, "Spot", from_8) == List.filled(8, Text("waist"))
+}
+
+test "a wound that's fresh again, and a piece that's put back, follow the earlier scenes" {
+  tab = inspect("33", "#5 Stake gash")
+  tab.click("Fresh again here")
+  set(tab, "8", "Spot", "Right thigh")
+  expect rows(tab, 5, ["33", "38"])
+    == ["Stake gash Right thigh · Fresh Begins", "Stake gash Right thigh · Clotted"]
+  for step in ["Open Sc 44", "Put back #8", "Edit #8 Iron shackle"] { tab.click(step) }
+  set(tab, "12", "Spot", "Right wrist")
+  expect rows(tab, 8, ["12", "26", "33", "38", "44"]) == [
+    "Iron shackle Right wrist Begins",
+    "Iron shackle Right wrist",
+    "",
+    "",
+    "Iron shackle Right wrist Begins",
+  ]
+}
+
+test "longer timings run on through a scene that only gave a wound a note" {
+  tab = inspect("33", "#5 Stake gash")
+  tab.type("For the crew", "Stitched")
+  set(tab, "8", "Days Scabbed", "20")
+  expect rows(tab, 5, ["21A", "26", "33", "38", "44"]) == [
+    "Stake gash Left thigh · Scabbed",
+    "Stake gash Left thigh · Scabbed",
+    "Stake gash Left thigh · Scabbed Altered",
+    "Stake gash Left thigh · Scabbed",
+    "Stake gash Left thigh · Scar",
+  ]
 }
 
 test "an edit that's typed back leaves no change behind" {
