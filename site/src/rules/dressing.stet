@@ -46,6 +46,9 @@ pub proof fn alteration_keeps_the_day(
   carry.keeps_counting(now, was, at + 1, later + 1, id)
 }
 
+// The edit that starts a block's healing again in this scene.
+pub fn renewal(id: BlockId, standing: Standing) -> Edit { :record(id, :begin(standing.worn.block)) }
+
 pub type Origin =
   | new      // It goes on in this scene.
   | renewed  // It was on already, and its healing starts again here.

@@ -1,5 +1,9 @@
+import random
+import ./blocks { Design }
+import ./healing { Healing }
 import ./sample
 import ./scenes { Entry }
+import ./spots { Spot }
 
 test "a block's standing says where it began and where it next changes" {
   scenes = sample.book().story.scenes
@@ -51,6 +55,120 @@ test "after any edits, a block that has been on is either on or shed, and never 
       has_begun = story.scenes[..at + 1].any(scene => scene.entries.get(id) is some(:begin(_)))
       is_on = standing(story.scenes, at, id) is not none
       expect shed_by(story.scenes, at).any(((shed, _)) => shed == id) == (has_begun and not is_on)
+    }
+  }
+}
+
+// The sample's gash, with one of three values for each of its ten settings. 0 is the sample's own.
+fn gash(choices: [Int]) -> Block {
+  Block {
+    design: Design {
+      shape: :gash,
+      name: ["Stake gash", "Cut", ""][choices[0]],
+      spot: [Spot.left_thigh, :right_thigh, :belly][choices[1]],
+      claims_spot: choices[2] == 0,
+      size: 100 + 10 * choices[3],
+      turn: 30 + 15 * choices[4],
+      detail: ["Silicone, mould G4", "Mould G5", ""][choices[5]],
+    },
+    healing: Healing {
+      first: 1 + choices[6],
+      second: 2 + choices[7],
+      third: 7 + choices[8],
+      leaves_mark: choices[9] == 0,
+    },
+  }
+}
+
+// A slow model of what was done to the gash in one scene. `start` is how it begins there if no
+// earlier scene has it, and `changed` has a choice for each setting that was changed there.
+data Done { start: List<Int>? = none, changed: Map<Int, Int> = Map(), is_off: Bool = false }
+
+// How the gash last was in these scenes, and whether it's still on.
+fn modeled(scenes: [Done]) -> (List<Int>?, Bool) {
+  var last: List<Int>? = none, is_on = false
+  for done in scenes {
+    if done.is_off { is_on = false }
+    if done.start is some(start) { (last, is_on) = (last else start, true) }
+    if is_on and edit last is some(choices) {
+      for setting, choice in done.changed { choices[setting] = choice }
+    }
+  }
+
+  (last, is_on)
+}
+
+// Does something at random to the gash or its scenes, as the page would, and to the model too.
+fn take_step(edit rng: random.Rng, edit story: Story, edit model: List<Done>) {
+  at = rng.below(model.size)
+  (last, is_on) = modeled(model[..at + 1])
+  var choices = last else return
+  it = standing(story.scenes, at, 5) else {
+    (_, shed) = shed_by(story.scenes, at).first_where(((id, _)) => id == 5) else panic("it's off")
+    story.apply(at, restoration(at, 5, shed))
+    model[at] = if shed.at == at { Done {} } else { Done { start: choices } }
+    return
+  }
+
+  expect is_on
+  match rng.below(20) {
+    0 if it.origin is :carried | :altered => {
+      story.apply(at, renewal(5, it))
+      model[at].start = choices
+    }
+    1 if it.origin != :new => {
+      story.apply(at, :record(5, :end))
+      model[at] = Done { is_off: true }
+    }
+    2 if it.origin != :new => {
+      story.apply(at, :revert(5))
+      model[at] = Done {}
+    }
+    3 => {
+      to = rng.below(model.size)
+      story.apply(at, :move(to))
+      model.insert(to, model.remove(at))
+    }
+    4 if model.size > 6 => {
+      story.apply(at, :remove)
+      _ = model.remove(at)
+    }
+    else => {
+      setting = rng.below(10)
+      choice = rng.below(if setting is 2 | 9 { 2 } else { 3 })
+      if choices[setting] != choice {
+        if modeled(model[..at]).0 is some(before) and before[setting] == choice {
+          _ = model[at].changed.swap_remove(setting)
+        } else {
+          model[at].changed[setting] = choice
+        }
+
+        if edit model[at].start is some(start) { start[setting] = choice }
+      }
+
+      choices[setting] = choice
+      story.apply(at, alteration(story.scenes, at, 5, gash(choices)))
+    }
+  }
+}
+
+test "whatever is done to a block, each setting runs on until a later scene changes that one" (
+  seed: u32,
+) {
+  var rng = random.new(seed), story = sample.book().story, model = List.filled(9, Done {})
+
+  // The scene that a block is placed in sets all of its settings.
+  model[1] = Done {
+    start: List.filled(10, 0),
+    changed: Map.of(List.filled_by(10, n => n), n => (n, 0)),
+  }
+
+  for _ in 0..80 {
+    take_step(edit rng, edit story, edit model)
+    for at in 0..model.size {
+      (last, is_on) = modeled(model[..at + 1])
+      expect worn_after(story.scenes[..at + 1]).get(5)?.block
+        == if is_on { last.map(choices => gash(choices)) } else { none }
     }
   }
 }

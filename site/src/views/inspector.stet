@@ -97,7 +97,7 @@ view Actions(id: BlockId, standing: Standing) {
       </button>
     }
     if standing.origin is :carried | :altered and standing.worn.block.healing is not none {
-      <button class="small" on.click={workshop.apply(:record(id, :begin(standing.worn.block)))}>
+      <button class="small" on.click={workshop.apply(dressing.renewal(id, standing))}>
         "Fresh again here"
       </button>
     }
