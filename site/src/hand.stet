@@ -6,6 +6,7 @@ import ./rules/blocks { Block, BlockId, Design, Shape }
 import ./rules/carry
 import ./rules/dressing
 import ./rules/spots { Side, Spot }
+import ./rules/versions { Version }
 import ./views/layout
 import ./workshop
 
@@ -57,7 +58,7 @@ pub fn place(shape: Shape, spot: Spot) {
     return
   }
 
-  workshop.apply(:record(id, :begin(Block(shape, spot))))
+  workshop.apply(:record(id, :begin(Version(Block(shape, spot)))))
   select(id)
 }
 

@@ -9,7 +9,7 @@ import ./story { Edit, Story, keeps_earlier }
 // `order` only ranks the story's scenes. Whatever it holds, no scene is dropped or filmed twice.
 pub data Book { film: Text, creature: Text, story: Story, order: List<SceneId> }
 
-pub Book is Json
+pub Book is Json { is_saved = true }
 
 // One setup: the scene's place in the story, its look, and the way there from the setup before.
 pub data Sheet { at: Size, look: Look, changes: ChangeList }

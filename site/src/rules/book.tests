@@ -1,6 +1,7 @@
 import ./blocks { Block }
 import ./clashes
 import ./sample
+import ./versions { Version }
 
 fn numbers(book: Book) -> Text {
   book.sheets().map(sheet => book.story.scenes[sheet.at].number).join(" ")
@@ -55,6 +56,9 @@ test "a book isn't read if a block has a healing that doesn't go with its shape"
   }
 
   var book = sample.book()
-  book.apply(8, :record(1, if is_revision { :revise(block) } else { :begin(block) }))
+  book.apply(
+    8,
+    :record(1, if is_revision { :revise(Version(block)) } else { :begin(Version(block)) }),
+  )
   expect read(json.encode(book)) is none
 }

@@ -13,7 +13,7 @@ fn told(scenes: [Scene]) -> List<Text> {
 }
 
 test "a wound heals by story day, and not by the number of scenes" {
-  gash = Entry.begin(Block(:gash, :belly))
+  gash = Entry.begin(Version(Block(:gash, :belly)))
   expect told([scene(1, []), scene(4, [(1, gash)]), scene(4, []), scene(5, []), scene(14, [])])
     == ["-", "Belly: Fresh", "Belly: Fresh", "Belly: Clotted", "Belly: Scar"]
 }
@@ -22,24 +22,24 @@ test "a revision keeps the healing going, and a new beginning restarts it" {
   gash = Block(:gash, :belly)
   moved = Block { ..gash, design: Design { ..gash.design, spot: :jaw } }
   expect told([
-    scene(1, [(1, :begin(gash))]),
-    scene(4, [(1, :revise(moved))]),
-    scene(5, [(1, :begin(moved))]),
+    scene(1, [(1, :begin(Version(gash)))]),
+    scene(4, [(1, :revise(Version(moved)))]),
+    scene(5, [(1, :begin(Version(moved)))]),
   ]) == ["Belly: Fresh", "Jaw: Scabbed", "Jaw: Fresh"]
 }
 
 test "a piece that has come off isn't brought back by a revision" {
   horn = Block(:horn, :skull)
   expect told([
-    scene(1, [(1, :begin(horn))]),
+    scene(1, [(1, :begin(Version(horn)))]),
     scene(2, [(1, :end)]),
-    scene(3, [(1, :revise(horn))]),
-    scene(4, [(1, :begin(horn))]),
+    scene(3, [(1, :revise(Version(horn)))]),
+    scene(4, [(1, :begin(Version(horn)))]),
   ]) == ["Skull: on", "-", "-", "Skull: on"]
 }
 
 test "a bruise fades away by itself" {
-  bruise = Entry.begin(Block(:bruise, :jaw))
+  bruise = Entry.begin(Version(Block(:bruise, :jaw)))
   expect told([scene(1, [(1, bruise)]), scene(9, []), scene(10, [])])
     == ["Jaw: Red", "Jaw: Yellowing", "-"]
 }
@@ -47,7 +47,10 @@ test "a bruise fades away by itself" {
 test "a name that's cleared is the same as the shape's own" {
   horn = Block(:horn, :skull)
   unnamed = Block { ..horn, design: Design { ..horn.design, name: "" } }
-  [first, second] = looks([scene(1, [(1, :begin(horn))]), scene(1, [(1, :revise(unnamed))])]) else {
+  [first, second] = looks([
+    scene(1, [(1, :begin(Version(horn)))]),
+    scene(1, [(1, :revise(Version(unnamed)))]),
+  ]) else {
     panic("each scene has a look")
   }
 

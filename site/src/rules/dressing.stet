@@ -1,19 +1,23 @@
 // Where each block stands in one scene, and the edits that alter it there.
 import ./blocks { Block, BlockId, in_order }
-import ./carry { Worn, worn_after, worn_by }
+import ./carry { Worn, track_by, tracks_after, worn_after, worn_by }
 import ./scenes { Scene }
 import ./story { Edit, Story }
+import ./versions { Setting, Version }
 
-// The edit that makes a block so from this scene on, without restarting its healing. A block that's
-// put back as it came in needs no entry, and so follows the earlier scenes again.
+// The edit that makes a block so in this scene, without restarting its healing. A block that has
+// every setting back as it came in needs no entry.
 pub fn alteration(scenes: [Scene], at: Size, id: BlockId, block: Block) -> Edit {
   require at < scenes.size
   claim never panics
   claim is_about(result, id)
 
-  if scenes[at].entries.get(id) is some(:begin(_)) { return :record(id, :begin(block)) }
-  if worn_after(scenes[..at]).get(id)?.block == block { return :revert(id) }
-  :record(id, :revise(block))
+  last = copy tracks_after(scenes[..at]).get(id)?.block
+  own = scenes[at].version_of(id) else Version { block: last else block, holds: [] }
+  version = own.changed_to(block, last)
+  if scenes[at].begins(id) { return :record(id, :begin(version)) }
+  if version.holds.is_empty() and last == block { return :revert(id) }
+  :record(id, :revise(version))
 }
 
 spec fn is_about(change: Edit, id: BlockId) -> Bool {
@@ -41,13 +45,15 @@ pub proof fn alteration_keeps_the_day(
   }
 
   carry.goes_by_own_entries(now[..at], was[..at], id)
-  prove worn_by(now[..at + 1], id) == carry.worn_in(now[at], id, worn_by(was[..at], id))
-  prove worn_by(was[..at + 1], id) == carry.worn_in(was[at], id, worn_by(was[..at], id))
+  prove track_by(now[..at + 1], id) == carry.track_in(now[at], id, track_by(was[..at], id))
+  prove track_by(was[..at + 1], id) == carry.track_in(was[at], id, track_by(was[..at], id))
   carry.keeps_counting(now, was, at + 1, later + 1, id)
 }
 
-// The edit that starts a block's healing again in this scene.
-pub fn renewal(id: BlockId, standing: Standing) -> Edit { :record(id, :begin(standing.worn.block)) }
+// The edit that starts a block's healing again. The scene holds the same settings as before.
+pub fn renewal(id: BlockId, standing: Standing) -> Edit {
+  :record(id, :begin(Version { block: standing.worn.block, holds: standing.holds }))
+}
 
 pub type Origin =
   | new      // It goes on in this scene.
@@ -55,8 +61,15 @@ pub type Origin =
   | altered  // It was carried in, and this scene changes it.
   | carried
 
-// `began` and `next_change` are places in the story.
-pub data Standing { worn: Worn, origin: Origin, began: Size, next_change: Size? }
+// `began` and `next_change` are places in the story, and `holds` has the settings that this scene
+// holds.
+pub data Standing {
+  worn: Worn,
+  origin: Origin,
+  began: Size,
+  holds: List<Setting>,
+  next_change: Size?,
+}
 
 // This is none if the block isn't on in the scene.
 pub fn standing(scenes: [Scene], at: Size, id: BlockId) -> Standing? {
@@ -81,7 +94,8 @@ pub fn standing(scenes: [Scene], at: Size, id: BlockId) -> Standing? {
   }
 
   later = scenes[at + 1..].find_where(scene => scene.entries.has(id))
-  Standing { worn, origin, began, next_change: later.map(offset => at + 1 + offset) }
+  holds = scenes[at].version_of(id)?.holds else []
+  Standing { worn, origin, began, holds, next_change: later.map(offset => at + 1 + offset) }
 }
 
 // A block that has come off, as it was when it did, and the place in the story where that was.
@@ -131,7 +145,7 @@ pub fn shed_by(scenes: [Scene], at: Size) -> List<(BlockId, Shed)> {
       }
 
       if entry is :begin(_) { _ = shed.swap_remove(id) }
-      if entry is :end and worn_after(scenes[..position]).get(id) is some(worn) {
+      if entry is :end and tracks_after(scenes[..position]).get(id)?.worn() is some(worn) {
         prove any earlier in scenes[..position] { earlier.begins(id) } by {
           if every earlier in scenes[..position] { not earlier.begins(id) } {
             carry.never_shows_early(scenes[..position], id)
@@ -150,7 +164,11 @@ pub fn shed_by(scenes: [Scene], at: Size) -> List<(BlockId, Shed)> {
 pub fn restoration(at: Size, id: BlockId, shed: Shed) -> Edit {
   claim is_about(result, id)
 
-  if shed.at == at { :revert(id) } else { :record(id, :begin(shed.block)) }
+  if shed.at == at {
+    :revert(id)
+  } else {
+    :record(id, :begin(Version { block: shed.block, holds: [] }))
+  }
 }
 
 // A block comes back as it was. If it's kept on, it goes on healing, and otherwise it starts fresh.
@@ -159,6 +177,7 @@ pub proof fn restoration_puts_it_back(story: Story, at: Size, id: BlockId, shed:
   spec now = story.edited(at, restoration(at, id, shed)).scenes
 
   require shed.at <= at < was.size and is_shed(was, id, shed)
+  require every later in shed.at + 1..=at { not was[later].begins(id) }
 
   claim worn_by(now[..at + 1], id)?.block == shed.block
   claim worn_by(now[..at + 1], id)?.since

@@ -3,6 +3,7 @@ import ./blocks { Block, Degrees, Design, Percent, Shape }
 import ./book { Book }
 import ./scenes { Day, SceneId }
 import ./spots { Spot }
+import ./versions { Version }
 
 // These are each scene's number, story day and title.
 const script: List<(Text, Day, Text)> = [
@@ -43,7 +44,7 @@ data Cue { from: Size, until: Size? = none, block: Block }
 
 fn dress(edit sample: Book) {
   for index, cue in cues() {
-    sample.apply(cue.from, :record(index + 1, :begin(cue.block)))
+    sample.apply(cue.from, :record(index + 1, :begin(Version(cue.block))))
     if cue.until is some(at) { sample.apply(at, :record(index + 1, :end)) }
   }
 }

@@ -1,7 +1,8 @@
 // A scene records only what happens to the creature in it. How the creature looks is never stored,
 // and carry.stet works it out.
 import json { Json }
-import ./blocks { Block, BlockId }
+import ./blocks { BlockId }
+import ./versions { Version }
 
 pub const max_day = 99_999
 
@@ -9,9 +10,9 @@ pub type Day = Int where 1 <= it <= max_day, "A story day is a whole number from
 pub type SceneId = Int where 1 <= it <= 1_000_000
 
 pub type Entry =
-  | begin(Block)   // It goes on, and its healing counts from this scene's day.
-  | revise(Block)  // It's different from here on, but its healing goes on counting.
-  | end            // It's off from this scene on.
+  | begin(Version)   // It goes on, and its healing counts from this scene's day.
+  | revise(Version)  // It's different from here on, but its healing goes on counting.
+  | end              // It's off from this scene on.
 
 // `number` is what the script calls the scene, such as 12A.
 pub data Scene {
@@ -27,7 +28,7 @@ pub Scene is Json
 
 pub fn Entry.is_sound(self) -> Bool {
   match self {
-    :begin(block) | :revise(block) => block.is_sound()
+    :begin(version) | :revise(version) => version.block.is_sound()
     :end => true
   }
 }
@@ -35,6 +36,13 @@ pub fn Entry.is_sound(self) -> Bool {
 pub fn Scene.is_sound(self) -> Bool { @entries.all((_, entry) => entry.is_sound()) }
 
 pub fn Scene.begins(self, id: BlockId) -> Bool { @entries.get(id) is some(:begin(_)) }
+
+pub fn Scene.version_of(self, id: BlockId) -> Version? {
+  match try @entries.get(id) {
+    :begin(version) | :revise(version) => version
+    :end => none
+  }
+}
 
 pub fn Scene.label(self) -> Text {
   if @number.is_blank() { "Sc ?" } else { "Sc {@number.trim()}" }

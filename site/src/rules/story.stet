@@ -4,6 +4,7 @@ import ./blocks { BlockId }
 import ./carry { goes_by_own_entries, looks, seen_in, worn_by }
 import ./healing { Healing }
 import ./ids { Id }
+import ./old_books { StoryV1 }
 import ./scenes { Day, Entry, Scene, SceneId }
 
 // Other files can't write `scenes`, so every edit goes through `apply`.
@@ -19,7 +20,10 @@ pub type Story { pub readonly scenes: List<Scene> }
     every earlier in 0..later { @scenes[earlier].id != @scenes[later].id }
   }
 
-pub Story is Json
+pub Story is Json {
+  version = 2
+  fn upgrade(take old: StoryV1) -> Story { Story { scenes: old_books.upgraded(old.scenes) } }
+}
 
 // Something to do at one place in the story.
 pub type Edit =
@@ -247,7 +251,7 @@ pub proof fn healing_only_advances(story: Story, from: Size, to: Size, id: Block
   require every at in from + 1..=to {
     match scenes[at].entries.get(id) {
       some(:begin(_)) => false
-      some(:revise(block)) => block.healing is not none  // It's still a wound, or mud.
+      some(:revise(version)) => version.block.healing is not none  // It's still a wound, or mud.
       else => true
     }
   }
@@ -264,12 +268,11 @@ pub proof fn heals_on_time(story: Story, start: Size, to: Size, id: BlockId, hea
   spec scenes = story.scenes
 
   require start <= to < scenes.size
-  require scenes[start].entries.get(id) is some(:begin(block)) and block.healing == healing
-  require every at in start + 1..=to {
-    match scenes[at].entries.get(id) {
-      some(:revise(block)) => block.healing == healing
-      some(_) => false
-      none => true
+  require scenes[start].begins(id)
+  require every at in start + 1..=to { scenes[at].entries.get(id) is none | some(:revise(_)) }
+  require every at in start..=to {
+    if scenes[at].entries.has(id) and worn_by(scenes[..at + 1], id) is some(worn) {
+      worn.block.healing == healing
     }
   }
 

@@ -1,4 +1,5 @@
 import ./blocks { Block }
+import ./versions { Version }
 
 fn story_on(days: [Day]) -> Story {
   var story = Story()
@@ -52,7 +53,10 @@ test "the last scene can't be removed" {
 
 test "reverting clears one scene's entry, and erasing clears the later ones too" {
   var story = story_on([1, 1, 1, 1])
-  for at in 0..4 { story.apply(at, :record(7, :begin(Block(:horn, :skull)))) }
+  for at in 0..4 {
+    story.apply(at, :record(7, :begin(Version(Block(:horn, :skull)))))
+  }
+
   story.apply(0, :revert(7))
   story.apply(2, :erase(7))
   expect story.scenes.map(scene => scene.entries.size) == [0, 1, 0, 0]

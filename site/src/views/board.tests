@@ -4,6 +4,7 @@ import test_tabs { BrowserTab, css, open_tab, wait }
 import ../rules/blocks { Block }
 import ../rules/book { Book }
 import ../rules/carry
+import ../rules/versions { Version }
 
 with test_tabs
 
@@ -113,7 +114,7 @@ fn covered_book() -> Book {
   for at, spot in Spot.all {
     var block = Block(:burn, spot)
     (block.design.size, block.design.claims_spot) = (200, false)
-    covered.apply(0, :record(at + 1, :begin(block)))
+    covered.apply(0, :record(at + 1, :begin(Version(block))))
   }
 
   covered

@@ -50,6 +50,16 @@ test "a book that's saved to a file opens in another browser" {
   expect other.value("Creature") == "Grendel"
 }
 
+const whole_copies: Str = embed "../rules/golden/whole_copies.json"
+
+test "a file that an earlier version of the page saved is opened" {
+  tab = open_tab("/")
+  open_file(tab, whole_copies)
+  tab.click("Replace")
+  tab.click("Open Sc 21A")
+  expect tab.texts(css(".wearing li")).has("5 Stake gash Right thigh · Scabbed")
+}
+
 test "a file that isn't a sound book is refused" {
   set_time_limit(120s)
   backward = json.encode(sample.book()).replace(`"day":30`, `"day":2`)

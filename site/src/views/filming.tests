@@ -6,6 +6,7 @@ import ../rules/book { Book }
 import ../rules/carry
 import ../rules/dressing
 import ../rules/spots { Spot }
+import ../rules/versions { Version }
 
 with test_tabs
 
@@ -93,7 +94,7 @@ fn busy_book(seed: Int) -> Book {
       spot = [Spot.jaw, :nape][rng.below(2)]
       worn = carry.worn_after(busy.story.scenes[..at])
       var block = copy (worn.get(id) else {
-        busy.apply(at, :record(id, :begin(Block(shape, spot))))
+        busy.apply(at, :record(id, :begin(Version(Block(shape, spot)))))
         continue
       }).block
 

@@ -111,6 +111,35 @@ test "longer timings run on through a scene that only gave a wound a note" {
   ]
 }
 
+// The page saved this after #5 had a crew note in Sc 26, and was then moved in Sc 8.
+const whole_copies: Str = embed "../rules/golden/whole_copies.json"
+
+test "a book of whole copies opens as it was, and edits then pass through its later versions" {
+  tab = open_tab("/")
+  tab.store(each(:unsent, :local), "book", whole_copies)
+  tab.reload()
+  tab.click("Open Sc 8")
+  tab.click("Edit #5 Stake gash")
+  spots = List.filled(4, Text("right_thigh")) + List.filled(4, Text("left_thigh"))
+  expect values(tab, "Spot", from_8) == spots
+  set(tab, "8", "Size", "150")
+  tab.reload()
+  tab.click("Open Sc 8")
+  tab.click("Edit #5 Stake gash")
+  expect values(tab, "Size", from_8) == List.filled(8, Text("150"))
+  expect values(tab, "Spot", from_8) == spots
+}
+
+test "a wound that's fresh again still begins there once its first scene has gone" {
+  tab = inspect("33", "#5 Stake gash")
+  tab.click("Fresh again here")
+  tab.type("Block name", "Reopened")
+  tab.click("Open Sc 8")
+  tab.click("Delete scene")
+  expect rows(tab, 5, ["26", "33", "38"])
+    == ["", "Reopened Left thigh · Fresh Begins", "Reopened Left thigh · Clotted"]
+}
+
 test "an edit that's typed back leaves no change behind" {
   tab = inspect("17", "#5 Stake gash")
   for name in ["Stake gashed", "Stake gash"] { tab.type("Block name", name) }

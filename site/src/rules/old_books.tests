@@ -1,0 +1,86 @@
+import random
+import ./blocks { Shape }
+import ./book
+import ./carry { Worn }
+import ./spots { Spot }
+import ./versions { Setting }
+
+// The page saved this after #5 had a crew note in Sc 26, and was then moved in Sc 8.
+const whole_copies: Str = embed "golden/whole_copies.json"
+
+fn opened(scenes: [SceneV1]) -> book.Book {
+  saved = json.encode(StoryV1 { scenes })
+  book.read(`{"film":"","creature":"","order":[],"story":` + saved + "}") else panic("it's sound")
+}
+
+// Each scene is three days after the one before, and has this entry for block 1.
+fn old_scenes(entries: [EntryV1?]) -> List<SceneV1> {
+  List.filled_by(entries.size, at => {
+    var scene = SceneV1 { id: at + 1, number: "", title: "", day: 1 + 3 * at }
+    if entries[at] is some(entry) { scene.entries[1] = entry }
+    scene
+  })
+}
+
+test "a later version holds just the settings in which it differs from how the block last was" {
+  gash = Block(:gash, :jaw)
+  var moved = copy gash, larger = copy gash
+  (moved.design.spot, larger.design.spot, larger.design.size) = (:nape, :nape, 150)
+  scenes = opened(old_scenes([
+    :begin(gash),
+    :revise(moved),
+    :revise(moved),
+    :begin(moved),
+    :end,
+    :revise(gash),
+    :begin(larger),
+  ])).story.scenes
+
+  held: List<List<Setting>?> = [Setting.all, [:spot], none, [], none, [:spot], [:size]]
+  expect scenes.map(scene => scene.version_of(1)?.holds) == held
+}
+
+test "an old book is upgraded once, and then reads back as it was saved" {
+  first = book.read(whole_copies) else panic("it's sound")
+  expect first.story.scenes[5].version_of(5)?.holds == [:spot, :detail]
+  expect book.read(json.encode(first)) == first
+}
+
+test "an old book that breaks the rules still isn't read" {
+  expect book.read(whole_copies.replace(`"day":30`, `"day":2`)) is none
+  expect book.read(whole_copies.replace(`"id":2`, `"id":1`)) is none
+  expect book.read(whole_copies.replace(`"shape":"gash"`, `"shape":"horn"`)) is none
+}
+
+// Only a book that was written by hand changes a block's shape.
+fn any_block(edit rng: random.Rng) -> Block {
+  var block =
+    Block([Shape.gash, :gash, :bruise, :horn][rng.below(4)], [Spot.jaw, :nape][rng.below(2)])
+  (block.design.name, block.design.detail) = ("{rng.below(2)}", "{rng.below(2)}")
+  (block.design.size, block.design.turn) = (100 + rng.below(2), rng.below(2))
+  block.design.claims_spot = rng.below(2) == 0
+  if edit block.healing is some(it) { it.first += rng.below(2) }
+  block
+}
+
+test "an old book wears in each scene what its latest copy said" (seed: u32) {
+  var rng = random.new(seed), entries = List<EntryV1?>()
+  for _ in 0..20 {
+    block = any_block(edit rng)
+    choices: List<EntryV1?> = [none, :end, :begin(block), :revise(block), :revise(block)]
+    entries.push(choices[rng.below(5)])
+  }
+
+  scenes = opened(old_scenes(entries)).story.scenes
+  var worn: Worn? = none
+  for at, entry in entries {
+    match entry {
+      some(:begin(block)) => worn = Worn { block, since: 1 + 3 * at }
+      some(:revise(block)) => if edit worn is some(it) { it.block = block }
+      some(:end) => worn = none
+      none => {}
+    }
+
+    expect carry.worn_after(scenes[..at + 1]).get(1) == worn
+  }
+}
