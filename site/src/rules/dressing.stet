@@ -1,6 +1,6 @@
 // Where each block stands in one scene, and the edits that alter it there.
 import ./blocks { Block, BlockId, in_order }
-import ./carry { Worn, track_by, tracks_after, worn_after, worn_by }
+import ./carry { Worn, track_by, tracks_after, worn_by }
 import ./scenes { Scene }
 import ./story { Edit, Story }
 import ./versions { Setting, Version }
@@ -61,41 +61,31 @@ pub type Origin =
   | altered  // It was carried in, and this scene changes it.
   | carried
 
-// `began` and `next_change` are places in the story, and `holds` has the settings that this scene
-// holds.
-pub data Standing {
-  worn: Worn,
-  origin: Origin,
-  began: Size,
-  holds: List<Setting>,
-  next_change: Size?,
-}
+// `began` is a place in the story, and `holds` has the settings that this scene holds. `is_first`
+// says that no earlier scene has the block.
+pub data Standing { worn: Worn, origin: Origin, began: Size, holds: List<Setting>, is_first: Bool }
 
 // This is none if the block isn't on in the scene.
 pub fn standing(scenes: [Scene], at: Size, id: BlockId) -> Standing? {
   require at < scenes.size
   claim never panics
   claim result?.worn == worn_by(scenes[..at + 1], id)
-
-  // The panel's word on how far an edit will go is true.
   claim if result is some(it) {
-    (if it.next_change is some(next) { at < next < scenes.size and scenes[next].entries.has(id) })
-      and every later in at + 1..(it.next_change else scenes.size) {
-        not scenes[later].entries.has(id)
-      }
+    it.is_first == (track_by(scenes[..at], id) is none)
+      and every setting: Setting { it.holds.has(setting) == scenes[at].holds(id, setting) }
   }
 
-  worn = copy try worn_after(scenes[..at + 1]).get(id)
+  worn = try (try tracks_after(scenes[..at + 1]).get(id)).worn()
   began = try scenes[..at + 1].find_last_where(scene => scene.entries.get(id) is some(:begin(_)))
+  before = copy tracks_after(scenes[..at]).get(id)
   origin: Origin = match scenes[at].entries.get(id) {
-    some(:begin(_)) => if worn_after(scenes[..at]).has(id) { :renewed } else { :new }
+    some(:begin(_)) => if before?.since is none { :new } else { :renewed }
     some(_) => :altered
     none => :carried
   }
 
-  later = scenes[at + 1..].find_where(scene => scene.entries.has(id))
-  holds = scenes[at].version_of(id)?.holds else []
-  Standing { worn, origin, began, holds, next_change: later.map(offset => at + 1 + offset) }
+  holds = Setting.all.filter(setting => scenes[at].holds(id, setting))
+  Standing { worn, origin, began, holds, is_first: before is none }
 }
 
 // A block that has come off, as it was when it did, and the place in the story where that was.

@@ -1,14 +1,16 @@
 import random
 import ./blocks { Design }
 import ./healing { Healing }
+import ./reach
 import ./sample
 import ./scenes { Entry }
 import ./spots { Spot }
 
-test "a block's standing says where it began and where it next changes" {
+test "a block's standing says where it began, and its parting where it comes off" {
   scenes = sample.book().story.scenes
   shackle = standing(scenes, 4, 8) else panic("the shackle is on in scene 21A")
-  expect (shackle.origin, shackle.began, shackle.next_change) == (:carried, 2, some(6))
+  expect (shackle.origin, shackle.began) == (:carried, 2)
+  expect reach.parting(scenes, 4, 8) == reach.Parting { at: 6, is_put_back: false }
   expect standing(scenes, 2, 8)?.origin == some(:new)
   expect standing(scenes, 1, 8) is none and standing(scenes, 6, 8) is none
 }
@@ -28,7 +30,7 @@ test "an alteration shows from its own scene, and keeps the healing's day" (
   var story = sample.book().story
   position = 1 + at % 8
   story.apply(position, alteration(story.scenes, position, 5, block))
-  expect worn_after(story.scenes[..position + 1]).get(5) == Worn { block, since: 1 }
+  expect carry.worn_after(story.scenes[..position + 1]).get(5) == Worn { block, since: 1 }
 }
 
 // A few places and blocks, so that the edits meet one another.
@@ -167,7 +169,7 @@ test "whatever is done to a block, each setting runs on until a later scene chan
     take_step(edit rng, edit story, edit model)
     for at in 0..model.size {
       (last, is_on) = modeled(model[..at + 1])
-      expect worn_after(story.scenes[..at + 1]).get(5)?.block
+      expect carry.worn_after(story.scenes[..at + 1]).get(5)?.block
         == if is_on { last.map(choices => gash(choices)) } else { none }
     }
   }

@@ -2,7 +2,7 @@
 // and carry.stet works it out.
 import json { Json }
 import ./blocks { BlockId }
-import ./versions { Version }
+import ./versions { Setting, Version }
 
 pub const max_day = 99_999
 
@@ -36,6 +36,12 @@ pub fn Entry.is_sound(self) -> Bool {
 pub fn Scene.is_sound(self) -> Bool { @entries.all((_, entry) => entry.is_sound()) }
 
 pub fn Scene.begins(self, id: BlockId) -> Bool { @entries.get(id) is some(:begin(_)) }
+
+pub fn Scene.ends(self, id: BlockId) -> Bool { @entries.get(id) is some(:end) }
+
+pub fn Scene.holds(self, id: BlockId, setting: Setting) -> Bool {
+  @entries.get(id) is some(:begin(version)) | some(:revise(version)) and version.holds.has(setting)
+}
 
 pub fn Scene.version_of(self, id: BlockId) -> Version? {
   match try @entries.get(id) {

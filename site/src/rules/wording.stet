@@ -1,5 +1,6 @@
-// What a sheet says about a piece.
+// What a sheet or the panel says about a piece.
 import ./blocks { Degrees, Design, Percent, Piece, Shape }
+import ./versions { Setting }
 
 // The spot, and then the stage if the piece has stages.
 pub fn summary(piece: Piece) -> Text {
@@ -40,6 +41,28 @@ pub fn Particular.words(self) -> Text {
     :turn(turn) => "turned {turn}°"
     :claims_spot(claims) => if claims { "claims the spot" } else { "shares the spot" }
   }
+}
+
+// This is none for the timings of a shape that has no stages.
+pub fn setting_name(setting: Setting, shape: Shape) -> Text? {
+  match setting {
+    :title => "name"
+    :spot => "spot"
+    :claims_spot => "“Claims the spot”"
+    :size => "size"
+    :turn => "turn"
+    :detail => "crew note"
+    :first => "{(try shape.course).first} days"
+    :second => "{(try shape.course).second} days"
+    :third => "{(try shape.course).third} days"
+    :leaves_mark => shape.course.map(_ => Text("“Leaves a mark”"))
+  }
+}
+
+// As in "name, spot and size".
+pub fn listed(words: [Text]) -> Text {
+  if words.size < 2 { return words.join("") }
+  "{words[..words.size - 1].join(", ")} and {words[words.size - 1]}"
 }
 
 // Two pieces that differ are never described alike, so a crew can see why one is replaced.

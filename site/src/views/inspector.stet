@@ -1,9 +1,12 @@
 // The selected block's fields. Whatever is changed here applies from the open scene on.
 import icons { Icon }
 import ../hand
-import ../rules/blocks { BlockId, Degrees, Design, Percent }
+import ../rules/blocks { BlockId, Degrees, Design, Percent, Shape }
 import ../rules/dressing { Standing }
+import ../rules/reach
 import ../rules/spots { Side, Spot }
+import ../rules/versions { Setting }
+import ../rules/wording
 import ../workshop
 import ./labels { Number }
 import ./stages { Stages }
@@ -26,7 +29,7 @@ pub view Inspector(id: BlockId, standing: Standing) {
       </button>
     </header>
     <p class="scope">
-      <span>{scope(standing)}</span>
+      <span>{scope(id, standing)}</span>
       if standing.began != workshop.at and workshop.scenes.get(standing.began) is some(began) {
         " "
         <button class="link" on.click={workshop.open_scene(standing.began)}>
@@ -34,6 +37,9 @@ pub view Inspector(id: BlockId, standing: Standing) {
         </button>
       }
     </p>
+    if standing.origin != :carried and not standing.is_first {
+      <p class="changed">{changes_in_words(standing)}</p>
+    }
     <Actions id={id} standing={standing}/>
     <Placement id={id} design={@block.design}/>
     if @block.healing is some(healing) and @block.design.shape.course is some(course) {
@@ -57,8 +63,8 @@ pub view Inspector(id: BlockId, standing: Standing) {
   </div>
 }
 
-// Says which scenes an edit here will reach.
-fn scope(standing: Standing) -> Text {
+// Says where the block comes from, and which scenes an edit here will reach.
+fn scope(id: BlockId, standing: Standing) -> Text {
   began = workshop.scenes[standing.began].label()
   origin: Text = match standing.origin {
     :new => "Begins in this scene."
@@ -67,10 +73,36 @@ fn scope(standing: Standing) -> Text {
     :carried => "Carried from {began}."
   }
 
-  here = workshop.scene.label()
-  next =
-    standing.next_change else return "{origin} Edits apply from {here} to the end of the story."
-  "{origin} Edits apply from {here} until its next change, in {workshop.scenes[next].label()}."
+  stops = stops_in_words(id, standing.worn.block.design.shape)
+  edits = if stops.is_empty() { "Edits" } else { "{stops.join(" ")} Other edits" }
+  "{origin} {edits} apply from {workshop.scene.label()} {end_in_words(id)}."
+}
+
+// A sentence for each later scene where edits to some settings stop.
+fn stops_in_words(id: BlockId, shape: Shape) -> List<Text> {
+  var names_at = Map<Size, List<Text>>()
+  for setting in Setting.all {
+    name = wording.setting_name(setting, shape) else continue
+    at = reach.stop(workshop.scenes, workshop.at, id, setting) else continue
+    names_at.get_or_insert(at, []).push(name)
+  }
+
+  names_at.map((at, names) => (at, wording.listed(names))).sorted().map(((at, names)) => {
+    "Edits to its {names} apply until the change in {workshop.scenes[at].label()}."
+  })
+}
+
+fn end_in_words(id: BlockId) -> Text {
+  parting = reach.parting(workshop.scenes, workshop.at, id) else return "to the end of the story"
+  until = "until it comes off, in {workshop.scenes[parting.at].label()}"
+  if parting.is_put_back { "{until}, and again once it’s put back" } else { until }
+}
+
+fn changes_in_words(standing: Standing) -> Text {
+  shape = standing.worn.block.design.shape
+  names = standing.holds.filter_map(setting => wording.setting_name(setting, shape))
+  if names.is_empty() { return "This scene changes none of its settings." }
+  "This scene changes its {wording.listed(names)}."
 }
 
 view Actions(id: BlockId, standing: Standing) {

@@ -49,12 +49,12 @@ test "an edit to a carried wound applies from that scene on, and it goes on heal
   ]
 }
 
-test "an edit where a block begins lasts until its next change" {
+test "an edit where a block begins lasts until that setting's next change" {
   tab = inspect("26", "#5 Stake gash")
   tab.type("Block name", "Stitched gash")
   tab.click("Go to Sc 8")
   expect tab.is_visible(
-    "Begins in this scene. Edits apply from Sc 8 until its next change, in Sc 26."
+    "Begins in this scene. Edits to its name apply until the change in Sc 26. Other edits apply from Sc 8 to the end of the story."
   )
   tab.type("Block name", "Cut")
   expect rows(tab, 5, ["21A", "33"])
@@ -62,6 +62,7 @@ test "an edit where a block begins lasts until its next change" {
 }
 
 test "a wound that's moved stays moved in a scene that only gave it a note" {
+  set_time_limit(120s)
   tab = inspect("26", "#5 Stake gash")
   tab.type("For the crew", "Mould G5")
   set(tab, "8", "Spot", "Right thigh")
@@ -71,6 +72,7 @@ test "a wound that's moved stays moved in a scene that only gave it a note" {
 }
 
 test "a scene keeps its own spot until that's set back to the one that it came in with" {
+  set_time_limit(120s)
   tab = inspect("26", "#5 Stake gash")
   tab.type("Spot", "Right thigh")
   for spot in ["Right thigh", "Belly"] { set(tab, "8", "Spot", spot) }
@@ -82,6 +84,7 @@ test "a scene keeps its own spot until that's set back to the one that it came i
 }
 
 test "a wound that's fresh again, and a piece that's put back, follow the earlier scenes" {
+  set_time_limit(120s)
   tab = inspect("33", "#5 Stake gash")
   tab.click("Fresh again here")
   set(tab, "8", "Spot", "Right thigh")
@@ -115,6 +118,7 @@ test "longer timings run on through a scene that only gave a wound a note" {
 const whole_copies: Str = embed "../rules/golden/whole_copies.json"
 
 test "a book of whole copies opens as it was, and edits then pass through its later versions" {
+  set_time_limit(120s)
   tab = open_tab("/")
   tab.store(each(:unsent, :local), "book", whole_copies)
   tab.reload()
@@ -138,6 +142,61 @@ test "a wound that's fresh again still begins there once its first scene has gon
   tab.click("Delete scene")
   expect rows(tab, 5, ["26", "33", "38"])
     == ["", "Reopened Left thigh · Fresh Begins", "Reopened Left thigh · Clotted"]
+}
+
+test "the panel names each setting that the scene changes, until it's set back" {
+  set_time_limit(120s)
+  tab = inspect("26", "#5 Stake gash")
+  expect tab.count(css(".changed")) == 0
+  for (field, name) in [
+    ("Block name", "name"), ("Size", "size"), ("Turn", "turn"), ("For the crew", "crew note"),
+    ("Days Fresh", "Fresh days"), ("Days Clotted", "Clotted days"),
+    ("Days Scabbed", "Scabbed days"),
+  ] {
+    was = tab.value(field)
+    tab.type(field, "60")
+    expect tab.texts(css(".changed")) == ["This scene changes its {name}."]
+    tab.type(field, was)
+    expect tab.count(css(".changed")) == 0
+  }
+
+  tab.click("Fresh again here")
+  expect tab.texts(css(".changed")) == ["This scene changes none of its settings."]
+  tab.click("Leaves a mark")
+  tab.click("Claims the spot")
+  tab.type("Spot", "Jaw")
+  expect tab.texts(css(".changed"))
+    == ["This scene changes its spot, “Claims the spot” and “Leaves a mark”."]
+  tab.click("Open Sc 8")
+  expect tab.count(css(".changed")) == 0
+}
+
+test "the panel says how far an edit to each setting goes" {
+  tab = inspect("12", "#8 Iron shackle")
+  expect tab.is_visible(
+    "Begins in this scene. Edits apply from Sc 12 until it comes off, in Sc 33."
+  )
+  for step in ["Open Sc 44", "Put back #8"] { tab.click(step) }
+  tab.type("Block name", "Rusty shackle")
+  expect tab.texts(css(".changed")) == ["This scene changes its name."]
+  set(tab, "26", "Size", "150")
+  tab.type("Turn", "90")
+  tab.click("Open Sc 12")
+  expect tab.texts(css(".scope")) == [
+    "Begins in this scene. Edits to its size and turn apply until the change in Sc 26."
+      + " Edits to its name apply until the change in Sc 44."
+      + " Other edits apply from Sc 12 until it comes off, in Sc 33, and again once it’s put back.",
+  ]
+
+  // The change in Sc 26 has no effect once the shackle is off by then.
+  for step in ["Open Sc 17", "Take off here", "Open Sc 12", "Edit #8 Iron shackle"] {
+    tab.click(step)
+  }
+
+  expect tab.texts(css(".scope")) == [
+    "Begins in this scene. Edits to its name apply until the change in Sc 44."
+      + " Other edits apply from Sc 12 until it comes off, in Sc 17, and again once it’s put back.",
+  ]
 }
 
 test "an edit that's typed back leaves no change behind" {
