@@ -79,6 +79,82 @@ test "following each printed list gives exactly the next look, even for altered 
   expect lines(tab, 7, ".look").has("5 Stake gash Left thigh · Scabbed (Gash, turned 90°) Stitched")
 }
 
+// Every line about one block among the changes, in filming order, after its scene and its list.
+fn changes_to(tab: BrowserTab, block: Int) -> List<Text> {
+  var found = List<Text>()
+  for (scene, number) in [
+    (2, "8"), (9, "44"), (1, "3"), (6, "26"), (3, "12"), (4, "17"), (8, "38"), (7, "33"),
+    (5, "21A"),
+  ] {
+    for list in ["remove", "restage", "add", "notes"] {
+      for line in lines(tab, scene, ".{list}") {
+        if line.strip_prefix("{block} ") is some(rest) { found.push("{number} {list}: {rest}") }
+      }
+    }
+  }
+
+  found
+}
+
+fn alter(tab: BrowserTab, scene: Str, block: Int, field: Str, value: Str) {
+  tab.click("Dress Sc {scene}")
+  tab.click(css(".wearing [aria-label^='Edit #{block} ']"))
+  tab.type(field, value)
+  tab.click("Sheets")
+}
+
+test "a piece that's renamed stays on, and is only replaced once its size differs too" {
+  tab = open_sheets()
+  alter(tab, "38", 4, "Block name", "Mossy plates")
+  expect changes_to(tab, 4) == [
+    "8 add: Lichen plates Right shoulder (Scales, 120% size)",
+    "44 notes: Mossy plates Right shoulder (Scales, 120% size)",
+    "3 notes: Lichen plates Right shoulder (Scales, 120% size)",
+    "38 notes: Mossy plates Right shoulder (Scales, 120% size)",
+    "33 notes: Lichen plates Right shoulder (Scales, 120% size)",
+  ]
+  expect tab.texts(css("#sheet-9 h5")) == ["Remove", "Change stage", "Add", "Stays on, new notes"]
+
+  alter(tab, "38", 4, "Size", "150")
+  expect changes_to(tab, 4).map(line => Text(line.cut(':').0)).join(", ")
+    == "8 add, 44 remove, 44 add, 3 remove, 3 add, 38 remove, 38 add, 33 remove, 33 add"
+}
+
+test "new notes count as one change" {
+  tab = open_sheets()
+  tab.click("Use story order")
+  alter(tab, "33", 4, "Block name", "Mossy plates")
+  alter(tab, "33", 4, "For the crew", "Mist them")
+  expect tab.texts(css(".scene-button .aside"))
+    == [4, 3, 5, 7, 6, 6, 3, 5, 4].map(n => "{n} changes")
+}
+
+test "half a turn is the same either way" {
+  tab = open_sheets()
+  alter(tab, "3", 4, "Turn", "180")
+  alter(tab, "38", 4, "Turn", "-180")
+  expect changes_to(tab, 4)
+    == ["8 add: Lichen plates Right shoulder (Scales, 120% size, turned 180°)"]
+  follow_the_sheets(tab, [2, 9, 1, 6, 3, 4, 8, 7, 5])
+}
+
+test "a wound with a new note and a new stage is under both, and stays on" {
+  tab = open_sheets()
+  alter(tab, "26", 5, "For the crew", "Mould G5")
+  alter(tab, "8", 5, "Spot", "Right thigh")
+  changes = changes_to(tab, 5)
+  expect changes.filter(line => line.starts_with("44 ")) == [
+    "44 restage: Stake gash Right thigh · Fresh → Scar",
+    "44 notes: Stake gash Right thigh · Scar (Gash, turned 30°) Mould G5",
+  ]
+
+  // It's only off for Sc 3, which comes before the pit.
+  expect changes
+      .map(line => Text(line.cut(':').0))
+      .filter(step => step.ends_with("add") or step.ends_with("remove"))
+    == ["8 add", "3 remove", "26 add"]
+}
+
 // Eight scenes in a shuffled order, where a few blocks come, go and change on two spots. Each
 // alteration is to one field, so that a sheet which left that field out would be caught.
 fn busy_book(seed: Int) -> Book {
