@@ -158,3 +158,20 @@ pub proof fn restages_are_named(book: Book, from: Size, to: Size, id: BlockId) {
   stays_sound(scenes[..from + 1], id)
   stays_sound(scenes[..to + 1], id)
 }
+
+// Whichever two scenes are filmed in a row, a piece that's in both comes off only if it has to.
+pub proof fn stays_on_if_it_can(book: Book, from: Size, to: Size, id: BlockId) {
+  spec scenes = book.story.scenes
+
+  require from < scenes.size and to < scenes.size
+
+  claim if looks(scenes) returns all
+      and all[from].get(id)?.design is some(worn)
+      and all[to].get(id)?.design is some(wanted) {
+    changes.between(all[from], all[to]).remove.has(id)
+      == (worn.shape != wanted.shape
+        or worn.spot != wanted.spot
+        or worn.size != wanted.size
+        or (worn.turn - wanted.turn) % 360 != 0)
+  }
+}
