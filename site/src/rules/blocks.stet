@@ -104,9 +104,20 @@ pub fn Design.title(self) -> Text {
   if name.is_empty() { @shape.label } else { name }
 }
 
-// The design as it's printed. A block keeps what was typed, since a space may begin another word.
+// The design as it's printed. A block keeps what was typed, since a space may begin another word,
+// and its slider has both ends of the half turn.
 pub fn Design.tidied(self) -> Design {
-  Design { ..self, name: @title(), detail: tidy.lines(@detail) }
+  Design {
+    ..self,
+    name: @title(),
+    turn: if @turn == -180 { 180 } else { @turn },
+    detail: tidy.lines(@detail),
+  }
+}
+
+// Whether one piece can stay on as the other. Both have been tidied.
+pub fn Design.sits_like(self, other: Design) -> Bool {
+  @shape == other.shape and @spot == other.spot and @size == other.size and @turn == other.turn
 }
 
 pub spec fn Piece.is_sound(self) -> Bool { @stage == :first or @design.shape.course is not none }

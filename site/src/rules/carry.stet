@@ -50,9 +50,10 @@ pub spec fn seen_in(scenes: [Scene], id: BlockId) -> Piece? {
   seen_after(seen_in(scenes[..scenes.size - 1], id)?.stage, scene, id, worn_by(scenes, id))
 }
 
-// Tidying changes only a design's name and detail.
+// Tidying changes only a design's name and detail, and writes a half turn in one way.
 spec fn is_tidied(shown: Design, typed: Design) -> Bool {
-  shown == typed.tidied() and shown == Design { ..typed, name: shown.name, detail: shown.detail }
+  turn = if typed.turn == -180 { 180 } else { typed.turn }
+  shown == typed.tidied() and shown == Design { ..typed, name: shown.name, turn, detail: shown.detail }
 }
 
 // Whether a look shows this piece, and no other, for a block.

@@ -1,24 +1,35 @@
 // What a crew has to do to turn one look into another.
-import ./blocks { BlockId, Look, Piece }
+import ./blocks { BlockId, Design, Look, Piece }
 import ./healing { Stage }
 
 // The piece stays where it is, and is painted to another stage.
 pub data Restage { piece: Piece, to: Stage }
 
 // The steps are taken in this order, so a spot is cleared before anything goes on it. A piece that
-// has been moved or altered is removed and then added.
+// differs in its shape, spot, size or turn is removed and then added. One in `notes` stays on, and
+// takes the name, the detail and the claim to its spot that it has there.
 pub data ChangeList {
   remove: Map<BlockId, Piece>,
   restage: Map<BlockId, Restage>,
   add: Map<BlockId, Piece>,
+  notes: Map<BlockId, Piece>,
 }
 
 // What following the list makes of one block.
 pub spec fn ChangeList.applied_to(self, id: BlockId, piece: Piece?) -> Piece? {
   if @add.has(id) { return @add.get(id) }
   if @remove.has(id) { return none }
-  step = @restage.get(id) else return piece
-  Piece { design: (try piece).design, stage: step.to }
+  Piece { design, stage } = try piece
+  words = @notes.get(id)?.design else design
+  Piece {
+    design: Design {
+      ..design,
+      name: words.name,
+      detail: words.detail,
+      claims_spot: words.claims_spot,
+    },
+    stage: @restage.get(id)?.to else stage,
+  }
 }
 
 pub fn between(before: Look, after: Look) -> ChangeList {
@@ -32,19 +43,27 @@ pub fn between(before: Look, after: Look) -> ChangeList {
   }
 
   claim every id, _ in result.add { result.remove.has(id) or not before.has(id) }
+  claim every id, piece in result.notes {
+    after.get(id) == piece and before.has(id) and not result.remove.has(id)
+  }
 
   // Nobody is sent to touch a piece that's already right.
   claim every id: BlockId {
     if before.get(id) == after.get(id) {
-      not (result.remove.has(id) or result.restage.has(id) or result.add.has(id))
+      not (result.remove.has(id)
+        or result.restage.has(id)
+        or result.add.has(id)
+        or result.notes.has(id))
     }
   }
 
-  // A piece that differs only in its stage stays on, and is repainted.
+  // A piece that differs only in its stage or its words stays on, and is listed for just those.
   claim every id, piece in before {
-    if after.get(id) is some(next) and next.design == piece.design and next.stage != piece.stage {
-      result.restage.get(id) == Restage { piece, to: next.stage }
-        and not (result.remove.has(id) or result.add.has(id))
+    if after.get(id) is some(next) and piece.design.sits_like(next.design) {
+      not (result.remove.has(id) or result.add.has(id))
+        and result.restage.get(id)
+          == (if next.stage != piece.stage { Restage { piece, to: next.stage } } else { none })
+        and result.notes.has(id) == (next.design != piece.design)
     }
   }
 
@@ -52,12 +71,13 @@ pub fn between(before: Look, after: Look) -> ChangeList {
     remove: missing_from(after, before),
     restage: restaged(before, after),
     add: missing_from(before, after),
+    notes: reworded(before, after),
   }
 }
 
-// Whether a look has this piece, at any stage.
+// Whether a look has this piece, at any stage and with any words.
 fn wears(look: Look, id: BlockId, piece: Piece) -> Bool {
-  look.get(id) is some(worn) and worn.design == piece.design
+  look.get(id) is some(worn) and worn.design.sits_like(piece.design)
 }
 
 fn missing_from(other: Look, look: Look) -> Map<BlockId, Piece> {
@@ -92,4 +112,26 @@ fn restage(id: BlockId, piece: Piece, after: Look) -> Restage? {
   if wears(after, id, piece) and stage != piece.stage { Restage { piece, to: stage } } else { none }
 }
 
-pub fn ChangeList.size(self) -> Int { @remove.size + @restage.size + @add.size }
+fn reworded(before: Look, after: Look) -> Map<BlockId, Piece> {
+  claim every id: BlockId {
+    result.get(id)
+      == if after.get(id) is some(piece) and has_new_words(before, id, piece) {
+        piece
+      } else {
+        none
+      }
+  }
+
+  var pieces = Map<BlockId, Piece>()
+  for id, piece in after {
+    if has_new_words(before, id, piece) { pieces[id] = piece }
+  }
+
+  pieces
+}
+
+fn has_new_words(before: Look, id: BlockId, piece: Piece) -> Bool {
+  wears(before, id, piece) and before.get(id)?.design != piece.design
+}
+
+pub fn ChangeList.size(self) -> Int { @remove.size + @restage.size + @add.size + @notes.size }

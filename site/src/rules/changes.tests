@@ -23,3 +23,15 @@ test "a piece that has moved comes off and goes on again" {
 }
 
 test "the same look needs no changes" (same: Look) { expect between(same, same).size() == 0 }
+
+test "a piece with a new name, note or claim stays on, and is one change" {
+  horn = piece(:horn, :jaw)
+  for design in [
+    Design { ..horn.design, name: "Tusk" },
+    Design { ..horn.design, detail: "Foam" },
+    Design { ..horn.design, claims_spot: false },
+  ] {
+    list = between(look([(1, horn)]), look([(1, Piece { ..horn, design })]))
+    expect list.notes.get(1)?.design == design and list.size() == 1
+  }
+}

@@ -23,6 +23,16 @@ fn lines(tab: BrowserTab, scene: Int, list: Str) -> List<Text> {
   tab.texts(css(".sheet[data-scene='{scene}'] {list} li"))
 }
 
+// A line's number, spot, size and turn, which are all that a piece has to come off for.
+fn placing(line: Str) -> Text {
+  spots = Spot.all.filter(spot => line.contains(spot.label)).map(spot => spot.label)
+  words = line.replace("(", " ").replace(")", " ").replace(",", " ").replace("-180°", "180°")
+  measures = words.words().list().filter(word => word.ends_with("%") or word.ends_with("°"))
+  "{line.cut(' ').0} {spots.join(" ")} {measures.join(" ")}"
+}
+
+fn stage_in(line: Str) -> Text { (line.cut_text(" · ").1 else "").cut(' ').0 }
+
 // Does to each look what the next sheet's words say, as a crew would, and checks the result.
 fn follow_the_sheets(tab: BrowserTab, scenes: [Int]) {
   var worn = List<Text>()
@@ -38,6 +48,13 @@ fn follow_the_sheets(tab: BrowserTab, scenes: [Int]) {
     }
 
     worn.extend(lines(tab, scene, ".add"))
+    for line in lines(tab, scene, ".notes") {
+      at = worn.find_where(it => it.cut(' ').0 == line.cut(' ').0) else panic("{line} isn't on")
+      expect worn[at] != line and placing(worn[at]) == placing(line)
+      expect stage_in(worn[at]) == stage_in(line)
+      worn[at] = line
+    }
+
     expect worn.sorted() == lines(tab, scene, ".look").sorted()
   }
 }
@@ -178,7 +195,7 @@ fn busy_book(seed: Int) -> Book {
         0 => block.design.name = [shape.label, "", "Hero", "Hero "][rng.below(4)]
         1 => block.design.detail = ["", " ", "Foam"][rng.below(3)]
         2 => block.design.size = 100 + 10 * rng.below(3)
-        3 => block.design.turn = 15 * rng.below(3)
+        3 => block.design.turn = [0, 15, 180, -180][rng.below(4)]
         4 => block.design.claims_spot = not block.design.claims_spot
         5 => block.design.spot = spot
         6 => {
@@ -213,12 +230,12 @@ test "a busy book's sheets can be followed, waste no work, and warn of each clas
   expect order(tab) == busy.order.map(id => "{id}").join(",")
   follow_the_sheets(tab, busy.order.map(id => Int(id)))
 
-  // This has the lines of the look before, without their stages.
+  // This has each piece of the look before, with its spot, size and turn.
   var before = List<Text>()
   for scene in busy.order {
-    expect not lines(tab, scene, ".add").any(line => before.has(unstaged(line)))
+    expect not lines(tab, scene, ".add").any(line => before.has(placing(line)))
     look = lines(tab, scene, ".look")
-    before = look.map(line => unstaged(line))
+    before = look.map(line => placing(line))
 
     warnings = tab.texts(css("#sheet-{scene} .clash-warning"))
     for spot in ["Jaw", "Nape"] {
@@ -228,11 +245,6 @@ test "a busy book's sheets can be followed, waste no work, and warn of each clas
       expect warning == "" or rivals.all(line => warning.contains("#{line.cut(' ').0} "))
     }
   }
-}
-
-fn unstaged(line: Str) -> Text {
-  (start, some(rest)) = line.cut_text(" · ") else return line
-  "{start} {rest.cut(' ').1 else ""}"
 }
 
 test "typing that can't be seen on paper changes no sheet" {

@@ -39,6 +39,7 @@ h5.caption { margin: .7em 0 .2em }
 h5.remove { color: var(--destructive) }
 h5.restage { color: var(--warning) }
 h5.add { color: var(--success) }
+h5.notes { color: var(--foreground) }
 p { margin: 0 }
 ul { margin: 0; padding: 0; list-style: none }
 li { display: flex; gap: .45em; align-items: baseline; padding: .14em 0; font-size: .93em; line-height: 1.3; break-inside: avoid }

@@ -86,6 +86,12 @@ view Changes(list: ChangeList) {
       for (id, piece) in in_order(list.add) key id { <PieceLine id={id} piece={piece}/> }
     </ul>
   }
+  if not list.notes.is_empty() {
+    <h5 class="caption notes">"Stays on, new notes"</h5>
+    <ul class="notes">
+      for (id, piece) in in_order(list.notes) key id { <PieceLine id={id} piece={piece}/> }
+    </ul>
+  }
 }
 
 // A piece, with all that's needed to put it on.
