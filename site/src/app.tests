@@ -33,6 +33,7 @@ test "two tabs share the book, and neither can undo the other's work" {
   first.type("Film", "Beowulf")
   second.click("Open Sc 8")
   second.click("Delete scene")
+  second.click("Delete")
   expect second.value("Film") == "Beowulf"
   expect first.value("Scene") == "3" and first.is_disabled("Undo")
 }

@@ -281,6 +281,7 @@ test "a setup can be moved earlier, and the order outlasts edits to the story an
   for key in ["space", "up", "up", "space"] { tab.press(key) }
   tab.click("Dress Sc 12")
   tab.click("Delete scene")
+  tab.click("Delete")
   tab.click("Add a scene after Sc 8")
   tab.reload()
   tab.click("Sheets")

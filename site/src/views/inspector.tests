@@ -140,6 +140,7 @@ test "a wound that's fresh again still begins there once its first scene has gon
   tab.type("Block name", "Reopened")
   tab.click("Open Sc 8")
   tab.click("Delete scene")
+  tab.click("Delete")
   expect rows(tab, 5, ["26", "33", "38"])
     == ["", "Reopened Left thigh · Fresh Begins", "Reopened Left thigh · Clotted"]
 }

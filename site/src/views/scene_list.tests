@@ -10,6 +10,10 @@ fn days(tab: BrowserTab) -> Text {
   tab.texts(css(".scene-button .aside")).join(",").replace("Day ", "")
 }
 
+fn question(tab: BrowserTab) -> Text { tab.texts(css("dialog :is(h2, p)")).join(" ") }
+
+const sample_story = "3,8,12,17,21A,26,33,38,44"
+
 test "a new scene follows the open one, on its day and with its look" {
   tab = open_tab("/")
   tab.click("Open Sc 12")
@@ -63,10 +67,74 @@ test "scenes can be deleted down to the last one, and brought back" {
   tab = open_tab("/")
   tab.click("Open Sc 12")
   tab.click("Delete scene")
+  tab.click("Delete")
   expect tab.is_visible("Deleted Sc 12 and its 2 changes to the creature. Undo brings it back.")
   expect tab.value("Scene") == "8"
-  for _ in 0..7 { tab.click("Delete scene") }
+  for _ in 0..7 {
+    tab.click("Delete scene")
+    tab.click("Delete")
+  }
+
   expect story(tab) == "44" and tab.is_disabled("Delete scene")
   for _ in 0..8 { tab.click("Undo") }
-  expect story(tab) == "3,8,12,17,21A,26,33,38,44"
+  expect story(tab) == sample_story
+}
+
+test "deleting a scene says what happens in it, and waits for a yes" {
+  tab = open_tab("/")
+  tab.click("Open Sc 21A")
+  tab.click("Delete scene")
+  expect question(tab)
+    == "Delete Sc 21A? #13 Soaked through begins there. #6 Pit clay and #7 Clay splash come off there."
+  if each(false, true) { tab.press("escape") } else { tab.click("Cancel") }
+  expect question(tab) == "" and story(tab) == sample_story and tab.is_disabled("Undo")
+
+  tab.click("Delete scene")
+  tab.click("Delete")
+  expect story(tab) == "3,8,12,17,26,33,38,44"
+  tab.click("Undo")
+  expect story(tab) == sample_story and tab.is_disabled("Undo")
+}
+
+test "a new scene is deleted at once, unless a block has changed in it" {
+  tab = open_tab("/")
+  tab.click("Add a scene after Sc 17")
+  tab.click("Delete scene")
+  expect question(tab) == "" and story(tab) == sample_story
+
+  tab.click("Add a scene after Sc 17")
+  tab.click("Edit #5 Stake gash")
+  tab.type("Block name", "Stitched gash")
+  tab.click("Delete scene")
+  expect question(tab) == "Delete Sc 45? #5 Stitched gash changes there."
+}
+
+test "a scene goes at once if all that it took off has gone already" {
+  tab = open_tab("/")
+  for step in ["Open Sc 38", "Delete scene", "Delete", "Open Sc 44", "Delete scene"] {
+    tab.click(step)
+  }
+
+  expect question(tab) == "" and story(tab) == "3,8,12,17,21A,26,33"
+}
+
+test "a yes deletes nothing if another tab has changed the story since the question" {
+  (first, second) = (open_tab("/"), open_tab("/"))
+  first.click("Open Sc 21A")
+  first.click("Delete scene")
+  second.click("Add a scene after Sc 17")
+  first.click("Delete")
+  expect story(first) == "3,8,12,17,45,21A,26,33,38,44"
+  expect first.is_visible("The story changed while you were being asked, so nothing was done.")
+}
+
+test "the shortcuts can't turn a question to another scene, or undo anything behind it" {
+  tab = open_tab("/")
+  tab.type("What happens", "Dogs")
+  tab.click("Delete scene")
+  for key in ["]", "ctrl+z"] { tab.press(key) }
+  tab.click("Delete")
+  expect story(tab) == "3,8,12,21A,26,33,38,44"
+  tab.click("Undo")
+  expect tab.value("What happens") == "Dogs"
 }

@@ -1,6 +1,7 @@
 // The open scene's number, title and story day.
 import icons { Icon }
 import widgets/toasts
+import ../questions
 import ../rules/scenes { Day }
 import ../workshop
 
@@ -57,9 +58,12 @@ fn set_day(day: Day) {
   }
 }
 
-fn delete_scene() {
+action delete_scene() {
+  skip if running
+
   (at, scene) = (workshop.at, copy workshop.scene)
-  workshop.apply(:remove)
+  if not await questions.may_delete(at) { return }
+  workshop.apply_at(at, :remove)
   workshop.open_scene(max(at - 1, 0))
   lost = scene.entries.size.with_noun("change", "changes")
   toasts.show("Deleted {scene.label()} and its {lost} to the creature. Undo brings it back.")

@@ -1,0 +1,41 @@
+// Asks before a scene takes something with it.
+import widgets/dialog
+import widgets/toasts
+import ./rules/blocks { in_order }
+import ./rules/stakes { Event }
+import ./rules/wording
+import ./workshop
+
+pub fn may_delete(at: Size) -> Bool {
+  happenings = in_order(stakes.happenings(workshop.scenes, at))
+  if happenings.is_empty() { return true }
+
+  sentences = Event.all.filter_map(event => {
+    blocks = happenings.filter(((_, it)) => it.event == event).map(((id, it)) => "#{id} {it.name}")
+    if blocks.is_empty() { return none }
+    "{wording.listed(blocks)} {verb(event, blocks.size > 1)} there."
+  })
+
+  await ask("Delete {workshop.scenes[at].label()}?", sentences.join(" "), "Delete")
+}
+
+table verb(event: Event, is_plural: Bool) -> Str {
+  :begins    | false => "begins"
+  :begins    | true  => "begin"
+  :changes   | false => "changes"
+  :changes   | true  => "change"
+  :comes_off | false => "comes off"
+  :comes_off | true  => "come off"
+}
+
+// A yes only counts for the story that was asked about, which another tab may change meanwhile.
+fn ask(question: Str, detail: Str, accept: Str) -> Bool {
+  asked_about = copy workshop.book.story
+  if not await dialog.confirm(question, detail: detail, accept: accept, is_destructive: true) {
+    return false
+  }
+
+  if workshop.book.story == asked_about { return true }
+  toasts.show("The story changed while you were being asked, so nothing was done.", kind: :warning)
+  false
+}
