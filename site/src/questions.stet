@@ -1,7 +1,7 @@
 // Asks before a scene takes something with it.
 import widgets/dialog
 import widgets/toasts
-import ./rules/blocks { in_order }
+import ./rules/blocks { BlockId, in_order }
 import ./rules/stakes { Event }
 import ./rules/wording
 import ./workshop
@@ -26,6 +26,24 @@ table verb(event: Event, is_plural: Bool) -> Str {
   :changes   | true  => "change"
   :comes_off | false => "comes off"
   :comes_off | true  => "come off"
+}
+
+pub fn may_move(from: Size, to: Size) -> Bool {
+  moved = workshop.book.story.edited(from, :move(to)) catch _ {
+    panic("both places are in the story")
+  }
+
+  losses = stakes.stranded(workshop.scenes, moved.scenes).map(((at, id)) => loss(at, id))
+  if losses.is_empty() { return true }
+
+  detail = "After this move, {wording.listed(losses)} would have no effect."
+  await ask("Move {workshop.scenes[from].label()}?", detail, "Move")
+}
+
+fn loss(at: Size, id: BlockId) -> Text {
+  it = copy stakes.happenings(workshop.scenes, at).get(id) else panic("what has an effect happens")
+  doing = if it.event == :comes_off { "taking off" } else { "changing" }
+  "{doing} #{id} {it.name} in {workshop.scenes[at].label()}"
 }
 
 // A yes only counts for the story that was asked about, which another tab may change meanwhile.

@@ -1,6 +1,6 @@
-// What would be lost by deleting a scene.
+// What would be lost by deleting a scene, or by moving one.
 import ./blocks { BlockId }
-import ./carry { track_by, worn_by }
+import ./carry { Track, track_by, worn_by }
 import ./scenes { Entry, Scene }
 
 pub type Event = begins | changes | comes_off
@@ -21,7 +21,9 @@ pub fn happenings(scenes: [Scene], at: Size) -> Map<BlockId, Happening> {
     }
   }
 
-  claim every id, it in result { track_by(scenes[..at + 1], id)?.block.design.title() == it.name }
+  claim every id, it in result {
+    track_by(scenes[..at + 1], id)?.block.design.title() == it.name
+  }
 
   (before, after) = (carry.worn_after(scenes[..at]), carry.tracks_after(scenes[..at + 1]))
   var found = Map<BlockId, Happening>()
@@ -38,4 +40,53 @@ table event_of(entry: Entry) -> Event {
   :begin(_)  => :begins
   :revise(_) => :changes
   :end       => :comes_off
+}
+
+// Whether a scene changes a block or takes it off, and so leaves it other than it found it.
+pub spec fn has_effect(scenes: [Scene], at: Size, id: BlockId) -> Bool {
+  at < scenes.size
+    and not scenes[at].begins(id)
+    and track_by(scenes[..at + 1], id) != track_by(scenes[..at], id)
+}
+
+// The changes and takings-off that have an effect in one story and none in another, by their places
+// in the first.
+pub fn stranded(was: [Scene], now: [Scene]) -> List<(Size, BlockId)> {
+  claim never panics
+  claim every at: Size {
+    every id: BlockId {
+      result.has((at, id))
+        == (has_effect(was, at, id) and not any other in 0..now.size {
+          now[other].id == was[at].id and has_effect(now, other, id)
+        })
+    }
+  }
+
+  kept = Set.of(effects(now).map(((at, id)) => (now[at].id, id)))
+  effects(was).filter(((at, id)) => not kept.has((was[at].id, id))).sorted()
+}
+
+fn effects(scenes: [Scene]) -> List<(Size, BlockId)> {
+  claim every at: Size {
+    every id: BlockId { result.has((at, id)) == has_effect(scenes, at, id) }
+  }
+
+  var tracks = Map<BlockId, Track>(), found = List<(Size, BlockId)>()
+  for at, scene in scenes {
+    for id, entry in scene.entries {
+      if tracks.get(id) is some(track) and alters(entry, track) { found.push((at, id)) }
+    }
+
+    carry.advance(edit tracks, scene)
+  }
+
+  found
+}
+
+fn alters(entry: Entry, track: Track) -> Bool {
+  track.since is not none and match entry {
+    :begin(_) => false
+    :revise(version) => version.over(track.block) != track.block
+    :end => true
+  }
 }

@@ -130,7 +130,7 @@ spec fn is_edited(now: Scene, was: Scene, is_own: Bool, change: Edit) -> Bool {
   }
 }
 
-// The story that an edit would give, for claims to speak of.
+// The story that an edit would give.
 pub fn Story.edited(self, at: Size, change: Edit) -> Story {
   claim succeeds == @allows(at, change)
   claim if succeeds {

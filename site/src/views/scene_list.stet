@@ -2,6 +2,7 @@
 import icons { Icon }
 import extra/sortable { Sortable }
 import widgets/toasts
+import ../questions
 import ../rules/clashes
 import ../rules/scenes { Scene, SceneId }
 import ../workshop
@@ -58,7 +59,10 @@ fn add_scene() {
   Window.focus("scene-title")
 }
 
-fn move_scene(move: sortable.Move<SceneId>) {
+action move_scene(move: sortable.Move<SceneId>) {
+  skip if running
+
+  if not await questions.may_move(move.from.index, move.to.index) { return }
   day = workshop.scenes[move.from.index].day
   workshop.apply_at(move.from.index, :move(move.to.index))
   moved = workshop.scenes[move.to.index]

@@ -138,3 +138,50 @@ test "the shortcuts can't turn a question to another scene, or undo anything beh
   tab.click("Undo")
   expect tab.value("What happens") == "Dogs"
 }
+
+// Moves a scene by the keys, one place for each.
+fn move(tab: BrowserTab, scene: Str, keys: [Str]) {
+  tab.focus("Move Sc {scene}")
+  for key in ["space"] + keys + ["space"] { tab.press(key) }
+}
+
+test "a move that would leave a piece on for good asks first, whichever scene is moved" {
+  (scene, key): (Str, Str) = each(("21A", "down"), ("26", "up"))
+  tab = open_tab("/")
+  move(tab, scene, [key])
+  expect question(tab)
+    == "Move Sc {scene}? After this move, taking off #13 Soaked through in Sc 26 would have no effect."
+  if key == "up" { tab.press("escape") } else { tab.click("Cancel") }
+  expect story(tab) == sample_story and days(tab) == "1,1,2,3,4,6,10,12,30"
+  expect question(tab) == "" and tab.is_disabled("Undo")
+
+  move(tab, scene, [key])
+  tab.click("Move")
+  expect story(tab) == "3,8,12,17,26,21A,33,38,44"
+  tab.click("Undo")
+  expect story(tab) == sample_story and tab.is_disabled("Undo")
+}
+
+test "a scene that's dragged asks too, and goes back after a no" {
+  tab = open_tab("/")
+  tab.drag("Move Sc 21A", "Move Sc 33")
+  expect question(tab).contains("#13 Soaked through")
+  tab.click("Cancel")
+  expect story(tab) == sample_story and tab.is_disabled("Undo")
+}
+
+test "a move that loses nothing asks nothing" {
+  tab = open_tab("/")
+  move(tab, "3", ["down"])
+  expect question(tab) == "" and story(tab) == "8,3,12,17,21A,26,33,38,44"
+}
+
+test "a move names each change and taking-off that it would strand" {
+  tab = open_tab("/")
+  tab.click("Edit #5 Stake gash")
+  tab.type("For the crew", "Stitched")
+  move(tab, "8", ["down", "down", "down"])
+  expect question(tab)
+    == "Move Sc 8? After this move, changing #5 Stake gash in Sc 17, taking off #6 Pit clay in Sc 21A"
+      + " and taking off #7 Clay splash in Sc 21A would have no effect."
+}

@@ -1,0 +1,37 @@
+import ./blocks { Block }
+import ./spots { Spot }
+import ./story { Story }
+import ./versions { Version }
+
+fn on(spot: Spot) -> Version { Version { block: Block(:gash, spot), holds: [:spot] } }
+
+// The places whose entries for block 1 a move would strand. Each scene has one of `entries`.
+fn stranded_by(entries: [Entry], from: Size, to: Size) -> List<Size> {
+  var story = Story()
+  for at, entry in entries {
+    if at > 0 { story.apply(at, :insert("")) }
+    story.apply(at, :record(1, entry))
+  }
+
+  stranded(story.scenes, story.edited(from, :move(to)).scenes).map(((at, _)) => at)
+}
+
+test "a change is stranded before its block begins, or after it comes off" {
+  entries: List<Entry> = [:begin(on(:jaw)), :revise(on(:nape)), :end]
+  expect stranded_by(entries, 1, 0) == [1] and stranded_by(entries, 1, 2) == [1]
+  expect stranded_by(entries, 0, 2) == [1, 2] and stranded_by(entries, 1, 1) == []
+}
+
+test "a change is stranded where the block already has what it sets" {
+  expect stranded_by([:begin(on(:jaw)), :revise(on(:nape)), :revise(on(:jaw))], 2, 1) == [2]
+}
+
+test "what has no effect now isn't stranded" {
+  expect stranded_by([:end, :revise(on(:nape)), :begin(on(:jaw))], 1, 0) == []
+  expect stranded_by([:begin(on(:jaw)), :revise(on(:jaw))], 1, 0) == []
+}
+
+test "a change or a taking-off that finds the block put back isn't stranded" {
+  entries: List<Entry> = [:begin(on(:jaw)), :revise(on(:nape)), :end, :begin(on(:belly))]
+  expect stranded_by(entries, 1, 3) == [] and stranded_by(entries, 2, 3) == []
+}
