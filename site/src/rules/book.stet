@@ -6,25 +6,44 @@ import ./changes { ChangeList }
 import ./scenes { SceneId }
 import ./story { Edit, Story, keeps_earlier }
 
-// `order` only ranks the story's scenes. Whatever it holds, no scene is dropped or filmed twice.
-pub data Book { film: Text, creature: Text, story: Story, order: List<SceneId> }
+// What a book's later versions of a block hold. `read` trims whole copies, so no open book has
+// them.
+pub type Format = whole_copies | changed_settings
 
+// `order` only ranks the story's scenes. Whatever it holds, no scene is dropped or filmed twice.
+pub data Book {
+  film: Text,
+  creature: Text,
+  story: Story,
+  order: List<SceneId>,
+  format: Format = :whole_copies,
+}
+
+pub Format is Json
 pub Book is Json { is_saved = true }
 
 // One setup: the scene's place in the story, its look, and the way there from the setup before.
 pub data Sheet { at: Size, look: Look, changes: ChangeList }
 
-pub fn Book.new() -> Book { Book { film: "", creature: "", story: Story(), order: [1] } }
+pub fn Book.new() -> Book {
+  Book { film: "", creature: "", story: Story(), order: [1], format: :changed_settings }
+}
 
 // Reads a book from a file or from the browser's storage, where it may have been written by hand.
 pub fn read(saved: Str) -> Book? {
   claim if result is some(book) { book.is_sound() }
 
-  book = try json.try_decode<Book>(saved)
+  var book = try json.try_decode<Book>(saved)
+  if book.format == :whole_copies {
+    (book.story, book.format) = (book.story.trimmed(), :changed_settings)
+  }
+
   if book.is_sound() { book } else { none }
 }
 
-pub fn Book.is_sound(self) -> Bool { @story.scenes.all(scene => scene.is_sound()) }
+pub fn Book.is_sound(self) -> Bool {
+  @format == :changed_settings and @story.scenes.all(scene => scene.is_sound())
+}
 
 // A sound book is never refused, and loses nothing.
 pub proof fn reads_back(book: Book) {

@@ -53,7 +53,8 @@ pub spec fn seen_in(scenes: [Scene], id: BlockId) -> Piece? {
 // Tidying changes only a design's name and detail, and writes a half turn in one way.
 spec fn is_tidied(shown: Design, typed: Design) -> Bool {
   turn = if typed.turn == -180 { 180 } else { typed.turn }
-  shown == typed.tidied() and shown == Design { ..typed, name: shown.name, turn, detail: shown.detail }
+  shown == typed.tidied()
+    and shown == Design { ..typed, name: shown.name, turn, detail: shown.detail }
 }
 
 // Whether a look shows this piece, and no other, for a block.

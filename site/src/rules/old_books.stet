@@ -1,60 +1,49 @@
-// Reads the books that were saved when each version of a block was a whole copy of it.
-import json { Json }
+// Brings up to date the books that were saved when each version of a block was a whole copy of it.
 import ./blocks { Block, BlockId }
-import ./carry { Track }
-import ./scenes { Day, Entry, Scene, SceneId }
+import ./carry { Track, track_by }
+import ./scenes { Entry, Scene }
 import ./versions { Version }
 
-pub type EntryV1 = begin(Block) | revise(Block) | end
-
-pub data SceneV1 {
-  id: SceneId,
-  number: Text,
-  title: Text,
-  day: Day,
-  entries: Map<BlockId, EntryV1> = Map(),
-}
-
-pub type StoryV1 { pub readonly scenes: List<SceneV1> }
-  claim @scenes.size > 0
-  // allow(slow-guard): a film has a few hundred scenes at most.
-  claim every later in 0..@scenes.size {
-    every earlier in 0..later { @scenes[earlier].day <= @scenes[later].day }
-  }
-  // allow(slow-guard): a film has a few hundred scenes at most.
-  claim every later in 0..@scenes.size {
-    every earlier in 0..later { @scenes[earlier].id != @scenes[later].id }
+// Each later version is left with just the settings in which it differs from how the block last
+// was.
+pub fn trimmed(scenes: [Scene]) -> List<Scene> {
+  claim never panics
+  claim result.size == scenes.size and every at in 0..scenes.size {
+    result[at] == Scene { ..scenes[at], entries: result[at].entries } and every id: BlockId {
+      result[at].entries.get(id)
+        == trim(scenes[at].entries.get(id), track_by(scenes[..at], id)?.block)
+    }
   }
 
-pub EntryV1 is Json
-pub SceneV1 is Json
-pub StoryV1 is Json
-
-pub fn upgraded(scenes: [SceneV1]) -> List<Scene> {
   var tracks = Map<BlockId, Track>(), found = List<Scene>()
-  for saved in scenes {
-    scene = saved.upgraded(tracks)
+  for at, scene in scenes {
+    invariant every id: BlockId { tracks.get(id) == track_by(scenes[..at], id) }
+
+    found.push(Scene { ..scene, entries: trimmed_entries(scene, tracks) })
     carry.advance(edit tracks, scene)
-    found.push(scene)
   }
 
   found
 }
 
-fn SceneV1.upgraded(self, tracks: Map<BlockId, Track>) -> Scene {
-  var entries = Map<BlockId, Entry>()
-  for id, entry in @entries {
-    if entry.upgraded(tracks.get(id)?.block) is some(it) { entries[id] = it }
+fn trimmed_entries(scene: Scene, tracks: Map<BlockId, Track>) -> Map<BlockId, Entry> {
+  claim every id: BlockId {
+    result.get(id) == trim(scene.entries.get(id), tracks.get(id)?.block)
   }
 
-  Scene { id: @id, number: @number, title: @title, day: @day, entries }
+  var entries = Map<BlockId, Entry>()
+  for id, entry in scene.entries {
+    if trim(entry, tracks.get(id)?.block) is some(it) { entries[id] = it }
+  }
+
+  entries
 }
 
-// A later version holds just the settings in which it differs from how the block last was.
-fn EntryV1.upgraded(self, last: Block?) -> Entry? {
-  match self {
-    :begin(block) => :begin(Version(block, last: last))
-    :revise(block) => if last == block { none } else { :revise(Version(block, last: last)) }
+fn trim(entry: Entry?, last: Block?) -> Entry? {
+  match try entry {
+    :begin(version) => :begin(Version(version.over(last), last: last))
+    :revise(version) if version.over(last) == last => none
+    :revise(version) => :revise(Version(version.over(last), last: last))
     :end => :end
   }
 }

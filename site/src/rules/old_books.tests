@@ -1,3 +1,4 @@
+import json { Json }
 import random
 import ./blocks { Shape }
 import ./book
@@ -8,25 +9,26 @@ import ./versions { Setting }
 // The page saved this after #5 had a crew note in Sc 26, and was then moved in Sc 8.
 const whole_copies: Str = embed "golden/whole_copies.json"
 
-fn opened(scenes: [SceneV1]) -> book.Book {
-  saved = json.encode(StoryV1 { scenes })
-  book.read(`{"film":"","creature":"","order":[],"story":` + saved + "}") else panic("it's sound")
-}
+type OldEntry = begin(Block) | revise(Block) | end
 
-// Each scene is three days after the one before, and has this entry for block 1.
-fn old_scenes(entries: [EntryV1?]) -> List<SceneV1> {
-  List.filled_by(entries.size, at => {
-    var scene = SceneV1 { id: at + 1, number: "", title: "", day: 1 + 3 * at }
-    if entries[at] is some(entry) { scene.entries[1] = entry }
-    scene
+OldEntry is Json
+
+// Opens an old book whose scenes are three days apart, and have these entries for block 1.
+fn opened(entries: [OldEntry?]) -> List<Scene> {
+  scenes = List.filled_by(entries.size, at => {
+    pairs: List<(Int, OldEntry)> = if entries[at] is some(entry) { [(1, entry)] } else { [] }
+    json.fill(`{"id":?,"number":"","title":"","day":?,"entries":?}`, at + 1, 1 + 3 * at, pairs)
   })
+
+  saved = `{"film":"","creature":"","order":[],"story":{"scenes":[` + scenes.join(",") + "]}}"
+  (book.read(saved) else panic("it's sound")).story.scenes
 }
 
 test "a later version holds just the settings in which it differs from how the block last was" {
   gash = Block(:gash, :jaw)
   var moved = copy gash, larger = copy gash
   (moved.design.spot, larger.design.spot, larger.design.size) = (:nape, :nape, 150)
-  scenes = opened(old_scenes([
+  scenes = opened([
     :begin(gash),
     :revise(moved),
     :revise(moved),
@@ -34,7 +36,7 @@ test "a later version holds just the settings in which it differs from how the b
     :end,
     :revise(gash),
     :begin(larger),
-  ])).story.scenes
+  ])
 
   held: List<List<Setting>?> = [Setting.all, [:spot], none, [], none, [:spot], [:size]]
   expect scenes.map(scene => scene.version_of(1)?.holds) == held
@@ -64,14 +66,14 @@ fn any_block(edit rng: random.Rng) -> Block {
 }
 
 test "an old book wears in each scene what its latest copy said" (seed: u32) {
-  var rng = random.new(seed), entries = List<EntryV1?>()
+  var rng = random.new(seed), entries = List<OldEntry?>()
   for _ in 0..20 {
     block = any_block(edit rng)
-    choices: List<EntryV1?> = [none, :end, :begin(block), :revise(block), :revise(block)]
+    choices: List<OldEntry?> = [none, :end, :begin(block), :revise(block), :revise(block)]
     entries.push(choices[rng.below(5)])
   }
 
-  scenes = opened(old_scenes(entries)).story.scenes
+  scenes = opened(entries)
   var worn: Worn? = none
   for at, entry in entries {
     match entry {

@@ -4,7 +4,7 @@ import ./blocks { BlockId }
 import ./carry { goes_by_own_entries, looks, seen_in, worn_by }
 import ./healing { Healing }
 import ./ids { Id }
-import ./old_books { StoryV1 }
+import ./old_books
 import ./scenes { Day, Entry, Scene, SceneId }
 
 // Other files can't write `scenes`, so every edit goes through `apply`.
@@ -20,10 +20,7 @@ pub type Story { pub readonly scenes: List<Scene> }
     every earlier in 0..later { @scenes[earlier].id != @scenes[later].id }
   }
 
-pub Story is Json {
-  version = 2
-  fn upgrade(take old: StoryV1) -> Story { Story { scenes: old_books.upgraded(old.scenes) } }
-}
+pub Story is Json
 
 // Something to do at one place in the story.
 pub type Edit =
@@ -42,6 +39,8 @@ pub type Refusal = no_such_scene | only_scene | before_day(Day) | no_ids_left
 pub fn Story.new() -> Story {
   Story { scenes: [Scene { id: 1, number: "1", title: "", day: 1 }] }
 }
+
+pub fn Story.trimmed(self) -> Story { Story { scenes: old_books.trimmed(@scenes) } }
 
 pub fn Story.apply(edit self, at: Size, change: Edit) {
   claim if succeeds { keeps_earlier(old self, self, at, change) }

@@ -22,7 +22,11 @@ pub type Setting =
 pub data Version { block: Block, holds: List<Setting> }
 
 pub Setting is Json
-pub Version is Json
+
+pub Version is Json {
+  version = 2
+  fn upgrade(take old: Block) -> Version { Version(old) }
+}
 
 pub fn agree(a: Block, b: Block, setting: Setting) -> Bool {
   match setting {
