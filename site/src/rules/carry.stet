@@ -205,6 +205,16 @@ pub proof fn stays_off(scenes: [Scene], end: Size, id: BlockId) {
   claim worn_by(scenes, id) is none and seen_in(scenes, id) is none
 }
 
+// Nothing changes a block while it's off.
+pub proof fn stays_as_it_was(scenes: [Scene], end: Size, to: Size, id: BlockId) {
+  require end <= to <= scenes.size and end < scenes.size and scenes[end].ends(id)
+  require every later in end + 1..to { not scenes[later].begins(id) }
+  claim track_by(scenes[..to], id)?.block == track_by(scenes[..end], id)?.block
+  claim if to > end { worn_by(scenes[..to], id) is none }
+
+  if to > end { stays_as_it_was(scenes, end, to - 1, id) }
+}
+
 pub proof fn stays_sound(scenes: [Scene], id: BlockId) {
   require every scene in scenes { scene.is_sound() }
   claim if track_by(scenes, id) is some(track) { track.block.is_sound() }

@@ -172,4 +172,7 @@ pub proof fn restoration_puts_it_back(story: Story, at: Size, id: BlockId, shed:
   claim worn_by(now[..at + 1], id)?.block == shed.block
   claim worn_by(now[..at + 1], id)?.since
     == if shed.at == at { worn_by(was[..at], id)?.since } else { was[at].day }
+
+  carry.stays_as_it_was(was, shed.at, at, id)
+  carry.goes_by_own_entries(now[..at], was[..at], id)
 }

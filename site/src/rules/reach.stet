@@ -1,6 +1,6 @@
 // How far into the story an edit to a block goes.
 import ./blocks { BlockId }
-import ./carry { worn_by }
+import ./carry { track_by, worn_by }
 import ./scenes { Scene }
 import ./versions { Setting }
 
@@ -20,6 +20,12 @@ pub fn stop(scenes: [Scene], at: Size, id: BlockId, setting: Setting) -> Size? {
 
   var is_on = true
   for later in at + 1..scenes.size {
+    invariant if worn_by(scenes[..at + 1], id) is not none {
+      track_by(scenes[..later], id) is some(track)
+        and is_on == (track.since is not none)
+        and every passed in at + 1..later { not sets(scenes, passed, id, setting) }
+    }
+
     if scenes[later].begins(id) { is_on = true }
     if scenes[later].ends(id) { is_on = false }
     if is_on and scenes[later].holds(id, setting) { return later }

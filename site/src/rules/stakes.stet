@@ -73,14 +73,36 @@ fn effects(scenes: [Scene]) -> List<(Size, BlockId)> {
 
   var tracks = Map<BlockId, Track>(), found = List<(Size, BlockId)>()
   for at, scene in scenes {
-    for id, entry in scene.entries {
-      if tracks.get(id) is some(track) and alters(entry, track) { found.push((at, id)) }
+    invariant every id: BlockId { tracks.get(id) == track_by(scenes[..at], id) }
+    invariant every done: Size {
+      every id: BlockId {
+        found.has((done, id)) == (done < at and has_effect(scenes, done, id))
+      }
     }
 
+    here = altered_in(scene, tracks).map(id => (Size(at), id))
+    prove every done: Size {
+      every id: BlockId {
+        here.has((done, id)) == (done == at and has_effect(scenes, at, id))
+      }
+    }
+
+    found.extend(here)
     carry.advance(edit tracks, scene)
   }
 
   found
+}
+
+fn altered_in(scene: Scene, tracks: Map<BlockId, Track>) -> List<BlockId> {
+  claim every id: BlockId {
+    result.has(id)
+      == (not scene.begins(id) and carry.track_in(scene, id, tracks.get(id)) != tracks.get(id))
+  }
+
+  scene.entries.keys().filter(id => {
+    scene.entries.get(id) is some(entry) and tracks.get(id) is some(track) and alters(entry, track)
+  })
 }
 
 fn alters(entry: Entry, track: Track) -> Bool {

@@ -43,6 +43,12 @@ pub fn agree(a: Block, b: Block, setting: Setting) -> Bool {
   }
 }
 
+// A block is nothing but its shape and its settings.
+proof fn is_its_settings(a: Block, b: Block) {
+  require a.design.shape == b.design.shape and every setting: Setting { agree(a, b, setting) }
+  claim a == b
+}
+
 // The version that holds just the settings in which a block differs from how it last was. With
 // nothing before it, that's all of them.
 pub fn Version.new(block: Block, last: Block? = none) -> Version {
@@ -109,10 +115,25 @@ pub fn Version.changed_to(self, block: Block, last: Block?) -> Version {
   }
 
   (changed, differing) = (Version(block, last: @over(last)), Version(block, last: last))
-  Version {
+  next = Version {
     block: changed.over(@block),
     holds: Setting.all.filter(setting => {
       if changed.holds.has(setting) { differing.holds.has(setting) } else { @holds.has(setting) }
     }),
   }
+
+  prove every setting: Setting {
+    agree(next.block, if changed.holds.has(setting) { block } else { @block }, setting)
+  }
+
+  prove every setting: Setting { agree(next.over(last), block, setting) } by {
+    prove next.holds.has(setting)
+      == if changed.holds.has(setting) { differing.holds.has(setting) } else { @holds.has(setting) }
+    prove changed.holds.has(setting) == not agree(@over(last), block, setting)
+    prove differing.holds.has(setting) == not (last is some(it) and agree(it, block, setting))
+    prove agree(next.block, if changed.holds.has(setting) { block } else { @block }, setting)
+  }
+
+  proof is_its_settings(next.over(last), block)
+  next
 }
