@@ -3,7 +3,7 @@ import ./blocks { Block, BlockId, in_order }
 import ./carry { Worn, track_by, tracks_after, worn_by }
 import ./scenes { Scene }
 import ./story { Edit, Story }
-import ./versions { Setting, Version }
+import ./versions { Setting, Version, agree }
 
 // The edit that makes a block so in this scene, without restarting its healing. A block that has
 // every setting back as it came in needs no entry.
@@ -50,9 +50,57 @@ pub proof fn alteration_keeps_the_day(
   carry.keeps_counting(now, was, at + 1, later + 1, id)
 }
 
+// A scene comes to hold a setting only by changing it, and lets go of one that's set back to the
+// value that it came in with.
+pub proof fn holds_what_was_changed(
+  story: Story,
+  at: Size,
+  id: BlockId,
+  block: Block,
+  worn: Worn,
+  setting: Setting,
+) {
+  spec was = story.scenes
+
+  require at < was.size and worn_by(was[..at + 1], id) == worn
+
+  claim story.edited(at, alteration(was, at, id, block)).scenes[at].holds(id, setting)
+    == if agree(worn.block, block, setting) {
+      was[at].holds(id, setting)
+    } else {
+      not (track_by(was[..at], id) is some(last) and agree(last.block, block, setting))
+    }
+}
+
 // The edit that starts a block's healing again. The scene holds the same settings as before.
 pub fn renewal(id: BlockId, standing: Standing) -> Edit {
   :record(id, :begin(Version { block: standing.worn.block, holds: standing.holds }))
+}
+
+// "Fresh again here" restarts the healing, and changes no setting.
+pub proof fn renewal_only_restarts(
+  before: Story,
+  after: Story,
+  at: Size,
+  id: BlockId,
+  it: Standing,
+) {
+  spec (was, now) = (before.scenes, after.scenes)
+
+  require at < was.size and standing(was, at, id) == it
+  require before.edited(at, renewal(id, it)) == after
+
+  claim worn_by(now[..at + 1], id) == Worn { block: it.worn.block, since: was[at].day }
+  claim every setting: Setting { now[at].holds(id, setting) == was[at].holds(id, setting) }
+
+  spec last = track_by(was[..at], id)?.block
+  spec version = Version { block: it.worn.block, holds: it.holds }
+  carry.goes_by_own_entries(now[..at], was[..at], id)
+  prove track_by(now[..at + 1], id) == carry.track_in(now[at], id, track_by(was[..at], id))
+  prove track_by(was[..at + 1], id) == carry.track_in(was[at], id, track_by(was[..at], id))
+  prove now[at].entries.get(id) == some(:begin(version)) and now[at].day == was[at].day
+  prove every setting: Setting { agree(version.over(last), it.worn.block, setting) }
+  versions.is_its_settings(version.over(last), it.worn.block)
 }
 
 pub type Origin =
@@ -162,17 +210,25 @@ pub fn restoration(at: Size, id: BlockId, shed: Shed) -> Edit {
 }
 
 // A block comes back as it was. If it's kept on, it goes on healing, and otherwise it starts fresh.
-pub proof fn restoration_puts_it_back(story: Story, at: Size, id: BlockId, shed: Shed) {
-  spec was = story.scenes
-  spec now = story.edited(at, restoration(at, id, shed)).scenes
+pub proof fn restoration_puts_it_back(
+  before: Story,
+  after: Story,
+  at: Size,
+  id: BlockId,
+  shed: Shed,
+) {
+  spec (was, now) = (before.scenes, after.scenes)
 
   require shed.at <= at < was.size and is_shed(was, id, shed)
   require every later in shed.at + 1..=at { not was[later].begins(id) }
+  require before.edited(at, restoration(at, id, shed)) == after
 
   claim worn_by(now[..at + 1], id)?.block == shed.block
+  claim every setting: Setting { not now[at].holds(id, setting) }
   claim worn_by(now[..at + 1], id)?.since
     == if shed.at == at { worn_by(was[..at], id)?.since } else { was[at].day }
 
   carry.stays_as_it_was(was, shed.at, at, id)
   carry.goes_by_own_entries(now[..at], was[..at], id)
+  prove track_by(now[..at + 1], id) == carry.track_in(now[at], id, track_by(was[..at], id))
 }
