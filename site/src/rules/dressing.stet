@@ -100,7 +100,6 @@ pub proof fn renewal_only_restarts(
   prove track_by(was[..at + 1], id) == carry.track_in(was[at], id, track_by(was[..at], id))
   prove now[at].entries.get(id) == some(:begin(version)) and now[at].day == was[at].day
   prove every setting: Setting { agree(version.over(last), it.worn.block, setting) }
-  versions.is_its_settings(version.over(last), it.worn.block)
 }
 
 pub type Origin =

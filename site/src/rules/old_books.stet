@@ -1,6 +1,6 @@
 // Brings up to date the books that were saved when each version of a block was a whole copy of it.
 import ./blocks { Block, BlockId }
-import ./carry { Track, seen_in, track_by, track_in }
+import ./carry { Track, seen_in, track_by }
 import ./scenes { Entry, Scene }
 import ./versions { Version }
 

@@ -1,6 +1,6 @@
 // How far into the story an edit to a block goes.
 import ./blocks { Block, BlockId }
-import ./carry { Track, track_by, track_in, worn_by }
+import ./carry { Track, track_by, worn_by }
 import ./dressing { alteration }
 import ./scenes { Scene }
 import ./story { Story }
@@ -112,7 +112,6 @@ pub proof fn edit_runs_on(
   if later > at {
     edit_runs_on(before, after, at, id, block, setting, later - 1)
     prove now[later].entries.get(id) == was[later].entries.get(id)
-    prove track_by(now[..later + 1], id) == track_in(now[later], id, track_by(now[..later], id))
   }
 }
 

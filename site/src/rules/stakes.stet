@@ -80,14 +80,7 @@ fn effects(scenes: [Scene]) -> List<(Size, BlockId)> {
       }
     }
 
-    here = altered_in(scene, tracks).map(id => (Size(at), id))
-    prove every done: Size {
-      every id: BlockId {
-        here.has((done, id)) == (done == at and has_effect(scenes, at, id))
-      }
-    }
-
-    found.extend(here)
+    found.extend(altered_in(scene, tracks).map(id => (Size(at), id)))
     carry.advance(edit tracks, scene)
   }
 

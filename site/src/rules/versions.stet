@@ -44,7 +44,7 @@ pub fn agree(a: Block, b: Block, setting: Setting) -> Bool {
 }
 
 // A block is nothing but its shape and its settings.
-pub proof fn is_its_settings(a: Block, b: Block) {
+proof fn is_its_settings(a: Block, b: Block) {
   require a.design.shape == b.design.shape and every setting: Setting { agree(a, b, setting) }
   claim a == b
 }
