@@ -62,7 +62,13 @@ fn add_scene() {
 action move_scene(move: sortable.Move<SceneId>) {
   skip if running
 
-  if not await questions.may_move(move.from.index, move.to.index) { return }
+  label = workshop.scenes[move.from.index].label()
+  if not await questions.may_move(move.from.index, move.to.index) {
+    // The list has already told a screen reader that the scene is in its new place.
+    toasts.show("{label} wasn’t moved.")
+    return
+  }
+
   day = workshop.scenes[move.from.index].day
   workshop.apply_at(move.from.index, :move(move.to.index))
   moved = workshop.scenes[move.to.index]

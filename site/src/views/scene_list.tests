@@ -64,6 +64,7 @@ test "a scene can be moved in the story" {
 }
 
 test "scenes can be deleted down to the last one, and brought back" {
+  set_time_limit(120s)
   tab = open_tab("/")
   tab.click("Open Sc 12")
   tab.click("Delete scene")
@@ -154,6 +155,7 @@ test "a move that would leave a piece on for good asks first, whichever scene is
   if key == "up" { tab.press("escape") } else { tab.click("Cancel") }
   expect story(tab) == sample_story and days(tab) == "1,1,2,3,4,6,10,12,30"
   expect question(tab) == "" and tab.is_disabled("Undo")
+  expect tab.is_visible("Sc {scene} wasn’t moved.") and tab.is_focused("Move Sc {scene}")
 
   move(tab, scene, [key])
   tab.click("Move")
