@@ -1,6 +1,6 @@
 # Creature Continuity
 
-Films are shot out of sequence, and an effects crew has to know how its creature looks in every scene. Put each prosthetic, costume piece, wound, patch of mud and note on the creature once, in the scene where it begins. This page carries it forward, heals it by story day, and prints a sheet for each setup in filming order, with what to remove, restage and add, and what stays on with new notes.
+Films are shot out of sequence, and an effects crew has to know how its creature looks in every scene. Put each prosthetic, costume piece, wound, patch of mud and note on the creature once, in the scene where it begins. This page carries it forward, heals it by story day, and prints a sheet for each setup in filming order, with what to remove, restage and add, and what stays on with new notes. Each shoot day opens with a page of what to have ready.
 
 It's written in Stet, whose pages are experimental, and it has been tried only in Chromium. There's no server.
 
@@ -14,8 +14,8 @@ It's written in Stet, whose pages are experimental, and it has been tried only i
 It opens on a sample film, which has one clash left in it to find.
 
 - **Story.** List the scenes in the order that the creature lives them, each with its story day. Drag a block from the tray to a spot, or press the block and then the spot. Press a piece to name it, move it, time its healing or take it off. `[` and `]` step through the story.
-- **Chart.** See every block against every scene, in either order.
-- **Sheets.** Drag the scenes into filming order, and print. Each sheet starts a new page.
+- **Chart.** See every block against every scene, in either order. The filming order shows where each shoot day begins.
+- **Sheets.** Drag the scenes into shoot days, or type the schedule, and print one day or all of them. Each sheet starts a new page.
 
 The book is kept in the browser, where it outlasts a crash, and the ⋯ menu saves it to a file or opens one. Undo goes back 200 steps, until the page is reloaded or another tab changes the book.
 
@@ -28,8 +28,34 @@ A block's settings are its name, spot, "Claims the spot", size, turn, crew note,
 - The scene that a block was placed in holds all of its settings, even if another scene is moved in front of it.
 - "Take off here" drops a change in its own scene, which Undo brings back and "Keep on" doesn't. It leaves a later "Fresh again here", so the wound returns there.
 
+### Shoot days
+
+Every scene is filmed exactly once, in one day. Days are numbered from 1, and may have a name. No change to the schedule changes the story or any scene's look, and each is one step to undo.
+
+- A day can be named, started at any scene that isn't first in its day, or joined to the day before, whose name stays. A new day has no name.
+- A scene can be moved to any place in any day. A day that's left empty goes, and so does its name.
+- "Use story order" sorts within each day. A new scene goes last in the last day, and no story edit moves a scene to another day.
+- A book that was saved before there were days opens as one unnamed day.
+
+### Have ready
+
+A day's page lists its scenes, marks those with a clash, and has a line for each block that's worn that day. Following the day's lists puts on just those pieces, as many times as their lines say.
+
+- A block has a line for each shape, spot, size and turn that it has that day. Lines go by block number, and then by first use.
+- A line has the name, spot and particulars of that first use, and each different stage and crew note, in order of first use.
+- It counts each time that the piece goes on, since one that's peeled off may be spoilt. A new stage or new notes don't count.
+
+### Typing a schedule
+
+The box has a line for each day: any name and a colon, and then scene numbers between commas. Applying it replaces the schedule, and applying it unedited changes nothing.
+
+- A line's last colon ends the name. Blank lines, empty items, surrounding spaces and the case of scene numbers are ignored.
+- Scenes that are left out go, in their present order, into one more day at the end, named "Not yet scheduled".
+- An unknown number, a scene that's listed twice, a day with no scenes and an empty box are refused. Each mistake is named with its line, and blank lines count toward that number. A line of only commas is a day with no scenes.
+
 ### What a sheet asks for
 
+- Each day's first list starts from the bare creature.
 - A piece is removed and added again only if its shape, spot, size or turn differs.
 - If only its name, crew note or "Claims the spot" differs, it's under "Stays on, new notes", as one change. If its stage differs too, it's also under "Change stage", as another.
 - Turns of 180° and -180° are the same turn, and both print as 180°. The slider keeps the end that it was put at, so a scene that goes from one to the other holds its turn.
@@ -38,13 +64,15 @@ A block's settings are its name, spot, "Claims the spot", size, turn, crew note,
 
 - What happens in a scene moves with it, and is deleted with it. A change or a taking-off does nothing in a scene where its block isn't on.
 - Deleting a scene asks first if a block begins, changes or comes off in it, and names each one.
-- Moving a scene asks first if a change or a taking-off that has an effect, in any scene, would then have none. It has one if its block is on, and it takes the block off or gives a setting another value. A wound that has faded still counts as on. "Fresh again here" and "Put back" are beginnings, so no move asks about them.
+- Moving a scene asks first if a change or a taking-off that has an effect, in any scene, would then have none. It has one if its block is on, and it takes the block off or gives a setting another value. A wound that has faded still counts as on.
+- It also asks if a block that's put back in some scene would then be on there already. A block counts as put back wherever it begins again after coming off. No move asks about a "Fresh again here" whose block is still on.
 - A yes is one step to undo, and a no or Escape changes nothing. Nor does a yes if another tab has changed the story since the question.
 
 ### Limits
 
 - A book has one creature, and its story days never run backward.
-- Two scenes may have the same number, and that isn't flagged.
+- Two scenes may have the same number, and only the schedule's box objects.
+- A schedule can't be typed while any scene's number is blank, is shared with another (ignoring case), or holds a comma or a colon. Those scenes are named in place of the box, and the other controls still work.
 - A saved book that can't be read is set aside in the browser's storage, and the page has no way to download it.
 - If two tabs save within a few milliseconds, one change can be lost.
 - Books that were saved before scenes held single settings open with every look as it was. A later version of a block in one holds the settings in which it differs from how the block last was, or all of them if the block hasn't begun by then. That earlier page can't open a book that this one has saved.
@@ -103,7 +131,6 @@ Those proofs stop at the book that's handed to `workshop.save`, and that it's th
 - A new block takes the number after the highest. Once that's 1,000,000, it takes the lowest that's free.
 - A story day is stored at Enter, or when its field is left. Every other field is stored at each key.
 - The browser's own Print menu prints the screen that's showing. "Print sheets" and its shortcut always print the sheets.
-- A new scene is filmed last. The sheets know nothing of shooting days, so a morning that starts from a clean suit goes by "The finished look".
 
 ## The code
 
