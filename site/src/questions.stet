@@ -34,10 +34,19 @@ pub fn may_move(from: Size, to: Size) -> Bool {
   }
 
   losses = stakes.stranded(workshop.scenes, moved.scenes).map(((at, id)) => loss(at, id))
-  if losses.is_empty() { return true }
+  put_backs = stakes.forestalled(workshop.scenes, moved.scenes).map(((at, id)) => put_back(at, id))
+  if losses.is_empty() and put_backs.is_empty() { return true }
 
-  detail = "After this move, {wording.listed(losses)} would have no effect."
+  var outcomes = List<Text>()
+  if not losses.is_empty() { outcomes.push("{wording.listed(losses)} would have no effect") }
+  if not put_backs.is_empty() { outcomes.push("{wording.listed(put_backs)} would be on there already") }
+  detail = "After this move, {outcomes.join(". Also, ")}."
   await ask("Move {workshop.scenes[from].label()}?", detail, "Move")
+}
+
+fn put_back(at: Size, id: BlockId) -> Text {
+  it = copy stakes.happenings(workshop.scenes, at).get(id) else panic("what's put back begins")
+  "#{id} {it.name} (put back in {workshop.scenes[at].label()})"
 }
 
 fn loss(at: Size, id: BlockId) -> Text {

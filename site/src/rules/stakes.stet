@@ -105,3 +105,72 @@ fn alters(entry: Entry, track: Track) -> Bool {
     :end => true
   }
 }
+
+// Whether a block begins again in a scene, after it has come off.
+pub spec fn is_put_back(scenes: [Scene], at: Size, id: BlockId) -> Bool {
+  at < scenes.size
+    and scenes[at].begins(id)
+    and track_by(scenes[..at], id) is some(track)
+    and track.since is none
+}
+
+// The blocks that are put back in one story, and are on already in that scene of another, by their
+// places in the first.
+pub fn forestalled(was: [Scene], now: [Scene]) -> List<(Size, BlockId)> {
+  claim never panics
+  claim every at: Size {
+    every id: BlockId {
+      result.has((at, id))
+        == (is_put_back(was, at, id) and any other in 0..now.size {
+          now[other].id == was[at].id
+            and now[other].begins(id)
+            and worn_by(now[..other], id) is not none
+        })
+    }
+  }
+
+  renewed = Set.of(restarts(now, true).map(((at, id)) => (now[at].id, id)))
+  restarts(was, false).filter(((at, id)) => renewed.has((was[at].id, id))).sorted()
+}
+
+// Where a block begins again, either while it's on or while it's off.
+fn restarts(scenes: [Scene], while_on: Bool) -> List<(Size, BlockId)> {
+  claim every at: Size {
+    every id: BlockId { result.has((at, id)) == is_restart(scenes, at, id, while_on) }
+  }
+
+  var tracks = Map<BlockId, Track>(), found = List<(Size, BlockId)>()
+  for at, scene in scenes {
+    invariant every id: BlockId { tracks.get(id) == track_by(scenes[..at], id) }
+    invariant every done: Size {
+      every id: BlockId {
+        found.has((done, id)) == (done < at and is_restart(scenes, done, id, while_on))
+      }
+    }
+
+    found.extend(restarted_in(scene, tracks, while_on).map(id => (Size(at), id)))
+    carry.advance(edit tracks, scene)
+  }
+
+  found
+}
+
+spec fn is_restart(scenes: [Scene], at: Size, id: BlockId, while_on: Bool) -> Bool {
+  at < scenes.size
+    and scenes[at].begins(id)
+    and track_by(scenes[..at], id) is some(track)
+    and (track.since is not none) == while_on
+}
+
+fn restarted_in(scene: Scene, tracks: Map<BlockId, Track>, while_on: Bool) -> List<BlockId> {
+  claim every id: BlockId {
+    result.has(id)
+      == (scene.begins(id)
+        and tracks.get(id) is some(track)
+        and (track.since is not none) == while_on)
+  }
+
+  scene.entries.keys().filter(id => {
+    scene.begins(id) and tracks.get(id) is some(track) and (track.since is not none) == while_on
+  })
+}

@@ -5,14 +5,20 @@ import ./versions { Version }
 
 fn on(spot: Spot) -> Version { Version { block: Block(:gash, spot), holds: [:spot] } }
 
-// The places whose entries for block 1 a move would strand. Each scene has one of `entries`.
-fn stranded_by(entries: [Entry], from: Size, to: Size) -> List<Size> {
+// Each scene has one of `entries`, for block 1.
+fn story_of(entries: [Entry]) -> Story {
   var story = Story()
   for at, entry in entries {
     if at > 0 { story.apply(at, :insert("")) }
     story.apply(at, :record(1, entry))
   }
 
+  story
+}
+
+// The places whose entries a move would strand.
+fn stranded_by(entries: [Entry], from: Size, to: Size) -> List<Size> {
+  story = story_of(entries)
   stranded(story.scenes, story.edited(from, :move(to)).scenes).map(((at, _)) => at)
 }
 
@@ -34,4 +40,20 @@ test "what has no effect now isn't stranded" {
 test "a change or a taking-off that finds the block put back isn't stranded" {
   entries: List<Entry> = [:begin(on(:jaw)), :revise(on(:nape)), :end, :begin(on(:belly))]
   expect stranded_by(entries, 1, 3) == [] and stranded_by(entries, 2, 3) == []
+}
+
+fn forestalled_by(entries: [Entry], from: Size, to: Size) -> List<Size> {
+  story = story_of(entries)
+  forestalled(story.scenes, story.edited(from, :move(to)).scenes).map(((at, _)) => at)
+}
+
+test "a put-back is forestalled if its block would be on already, whichever scene is moved" {
+  entries: List<Entry> = [:begin(on(:jaw)), :end, :begin(on(:jaw))]
+  expect forestalled_by(entries, 2, 1) == [2] and forestalled_by(entries, 1, 2) == [2]
+  expect forestalled_by(entries, 1, 0) == [2] and forestalled_by(entries, 2, 0) == []
+}
+
+test "neither a fresh start nor a first beginning is forestalled" {
+  entries: List<Entry> = [:begin(on(:jaw)), :revise(on(:nape)), :begin(on(:jaw))]
+  expect forestalled_by(entries, 2, 1) == [] and forestalled_by(entries, 2, 0) == []
 }

@@ -187,3 +187,32 @@ test "a move names each change and taking-off that it would strand" {
     == "Move Sc 8? After this move, changing #5 Stake gash in Sc 17, taking off #6 Pit clay in Sc 21A"
       + " and taking off #7 Clay splash in Sc 21A would have no effect."
 }
+
+test "a move asks first if a block that's put back would be on already" {
+  tab = open_tab("/")
+  tab.click("Open Sc 38")
+  tab.click("Put back #8")
+  move(tab, "38", ["up"])
+  expect question(tab)
+    == "Move Sc 38? After this move, #8 Iron shackle (put back in Sc 38) would be on there already."
+  tab.click("Cancel")
+  expect story(tab) == sample_story
+
+  move(tab, "38", ["up"])
+  tab.click("Move")
+  expect story(tab) == "3,8,12,17,21A,26,38,33,44"
+  for (scene, count) in [("38", 1), ("33", 0), ("44", 0)] {
+    tab.click("Open Sc {scene}")
+    expect tab.count(css(".wearing [aria-label='Edit #8 Iron shackle']")) == count
+  }
+}
+
+test "one question names both what a move would strand and what would be on already" {
+  tab = open_tab("/")
+  tab.click("Open Sc 38")
+  tab.click("Put back #8")
+  move(tab, "38", ["up", "up"])
+  expect question(tab)
+    == "Move Sc 38? After this move, taking off #14 Flour-sack wrap in Sc 38 would have no effect."
+      + " Also, #8 Iron shackle (put back in Sc 38) would be on there already."
+}
