@@ -6,6 +6,7 @@ import ./rules/book { Book, read }
 import ./rules/carry
 import ./rules/sample
 import ./rules/scenes { SceneId }
+import ./rules/schedule { ShootDay }
 import ./rules/story { Edit, keeps_earlier }
 
 // Undo goes back to the scene where a change was made, so that it can be seen to go.
@@ -65,7 +66,7 @@ pub fn try_apply_at(position: Size, change: Edit, in_burst: Bool = false) {
 
   // What's saved has that edit and no other, so nothing in a later scene can be lost with it.
   claim before save(next) {
-    next == Book { ..@book, story: @book.story.edited(position, change), order: next.order }
+    next == Book { ..@book, story: @book.story.edited(position, change), order: next.order, days: next.days }
   }
 
   claim if succeeds { save called }
@@ -75,16 +76,18 @@ pub fn try_apply_at(position: Size, change: Edit, in_burst: Bool = false) {
   save(next, in_burst: in_burst)
 }
 
-pub fn film_in(order: List<SceneId>) {
-  claim before save(next) { next == Book { ..@book, order } }
+pub fn film_in(days: List<ShootDay>) {
+  claim before save(next) { next == Book { ..@book, order: next.order, days } }
+  claim if days == old @book.schedule() { save never called }
 
+  if days == @book.schedule() { return }
   var next = copy @book
-  next.film_in(order)
+  next.film_in(days)
   save(next)
 }
 
 pub fn rename(creature: Text, film: Text) {
-  claim before save(next) { next.story == @book.story and next.order == @book.order }
+  claim before save(next) { next.story == @book.story and next.order == @book.order and next.days == @book.days }
 
   save(Book { ..@book, creature, film }, in_burst: true)
 }

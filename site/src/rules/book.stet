@@ -1,22 +1,25 @@
-// A continuity book is one creature's story, and the order that it's filmed in.
+// A continuity book is one creature's story, and the days that it's filmed on.
 import json { Json }
 import ./blocks { BlockId, Look }
 import ./carry { looks, stays_sound }
 import ./changes { ChangeList }
 import ./scenes { SceneId }
+import ./schedule { ShootDay, covers, filmed }
 import ./story { Edit, Story, keeps_earlier }
 
 // What a book's later versions of a block hold. `read` trims whole copies, so no open book has
 // them.
 pub type Format = whole_copies | changed_settings
 
-// `order` only ranks the story's scenes. Whatever it holds, no scene is dropped or filmed twice.
+// Whatever `days` holds, `schedule` drops no scene and films none twice. `order` is all that a page
+// from before there were days saved or reads. It's kept in step, and only read if there are none.
 pub data Book {
   film: Text,
   creature: Text,
   story: Story,
   order: List<SceneId>,
   format: Format = :whole_copies,
+  days: List<ShootDay> = [],
 }
 
 pub Format is Json
@@ -26,7 +29,8 @@ pub Book is Json { is_saved = true }
 pub data Sheet { at: Size, look: Look, changes: ChangeList }
 
 pub fn Book.new() -> Book {
-  Book { film: "", creature: "", story: Story(), order: [1], format: :changed_settings }
+  days: List<ShootDay> = [ShootDay { name: "", scenes: [1] }]
+  Book { film: "", creature: "", story: Story(), order: [1], format: :changed_settings, days }
 }
 
 // Reads a book from a file or from the browser's storage, where it may have been written by hand.
@@ -38,11 +42,14 @@ pub fn read(saved: Str) -> Book? {
     (book.story, book.format) = (book.story.trimmed(), :changed_settings)
   }
 
+  if book.days.is_empty() { book.days = [ShootDay { name: "", scenes: book.order }] }
   if book.is_sound() { book } else { none }
 }
 
 pub fn Book.is_sound(self) -> Bool {
-  @format == :changed_settings and @story.scenes.all(scene => scene.is_sound())
+  @format == :changed_settings
+    and not @days.is_empty()
+    and @story.scenes.all(scene => scene.is_sound())
 }
 
 // A sound book is never refused, and loses nothing.
@@ -58,7 +65,7 @@ pub fn Book.apply(edit self, at: Size, change: Edit) {
 
   // The story gets this edit and no other, so the earlier scenes look as they did.
   claim if succeeds {
-    self == Book { ..old self, story: (old @story).edited(at, change), order: @order }
+    self == Book { ..old self, story: (old @story).edited(at, change), order: @order, days: @days }
       and keeps_earlier(old @story, @story, at, change)
   }
 
@@ -71,62 +78,60 @@ pub fn Book.apply(edit self, at: Size, change: Edit) {
     }
   }
 
-  // This is read before the edit, or a stray id in `order` could be taken for a new scene's.
-  var order = @filmed_ids()
+  // They keep their days too, and the new one joins the last.
+  claim if succeeds {
+    @schedule() == match change {
+      :insert(_) => schedule.ending_with(old @schedule(), [@story.scenes[at].id])
+      :remove => schedule.without(old @schedule(), (old @story.scenes)[at].id)
+      else => old @schedule()
+    }
+  }
+
+  // This is read before the edit, or a stray id in `days` could be taken for a new scene's.
+  var days = @schedule()
   ids = @story.ids()
   @story.apply(at, change)
   match change {
-    :insert(_) => order.push(@story.scenes[at].id)
-    :remove => order.retain(id => id != ids[at])
+    :insert(_) => days = schedule.ending_with(days, [@story.scenes[at].id])
+    :remove => days = schedule.without(days, ids[at])
     else => {}
   }
 
-  prove is_permutation(order, @story.ids())
-  @order = order
+  @film_in(days)
 }
 
-pub fn Book.film_in(edit self, take order: List<SceneId>) {
-  // The scenes are filmed in the order that was asked for.
-  claim if is_permutation(order, @story.ids()) { @filmed_ids() == order }
+pub fn Book.film_in(edit self, take days: List<ShootDay>) {
+  // The scenes are filmed on the days, and in the order, that were asked for.
+  claim if covers(days, @story.ids()) { @schedule() == days and @filmed_ids() == filmed(days) }
 
-  // Changing the filming order never changes a scene's appearance.
+  // No change to the schedule changes the story, or any scene's appearance.
   claim looks(@story.scenes) == looks(old @story.scenes)
-  claim identical(self, Book { ..old self, order })
+  claim identical(self, Book { ..old self, order: filmed(days), days })
 
-  @order = order
+  @order = filmed(days)
+  @days = days
+}
+
+pub fn Book.schedule(self) -> List<ShootDay> {
+  // Every scene is filmed exactly once, in one day.
+  claim covers(result, @story.ids())
+  claim if covers(@days, @story.ids()) { result == @days }
+
+  schedule.fitted(@days, @story.ids())
+}
+
+// The scenes' ids, in filming order.
+pub fn Book.filmed_ids(self) -> List<SceneId> {
+  claim is_permutation(result, @story.ids())
+
+  filmed(@schedule())
 }
 
 // Each scene's place in the story, in filming order.
 pub fn Book.filming(self) -> List<Size> {
   claim is_permutation(result, range_list(0, @story.scenes.size))
 
-  List.filled_by(@story.scenes.size, at => Size(at)).sorted_by(at => @rank(@story.scenes[at].id))
-}
-
-fn Book.rank(self, id: SceneId) -> Int { @order.find(id) else @order.size }
-
-// The scenes' ids, in filming order.
-pub fn Book.filmed_ids(self) -> List<SceneId> {
-  claim is_permutation(result, @story.ids())
-  claim if is_permutation(@order, @story.ids()) { result == @order }
-
-  filming = @filming()
-  ids = filming.map(at => @story.scenes[at].id)
-  prove range_list(0, @story.scenes.size).map(at => @story.scenes[at].id) == @story.ids()
-  proof permutation_map(filming, range_list(0, @story.scenes.size), at => @story.scenes[at].id)
-  prove is_permutation(ids, @story.ids())
-
-  // No two scenes have the same rank, so there's only one way to sort them.
-  prove if is_permutation(@order, @story.ids()) { ids == @order } by {
-    prove @story.ids().all_distinct(id => id)
-    permutation_distinct(@order, @story.ids(), id => id)
-    prove every i in 0..@order.size { @rank(@order[i]) == i }
-    prove is_permutation(ids, @order)
-    prove ids.sorted((a, b) => @rank(a) < @rank(b))
-    permutation_sorted(ids, @order, (a, b) => @rank(a) < @rank(b))
-  }
-
-  ids
+  @filmed_ids().map(id => @story.position_of(id) else panic("only the story's scenes are filmed"))
 }
 
 pub fn Book.sheets(self) -> List<Sheet> {

@@ -2,6 +2,7 @@
 import ./blocks { Block, Degrees, Design, Percent, Shape }
 import ./book { Book }
 import ./scenes { Day, SceneId }
+import ./schedule { ShootDay }
 import ./spots { Spot }
 import ./versions { Version }
 
@@ -27,7 +28,7 @@ pub fn book() -> Book {
   dress(edit sample) catch _ { panic("the sample names a scene that it doesn't have") }
 
   // The forest scenes are shot together, then the studio's, and then the high country's.
-  sample.film_in([2, 9, 1, 6, 3, 4, 8, 7, 5])
+  sample.film_in([ShootDay { name: "", scenes: [2, 9, 1, 6, 3, 4, 8, 7, 5] }])
   sample
 }
 

@@ -3,6 +3,7 @@ import extra/sortable { Sortable }
 import ../rules/book { Sheet }
 import ../rules/clashes
 import ../rules/scenes { Scene, SceneId }
+import ../rules/schedule { ShootDay }
 import ../workshop
 import ./sheet { SheetPage }
 
@@ -23,7 +24,7 @@ pub view Filming() {
         " over {@sheets.size.with_noun("setup", "setups")}"
       </p>
       <div class="orders">
-        <button class="small" on.click={workshop.film_in(workshop.book.story.ids())}>
+        <button class="small" on.click={film_in(workshop.book.story.ids())}>
           "Use story order"
         </button>
       </div>
@@ -71,5 +72,7 @@ view SetupButton(setup: Setup) {
 fn move_setup(move: sortable.Move<SceneId>) {
   var order = workshop.book.filmed_ids()
   move.apply(edit order, id => id)
-  workshop.film_in(order)
+  film_in(order)
 }
+
+fn film_in(scenes: [SceneId]) { workshop.film_in([ShootDay { name: "", scenes }]) }

@@ -211,7 +211,7 @@ fn busy_book(seed: Int) -> Book {
 
   var ids = busy.story.ids()
   rng.shuffle(edit ids)
-  busy.film_in(ids)
+  busy.film_in([ShootDay { name: "", scenes: ids }])
   busy
 }
 
