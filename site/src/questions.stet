@@ -38,8 +38,14 @@ pub fn may_move(from: Size, to: Size) -> Bool {
   if losses.is_empty() and put_backs.is_empty() { return true }
 
   var outcomes = List<Text>()
-  if not losses.is_empty() { outcomes.push("{wording.listed(losses)} would have no effect") }
-  if not put_backs.is_empty() { outcomes.push("{wording.listed(put_backs)} would be on there already") }
+  if not losses.is_empty() {
+    outcomes.push("{wording.listed(losses)} would have no effect")
+  }
+
+  if not put_backs.is_empty() {
+    outcomes.push("{wording.listed(put_backs)} would be on there already")
+  }
+
   detail = "After this move, {outcomes.join(". Also, ")}."
   await ask("Move {workshop.scenes[from].label()}?", detail, "Move")
 }

@@ -40,6 +40,7 @@ pub live is_unreadable = @store.is_unreadable or (@store.found is none and @old_
 pub live can_undo = @history.can_undo()
 pub live can_redo = @history.can_redo()
 pub live scenes = @book.story.scenes
+pub live days = @book.schedule()
 pub live looks = carry.looks(@scenes)
 
 // The open scene's place in the story.
@@ -66,7 +67,12 @@ pub fn try_apply_at(position: Size, change: Edit, in_burst: Bool = false) {
 
   // What's saved has that edit and no other, so nothing in a later scene can be lost with it.
   claim before save(next) {
-    next == Book { ..@book, story: @book.story.edited(position, change), order: next.order, days: next.days }
+    next == Book {
+      ..@book,
+      story: @book.story.edited(position, change),
+      order: next.order,
+      days: next.days,
+    }
   }
 
   claim if succeeds { save called }
@@ -87,7 +93,9 @@ pub fn film_in(days: List<ShootDay>) {
 }
 
 pub fn rename(creature: Text, film: Text) {
-  claim before save(next) { next.story == @book.story and next.order == @book.order and next.days == @book.days }
+  claim before save(next) {
+    next.story == @book.story and next.order == @book.order and next.days == @book.days
+  }
 
   save(Book { ..@book, creature, film }, in_burst: true)
 }

@@ -131,35 +131,53 @@ pub fn Book.filmed_ids(self) -> List<SceneId> {
 pub fn Book.filming(self) -> List<Size> {
   claim is_permutation(result, range_list(0, @story.scenes.size))
 
-  @filmed_ids().map(id => @story.position_of(id) else panic("only the story's scenes are filmed"))
+  @places(@filmed_ids())
 }
 
-pub fn Book.sheets(self) -> List<Sheet> {
+fn Book.places(self, ids: [SceneId]) -> List<Size> {
+  ids.map(id => @story.position_of(id) else panic("only the story's scenes are filmed"))
+}
+
+// The sheets of each day in the schedule.
+pub fn Book.sheets(self) -> List<List<Sheet>> {
   claim never panics
 
-  // Each scene has one sheet, and they come in filming order.
-  claim result.map(sheet => sheet.at) == @filming()
-  claim result.map(sheet => @story.scenes[sheet.at].id) == @filmed_ids()
+  // Each scene has one sheet, in its own day, and they come in filming order.
+  claim result.size == @schedule().size
+  claim every day, sheets in result {
+    sheets.map(sheet => @story.scenes[sheet.at].id) == @schedule()[day].scenes
+  }
 
   // A sheet shows the look that the story gives its scene, wherever that's filmed.
-  claim every sheet in result { sheet.look == looks(@story.scenes)[sheet.at] }
+  claim every sheets in result {
+    every sheet in sheets { sheet.look == looks(@story.scenes)[sheet.at] }
+  }
 
-  // Each list turns the setup before into this one. The first starts from the bare creature.
-  claim every setup, sheet in result {
-    every id: BlockId {
-      sheet.changes.applied_to(id, if setup > 0 { result[setup - 1].look.get(id) } else { none })
-        == sheet.look.get(id)
+  // Each list turns the setup before into this one. A day's first starts from the bare creature.
+  claim every sheets in result {
+    every setup, sheet in sheets {
+      every id: BlockId {
+        sheet.changes.applied_to(id, if setup > 0 { sheets[setup - 1].look.get(id) } else { none })
+          == sheet.look.get(id)
+      }
     }
   }
 
-  // So all that's claimed of `between` is true of every list that's printed.
-  claim every setup, sheet in result {
-    sheet.changes
-      == changes.between(if setup > 0 { result[setup - 1].look } else { Look() }, sheet.look)
-  }
+  claim every sheets in result { run_from_bare(sheets) }
 
   all = looks(@story.scenes)
-  order = @filming()
+  @schedule().map(day => day_sheets(all, @places(day.scenes)))
+}
+
+// All that's claimed of `between` is true of each of these sheets' lists.
+pub spec fn run_from_bare(sheets: [Sheet]) -> Bool {
+  every setup, sheet in sheets {
+    sheet.changes
+      == changes.between(if setup > 0 { sheets[setup - 1].look } else { Look() }, sheet.look)
+  }
+}
+
+fn day_sheets(all: [Look], order: [Size]) -> List<Sheet> {
   List.filled_by(order.size, setup => {
     look = all[order[setup]]
     before = if setup > 0 { all[order[setup - 1]] } else { Look() }

@@ -4,7 +4,7 @@ import ./sample
 import ./versions { Version }
 
 fn numbers(book: Book) -> Text {
-  book.sheets().map(sheet => book.story.scenes[sheet.at].number).join(" ")
+  book.sheets().flatten().map(sheet => book.story.scenes[sheet.at].number).join(" ")
 }
 
 fn day(name: Str, scenes: [SceneId]) -> ShootDay { ShootDay { name, scenes } }

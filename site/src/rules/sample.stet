@@ -27,8 +27,12 @@ pub fn book() -> Book {
   write_script(edit sample) catch _ { panic("the sample's scenes don't fit together") }
   dress(edit sample) catch _ { panic("the sample names a scene that it doesn't have") }
 
-  // The forest scenes are shot together, then the studio's, and then the high country's.
-  sample.film_in([ShootDay { name: "", scenes: [2, 9, 1, 6, 3, 4, 8, 7, 5] }])
+  sample.film_in([
+    ShootDay { name: "Forest", scenes: [2, 9, 1] },
+    ShootDay { name: "Studio", scenes: [6, 3, 4] },
+    ShootDay { name: "High country", scenes: [8, 7, 5] },
+  ])
+
   sample
 }
 

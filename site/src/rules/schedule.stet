@@ -1,11 +1,15 @@
 // The filming order, divided into shoot days.
 import json { Json }
 import ./scenes { SceneId }
+import ./tidy
 
 // The name is kept as it was typed, and may be empty.
 pub data ShootDay { name: Text, scenes: List<SceneId> }
 
 pub ShootDay is Json
+
+// The name as it's printed.
+pub fn ShootDay.title(self) -> Text { tidy.line(@name) }
 
 // Every day's scenes, in filming order.
 pub fn filmed(days: [ShootDay]) -> List<SceneId> { days.flat_map(day => day.scenes) }
@@ -46,7 +50,40 @@ pub fn ending_with(days: [ShootDay], scenes: [SceneId]) -> List<ShootDay> {
 pub fn without(days: [ShootDay], id: SceneId) -> List<ShootDay> {
   claim filmed(result) == filmed(days).filter(other => other != id)
 
-  days
-    .map(day => ShootDay { ..day, scenes: day.scenes.filter(other => other != id) })
-    .filter(day => not day.scenes.is_empty())
+  busy(days.map(day => ShootDay { ..day, scenes: day.scenes.filter(other => other != id) }))
 }
+
+fn busy(days: [ShootDay]) -> List<ShootDay> {
+  claim filmed(result) == filmed(days)
+
+  days.filter(day => not day.scenes.is_empty())
+}
+
+// A day, and how many other scenes come first in it.
+pub data Slot { day: Size, setup: Size }
+
+// Moves a scene to any place in any day. A day that's left empty goes.
+pub fn moved(days: [ShootDay], from: Slot, to: Slot) -> List<ShootDay> {
+  claim if covers(days, filmed(days)) { covers(result, filmed(days)) }
+
+  var next = days.list()
+  id = next[from.day].scenes.remove(from.setup)
+  next[to.day].scenes.insert(to.setup, id)
+  busy(next)
+}
+
+// Sorts within each day. `ids` has the story's scenes, in its order.
+pub fn in_story_order(days: [ShootDay], ids: [SceneId]) -> List<ShootDay> {
+  claim result.size == days.size
+  claim every at, day in result {
+    day.name == days[at].name
+      and is_permutation(day.scenes, days[at].scenes)
+      and every i in 1..day.scenes.size { rank(ids, day.scenes[i - 1]) <= rank(ids, day.scenes[i]) }
+  }
+
+  claim if covers(days, ids) { covers(result, ids) }
+
+  days.map(day => ShootDay { ..day, scenes: day.scenes.sorted_by(id => rank(ids, id)) })
+}
+
+fn rank(ids: [SceneId], id: SceneId) -> Int { ids.find(id) else ids.size }

@@ -18,6 +18,9 @@
 .total { margin: 0; color: var(--muted-foreground) }
 .total strong { color: var(--foreground); font: 700 1.5rem var(--font-heading) }
 .orders { display: flex; flex-wrap: wrap; gap: .35rem }
+.days { position: relative; display: grid; gap: .9rem; min-height: 0; overflow-y: auto; scrollbar-width: thin }
+.day { display: grid; gap: .3rem; min-width: 0 }
+.day .scene-rows { overflow-y: visible }
 .sheets { display: grid; gap: 1.25rem }
 
 @media screen and (width < 44rem) {

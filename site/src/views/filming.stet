@@ -1,51 +1,64 @@
-// The screen where the filming order is set, beside the sheets that it gives.
-import extra/sortable { Sortable }
-import ../rules/book { Sheet }
+// The screen where the shoot days are set, beside the sheets that they give.
+import extra/sortable
 import ../rules/clashes
-import ../rules/scenes { Scene, SceneId }
-import ../rules/schedule { ShootDay }
+import ../rules/scenes { SceneId }
+import ../rules/schedule { Slot }
 import ../workshop
-import ./sheet { SheetPage }
-
-data Setup { scene: Scene, sheet: Sheet }
+import ./sheet { Setup, SheetPage }
 
 pub view Filming() {
   live sheets = workshop.book.sheets()
-  live setups = List.filled_by(@sheets.size, index => Setup {
-    scene: workshop.scenes[@sheets[index].at],
-    sheet: @sheets[index],
+  live days = List.filled_by(@sheets.size, day => {
+    List.filled_by(@sheets[day].size, setup => Setup {
+      scene: workshop.scenes[@sheets[day][setup].at],
+      sheet: @sheets[day][setup],
+      slot: Slot { day, setup },
+    })
   })
+
+  live setups = @days.flatten()
+  live change_count = @setups.sum(setup => setup.sheet.changes.size())
+  live board = sortable.board(
+    @days,
+    setup => setup.scene.id,
+    setup => setup.scene.label(),
+    on.move: move_setup(value),
+  )
 
   <div class="filming">
     <section class="order" aria-label="Setups">
       <h2 class="caption">"Filming order"</h2>
       <p class="total">
-        <strong>{@sheets.sum(sheet => sheet.changes.size()).with_noun("change", "changes")}</strong>
-        " over {@sheets.size.with_noun("setup", "setups")}"
+        <strong>{@change_count.with_noun("change", "changes")}</strong>
+        " over {@setups.size.with_noun("setup", "setups")}"
       </p>
       <div class="orders">
-        <button class="small" on.click={film_in(workshop.book.story.ids())}>
-          "Use story order"
-        </button>
+        <button class="small" on.click={use_story_order()}>"Use story order"</button>
       </div>
-      <Sortable
-        items={@setups}
-        id={setup => setup.scene.id}
-        name={setup => setup.scene.label()}
-        label="Filming order"
-        class="scene-rows"
-        on.move={move_setup(value)}
-      >
-        view row(setup) { <SetupButton setup={setup}/> }
-      </Sortable>
+      <div class="days">
+        for index, day in workshop.days key index {
+          <div class="day">
+            <h3>"Day {index + 1} {day.title()}"</h3>
+            <sortable.Column
+              board={@board}
+              index={index}
+              label="Shoot day {index + 1}"
+              class="scene-rows"
+            >
+              view row(setup) { <SetupButton setup={setup}/> }
+            </sortable.Column>
+          </div>
+        }
+      </div>
+      <small class="keys muted wide-only">
+        "By keyboard, Space lifts a scene. ↑ ↓ move it within its day, and ← → between days."
+      </small>
     </section>
     <div class="sheets">
       for index, setup in @setups key setup.scene.id {
         <SheetPage
-          sheet={setup.sheet}
-          setup={index}
-          scene={setup.scene}
-          previous={@setups.get(index - 1)?.scene}
+          setup={setup}
+          previous={if setup.slot.setup > 0 { @setups.get(index - 1)?.scene } else { none }}
         />
       }
     </div>
@@ -70,9 +83,11 @@ view SetupButton(setup: Setup) {
 }
 
 fn move_setup(move: sortable.Move<SceneId>) {
-  var order = workshop.book.filmed_ids()
-  move.apply(edit order, id => id)
-  film_in(order)
+  from = Slot { day: move.from.list, setup: move.from.index }
+  to = Slot { day: move.to.list, setup: move.to.index }
+  workshop.film_in(schedule.moved(workshop.days, from, to))
 }
 
-fn film_in(scenes: [SceneId]) { workshop.film_in([ShootDay { name: "", scenes }]) }
+fn use_story_order() {
+  workshop.film_in(schedule.in_story_order(workshop.days, workshop.book.story.ids()))
+}

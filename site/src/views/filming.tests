@@ -5,15 +5,25 @@ import ../rules/blocks { Block, Shape }
 import ../rules/book { Book }
 import ../rules/carry
 import ../rules/dressing
+import ../rules/sample
 import ../rules/spots { Spot }
 import ../rules/versions { Version }
 
 with test_tabs
 
-fn open_sheets() -> BrowserTab {
+fn open_book(book: Book) -> BrowserTab {
   tab = open_tab("/")
+  tab.store(:unsent, "book", json.encode(book))
+  tab.reload()
   tab.click("Sheets")
   tab
+}
+
+// The sample, with its days joined into one. shoot_days.tests has them apart.
+fn open_sheets() -> BrowserTab {
+  var joined = sample.book()
+  joined.film_in([schedule.ShootDay { name: "", scenes: joined.filmed_ids() }])
+  open_book(joined)
 }
 
 fn order(tab: BrowserTab) -> Text { tab.texts(css(".sheet h3")).join(",").replace("Sc ", "") }
@@ -62,7 +72,7 @@ fn follow_the_sheets(tab: BrowserTab, scenes: [Int]) {
 test "a sheet says what to remove, restage and add after the setup before" {
   tab = open_sheets()
   expect order(tab) == "8,44,3,26,12,17,38,33,21A"
-  expect tab.texts(css("#sheet-3 dd")) == ["2", "5 of 9"]
+  expect tab.texts(css("#sheet-3 dd")) == ["2", "1", "5 of 9"]
   expect tab.texts(css("#sheet-3 .changes h4")) == ["Changes from Sc 26"]
   expect lines(tab, 3, ".remove") == [
     "10 Snapped horn Left temple",
@@ -85,8 +95,8 @@ test "a sheet says what to remove, restage and add after the setup before" {
 }
 
 test "following each printed list gives exactly the next look, even for altered pieces" {
-  tab = open_tab("/")
-  tab.click("Open Sc 17")
+  tab = open_sheets()
+  tab.click("Dress Sc 17")
   tab.click("Edit #5 Stake gash")
   tab.type("For the crew", "Stitched")
   tab.click("Open Sc 33")
@@ -211,7 +221,7 @@ fn busy_book(seed: Int) -> Book {
 
   var ids = busy.story.ids()
   rng.shuffle(edit ids)
-  busy.film_in([ShootDay { name: "", scenes: ids }])
+  busy.film_in([schedule.ShootDay { name: "", scenes: ids }])
   busy
 }
 
@@ -223,10 +233,7 @@ fn claims(line: Str) -> Bool {
 test "a busy book's sheets can be followed, waste no work, and warn of each clash that they list" {
   set_time_limit(120s)
   busy = busy_book(each(1..=6))
-  tab = open_tab("/")
-  tab.store(:unsent, "book", json.encode(busy))
-  tab.reload()
-  tab.click("Sheets")
+  tab = open_book(busy)
   expect order(tab) == busy.order.map(id => "{id}").join(",")
   follow_the_sheets(tab, busy.order.map(id => Int(id)))
 
@@ -317,7 +324,7 @@ test "a day that's still being typed is on the sheets that the keys print" {
   tab.click("Open Sc 44")
   tab.type("Story day", "31")
   tab.press("ctrl+p")
-  expect tab.texts(css("#sheet-9 dd")) == ["31", "2 of 9"]
+  expect tab.texts(css("#sheet-9 dd")) == ["31", "1 Forest", "2 of 3"]
 }
 
 test "pressing a setup brings its sheet to the top" {

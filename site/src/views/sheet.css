@@ -28,6 +28,9 @@ dl { display: flex; gap: 1rem; margin: 0 }
 dl div { padding-inline-start: 1rem; border-inline-start: 1px solid var(--border) }
 dt, small { color: var(--muted-foreground); font-size: .88em }
 dd { margin: 0; font-size: 1.25em; font-weight: 700 }
+dd span { font-size: .8em; font-weight: 600 }
+dl div:not(.shoot-day) { flex: none }
+.shoot-day { max-width: 16em }
 
 .body { display: grid; grid-template-columns: 7fr 5fr; gap: 1rem 1.75rem; align-items: start }
 .figures { display: grid; grid-template-columns: 1fr 1fr }

@@ -3,6 +3,7 @@ import ../rules/blocks { BlockId, Design, Piece, in_order }
 import ../rules/book { Sheet }
 import ../rules/changes { ChangeList }
 import ../rules/scenes { Scene }
+import ../rules/schedule { Slot }
 import ../rules/spots { Side }
 import ../rules/wording
 import ../screens
@@ -10,10 +11,14 @@ import ../workshop
 import ./figure { Figure }
 import ./labels { ClashWarnings, Number }
 
-// `setup` counts from 0, and `previous` is the scene that's filmed just before.
-pub view SheetPage(sheet: Sheet, setup: Int, scene: Scene, previous: Scene?) {
+pub data Setup { scene: Scene, sheet: Sheet, slot: Slot }
+
+// `previous` is the scene that's filmed just before, on the same day.
+pub view SheetPage(setup: Setup, previous: Scene?) {
+  (scene, sheet) = (setup.scene, setup.sheet)
+
   <article class="sheet light" id="sheet-{scene.id}" data-scene={scene.id}>
-    <Heading at={sheet.at} setup={setup} scene={scene}/>
+    <Heading at={sheet.at} slot={setup.slot} scene={scene}/>
     <ClashWarnings look={sheet.look}/>
     <div class="body">
       <div class="figures">
@@ -34,7 +39,8 @@ pub view SheetPage(sheet: Sheet, setup: Int, scene: Scene, previous: Scene?) {
   </article>
 }
 
-view Heading(at: Size, setup: Int, scene: Scene) {
+view Heading(at: Size, slot: Slot, scene: Scene) {
+  day = workshop.days.get(slot.day) else return
   names = [workshop.book.creature, workshop.book.film].filter(name => not name.is_blank())
 
   <header>
@@ -52,7 +58,14 @@ view Heading(at: Size, setup: Int, scene: Scene) {
     </button>
     <dl>
       <div><dt>"Story day"</dt><dd>{scene.day}</dd></div>
-      <div><dt>"Setup"</dt><dd>"{setup + 1} of {workshop.scenes.size}"</dd></div>
+      <div class="shoot-day">
+        <dt>"Shoot day"</dt>
+        <dd>
+          {slot.day + 1}
+          if not day.title().is_empty() { " " <span>{day.title()}</span> }
+        </dd>
+      </div>
+      <div><dt>"Setup"</dt><dd>"{slot.setup + 1} of {day.scenes.size}"</dd></div>
     </dl>
   </header>
 }

@@ -1,0 +1,27 @@
+// What the tests of shoot days read from the Sheets screen.
+import test_tabs { BrowserTab, css, open_tab }
+
+pub const sample_days = "8 44 3 | 26 12 17 | 38 33 21A"
+
+pub fn open_days() -> BrowserTab {
+  tab = open_tab("/")
+  tab.click("Sheets")
+  tab
+}
+
+// Each day's scene numbers, as in `sample_days`.
+pub fn days(tab: BrowserTab) -> Text {
+  List
+    .filled_by(tab.count(css(".day")), day => {
+      tab.texts(css(".day:nth-child({day + 1}) .scene-button strong")).join(" ").replace("Sc ", "")
+    })
+    .join(" | ")
+}
+
+pub fn total(tab: BrowserTab) -> Text { tab.texts(css(".total strong")).join("") }
+
+// Moves a scene by the keys.
+pub fn move(tab: BrowserTab, scene: Str, keys: [Str]) {
+  tab.focus("Move Sc {scene}")
+  for key in ["space"] + keys + ["space"] { tab.press(key) }
+}

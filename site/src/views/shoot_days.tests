@@ -1,0 +1,68 @@
+import test_tabs { BrowserTab, css }
+import ./helpers { days, move, open_days, sample_days, total }
+
+with test_tabs
+
+// What a sheet's changes are from, and how many there are. The sample's scenes have the ids 1 to 9,
+// in story order.
+fn changes(tab: BrowserTab, scene: Int) -> Text {
+  heading = tab.texts(css("#sheet-{scene} .changes h4")).join("")
+  "{tab.count(css("#sheet-{scene} .changes li"))} {heading.replace("Changes ", "")}"
+}
+
+test "each day starts from the bare creature, and counts its own setups" {
+  tab = open_days()
+  expect days(tab) == sample_days and total(tab) == "74 changes"
+  expect tab.texts(css(".scene-button .aside"))
+    == [7, 9, 7, 11, 10, 7, 10, 5, 8].map(n => "{n} changes")
+  expect tab.texts(css("#sheet-6 dl div")) == ["Story day 6", "Shoot day 2 Studio", "Setup 1 of 3"]
+  expect changes(tab, 6) == "11 from the bare creature"
+  expect tab.texts(css("#sheet-6 h5")) == ["Add"]
+}
+
+test "the keys move a scene to the start of the next day, as one step" {
+  tab = open_days()
+  move(tab, "3", ["right", "up", "up"])
+  expect days(tab) == "8 44 | 3 26 12 17 | 38 33 21A" and tab.is_focused("Move Sc 3")
+  expect changes(tab, 1) == "4 from the bare creature" and changes(tab, 6) == "9 from Sc 3"
+  tab.click("Undo")
+  expect days(tab) == sample_days and tab.is_disabled("Undo")
+}
+
+test "a scene can be dragged to the end of one day, or the start of another" {
+  tab = open_days()
+  tab.resize(1366, 1000)
+  for (scene, onto, y, wanted) in [
+    ("3", "26", 4.0, "8 44 | 3 26 12 17 | 38 33 21A"),
+    ("38", "44", 48.0, "8 44 38 | 3 26 12 17 | 33 21A"),
+  ] {
+    tab.point_at("Move Sc {scene}", 8.0, 8.0)
+    tab.pointer_down()
+    for x in [20.0, 10.0] { tab.point_at("Show the sheet for Sc {onto}", x, y) }
+    tab.pointer_up()
+    expect days(tab) == wanted
+  }
+}
+
+test "a day goes when its last scene is moved out" {
+  tab = open_days()
+  for scene in ["17", "12", "26"] { move(tab, scene, ["right"]) }
+  expect days(tab) == "8 44 3 | 26 38 12 33 17 21A" and tab.is_focused("Move Sc 26")
+  expect tab.texts(css("#sheet-6 .shoot-day dd")) == ["2 High country"]
+}
+
+test "story order sorts within each day" {
+  tab = open_days()
+  tab.click("Use story order")
+  expect days(tab) == "3 8 44 | 12 17 26 | 21A 33 38" and total(tab) == "63 changes"
+}
+
+test "a day goes on without a deleted scene, and a new scene goes last in the last day" {
+  tab = open_days()
+  for step in ["Dress Sc 26", "Delete scene", "Delete", "Add a scene after Sc 21A", "Sheets"] {
+    tab.click(step)
+  }
+
+  expect days(tab) == "8 44 3 | 12 17 | 38 33 21A 45"
+  expect changes(tab, 3).ends_with("from the bare creature")
+}
