@@ -82,14 +82,14 @@ pub fn try_apply_at(position: Size, change: Edit, in_burst: Bool = false) {
   save(next, in_burst: in_burst)
 }
 
-pub fn film_in(days: List<ShootDay>) {
+pub fn film_in(days: List<ShootDay>, in_burst: Bool = false) {
   claim before save(next) { next == Book { ..@book, order: next.order, days } }
   claim if days == old @book.schedule() { save never called }
 
   if days == @book.schedule() { return }
   var next = copy @book
   next.film_in(days)
-  save(next)
+  save(next, in_burst: in_burst)
 }
 
 pub fn rename(creature: Text, film: Text) {

@@ -72,6 +72,34 @@ pub fn moved(days: [ShootDay], from: Slot, to: Slot) -> List<ShootDay> {
   busy(next)
 }
 
+pub fn named(days: [ShootDay], day: Size, name: Str) -> List<ShootDay> {
+  require day < days.size
+  claim if covers(days, filmed(days)) { covers(result, filmed(days)) }
+
+  days[..day] + [ShootDay { ..days[day], name }] + days[day + 1..]
+}
+
+// Starts a new day, with no name, at a scene that isn't first in its own.
+pub fn split(days: [ShootDay], at: Slot) -> List<ShootDay> {
+  require at.day < days.size and 0 < at.setup < days[at.day].scenes.size
+  claim filmed(result) == filmed(days)
+  claim if covers(days, filmed(days)) { covers(result, filmed(days)) }
+
+  whole = days[at.day]
+  first = ShootDay { ..whole, scenes: whole.scenes[..at.setup] }
+  second = ShootDay { name: "", scenes: whole.scenes[at.setup..] }
+  days[..at.day] + [first, second] + days[at.day + 1..]
+}
+
+// Joins a day to the one before, whose name stays.
+pub fn joined(days: [ShootDay], day: Size) -> List<ShootDay> {
+  require 0 < day < days.size
+  claim filmed(result) == filmed(days)
+  claim if covers(days, filmed(days)) { covers(result, filmed(days)) }
+
+  ending_with(days[..day], days[day].scenes) + days[day + 1..]
+}
+
 // Sorts within each day. `ids` has the story's scenes, in its order.
 pub fn in_story_order(days: [ShootDay], ids: [SceneId]) -> List<ShootDay> {
   claim result.size == days.size

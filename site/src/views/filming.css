@@ -1,6 +1,6 @@
 .filming {
   display: grid;
-  grid-template-columns: 17rem minmax(0, 66rem);
+  grid-template-columns: 19rem minmax(0, 66rem);
   gap: 1.25rem;
   align-items: start;
   justify-content: center;
@@ -21,6 +21,28 @@
 .days { position: relative; display: grid; gap: .9rem; min-height: 0; overflow-y: auto; scrollbar-width: thin }
 .day { display: grid; gap: .3rem; min-width: 0 }
 .day .scene-rows { overflow-y: visible }
+.day-bar { display: flex; gap: .15rem; align-items: center; padding-inline-end: .2rem }
+.day-number { flex: none; padding: .2rem .15rem; font: 700 1.15rem var(--font-heading) }
+.day-number:hover { color: var(--primary-text) }
+
+.day-bar input {
+  flex: 1;
+  min-width: 0;
+  padding-inline: .4rem;
+  border-color: transparent;
+  background: none;
+  box-shadow: none;
+  font: italic 1.1rem var(--font-heading);
+  text-overflow: ellipsis;
+}
+
+.day-bar input:hover { border-color: var(--input) }
+.day .ghost { flex: none; color: var(--muted-foreground) }
+.split-day { width: 2rem; margin-inline: -.35rem .15rem }
+
+/* A day's first scene has no such button, and its count lines up with the others'. */
+.scene-button.first { margin-inline-end: 1.8rem }
+
 .sheets { display: grid; gap: 1.25rem }
 
 @media screen and (width < 44rem) {

@@ -1,4 +1,5 @@
 // The screen where the shoot days are set, beside the sheets that they give.
+import icons { Icon }
 import extra/sortable
 import ../rules/clashes
 import ../rules/scenes { SceneId }
@@ -38,14 +39,17 @@ pub view Filming() {
       <div class="days">
         for index, day in workshop.days key index {
           <div class="day">
-            <h3>"Day {index + 1} {day.title()}"</h3>
+            <DayBar day={index} name={day.name} first={day.scenes[0]}/>
             <sortable.Column
               board={@board}
               index={index}
               label="Shoot day {index + 1}"
               class="scene-rows"
             >
-              view row(setup) { <SetupButton setup={setup}/> }
+              view row(setup) {
+                <SetupButton setup={setup}/>
+                if setup.slot.setup > 0 { <SplitButton setup={setup}/> }
+              }
             </sortable.Column>
           </div>
         }
@@ -65,11 +69,53 @@ pub view Filming() {
   </div>
 }
 
+// `day` counts from 0.
+view DayBar(day: Size, name: Str, first: SceneId) {
+  <div class="day-bar">
+    <button
+      id="day-bar-{day}"
+      class="plain day-number"
+      aria-label="Show day {day + 1}"
+      on.click={Window.scroll_to("sheet-{first}")}
+    >
+      "Day {day + 1}"
+    </button>
+    <input
+      aria-label="Name of day {day + 1}"
+      placeholder="Name it"
+      value={name}
+      on.input={workshop.film_in(schedule.named(workshop.days, day, value), in_burst: true)}
+    />
+    if day > 0 {
+      <button
+        class="small ghost"
+        aria-label="Join day {day + 1} to the day before"
+        data-tip="Join to the day before"
+        on.click={join_day(day)}
+      >
+        <Icon name={icons.arrow_up_to_line}/>"Join"
+      </button>
+    }
+  </div>
+}
+
+view SplitButton(setup: Setup) {
+  <button
+    class="small ghost icon split-day"
+    aria-label="Start a new day at {setup.scene.label()}"
+    data-tip="Start a new day here"
+    on.click={start_day(setup.slot)}
+  >
+    <Icon name={icons.scissors}/>
+  </button>
+}
+
 view SetupButton(setup: Setup) {
   scene = setup.scene
 
   <button
     class="plain scene-button"
+    class.first={setup.slot.setup == 0}
     aria-label="Show the sheet for {scene.label()}"
     on.click={Window.scroll_to("sheet-{scene.id}")}
   >
@@ -86,6 +132,17 @@ fn move_setup(move: sortable.Move<SceneId>) {
   from = Slot { day: move.from.list, setup: move.from.index }
   to = Slot { day: move.to.list, setup: move.to.index }
   workshop.film_in(schedule.moved(workshop.days, from, to))
+}
+
+// The button that does either of these goes, so the focus moves to the day that it made.
+fn start_day(at: Slot) {
+  workshop.film_in(schedule.split(workshop.days, at))
+  Window.focus("day-bar-{at.day + 1}")
+}
+
+fn join_day(day: Size) {
+  workshop.film_in(schedule.joined(workshop.days, day))
+  Window.focus("day-bar-{day - 1}")
 }
 
 fn use_story_order() {

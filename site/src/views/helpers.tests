@@ -18,6 +18,10 @@ pub fn days(tab: BrowserTab) -> Text {
     .join(" | ")
 }
 
+pub fn names(tab: BrowserTab) -> List<Text> {
+  List.filled_by(tab.count(css(".day")), day => tab.value("Name of day {day + 1}"))
+}
+
 pub fn total(tab: BrowserTab) -> Text { tab.texts(css(".total strong")).join("") }
 
 // Moves a scene by the keys.

@@ -1,5 +1,5 @@
 import test_tabs { BrowserTab, css }
-import ./helpers { days, move, open_days, sample_days, total }
+import ./helpers { days, move, names, open_days, sample_days, total }
 
 with test_tabs
 
@@ -65,4 +65,46 @@ test "a day goes on without a deleted scene, and a new scene goes last in the la
 
   expect days(tab) == "8 44 3 | 12 17 | 38 33 21A 45"
   expect changes(tab, 3).ends_with("from the bare creature")
+}
+
+test "naming a day is one step to undo, and the name is on its sheets and outlasts a reload" {
+  tab = open_days()
+  for name in ["S", "Stage ", "Stage  B "] { tab.type("Name of day 2", name) }
+  tab.type("Name of day 3", "")
+  expect tab.texts(css(":is(#sheet-3, #sheet-8) .shoot-day dd")) == ["2 Stage B", "3"]
+  tab.click("Undo")
+  expect names(tab) == ["Forest", "Stage  B ", "High country"]
+  tab.click("Undo")
+  expect names(tab) == ["Forest", "Studio", "High country"] and tab.is_disabled("Undo")
+
+  tab.click("Redo")
+  tab.reload()
+  tab.click("Sheets")
+  expect names(tab) == ["Forest", "Stage  B ", "High country"]
+}
+
+test "a day that's joined to the one before takes its name, and follows on from its last look" {
+  tab = open_days()
+  expect tab.count(css("[aria-label^='Join day']")) == 2
+  tab.click("Join day 2 to the day before")
+  expect days(tab) == "8 44 3 26 12 17 | 38 33 21A" and names(tab) == ["Forest", "High country"]
+  expect changes(tab, 6) == "9 from Sc 3" and tab.is_focused("Show day 1")
+  expect tab.texts(css("#sheet-8 .shoot-day dd")) == ["2 High country"]
+  tab.click("Undo")
+  expect days(tab) == sample_days and tab.is_disabled("Undo")
+}
+
+test "a new day starts at a scene, goes if that's deleted, and comes back with it" {
+  tab = open_days()
+  expect tab.count(css("[aria-label^='Start a new day']")) == 6
+  tab.click("Start a new day at Sc 3")
+  expect days(tab) == "8 44 | 3 | 26 12 17 | 38 33 21A" and total(tab) == "71 changes"
+  expect names(tab) == ["Forest", "", "Studio", "High country"] and tab.is_focused("Show day 2")
+
+  for step in ["Dress Sc 3", "Delete scene", "Delete", "Sheets"] { tab.click(step) }
+  expect days(tab) == "8 44 | 26 12 17 | 38 33 21A"
+  tab.click("Undo")
+  expect days(tab) == "8 44 | 3 | 26 12 17 | 38 33 21A"
+  tab.click("Undo")
+  expect days(tab) == sample_days and tab.is_disabled("Undo")
 }
