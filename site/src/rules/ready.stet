@@ -1,0 +1,117 @@
+// What a crew has to have ready for a day's sheets.
+import ./blocks { BlockId, Design, Look, Piece }
+import ./book { Sheet, run_from_bare }
+import ./healing { Stage }
+
+// A block in one shape, spot, size and turn. `first` is the setup that first uses it so, and
+// `design` is as it is there. `times` counts its goings-on, since one that's peeled off may be
+// spoilt.
+pub data Need {
+  id: BlockId,
+  first: Size,
+  design: Design,
+  times: Int,
+  stages: List<Stage>,
+  notes: List<Text>,
+}
+
+// The block's piece in a look or a list, if it has this design's shape, spot, size and turn.
+fn like(pieces: Look, id: BlockId, design: Design) -> read Piece? {
+  piece = try pieces.get(id)
+  if piece.design.sits_like(design) { piece } else { none }
+}
+
+pub fn needs(sheets: [Sheet]) -> List<Need> {
+  claim never panics
+
+  // Each piece that's worn has a line, and only one.
+  claim every sheet in sheets {
+    every id, piece in sheet.look {
+      any need in result { need.id == id and need.design.sits_like(piece.design) }
+    }
+  }
+
+  claim every later, b in result {
+    every a in result[..later] { a.id != b.id or not a.design.sits_like(b.design) }
+  }
+
+  // Lines go by block number, and then by first use.
+  claim every later, b in result {
+    every a in result[..later] { a.id < b.id or (a.id == b.id and a.first < b.first) }
+  }
+
+  claim every need in result { is_first_use(sheets, need) and is_tallied(sheets, need) }
+
+  var found = List<Need>()
+  for setup, sheet in sheets {
+    for id, piece in sheet.look {
+      if sheets[..setup].all(earlier => like(earlier.look, id, piece.design) is none) {
+        found.push(need_of(sheets, setup, id, piece.design))
+      }
+    }
+  }
+
+  found.sorted_by(need => (need.id, need.first))
+}
+
+spec fn is_first_use(sheets: [Sheet], need: Need) -> Bool {
+  need.first < sheets.size
+    and sheets[need.first].look.get(need.id)?.design == need.design
+    and every earlier in 0..need.first { like(sheets[earlier].look, need.id, need.design) is none }
+}
+
+// The lists put the piece on as many times as its line says, which has its stages and crew notes.
+spec fn is_tallied(sheets: [Sheet], need: Need) -> Bool {
+  uses = sheets.filter_map(sheet => copy like(sheet.look, need.id, need.design))
+  need.times == sheets.count(sheet => like(sheet.changes.add, need.id, need.design) is not none)
+    and are_firsts(need.stages, uses.map(piece => piece.stage))
+    and are_firsts(need.notes, uses.map(piece => piece.design.detail).filter(note => note != ""))
+}
+
+fn need_of(sheets: [Sheet], first: Size, id: BlockId, design: Design) -> Need {
+  claim result.id == id and result.first == first and result.design == design
+  claim is_tallied(sheets, result)
+
+  uses = sheets.filter_map(sheet => copy like(sheet.look, id, design))
+  Need {
+    id,
+    first,
+    design,
+    times: sheets.count(sheet => like(sheet.changes.add, id, design) is not none),
+    stages: firsts(uses.map(piece => piece.stage)),
+    notes: firsts(uses.map(piece => piece.design.detail).filter(note => note != "")),
+  }
+}
+
+// Each different item once, in order of first use.
+spec fn are_firsts<T: Equal + Copy>(some_of: [T], items: [T]) -> Bool {
+  (every item in items { some_of.has(item) })
+    and (every item in some_of { items.has(item) })
+    and every i in 1..some_of.size {
+      (items.find(some_of[i - 1]) else 0) < (items.find(some_of[i]) else 0)
+    }
+}
+
+fn firsts<T: Equal + Copy>(items: [T]) -> List<T> {
+  claim are_firsts(result, items)
+
+  var found = List<T>()
+  for item in items {
+    if not found.has(item) { found.push(item) }
+  }
+
+  found
+}
+
+// The crew never reaches for a piece that isn't listed, or lays out one that doesn't go on.
+pub proof fn is_just_what_goes_on(sheets: [Sheet]) {
+  require run_from_bare(sheets)
+
+  claim every sheet in sheets {
+    every id, piece in sheet.changes.add {
+      any need in needs(sheets) { need.id == id and need.design.sits_like(piece.design) }
+    }
+  }
+
+  claim every need in needs(sheets) { need.times > 0 }
+}
