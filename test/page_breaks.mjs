@@ -8,7 +8,9 @@ import { join } from "node:path";
 import { setTimeout as sleep } from "node:timers/promises";
 import { serveSite, startChromium } from "./lib/chromium.mjs";
 
-const filmingOrder = ["8", "44", "3", "26", "12", "17", "38", "33", "21A"].map(n => `Sc ${n}`);
+const days = [["8", "44", "3"], ["26", "12", "17"], ["38", "33", "21A"]]
+  .map((scenes, day) => [`Shoot day ${day + 1}`, ...scenes.map(n => `Sc ${n}`)]);
+const filmingOrder = days.flat();
 
 // The sizes are in inches. Several sheets would fit on the tall paper, and none fits on the short.
 const papers = [
@@ -37,7 +39,7 @@ async function openSheets(call, url) {
 // The PDF's outline says which page each heading is on, and how high up, in points.
 function readPdf(pdf) {
   const pages = [...pdf.matchAll(/(\d+) 0 obj\s*<<\/Type \/Page\s/g)].map(found => found[1]);
-  const headings = [...pdf.matchAll(/\/Title \((Sc \w+)\)\s*\/Dest \[(\d+) 0 R \/XYZ \S+ (\S+)/g)]
+  const headings = [...pdf.matchAll(/\/Title \((Sc \w+|Shoot day \d+)\)\s*\/Dest \[(\d+) 0 R \/XYZ \S+ (\S+)/g)]
     .map(([, title, page, y]) => ({ title, page: pages.indexOf(page), y: Number(y) }))
     .sort((a, b) => a.page - b.page || b.y - a.y);
   return { pageCount: pages.length, headings };

@@ -65,6 +65,20 @@ pub fn listed(words: [Text]) -> Text {
   "{words[..words.size - 1].join(", ")} and {words[words.size - 1]}"
 }
 
+// As in "Yellowing, Red, then Purple".
+pub fn in_turn(words: [Text]) -> Text {
+  if words.size < 2 { return words.join("") }
+  "{words[..words.size - 1].join(", ")}, then {words[words.size - 1]}"
+}
+
+pub fn times(count: Int) -> Text {
+  match count {
+    1 => "once"
+    2 => "twice"
+    else => "{count} times"
+  }
+}
+
 // Two pieces that differ are never described alike, so a crew can see why one is replaced.
 pub proof fn tells_pieces_apart(a: Piece, b: Piece) {
   require a.is_sound() and b.is_sound()

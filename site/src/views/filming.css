@@ -19,7 +19,7 @@
 .total strong { color: var(--foreground); font: 700 1.5rem var(--font-heading) }
 .orders { display: flex; flex-wrap: wrap; gap: .35rem }
 .days { position: relative; display: grid; gap: .9rem; min-height: 0; overflow-y: auto; scrollbar-width: thin }
-.day { display: grid; gap: .3rem; min-width: 0 }
+.day { display: grid; grid-template-columns: minmax(0, 1fr); gap: .3rem }
 .day .scene-rows { overflow-y: visible }
 .day-bar { display: flex; gap: .15rem; align-items: center; padding-inline-end: .2rem }
 .day-number { flex: none; padding: .2rem .15rem; font: 700 1.15rem var(--font-heading) }

@@ -5,7 +5,7 @@ import ../rules/clashes
 import ../rules/scenes { SceneId }
 import ../rules/schedule { Slot }
 import ../workshop
-import ./sheet { Setup, SheetPage }
+import ./sheet { DayPage, Setup, SheetPage }
 
 pub view Filming() {
   live sheets = workshop.book.sheets()
@@ -39,7 +39,7 @@ pub view Filming() {
       <div class="days">
         for index, day in workshop.days key index {
           <div class="day">
-            <DayBar day={index} name={day.name} first={day.scenes[0]}/>
+            <DayBar day={index} name={day.name}/>
             <sortable.Column
               board={@board}
               index={index}
@@ -60,6 +60,9 @@ pub view Filming() {
     </section>
     <div class="sheets">
       for index, setup in @setups key setup.scene.id {
+        if setup.slot.setup == 0 and @days.get(setup.slot.day) is some(setups) {
+          <DayPage day={setup.slot.day} setups={setups}/>
+        }
         <SheetPage
           setup={setup}
           previous={if setup.slot.setup > 0 { @setups.get(index - 1)?.scene } else { none }}
@@ -70,13 +73,13 @@ pub view Filming() {
 }
 
 // `day` counts from 0.
-view DayBar(day: Size, name: Str, first: SceneId) {
+view DayBar(day: Size, name: Str) {
   <div class="day-bar">
     <button
       id="day-bar-{day}"
       class="plain day-number"
       aria-label="Show day {day + 1}"
-      on.click={Window.scroll_to("sheet-{first}")}
+      on.click={Window.scroll_to("day-{day + 1}")}
     >
       "Day {day + 1}"
     </button>

@@ -8,6 +8,7 @@ import ../rules/dressing
 import ../rules/sample
 import ../rules/spots { Spot }
 import ../rules/versions { Version }
+import ./helpers { alter }
 
 with test_tabs
 
@@ -121,13 +122,6 @@ fn changes_to(tab: BrowserTab, block: Int) -> List<Text> {
   }
 
   found
-}
-
-fn alter(tab: BrowserTab, scene: Str, block: Int, field: Str, value: Str) {
-  tab.click("Dress Sc {scene}")
-  tab.click(css(".wearing [aria-label^='Edit #{block} ']"))
-  tab.type(field, value)
-  tab.click("Sheets")
 }
 
 test "a piece that's renamed stays on, and is only replaced once its size differs too" {

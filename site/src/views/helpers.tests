@@ -29,3 +29,11 @@ pub fn move(tab: BrowserTab, scene: Str, keys: [Str]) {
   tab.focus("Move Sc {scene}")
   for key in ["space"] + keys + ["space"] { tab.press(key) }
 }
+
+// Sets one of a block's fields in a scene, and comes back to the sheets.
+pub fn alter(tab: BrowserTab, scene: Str, block: Int, field: Str, value: Str) {
+  tab.click("Dress Sc {scene}")
+  tab.click(css(".wearing [aria-label^='Edit #{block} ']"))
+  tab.type(field, value)
+  tab.click("Sheets")
+}

@@ -1,4 +1,4 @@
-.sheet {
+.sheet, .day-page {
   display: grid;
   gap: .8rem;
   padding: 1.4rem 1.6rem;
@@ -44,33 +44,45 @@ h5.restage { color: var(--warning) }
 h5.add { color: var(--success) }
 h5.notes { color: var(--foreground) }
 p { margin: 0 }
-ul { margin: 0; padding: 0; list-style: none }
+ul, ol { margin: 0; padding: 0; list-style: none }
 li { display: flex; gap: .45em; align-items: baseline; padding: .14em 0; font-size: .93em; line-height: 1.3; break-inside: avoid }
 li small { display: inline-block }
 em { display: block; white-space: pre-line }
 
+.day-page { border-top: 6px solid var(--primary) }
+.day-page h3 { color: var(--primary-text) }
+.day-body { display: grid; grid-template-columns: 1fr 2fr; gap: 1rem 2.5rem; align-items: start }
+.day-body li { padding: .36em 0; border-top: 1px solid var(--border) }
+.scenes b { flex: 0 0 4.4em }
+.scenes .badge, .times { flex: none; margin-inline-start: auto }
+.times { padding-inline-start: .6em; color: var(--muted-foreground) }
+.times.again { color: var(--foreground); font-weight: 700 }
+
 /* A feature film has over a hundred sheets, so only those in sight are laid out. */
 @media screen {
-  .sheet { content-visibility: auto; contain-intrinsic-size: auto 46rem }
+  .sheet, .day-page { content-visibility: auto; contain-intrinsic-size: auto 46rem }
 }
 
 @media screen and (width < 68rem) {
-  .sheet { padding: 1rem }
-  .body { grid-template-columns: 1fr }
+  .sheet, .day-page { padding: 1rem }
+  .body, .day-body { grid-template-columns: 1fr }
 }
 
 @media print {
-  .sheet { display: block; padding: 0; border: 0; box-shadow: none; font-size: 9.5pt }
-  .sheet + .sheet { break-before: page }
+  .sheet, .day-page { display: block; padding: 0; border: 0; box-shadow: none; font-size: 9.5pt }
+  article + article { break-before: page }
   header { margin-bottom: .8rem }
   button { display: none }
   .body { grid-template-columns: 1fr 1fr; margin-top: .5rem }
   .figures { grid-column: 1 / -1; justify-self: center; width: 140mm; break-inside: avoid }
   .look { grid-column: auto; padding: 0; border: 0 }
   .look ul { columns: auto }
+  .day-body { display: block; font-size: 10.5pt }
+  .day-body section { margin-top: 1.2em }
+  .day-body h4 { break-after: avoid }
 
-  /* Each change has a box to tick. */
-  .changes li::before {
+  /* Each change, and each piece to have ready, has a box to tick. */
+  :is(.changes, .ready) li::before {
     content: "";
     flex: none;
     width: .95em;

@@ -1,7 +1,9 @@
-// One setup's sheet, as it's printed.
+// The pages that are printed: one for each shoot day, and a sheet for each of its setups.
 import ../rules/blocks { BlockId, Design, Piece, in_order }
 import ../rules/book { Sheet }
 import ../rules/changes { ChangeList }
+import ../rules/clashes
+import ../rules/ready { Need }
 import ../rules/scenes { Scene }
 import ../rules/schedule { Slot }
 import ../rules/spots { Side }
@@ -12,6 +14,71 @@ import ./figure { Figure }
 import ./labels { ClashWarnings, Number }
 
 pub data Setup { scene: Scene, sheet: Sheet, slot: Slot }
+
+// `day` counts from 0.
+pub view DayPage(day: Size, setups: [Setup]) {
+  live needs = ready.needs(setups.map(setup => setup.sheet))
+
+  <article class="day-page light" id="day-{day + 1}">
+    <header>
+      <h3>"Shoot day {day + 1}"</h3>
+      <About title={workshop.days.get(day)?.title() else ""}/>
+      <dl>
+        <div><dt>"Setups"</dt><dd>{setups.size}</dd></div>
+        <div><dt>"Changes"</dt><dd>{setups.sum(setup => setup.sheet.changes.size())}</dd></div>
+      </dl>
+    </header>
+    <div class="day-body">
+      <section class="scenes">
+        <h4>"Scenes"</h4>
+        <ol>
+          for setup in setups key setup.scene.id {
+            <li>
+              <b>{setup.scene.label()}</b>
+              <span>" {setup.scene.title} "</span>
+              if not clashes.flagged(setup.sheet.look).is_empty() {
+                <span class="badge warning">"Clash"</span>
+              }
+            </li>
+          }
+        </ol>
+      </section>
+      <section class="ready">
+        <h4>"Have ready"</h4>
+        if @needs.is_empty() { <p>"Nothing. The creature is bare all day."</p> }
+        <ul>
+          for need in @needs key (need.id, need.first) { <NeedLine need={need}/> }
+        </ul>
+      </section>
+    </div>
+  </article>
+}
+
+view NeedLine(need: Need) {
+  design = need.design
+  stages = need.stages.filter_map(stage => design.shape.course.map(it => Text(it.name_of(stage))))
+
+  <li>
+    <Number id={need.id} design={design}/>
+    <span>
+      <b>{design.name}</b>
+      " {design.spot.label}"
+      if not stages.is_empty() { " · {wording.in_turn(stages)}" }
+      <Particulars design={design}/>
+      for note in need.notes { " " <em>{note}</em> }
+    </span>
+    <span class="times" class.again={need.times > 1}>" Goes on {wording.times(need.times)}"</span>
+  </li>
+}
+
+view About(title: Str) {
+  names = [workshop.book.creature, workshop.book.film].filter(name => not name.is_blank())
+
+  <div class="about">
+    <strong>{title}</strong>
+    <small>{names.join(" · ")}</small>
+  </div>
+}
 
 // `previous` is the scene that's filmed just before, on the same day.
 pub view SheetPage(setup: Setup, previous: Scene?) {
@@ -41,14 +108,10 @@ pub view SheetPage(setup: Setup, previous: Scene?) {
 
 view Heading(at: Size, slot: Slot, scene: Scene) {
   day = workshop.days.get(slot.day) else return
-  names = [workshop.book.creature, workshop.book.film].filter(name => not name.is_blank())
 
   <header>
     <h3>{scene.label()}</h3>
-    <div class="about">
-      <strong>{scene.title}</strong>
-      <small>{names.join(" · ")}</small>
-    </div>
+    <About title={scene.title}/>
     <button
       class="small ghost"
       aria-label="Dress {scene.label()}"
@@ -109,12 +172,16 @@ view Changes(list: ChangeList) {
 
 // A piece, with all that's needed to put it on.
 view PieceLine(id: BlockId, piece: Piece) {
-  particulars = wording.particulars(piece.design).map(it => it.words()).join(", ")
-
   <Line id={id} design={piece.design} summary={wording.summary(piece)}>
-    if not particulars.is_empty() { " " <small>"({particulars})"</small> }
+    <Particulars design={piece.design}/>
     if not piece.design.detail.is_empty() { " " <em>{piece.design.detail}</em> }
   </Line>
+}
+
+view Particulars(design: Design) {
+  particulars = wording.particulars(design).map(it => it.words()).join(", ")
+
+  if not particulars.is_empty() { " " <small>"({particulars})"</small> }
 }
 
 view Line(id: BlockId, design: Design, summary: Str, children: view()) {

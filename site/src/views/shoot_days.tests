@@ -108,3 +108,14 @@ test "a new day starts at a scene, goes if that's deleted, and comes back with i
   tab.click("Undo")
   expect days(tab) == sample_days and tab.is_disabled("Undo")
 }
+
+test "the days fit their column, on a laptop and a phone, however long their names" {
+  tab = open_days()
+  tab.type("Name of day 2", "Stage".repeat(40))
+  for width in [1366, 360] {
+    tab.resize(width, 800)
+    expect not tab.overflows_horizontally(css(".days"))
+    expect not tab.overflows_horizontally(css("#day-2"))
+      and not tab.overflows_horizontally(css("html"))
+  }
+}
