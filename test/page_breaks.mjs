@@ -1,6 +1,6 @@
 #!/usr/bin/env node
-// Prints the built site to PDF in Chromium, and checks that each sheet starts a new page. A page test
-// can't, since it sees the print styles but no pages.
+// Prints the built site to PDF in Chromium, and checks that each day and each sheet starts a new
+// page. A page test can't, since it sees the print styles but no pages.
 import assert from "node:assert/strict";
 import { mkdtempSync, rmSync } from "node:fs";
 import { tmpdir } from "node:os";
@@ -10,7 +10,6 @@ import { serveSite, startChromium } from "./lib/chromium.mjs";
 
 const days = [["8", "44", "3"], ["26", "12", "17"], ["38", "33", "21A"]]
   .map((scenes, day) => [`Shoot day ${day + 1}`, ...scenes.map(n => `Sc ${n}`)]);
-const filmingOrder = days.flat();
 
 // The sizes are in inches. Several sheets would fit on the tall paper, and none fits on the short.
 const papers = [
@@ -20,20 +19,30 @@ const papers = [
   { name: "short", width: 8.5, height: 6, fits: false },
 ];
 
-// Opens the sample's sheets, and returns a function that prints them.
+// Opens the sample's sheets. Returns a function that presses one of the page's print buttons, and
+// one that prints the page as the browser's dialog then would.
 async function openSheets(call, url) {
   const { targetId } = await call("Target.createTarget", { url });
   const { sessionId } = await call("Target.attachToTarget", { targetId, flatten: true });
+  const run = async expression => (await call("Runtime.evaluate", { expression }, sessionId)).result.value;
   const expression = `
     [...document.querySelectorAll("[role=tab]")].find(tab => tab.innerText == "Sheets")?.click();
     document.querySelector(".sheet") != null`;
-  while (!(await call("Runtime.evaluate", { expression }, sessionId)).result.value) await sleep(100);
+  while (!(await run(expression))) await sleep(100);
 
-  return async ({ width, height }) => {
+  async function press(label) {
+    await run(`window.asked = false; window.print = () => (window.asked = true);
+      document.querySelector("[aria-label='${label}']").click()`);
+    while (!(await run("window.asked"))) await sleep(50);
+  }
+
+  async function print({ width, height }) {
     const options = { paperWidth: width, paperHeight: height, generateDocumentOutline: true };
     const { data } = await call("Page.printToPDF", { ...options, generateTaggedPDF: true }, sessionId);
-    return Buffer.from(data, "base64").toString("latin1");
-  };
+    return readPdf(Buffer.from(data, "base64").toString("latin1"));
+  }
+
+  return { press, print };
 }
 
 // The PDF's outline says which page each heading is on, and how high up, in points.
@@ -45,7 +54,7 @@ function readPdf(pdf) {
   return { pageCount: pages.length, headings };
 }
 
-function check(paper, { pageCount, headings }) {
+function check(paper, { pageCount, headings }, filmingOrder) {
   assert.deepEqual(headings.map(it => it.title), filmingOrder, `the sheets on ${paper.name} paper`);
   for (const { title, y } of headings) {
     const inchesDown = paper.height - y / 72;
@@ -61,8 +70,20 @@ const server = await serveSite();
 const profile = mkdtempSync(join(tmpdir(), "page-breaks-"));
 const { call, kill } = startChromium(profile);
 try {
-  const print = await openSheets(call, `http://127.0.0.1:${server.address().port}/`);
-  for (const paper of papers) check(paper, readPdf(await print(paper)));
+  const { press, print } = await openSheets(call, `http://127.0.0.1:${server.address().port}/`);
+  for (const paper of papers) {
+    await press("Print this day: day 2");
+    check(paper, await print(paper), days[1]);
+    await press("Print sheets");
+    check(paper, await print(paper), days.flat());
+  }
+
+  // Once a day has been printed, the browser's own menu prints them all again.
+  for (const [day, pages] of days.entries()) {
+    await press(`Print this day: day ${day + 1}`);
+    check(papers[0], await print(papers[0]), pages);
+    check(papers[0], await print(papers[0]), days.flat());
+  }
 } finally {
   await kill();
   server.close();

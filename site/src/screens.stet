@@ -11,9 +11,13 @@ pub table Screen | label: Str {
 
 pub var showing = Screen.bench
 
+// The one shoot day that's being printed, counting from 0.
+pub var day_to_print: Size? = none
+
 pub fn show(screen: Screen) {
   hand.put_down()
   @showing = screen
+  @day_to_print = none
   Window.scroll_to("top")
 }
 
@@ -32,4 +36,20 @@ pub action print_sheets() {
   show(:sheets)
   await next_draw()
   Window.print()
+}
+
+pub action print_day(day: Size) {
+  skip if running
+
+  @day_to_print = day
+  await next_draw()
+  Window.print()
+}
+
+// Some browsers return from `print` before they've read the page.
+task print_every_day_again {
+  run while @day_to_print is not none
+
+  await Window.wait_for(["afterprint"])
+  @day_to_print = none
 }

@@ -72,7 +72,7 @@ em { display: block; white-space: pre-line }
   .sheet, .day-page { display: block; padding: 0; border: 0; box-shadow: none; font-size: 9.5pt }
   article + article { break-before: page }
   header { margin-bottom: .8rem }
-  button { display: none }
+  button, .unprinted { display: none }
   .body { grid-template-columns: 1fr 1fr; margin-top: .5rem }
   .figures { grid-column: 1 / -1; justify-self: center; width: 140mm; break-inside: avoid }
   .look { grid-column: auto; padding: 0; border: 0 }

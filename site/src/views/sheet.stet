@@ -1,4 +1,5 @@
 // The pages that are printed: one for each shoot day, and a sheet for each of its setups.
+import icons { Icon }
 import ../rules/blocks { BlockId, Design, Piece, in_order }
 import ../rules/book { Sheet }
 import ../rules/changes { ChangeList }
@@ -19,10 +20,17 @@ pub data Setup { scene: Scene, sheet: Sheet, slot: Slot }
 pub view DayPage(day: Size, setups: [Setup]) {
   live needs = ready.needs(setups.map(setup => setup.sheet))
 
-  <article class="day-page light" id="day-{day + 1}">
+  <article class="day-page light" class.unprinted={is_unprinted(day)} id="day-{day + 1}">
     <header>
       <h3>"Shoot day {day + 1}"</h3>
       <About title={workshop.days.get(day)?.title() else ""}/>
+      <button
+        class="small"
+        aria-label="Print this day: day {day + 1}"
+        on.click={screens.print_day(day)}
+      >
+        <Icon name={icons.printer}/>"Print this day"
+      </button>
       <dl>
         <div><dt>"Setups"</dt><dd>{setups.size}</dd></div>
         <div><dt>"Changes"</dt><dd>{setups.sum(setup => setup.sheet.changes.size())}</dd></div>
@@ -54,6 +62,8 @@ pub view DayPage(day: Size, setups: [Setup]) {
   </article>
 }
 
+fn is_unprinted(day: Size) -> Bool { screens.day_to_print is some(only) and only != day }
+
 view NeedLine(need: Need) {
   design = need.design
   stages = need.stages.filter_map(stage => design.shape.course.map(it => Text(it.name_of(stage))))
@@ -84,7 +94,12 @@ view About(title: Str) {
 pub view SheetPage(setup: Setup, previous: Scene?) {
   (scene, sheet) = (setup.scene, setup.sheet)
 
-  <article class="sheet light" id="sheet-{scene.id}" data-scene={scene.id}>
+  <article
+    class="sheet light"
+    class.unprinted={is_unprinted(setup.slot.day)}
+    id="sheet-{scene.id}"
+    data-scene={scene.id}
+  >
     <Heading at={sheet.at} slot={setup.slot} scene={scene}/>
     <ClashWarnings look={sheet.look}/>
     <div class="body">

@@ -90,3 +90,19 @@ test "a bare creature needs nothing" {
   for step in ["Book menu", "New book", "Replace", "Sheets"] { tab.click(step) }
   expect tab.is_visible("Nothing. The creature is bare all day.")
 }
+
+fn printed(tab: BrowserTab) -> Text {
+  tab.set_printing(true)
+  pages = tab.texts(css("h3")).join(",").replace("Sc ", "")
+  tab.set_printing(false)
+  pages
+}
+
+test "one day can be printed alone, and every day straight afterward" {
+  tab = open_days()
+  every_page = printed(tab)
+  tab.click("Print this day: day 2")
+  expect printed(tab) == "Shoot day 2,26,12,17" and tab.count(css(".sheets h3")) == 12
+  tab.click("Print sheets")
+  expect printed(tab) == every_page and every_page.split(',').list().size == 12
+}
