@@ -9,7 +9,10 @@
 .name > span:last-child, small { overflow: hidden; text-overflow: ellipsis }
 b { color: var(--foreground); font-weight: 600 }
 small { display: block; color: var(--muted-foreground); font-weight: 400 }
-.scene-header { padding-block: .4rem; line-height: 1.25 }
+.scene-header { padding-block: .4rem; line-height: 1.25; vertical-align: bottom }
+.chart :global(.opens-day) { border-inline-start: 2px solid var(--primary) }
+.shoot-day { display: block; min-height: 2.4em; margin-bottom: .3rem }
+.shoot-day :is(b, small) { color: var(--primary-text) }
 
 .bar {
   display: flex;

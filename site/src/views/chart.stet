@@ -4,6 +4,7 @@ import icons { Icon }
 import extra/data_table
 import ../rules/blocks { BlockId, Design, in_order }
 import ../rules/clashes
+import ../rules/scenes { SceneId }
 import ../rules/wording
 import ../screens
 import ../workshop
@@ -32,10 +33,13 @@ pub view Chart() {
     List.filled_by(workshop.scenes.size, at => Size(at))
   }
 
+  // The shoot day that each scene opens, if it opens one.
+  live openers = if @is_in_filming_order { day_openers() } else { Map<SceneId, Size>() }
+
   live columns = [
     data_table.column("name", "Block", width: 190, also_shows: ["spot"]),
     data_table.column("kind", "Kind", filter: true, hidden: true),
-  ] + @order.map(at => scene_column(at))
+  ] + @order.map(at => scene_column(at, @openers.has(workshop.scenes[at].id)))
   live table = data_table.table(@rows, row => "{row.id}", @columns, is_paged: false)
 
   <div class="chart">
@@ -60,7 +64,7 @@ pub view Chart() {
     >
       view header(index, column) {
         if column.field.to_int() is some(at) {
-          <SceneHeader at={at}/>
+          <SceneHeader at={at} openers={@openers}/>
         } else {
           <data_table.Header table={@table} index={index} column={column}/>
         }
@@ -80,14 +84,20 @@ pub view Chart() {
 }
 
 // A scene's column is named by its place in the story.
-fn scene_column(at: Size) -> data_table.Column {
+fn scene_column(at: Size, opens_day: Bool) -> data_table.Column {
   data_table.column(
     "{at}",
     workshop.scenes[at].label(),
     width: 112,
-    cell_class: "scene-cell",
+    cell_class: if opens_day { "scene-cell opens-day" } else { "scene-cell" },
     has_data: false,
   )
+}
+
+fn day_openers() -> Map<SceneId, Size> {
+  var openers = Map<SceneId, Size>()
+  for index, day in workshop.days { openers[day.scenes[0]] = index }
+  openers
 }
 
 fn first_designs() -> Map<BlockId, Design> {
@@ -101,10 +111,18 @@ fn first_designs() -> Map<BlockId, Design> {
   designs
 }
 
-view SceneHeader(at: Int) {
+view SceneHeader(at: Int, openers: Map<SceneId, Size>) {
   scene = workshop.scenes.get(at) else return
 
-  <th scope="col" class="scene-header" data-tip={scene.title}>
+  <th
+    scope="col"
+    class="scene-header"
+    class.opens-day={openers.has(scene.id)}
+    data-tip={scene.title}
+  >
+    if openers.get(scene.id) is some(index) and workshop.days.get(index) is some(day) {
+      <span class="shoot-day"><b>"Shoot day {index + 1}"</b><small>{day.title()}</small></span>
+    }
     <b>{scene.label()}</b><small>"Day {scene.day}"</small>
   </th>
 }
