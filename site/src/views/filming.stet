@@ -5,9 +5,12 @@ import ../rules/clashes
 import ../rules/scenes { SceneId }
 import ../rules/schedule { Slot }
 import ../workshop
+import ./schedule_box { ScheduleBox }
 import ./sheet { DayPage, Setup, SheetPage }
 
 pub view Filming() {
+  var is_typing = false
+
   live sheets = workshop.book.sheets()
   live days = List.filled_by(@sheets.size, day => {
     List.filled_by(@sheets[day].size, setup => Setup {
@@ -35,6 +38,7 @@ pub view Filming() {
       </p>
       <div class="orders">
         <button class="small" on.click={use_story_order()}>"Use story order"</button>
+        <button class="small" on.click={@is_typing = true}>"Type a schedule"</button>
       </div>
       <div class="days">
         for index, day in workshop.days key index {
@@ -69,6 +73,7 @@ pub view Filming() {
         />
       }
     </div>
+    if @is_typing { <ScheduleBox on.close={@is_typing = false}/> }
   </div>
 }
 
