@@ -47,7 +47,7 @@
 
 @media screen and (width < 44rem) {
   .filming { grid-template-columns: minmax(0, 1fr) }
-  .order { position: static; max-height: 24rem }
+  .order { position: static; max-height: 36rem }
 }
 
 @media print {

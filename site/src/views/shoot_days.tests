@@ -1,4 +1,4 @@
-import test_tabs { BrowserTab, css }
+import test_tabs { BrowserTab, css, open_blank_tab, wait }
 import ./helpers { days, move, names, open_days, sample_days, total }
 
 with test_tabs
@@ -118,4 +118,21 @@ test "the days fit their column, on a laptop and a phone, however long their nam
     expect not tab.overflows_horizontally(css("#day-2"))
       and not tab.overflows_horizontally(css("html"))
   }
+}
+
+test "on a phone, a finger at the list's edge scrolls it to a day that's out of sight" {
+  tab = open_blank_tab()
+  tab.add_touch_screen()
+  tab.resize(390, 800)
+  tab.visit("/")
+  tab.click("Sheets")
+  bottom = tab.bounding_box(css(".days")).height
+  expect tab.bounding_box("Move Sc 21A").y > tab.bounding_box(css(".sheets")).y
+
+  tab.finger_down("Move Sc 8", 8.0, 8.0)
+  wait(1s)
+  for y in [120.0, bottom - 4.0] { tab.finger_move(css(".days"), 40.0, y) }
+  wait(3s)
+  tab.finger_up()
+  expect days(tab) == "44 3 | 26 12 17 | 38 33 21A 8"
 }
