@@ -97,6 +97,8 @@ pub fn Book.apply(edit self, at: Size, change: Edit) {
     else => {}
   }
 
+  prove is_permutation(filmed(days), @story.ids())
+  prove covers(days, @story.ids())
   @film_in(days)
 }
 
@@ -106,9 +108,9 @@ pub fn Book.film_in(edit self, take days: List<ShootDay>) {
 
   // No change to the schedule changes the story, or any scene's appearance.
   claim looks(@story.scenes) == looks(old @story.scenes)
-  claim identical(self, Book { ..old self, order: filmed(days), days })
+  claim identical(self, Book { ..old self, order: @order, days }) and @order == filmed(days)
 
-  @order = filmed(days)
+  @order = days.flat_map(day => day.scenes)
   @days = days
 }
 
@@ -122,20 +124,22 @@ pub fn Book.schedule(self) -> List<ShootDay> {
 
 // The scenes' ids, in filming order.
 pub fn Book.filmed_ids(self) -> List<SceneId> {
-  claim is_permutation(result, @story.ids())
+  claim result == filmed(@schedule()) and is_permutation(result, @story.ids())
 
-  filmed(@schedule())
+  @schedule().flat_map(day => day.scenes)
 }
 
 // Each scene's place in the story, in filming order.
 pub fn Book.filming(self) -> List<Size> {
   claim is_permutation(result, range_list(0, @story.scenes.size))
 
-  @places(@filmed_ids())
+  prove @story.ids().map(id => @place_of(id)) == range_list(0, @story.scenes.size)
+  proof permutation_map(@filmed_ids(), @story.ids(), id => @place_of(id))
+  @filmed_ids().map(id => @place_of(id))
 }
 
-fn Book.places(self, ids: [SceneId]) -> List<Size> {
-  ids.map(id => @story.position_of(id) else panic("only the story's scenes are filmed"))
+fn Book.place_of(self, id: SceneId) -> Size {
+  @story.position_of(id) else panic("only the story's scenes are filmed")
 }
 
 // The sheets of each day in the schedule.
@@ -166,7 +170,14 @@ pub fn Book.sheets(self) -> List<List<Sheet>> {
   claim every sheets in result { run_from_bare(sheets) }
 
   all = looks(@story.scenes)
-  @schedule().map(day => day_sheets(all, @places(day.scenes)))
+  days = @schedule()
+  prove every at, day in days {
+    every id in day.scenes { @story.ids().has(id) }
+  } by {
+    schedule.has_no_strangers(days, @story.ids(), at)
+  }
+
+  days.map(day => day_sheets(all, day.scenes.map(id => @place_of(id))))
 }
 
 // All that's claimed of `between` is true of each of these sheets' lists.

@@ -26,9 +26,7 @@ pub fn needs(sheets: [Sheet]) -> List<Need> {
 
   // Each piece that's worn has a line, and only one.
   claim every sheet in sheets {
-    every id, piece in sheet.look {
-      any need in result { need.id == id and need.design.sits_like(piece.design) }
-    }
+    every id, piece in sheet.look { is_listed(result, id, piece.design) }
   }
 
   claim every later, b in result {
@@ -44,7 +42,31 @@ pub fn needs(sheets: [Sheet]) -> List<Need> {
 
   var found = List<Need>()
   for setup, sheet in sheets {
+    invariant every need in found {
+      need.first < setup and is_first_use(sheets, need) and is_tallied(sheets, need)
+    }
+
+    invariant found.all_distinct(need => (need.id, need.first))
+    invariant every done in 0..setup {
+      every id, piece in sheets[done].look { is_listed(found, id, piece.design) }
+    }
+
     for id, piece in sheet.look {
+      invariant every need in found {
+        (need.first < setup or (need.first == setup and not _rest.has(need.id)))
+          and is_first_use(sheets, need)
+          and is_tallied(sheets, need)
+      }
+
+      invariant found.all_distinct(need => (need.id, need.first))
+      invariant every done in 0..setup {
+        every other, it in sheets[done].look { is_listed(found, other, it.design) }
+      }
+
+      invariant every other, it in sheet.look {
+        _rest.has(other) or is_listed(found, other, it.design)
+      }
+
       if sheets[..setup].all(earlier => like(earlier.look, id, piece.design) is none) {
         found.push(need_of(sheets, setup, id, piece.design))
       }
@@ -52,6 +74,10 @@ pub fn needs(sheets: [Sheet]) -> List<Need> {
   }
 
   found.sorted_by(need => (need.id, need.first))
+}
+
+spec fn is_listed(lines: [Need], id: BlockId, design: Design) -> Bool {
+  any need in lines { need.id == id and need.design.sits_like(design) }
 }
 
 spec fn is_first_use(sheets: [Sheet], need: Need) -> Bool {
@@ -108,9 +134,7 @@ pub proof fn is_just_what_goes_on(sheets: [Sheet]) {
   require run_from_bare(sheets)
 
   claim every sheet in sheets {
-    every id, piece in sheet.changes.add {
-      any need in needs(sheets) { need.id == id and need.design.sits_like(piece.design) }
-    }
+    every id, piece in sheet.changes.add { is_listed(needs(sheets), id, piece.design) }
   }
 
   claim every need in needs(sheets) { need.times > 0 }

@@ -12,11 +12,15 @@ pub ShootDay is Json
 pub fn ShootDay.title(self) -> Text { tidy.line(@name) }
 
 // Every day's scenes, in filming order.
-pub fn filmed(days: [ShootDay]) -> List<SceneId> { days.flat_map(day => day.scenes) }
+pub spec fn filmed(days: [ShootDay]) -> List<SceneId> { days.flat_map(day => day.scenes) }
 
 // Each of these scenes is filmed exactly once, in one day, and no day is empty.
 pub spec fn covers(days: [ShootDay], ids: [SceneId]) -> Bool {
-  is_permutation(filmed(days), ids) and every day in days { day.scenes.size > 0 }
+  is_permutation(filmed(days), ids) and are_busy(days)
+}
+
+pub spec fn are_busy(days: [ShootDay]) -> Bool {
+  every day in days { day.scenes.size > 0 }
 }
 
 // Drops strangers, repeats and empty days, and films any scenes that are missing last.
@@ -26,9 +30,24 @@ pub fn fitted(days: [ShootDay], ids: [SceneId]) -> List<ShootDay> {
   claim if covers(days, ids) { result == days }
 
   var left = ids.list(), found = List<ShootDay>()
-  for day in days {
+  for index, day in days {
+    invariant is_permutation(filmed(found) + left, ids)
+    invariant are_busy(found)
+    invariant if covers(days, ids) { found == days[..index] }
+
+    proof filmed_around(days, index)
     var scenes = List<SceneId>()
-    for id in day.scenes {
+    for setup, id in day.scenes {
+      invariant is_permutation(filmed(found) + scenes + left, ids)
+      invariant if covers(days, ids) { scenes == day.scenes[..setup] }
+
+      prove if covers(days, ids) { left.has(id) } by {
+        permutation_count_of(filmed(days), ids, id)
+        permutation_count_of(filmed(found) + scenes + left, ids, id)
+        prove day.scenes == scenes + [id] + day.scenes[setup + 1..]
+        prove left.count_of(id) > 0
+      }
+
       if left.find(id) is some(at) { scenes.push(left.remove(at)) }
     }
 
@@ -38,9 +57,35 @@ pub fn fitted(days: [ShootDay], ids: [SceneId]) -> List<ShootDay> {
   if left.is_empty() { found } else { ending_with(found, left) }
 }
 
+// A day has only the scenes that the schedule covers.
+pub proof fn has_no_strangers(days: [ShootDay], ids: [SceneId], at: Size) {
+  require covers(days, ids) and at < days.size
+  claim every id in days[at].scenes { ids.has(id) }
+
+  filmed_around(days, at)
+  permutation_has_same_items(filmed(days), ids)
+  prove every id in days[at].scenes { filmed(days).has(id) }
+}
+
+proof fn filmed_around(days: [ShootDay], at: Size) {
+  require at < days.size
+  claim filmed(days) == filmed(days[..at]) + days[at].scenes + filmed(days[at + 1..])
+
+  prove days == days[..at] + [days[at]] + days[at + 1..]
+
+  flat_map_join(days[..at] + [days[at]], days[at + 1..], day => day.scenes)
+}
+
 // The scenes go last in the last day.
 pub fn ending_with(days: [ShootDay], scenes: [SceneId]) -> List<ShootDay> {
   claim filmed(result) == filmed(days) + scenes
+  claim if scenes.size > 0 and are_busy(days) { are_busy(result) }
+  claim if days.size > 0 {
+    result.size == days.size and every at, day in days {
+      result[at].name == day.name
+        and result[at].scenes == if at + 1 < days.size { day.scenes } else { day.scenes + scenes }
+    }
+  }
 
   last = days.last() else return [ShootDay { name: "", scenes }]
   days[..days.size - 1] + [ShootDay { ..last, scenes: last.scenes + scenes }]
@@ -48,14 +93,36 @@ pub fn ending_with(days: [ShootDay], scenes: [SceneId]) -> List<ShootDay> {
 
 // The other scenes stay in their days, and a day that's left empty goes.
 pub fn without(days: [ShootDay], id: SceneId) -> List<ShootDay> {
-  claim filmed(result) == filmed(days).filter(other => other != id)
+  claim filmed(result) == filmed(days).filter(other => other != id) and are_busy(result)
+  claim every day in result {
+    any was in days {
+      day.name == was.name and day.scenes == was.scenes.filter(other => other != id)
+    }
+  }
 
-  busy(days.map(day => ShootDay { ..day, scenes: day.scenes.filter(other => other != id) }))
+  proof drops_from_each(days, id)
+  busy(days.map(day => day.without(id)))
+}
+
+fn ShootDay.without(self, id: SceneId) -> ShootDay {
+  ShootDay { ..self, scenes: @scenes.filter(other => other != id) }
+}
+
+proof fn drops_from_each(days: [ShootDay], id: SceneId) {
+  claim filmed(days.map(day => day.without(id))) == filmed(days).filter(other => other != id)
+
+  if days.size > 0 {
+    spec last = days.size - 1
+    drops_from_each(days[..last], id)
+    filter_join(filmed(days[..last]), days[last].scenes, other => other != id)
+    prove days.map(day => day.without(id))[..last] == days[..last].map(day => day.without(id))
+  }
 }
 
 fn busy(days: [ShootDay]) -> List<ShootDay> {
-  claim filmed(result) == filmed(days)
+  claim filmed(result) == filmed(days) and are_busy(result)
 
+  proof filter_flat_map(days, day => not day.scenes.is_empty(), day => day.scenes)
   days.filter(day => not day.scenes.is_empty())
 }
 
@@ -68,7 +135,20 @@ pub fn moved(days: [ShootDay], from: Slot, to: Slot) -> List<ShootDay> {
 
   var next = days.list()
   id = next[from.day].scenes.remove(from.setup)
+  spec lifted = next
   next[to.day].scenes.insert(to.setup, id)
+  prove is_permutation(filmed(lifted) + [id], filmed(days)) by {
+    filmed_around(days, from.day)
+    filmed_around(lifted, from.day)
+    prove lifted[..from.day] == days[..from.day] and lifted[from.day + 1..] == days[from.day + 1..]
+  }
+
+  prove is_permutation(filmed(next), filmed(lifted) + [id]) by {
+    filmed_around(lifted, to.day)
+    filmed_around(next, to.day)
+    prove next[..to.day] == lifted[..to.day] and next[to.day + 1..] == lifted[to.day + 1..]
+  }
+
   busy(next)
 }
 
@@ -111,7 +191,9 @@ pub fn in_story_order(days: [ShootDay], ids: [SceneId]) -> List<ShootDay> {
 
   claim if covers(days, ids) { covers(result, ids) }
 
-  days.map(day => ShootDay { ..day, scenes: day.scenes.sorted_by(id => rank(ids, id)) })
+  sorted = days.map(day => ShootDay { ..day, scenes: day.scenes.sorted_by(id => rank(ids, id)) })
+  proof permutation_flat_map(sorted, days, day => day.scenes)
+  sorted
 }
 
 fn rank(ids: [SceneId], id: SceneId) -> Int { ids.find(id) else ids.size }

@@ -130,6 +130,16 @@ pub fn forestalled(was: [Scene], now: [Scene]) -> List<(Size, BlockId)> {
   }
 
   renewed = Set.of(restarts(now, true).map(((at, id)) => (now[at].id, id)))
+  prove every at, scene in now {
+    every id: BlockId {
+      if is_restart(now, at, id, true) { renewed.has((scene.id, id)) }
+    }
+  }
+
+  prove every (scene, id) in renewed {
+    any at in 0..now.size { now[at].id == scene and is_restart(now, at, id, true) }
+  }
+
   restarts(was, false).filter(((at, id)) => renewed.has((was[at].id, id))).sorted()
 }
 

@@ -88,13 +88,26 @@ pub fn read(book: Book, typed: Str) -> Reading {
   ids = Map.of(book.story.scenes, scene => (key_of(scene.number), scene.id))
   var left = book.filmed_ids(), days = List<ShootDay>(), mistakes = List<Mistake>()
   for line in lines {
+    invariant is_permutation(filmed(days) + left, book.story.ids())
+    invariant not mistakes.is_empty() or every day in days { day.scenes.size > 0 }
+
     if line.items.is_empty() { mistakes.push(:no_scenes(line.number)) }
     var scenes = List<SceneId>()
-    for item in line.items {
-      match ids.get(key_of(item)).map(id => left.find(id)) {
-        none => mistakes.push(:unknown(line.number, item))
-        some(none) => mistakes.push(:repeated(line.number, item))
-        some(some(at)) => scenes.push(left.remove(at))
+    for index, item in line.items {
+      invariant is_permutation(filmed(days) + scenes + left, book.story.ids())
+      invariant not mistakes.is_empty()
+        or (line.items.size > 0
+          and scenes.size == index
+          and every day in days { day.scenes.size > 0 })
+
+      id = ids.get(key_of(item)) else {
+        mistakes.push(:unknown(line.number, item))
+        continue
+      }
+
+      match left.find(id) {
+        some(at) => scenes.push(left.remove(at))
+        none => mistakes.push(:repeated(line.number, item))
       }
     }
 

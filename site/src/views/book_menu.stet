@@ -59,7 +59,9 @@ view Help(on.close) {
       <li>
         "Put each block on in the scene where it begins. It carries forward until you take it off. Wounds heal and mud dries as the days pass."
       </li>
-      <li>"Under Sheets, drag the scenes into shoot days or type the schedule, and print. Each day opens with what to have ready."</li>
+      <li>
+        "Under Sheets, drag the scenes into shoot days or type the schedule, and print. Each day opens with what to have ready."
+      </li>
     </ol>
     <p>
       "Left and right are the creature’s own. The book is kept only in this browser, so save it to a file to back it up or share it."
