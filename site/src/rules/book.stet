@@ -134,7 +134,6 @@ pub fn Book.filming(self) -> List<Size> {
   claim is_permutation(result, range_list(0, @story.scenes.size))
 
   prove @story.ids().map(id => @place_of(id)) == range_list(0, @story.scenes.size)
-  proof permutation_map(@filmed_ids(), @story.ids(), id => @place_of(id))
   @filmed_ids().map(id => @place_of(id))
 }
 

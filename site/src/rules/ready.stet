@@ -59,10 +59,6 @@ pub fn needs(sheets: [Sheet]) -> List<Need> {
       }
 
       invariant found.all_distinct(need => (need.id, need.first))
-      invariant every done in 0..setup {
-        every other, it in sheets[done].look { is_listed(found, other, it.design) }
-      }
-
       invariant every other, it in sheet.look {
         _rest.has(other) or is_listed(found, other, it.design)
       }

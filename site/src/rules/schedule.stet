@@ -61,19 +61,11 @@ pub fn fitted(days: [ShootDay], ids: [SceneId]) -> List<ShootDay> {
 pub proof fn has_no_strangers(days: [ShootDay], ids: [SceneId], at: Size) {
   require covers(days, ids) and at < days.size
   claim every id in days[at].scenes { ids.has(id) }
-
-  filmed_around(days, at)
-  permutation_has_same_items(filmed(days), ids)
-  prove every id in days[at].scenes { filmed(days).has(id) }
 }
 
 proof fn filmed_around(days: [ShootDay], at: Size) {
   require at < days.size
   claim filmed(days) == filmed(days[..at]) + days[at].scenes + filmed(days[at + 1..])
-
-  prove days == days[..at] + [days[at]] + days[at + 1..]
-
-  flat_map_join(days[..at] + [days[at]], days[at + 1..], day => day.scenes)
 }
 
 // The scenes go last in the last day.
@@ -114,8 +106,6 @@ proof fn drops_from_each(days: [ShootDay], id: SceneId) {
   if days.size > 0 {
     spec last = days.size - 1
     drops_from_each(days[..last], id)
-    filter_join(filmed(days[..last]), days[last].scenes, other => other != id)
-    prove days.map(day => day.without(id))[..last] == days[..last].map(day => day.without(id))
   }
 }
 

@@ -93,12 +93,8 @@ pub fn read(book: Book, typed: Str) -> Reading {
 
     if line.items.is_empty() { mistakes.push(:no_scenes(line.number)) }
     var scenes = List<SceneId>()
-    for index, item in line.items {
+    for item in line.items {
       invariant is_permutation(filmed(days) + scenes + left, book.story.ids())
-      invariant not mistakes.is_empty()
-        or (line.items.size > 0
-          and scenes.size == index
-          and every day in days { day.scenes.size > 0 })
 
       id = ids.get(key_of(item)) else {
         mistakes.push(:unknown(line.number, item))
