@@ -17,6 +17,15 @@ pub data Need {
 
 // The block's piece in a look or a list, if it has this design's shape, spot, size and turn.
 fn like(pieces: Look, id: BlockId, design: Design) -> read Piece? {
+  claim result
+    == if pieces.get(id) is some(piece)
+        and (piece.design.shape, piece.design.spot, piece.design.size, piece.design.turn)
+          == (design.shape, design.spot, design.size, design.turn) {
+            piece
+          } else {
+            none
+          }
+
   piece = try pieces.get(id)
   if piece.design.sits_like(design) { piece } else { none }
 }
@@ -106,11 +115,11 @@ fn need_of(sheets: [Sheet], first: Size, id: BlockId, design: Design) -> Need {
 }
 
 // Each different item once, in order of first use.
-spec fn are_firsts<T: Equal + Copy>(some_of: [T], items: [T]) -> Bool {
-  (every item in items { some_of.has(item) })
-    and (every item in some_of { items.has(item) })
-    and every i in 1..some_of.size {
-      (items.find(some_of[i - 1]) else 0) < (items.find(some_of[i]) else 0)
+spec fn are_firsts<T: Equal + Copy>(kept: [T], items: [T]) -> Bool {
+  (every item in items { kept.has(item) })
+    and (every item in kept { items.has(item) })
+    and every i in 1..kept.size {
+      (items.find(kept[i - 1]) else 0) < (items.find(kept[i]) else 0)
     }
 }
 

@@ -248,6 +248,30 @@ test "a busy book's sheets can be followed, waste no work, and warn of each clas
   }
 }
 
+test "each day of a busy book can be followed from the bare creature, with just what's ready" {
+  set_time_limit(120s)
+  var busy = busy_book(each(7..=9))
+  busy.film_in(schedule.split(busy.days, schedule.Slot { day: 0, setup: 5 }))
+  tab = open_book(busy)
+  for index, day in busy.days {
+    follow_the_sheets(tab, day.scenes.map(id => Int(id)))
+
+    var ready = List<Text>()
+    for line in tab.texts(css("#day-{index + 1} .ready li")) {
+      times = match line.cut_text("Goes on ").1 else "" {
+        "once" => 1
+        "twice" => 2
+        words => words.cut(' ').0.to_int() else panic("{line} has no count")
+      }
+
+      for _ in 0..times { ready.push(placing(line)) }
+    }
+
+    added = day.scenes.flat_map(scene => lines(tab, scene, ".add")).map(line => placing(line))
+    expect not ready.is_empty() and added.sorted() == ready.sorted()
+  }
+}
+
 test "typing that can't be seen on paper changes no sheet" {
   (field, typed): (Str, Str) = each(
     ("Block name", "Right horn "),
