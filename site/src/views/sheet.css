@@ -28,9 +28,11 @@ dl { display: flex; gap: 1rem; margin: 0 }
 dl div { padding-inline-start: 1rem; border-inline-start: 1px solid var(--border) }
 dt, small { color: var(--muted-foreground); font-size: .88em }
 dd { margin: 0; font-size: 1.25em; font-weight: 700 }
-dd span { font-size: .8em; font-weight: 600 }
+dd span { font-size: .8em; font-weight: 600; line-height: 1.2 }
 dl div:not(.shoot-day) { flex: none }
-.shoot-day { max-width: 16em }
+.shoot-day { max-width: 18em }
+.shoot-day dd { display: flex; gap: .3em; align-items: baseline; overflow-wrap: normal }
+.shoot-day span { overflow-wrap: anywhere }
 
 .body { display: grid; grid-template-columns: 7fr 5fr; gap: 1rem 1.75rem; align-items: start }
 .figures { display: grid; grid-template-columns: 1fr 1fr }
