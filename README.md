@@ -33,7 +33,7 @@ A block's settings are its name, spot, "Claims the spot", size, turn, crew note,
 Every scene is filmed exactly once, in one day. Days are numbered from 1, and may have a name. No change to the schedule changes the story or any scene's look, and each is one step to undo.
 
 - A day can be named, started at any scene that isn't first in its day, or joined to the day before, whose name stays. A new day has no name.
-- A scene can be moved to any place in any day. A day that's left empty goes, and so does its name.
+- A scene can be moved to any place in any day. By keyboard, Space lifts it, ↑ and ↓ move it within its day, and ← and → between days. A day that's left empty goes, and so does its name.
 - "Use story order" sorts within each day. A new scene goes last in the last day, and no story edit moves a scene to another day.
 - A book that was saved before there were days opens as one unnamed day.
 
@@ -76,6 +76,7 @@ The box has a line for each day: any name and a colon, and then scene numbers be
 - A saved book that can't be read is set aside in the browser's storage, and the page has no way to download it.
 - If two tabs save within a few milliseconds, one change can be lost.
 - Books that were saved before scenes held single settings open with every look as it was. A later version of a block in one holds the settings in which it differs from how the block last was, or all of them if the block hasn't begun by then. That earlier page can't open a book that this one has saved.
+- The page from just before there were shoot days can open such a book, in its filming order, but drops the days if it saves.
 
 ## The rules, and what's proved
 
@@ -83,13 +84,15 @@ A scene stores only what happens in it. Looks and change lists are always worked
 
 | Rule | What's proved | Where |
 |-|-|-|
-| Sheets come in filming order. | Given an order that lists each scene once, the sheets come in exactly that order. Editing the story keeps it, and a new scene is filmed last. | book.stet |
-| Changing the filming order never changes a scene's appearance. | Whatever the order, each scene has exactly one sheet, with the look that the story gives it. | book.stet |
-| Applying a change list to one setup gives exactly the next. | Every sheet's list gives exactly its look, words included, and the first starts from the bare creature. Each step finds the piece that it describes, and none touches a piece that's already right. A piece that's in both setups comes off exactly when its shape, spot, size or turn differs. Otherwise it's listed for just its stage, its words or both, whichever differ. | changes.stet, book.stet |
+| Every scene is filmed exactly once, in one day. | Whatever days a book holds, its schedule has each scene once and no empty day. Given days that are already so, the schedule and the sheets are exactly those. Naming, starting, joining and sorting days, moving a scene and typing a schedule all give such days. Editing the story keeps every scene in its day and its place, and a new scene goes last in the last day. | schedule.stet, book.stet, typed_schedule.stet |
+| No change to the schedule changes the story or a scene's look. | It changes nothing else in the book. Whatever the days, each scene has exactly one sheet, with the look that the story gives it. | book.stet |
+| Following a day's lists from the bare creature gives each of its looks. | Every sheet's list gives exactly its look, words included, and each day's first starts from the bare creature. Each step finds the piece that it describes, and none touches a piece that's already right. A piece that's in both setups comes off exactly when its shape, spot, size or turn differs. Otherwise it's listed for just its stage, its words or both, whichever differ. | changes.stet, book.stet |
+| The lists put on just what "Have ready" gives, as many times as it says. | Each piece that's worn or added has exactly one line, whose count is the number of lists that add it, and is never 0. A line has the design of its first use, and each different stage and crew note in order of first use. Lines go by block number, and then by first use. | ready.stet |
+| Applying the box's text unedited changes nothing. | Text that's just as the box wrote it is recognized, and gives the schedule as it is, which isn't saved again. That the lines would also read back is only tested. | typed_schedule.stet, workshop.stet |
 | An edit affects only its own and later story scenes. | Every edit leaves the earlier scenes and their looks as they were, and changes only what it's about. A scene that's moved counts from the earlier of its two places. Editing one block never changes how another looks. | story.stet, book.stet |
 | Changing one setting never changes another. | In every scene, the block's other settings are as they were, and so is whether it's on. A scene comes to hold a setting only by changing it, and lets go of one that's set back. | reach.stet, dressing.stet |
 | Each setting runs on until a later scene changes it. | An edit reaches every scene before the next one that holds that setting while the block is on, even past a taking-off or a fresh start. That leaves out a hand-written book in which a block gains or loses its stages. The scenes that are found for the panel, where each setting next changes and where the block comes off, are the right ones. | reach.stet |
-| Deleting or moving a scene loses nothing unnamed. | The list for a deletion has just the blocks that begin, change or come off in the scene, with their names. The list for a move has just the changes and takings-off that would lose their effect. | stakes.stet |
+| Deleting or moving a scene loses nothing unnamed. | The list for a deletion has just the blocks that begin, change or come off in the scene, with their names. The lists for a move have just the changes and takings-off that would lose their effect, and the put-backs whose blocks would be on already. | stakes.stet |
 | Pieces that claim the same attachment spot are flagged. | A piece is flagged exactly when it and another in that scene both claim one spot. | clashes.stet |
 | Blocks carry forward. | A block never shows before it begins, stays on while it's left alone (though a wound may heal out of sight), and stays off once it's taken off, until it's put back. The list of blocks to put back has just those that have come off. One that's put back is as it was in the last scene that it was on in, and "Fresh again here" changes no setting. | carry.stet, dressing.stet |
 | Healing advances by story day. | While a block keeps the timings that it began with, each stage lasts its number of days, counted from the day that it began. Altering a block or keeping it on doesn't change that day, and putting it back in a later scene starts it again. Story days never run backward. However a wound is altered or retimed, it never gets fresher, or comes back once it has faded, until it's started again. | healing.stet, carry.stet, dressing.stet, story.stet |
@@ -100,7 +103,7 @@ A scene stores only what happens in it. Looks and change lists are always worked
 **The page can't go around these.** It's proved, in app.stet and workshop.stet, that the page saves a book only in these ways:
 
 - by an edit, which does to the story just what was asked, and leaves the earlier scenes as they were;
-- by a new filming order, or a new name for the film or the creature, which leave the story alone;
+- by a new schedule, or a new name for the film or the creature, which leave the story alone;
 - by opening another book, after a yes;
 - by undo or redo.
 
@@ -110,12 +113,13 @@ Those proofs stop at the book that's handed to `workshop.save`, and that it's th
 
 **These are only tested:**
 
-- Which edit each control makes, and in which scene, and turning a drag into a filming order. A slow model checks a block's settings through random edits, moves and deletions.
+- Which edit each control makes, and in which scene, and which days each control on Sheets asks for, such as where a dragged scene lands and which name stays. A slow model checks a block's settings through random edits, moves and deletions.
+- What typed lines mean, which mistakes they have, and which scenes' numbers can't be typed. Generated schedules, with odd names and numbers, are written out and read back.
 - That the page asks before a deletion or a move and heeds the answer, and the words of those questions and of the panel.
-- Reading an old book's text, and that it's then trimmed. The tests open one that the earlier page saved, and generated ones.
+- Reading an old book's text, and that it's then trimmed and given one day. The tests open two that earlier pages saved, and generated ones.
 - Tidying names and details, the words for each particular, and the stages' names and usual lengths.
-- All that's drawn and printed. Page tests read the sheets' words, for the sample and for generated books, follow each list as a crew would, and compare the result with the next sheet.
-- That each sheet starts a new page. test/page_breaks.mjs prints the sample to PDF on four sizes of paper, and gets nine pages of A4 or Letter. A sheet with a great many pieces runs on to another page.
+- All that's drawn and printed. Page tests read the sheets' words, for the sample and for generated books, follow each list as a crew would, and compare the result with the next sheet, and what was added with "Have ready".
+- That each day and each sheet starts a new page. test/page_breaks.mjs prints the sample to PDF on four sizes of paper, and gets twelve pages of A4 or Letter, or four for one day. A day or a sheet with a great many pieces runs on to another page.
 - Undo, the browser's storage, and files. test/crash.mjs kills Chromium after an edit, and finds the edit at the next visit.
 
 ## Where the brief was silent
@@ -126,18 +130,19 @@ Those proofs stop at the book that's handed to `workshop.save`, and that it's th
 - New timings count from the day that the block began too. If they would take it back a stage, it stays at the stage that it had in the scene before until they catch up, and the panel says so. One that has faded stays gone. "Fresh again here" reopens a wound.
 - Wounds and mud have four stages. Mud dries, but stays until it's taken off. A bruise fades away, unless it's set to leave a mark. A block that's put back in a later scene starts fresh.
 - A scene's day can't be before the previous scene's, so a flashback goes where it happens in the creature's life. A later day takes along any scenes that it passes, and a moved scene takes the nearest day that fits.
-- Names and details are tidied before they're compared or printed: extra spaces, blank lines and invisible characters are dropped, and a macron counts the same however it was typed. Letters that only look alike, such as a Latin and a Greek O, still differ.
-- A saved book is refused if its days run backward, two scenes share an id, a number is out of range, or a block's healing doesn't go with its shape. Other things that no control makes, such as a size between the slider's steps or stray ids in the filming order, are read, since the rules above hold for them too.
+- Names, details and the numbers in a typed schedule are tidied before they're compared or printed: extra spaces, blank lines and invisible characters are dropped, and a macron counts the same however it was typed. Letters that only look alike, such as a Latin and a Greek O, still differ.
+- A saved book is refused if its days run backward, two scenes share an id, a number is out of range, or a block's healing doesn't go with its shape. Other things that no control makes, such as a size between the slider's steps or stray ids in the schedule, are read, since the rules above hold for them too. A scene that a saved schedule repeats keeps its first place, and one that it leaves out is filmed last.
 - A new block takes the number after the highest. Once that's 1,000,000, it takes the lowest that's free.
-- A story day is stored at Enter, or when its field is left. Every other field is stored at each key.
-- The browser's own Print menu prints the screen that's showing. "Print sheets" and its shortcut always print the sheets.
+- A story day is stored at Enter, or when its field is left, and a typed schedule at Apply. Every other field is stored at each key.
+- The browser's own Print menu prints the screen that's showing. "Print sheets" and its shortcut always print every day's sheets.
 
 ## The code
 
 site/src/rules has no vars or views. workshop.stet holds the open book and its undo, and is the only file that saves it. hand.stet holds what's being placed, questions.stet asks before a scene is deleted or moved, and site/src/views the screens, with their styles and page tests.
 
-It uses Stet's look, icons, sortable lists and dragging, data table, undo, tabs, menus, dialogs, toasts, tooltips, shortcuts and uploads. Three parts were left out:
+It uses Stet's look, icons, sortable lists and dragging, data table, undo, tabs, menus, dialogs, toasts, tooltips, shortcuts and uploads. Three parts were left out, and one is used only for the Chart:
 
 - extra/panes, since the columns restack on a small screen, and the outlines size themselves.
 - extra/zoomable, since a drag on the outlines moves a piece, and blocks snap to spots.
 - widgets/combobox, since the browser's own select is enough for a fixed list of spots.
+- extra/data_table, since "Have ready" is a checklist in a fixed order, whose lines read like the sheets'.
