@@ -132,6 +132,7 @@ pub fn Book.filmed_ids(self) -> List<SceneId> {
 // Each scene's place in the story, in filming order.
 pub fn Book.filming(self) -> List<Size> {
   claim is_permutation(result, range_list(0, @story.scenes.size))
+  claim result.map(at => @story.scenes[at].id) == @filmed_ids()
 
   prove @story.ids().map(id => @place_of(id)) == range_list(0, @story.scenes.size)
   @filmed_ids().map(id => @place_of(id))
