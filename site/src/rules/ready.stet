@@ -93,17 +93,24 @@ spec fn is_first_use(sheets: [Sheet], need: Need) -> Bool {
 
 // The lists put the piece on as many times as its line says, which has its stages and crew notes.
 spec fn is_tallied(sheets: [Sheet], need: Need) -> Bool {
-  uses = sheets.filter_map(sheet => copy like(sheet.look, need.id, need.design))
+  uses = uses_of(sheets, need.id, need.design)
   need.times == sheets.count(sheet => like(sheet.changes.add, need.id, need.design) is not none)
     and are_firsts(need.stages, uses.map(piece => piece.stage))
     and are_firsts(need.notes, uses.map(piece => piece.design.detail).filter(note => note != ""))
+}
+
+// The piece as it is in each setup that wears it so.
+fn uses_of(sheets: [Sheet], id: BlockId, design: Design) -> List<Piece> {
+  claim result == sheets.filter_map(sheet => copy like(sheet.look, id, design))
+
+  sheets.filter_map(sheet => copy like(sheet.look, id, design))
 }
 
 fn need_of(sheets: [Sheet], first: Size, id: BlockId, design: Design) -> Need {
   claim result.id == id and result.first == first and result.design == design
   claim is_tallied(sheets, result)
 
-  uses = sheets.filter_map(sheet => copy like(sheet.look, id, design))
+  uses = uses_of(sheets, id, design)
   Need {
     id,
     first,
@@ -142,5 +149,13 @@ pub proof fn is_just_what_goes_on(sheets: [Sheet]) {
     every id, piece in sheet.changes.add { is_listed(needs(sheets), id, piece.design) }
   }
 
-  claim every need in needs(sheets) { need.times > 0 }
+  claim every need in needs(sheets) { need.times > 0 } by { goes_on_at_first_use(sheets, need) }
+}
+
+proof fn goes_on_at_first_use(sheets: [Sheet], need: Need) {
+  require run_from_bare(sheets) and is_first_use(sheets, need) and is_tallied(sheets, need)
+  claim need.times > 0
+
+  prove sheets[need.first].changes.add.get(need.id) == sheets[need.first].look.get(need.id)
+  prove like(sheets[need.first].changes.add, need.id, need.design) is not none
 }
