@@ -27,3 +27,15 @@ export function film({ scenes, days, blocks }) {
   const schedule = Array.from({ length: days }, (_, day) => ({ name: "", scenes: filmedOn(day) }));
   return { ...sample(), story: { scenes: story }, order: ids, days: schedule };
 }
+
+// The sample, with every name as long as its field allows, of wide letters and with no spaces.
+export function wordy() {
+  const word = length => "W".repeat(length);
+  const book = sample(design => ({ ...design, name: word(40), detail: word(300) }));
+  for (const scene of book.story.scenes) {
+    Object.assign(scene, { number: word(7) + scene.id, title: word(80), day: 99_990 + scene.id });
+  }
+
+  for (const day of book.days) day.name = word(400); // Its field has no limit.
+  return { ...book, creature: word(40), film: word(60) };
+}

@@ -40,7 +40,10 @@ export function startChromium(profile) {
 
   chromium.on("exit", () => waiting.forEach(answer => answer({ error: "Chromium has stopped" })));
 
+  const isRunning = () => chromium.exitCode === null && chromium.signalCode === null;
+
   async function call(method, params, sessionId) {
+    assert.ok(isRunning(), `${method}: Chromium has stopped`);
     const id = waiting.size + 1;
     chromium.stdio[3].write(JSON.stringify({ id, method, params, sessionId }) + "\0");
     const reply = await new Promise(answer => waiting.set(id, answer));
@@ -51,7 +54,7 @@ export function startChromium(profile) {
   // Its helpers go too, or they would still be writing to the profile.
   const exited = once(chromium, "exit");
   async function kill() {
-    if (chromium.exitCode === null && chromium.signalCode === null) process.kill(-chromium.pid, "SIGKILL");
+    if (isRunning()) process.kill(-chromium.pid, "SIGKILL");
     await exited;
   }
 
