@@ -43,7 +43,8 @@
 /* A day's first scene has no such button, and its count lines up with the others'. */
 .scene-button.first { margin-inline-end: 1.8rem }
 
-.sheets { display: grid; gap: 1.25rem }
+/* The column sets the sheets' width. One that's out of sight would ask for the width it last had. */
+.sheets { display: grid; grid-template-columns: minmax(0, 1fr); gap: 1.25rem }
 
 @media screen and (width < 44rem) {
   .filming { grid-template-columns: minmax(0, 1fr) }

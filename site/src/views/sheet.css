@@ -68,6 +68,7 @@ em { display: block; white-space: pre-line }
 @media screen and (width < 68rem) {
   .sheet, .day-page { padding: 1rem }
   .body, .day-body { grid-template-columns: 1fr }
+  dl { flex-wrap: wrap; row-gap: .4rem }
 }
 
 @media print {
