@@ -18,6 +18,7 @@
 [data-kind=note] { --kind: #7650a8 }
 
 main { padding: 1rem 1.25rem }
+dialog { overflow-wrap: anywhere }
 
 .caption {
   margin: 0;

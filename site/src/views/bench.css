@@ -9,6 +9,7 @@
 
 .side-panel {
   display: grid;
+  grid-template-columns: minmax(0, 1fr);
   gap: .6rem;
   padding: .9rem;
   border: 1px solid var(--border);

@@ -1,4 +1,4 @@
-.inspector { display: grid; gap: .7rem; outline: none }
+.inspector { display: grid; grid-template-columns: minmax(0, 1fr); gap: .7rem; outline: none }
 header { display: flex; gap: .5rem; align-items: center }
 header input { flex: 1; min-width: 0; font-weight: 600 }
 .scope { margin: 0; color: var(--muted-foreground); font-size: .92em }
