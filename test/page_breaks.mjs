@@ -2,6 +2,7 @@
 // Prints the built site to PDF in Chromium, and checks that each day and each sheet starts a new
 // page. A page test can't, since it sees the print styles but no pages.
 import assert from "node:assert/strict";
+import { readPages } from "./lib/pdf.mjs";
 import { withSite } from "./lib/visitor.mjs";
 
 const days = [["8", "44", "3"], ["26", "12", "17"], ["38", "33", "21A"]]
@@ -15,26 +16,18 @@ const papers = [
   { name: "short", width: 8.5, height: 6, fits: false },
 ];
 
-// The PDF's outline says which page each heading is on, and how high up, in points.
-function readPdf(pdf) {
-  const pages = [...pdf.matchAll(/(\d+) 0 obj\s*<<\/Type \/Page\s/g)].map(found => found[1]);
-  const headings = [...pdf.matchAll(/\/Title \((Sc \w+|Shoot day \d+)\)\s*\/Dest \[(\d+) 0 R \/XYZ \S+ (\S+)/g)]
-    .map(([, title, page, y]) => ({ title, page: pages.indexOf(page), y: Number(y) }))
-    .sort((a, b) => a.page - b.page || b.y - a.y);
-  return { pageCount: pages.length, headings };
-}
-
 function check(paper, pdf, filmingOrder) {
-  const { pageCount, headings } = readPdf(pdf);
+  const pages = readPages(pdf);
+  const headings = pages.flatMap(page => page.headings);
   assert.deepEqual(headings.map(it => it.title), filmingOrder, `the sheets on ${paper.name} paper`);
   for (const { title, y } of headings) {
-    const inchesDown = paper.height - y / 72;
+    const inchesDown = y / 72;
     assert.ok(inchesDown < 0.75, `${title} starts ${inchesDown} inches down ${paper.name} paper`);
   }
 
-  assert.equal(headings[0].page, 0, "there's a page before the first sheet");
-  if (paper.fits) assert.equal(pageCount, filmingOrder.length, `the pages of ${paper.name} paper`);
-  else assert.ok(pageCount > filmingOrder.length, "no sheet ran on to another page");
+  assert.ok(pages[0].headings.length > 0, "there's a page before the first sheet");
+  if (paper.fits) assert.equal(pages.length, filmingOrder.length, `the pages of ${paper.name} paper`);
+  else assert.ok(pages.length > filmingOrder.length, "no sheet ran on to another page");
 }
 
 await withSite(async visit => {
