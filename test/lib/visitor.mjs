@@ -20,7 +20,8 @@ export async function withSite(steps) {
   }
 }
 
-// It opens on the sample, unless it's given a book. A phone or a tablet has `touch`.
+// It opens on the sample, unless it's given a book, or "damaged" for one that it can't read. A
+// phone or a tablet has `touch`.
 async function openTab(call, url, { width = 1280, height = 800, touch = false, book } = {}) {
   const { browserContextId } = await call("Target.createBrowserContext");
   const { targetId } = await call("Target.createTarget", { url: "about:blank", browserContextId });
@@ -90,6 +91,7 @@ async function openTab(call, url, { width = 1280, height = 800, touch = false, b
 
   await send("Page.navigate", { url });
   await until(() => document.querySelector("[role=tab]") != null);
-  assert.ok(await run(() => document.querySelector("main > .alert") == null), "the book couldn't be read");
+  const isRefused = await run(() => document.querySelector("main > .alert") != null);
+  assert.equal(isRefused, book === "damaged", "whether the book was refused");
   return { run, until, drawn, resize, press, askToPrint, print, close };
 }
