@@ -60,6 +60,9 @@ em { display: block; white-space: pre-line }
 .times { padding-inline-start: .6em; color: var(--muted-foreground) }
 .times.again { color: var(--foreground); font-weight: 700 }
 
+.pages { display: contents }
+.running-head { display: none }
+
 /* A feature film has over a hundred sheets, so only those in sight are laid out. */
 @media screen {
   .sheet, .day-page { content-visibility: auto; contain-intrinsic-size: auto 46rem }
@@ -72,9 +75,10 @@ em { display: block; white-space: pre-line }
 }
 
 @media print {
-  .sheet, .day-page { display: block; padding: 0; border: 0; box-shadow: none; font-size: 9.5pt }
-  article + article { break-before: page }
+  .sheet, .day-page { display: flow-root; padding: 0; border: 0; box-shadow: none; font-size: 9.5pt }
+  article:not(.unprinted) + article { break-before: page }
   header { margin-bottom: .8rem }
+  h3 { align-self: start }
   button, .unprinted { display: none }
   .body { grid-template-columns: 1fr 1fr; margin-top: .5rem }
   .figures { grid-column: 1 / -1; justify-self: center; width: 140mm; break-inside: avoid }
@@ -83,6 +87,14 @@ em { display: block; white-space: pre-line }
   .day-body { display: block; font-size: 10.5pt }
   .day-body section { margin-top: 1.2em }
   .day-body h4 { break-after: avoid }
+
+  /* A table's header is repeated on each of its pages. The first has the full heading, so there it's
+     pulled up out of sight, and takes no room. */
+  article { --head-height: 27pt; overflow-y: clip }
+  .pages { display: table; table-layout: fixed; width: 100%; margin-top: calc(-1 * var(--head-height)) }
+  .running-head { display: table-header-group; break-inside: avoid }
+  .running-head p { height: var(--head-height); overflow: hidden; white-space: nowrap }
+  .running-head b { margin-inline-end: .15em; font: 700 1.6em/1.15 var(--font-heading) }
 
   /* Each change, and each piece to have ready, has a box to tick. */
   :is(.changes, .ready) li::before {

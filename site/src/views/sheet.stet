@@ -21,48 +21,58 @@ pub view DayPage(day: Size, setups: [Setup]) {
   live needs = ready.needs(setups.map(setup => setup.sheet))
 
   <article class="day-page light" class.unprinted={is_unprinted(day)} id="day-{day + 1}">
-    <header>
-      <h3>"Shoot day {day + 1}"</h3>
-      <About title={workshop.days.get(day)?.title() else ""}/>
-      <button
-        class="small"
-        aria-label="Print this day: day {day + 1}"
-        on.click={screens.print_day(day)}
-      >
-        <Icon name={icons.printer}/>"Print this day"
-      </button>
-      <dl>
-        <div><dt>"Setups"</dt><dd>{setups.size}</dd></div>
-        <div><dt>"Changes"</dt><dd>{setups.sum(setup => setup.sheet.changes.size())}</dd></div>
-      </dl>
-    </header>
-    <div class="day-body">
-      <section class="scenes">
-        <h4>"Scenes"</h4>
-        <ol>
-          for setup in setups key setup.scene.id {
-            <li>
-              <b>{setup.scene.label()}</b>
-              <span>" {setup.scene.title} "</span>
-              if not clashes.flagged(setup.sheet.look).is_empty() {
-                <span class="badge warning">"Clash"</span>
-              }
-            </li>
-          }
-        </ol>
-      </section>
-      <section class="ready">
-        <h4>"Have ready"</h4>
-        if @needs.is_empty() { <p>"Nothing. The creature is bare all day."</p> }
-        <ul>
-          for need in @needs key (need.id, need.first) { <NeedLine need={need}/> }
-        </ul>
-      </section>
-    </div>
+    <Pages name="Shoot day {day + 1}">
+      <header>
+        <h3>"Shoot day {day + 1}"</h3>
+        <About title={workshop.days.get(day)?.title() else ""}/>
+        <button
+          class="small"
+          aria-label="Print this day: day {day + 1}"
+          on.click={screens.print_day(day)}
+        >
+          <Icon name={icons.printer}/>"Print this day"
+        </button>
+        <dl>
+          <div><dt>"Setups"</dt><dd>{setups.size}</dd></div>
+          <div><dt>"Changes"</dt><dd>{setups.sum(setup => setup.sheet.changes.size())}</dd></div>
+        </dl>
+      </header>
+      <div class="day-body">
+        <section class="scenes">
+          <h4>"Scenes"</h4>
+          <ol>
+            for setup in setups key setup.scene.id {
+              <li>
+                <b>{setup.scene.label()}</b>
+                <span>" {setup.scene.title} "</span>
+                if not clashes.flagged(setup.sheet.look).is_empty() {
+                  <span class="badge warning">"Clash"</span>
+                }
+              </li>
+            }
+          </ol>
+        </section>
+        <section class="ready">
+          <h4>"Have ready"</h4>
+          if @needs.is_empty() { <p>"Nothing. The creature is bare all day."</p> }
+          <ul>
+            for need in @needs key (need.id, need.first) { <NeedLine need={need}/> }
+          </ul>
+        </section>
+      </div>
+    </Pages>
   </article>
 }
 
 fn is_unprinted(day: Size) -> Bool { screens.day_to_print is some(only) and only != day }
+
+// On paper, each further page that `children` runs on to has `name` at the top.
+view Pages(name: Str, children: view()) {
+  <div class="pages">
+    <div class="running-head"><p><b>{name}</b> " continued"</p></div>
+    children()
+  </div>
+}
 
 view NeedLine(need: Need) {
   design = need.design
@@ -100,24 +110,26 @@ pub view SheetPage(setup: Setup, previous: Scene?) {
     id="sheet-{scene.id}"
     data-scene={scene.id}
   >
-    <Heading at={sheet.at} slot={setup.slot} scene={scene}/>
-    <ClashWarnings look={sheet.look}/>
-    <div class="body">
-      <div class="figures">
-        for side in Side.all key side { <Figure look={sheet.look} side={side}/> }
+    <Pages name={scene.label()}>
+      <Heading at={sheet.at} slot={setup.slot} scene={scene}/>
+      <ClashWarnings look={sheet.look}/>
+      <div class="body">
+        <div class="figures">
+          for side in Side.all key side { <Figure look={sheet.look} side={side}/> }
+        </div>
+        <section class="changes">
+          <h4>"Changes from {previous?.label() else "the bare creature"}"</h4>
+          <Changes list={sheet.changes}/>
+        </section>
+        <section class="look">
+          <h4>"The finished look"</h4>
+          if sheet.look.is_empty() { <p>"The creature is bare."</p> }
+          <ul>
+            for (id, piece) in in_order(sheet.look) key id { <PieceLine id={id} piece={piece}/> }
+          </ul>
+        </section>
       </div>
-      <section class="changes">
-        <h4>"Changes from {previous?.label() else "the bare creature"}"</h4>
-        <Changes list={sheet.changes}/>
-      </section>
-      <section class="look">
-        <h4>"The finished look"</h4>
-        if sheet.look.is_empty() { <p>"The creature is bare."</p> }
-        <ul>
-          for (id, piece) in in_order(sheet.look) key id { <PieceLine id={id} piece={piece}/> }
-        </ul>
-      </section>
-    </div>
+    </Pages>
   </article>
 }
 
