@@ -15,7 +15,9 @@ It opens on a sample film, which has one clash left in it to find.
 
 - **Story.** List the scenes in the order that the creature lives them, each with its story day. Drag a block from the tray to a spot, or press the block and then the spot. Press a piece to name it, move it, time its healing or take it off. `[` and `]` step through the story.
 - **Chart.** See every block against every scene, in either order. The filming order shows where each shoot day begins.
-- **Sheets.** Drag the scenes into shoot days, or type the schedule, and print one day or all of them. Each sheet starts a new page.
+- **Sheets.** Drag the scenes into shoot days, or type the schedule, and print one day or all of them. Each sheet starts a new page. If a sheet or a day's page runs on, each further page has its scene or shoot day at the top, as in "Sc 26 continued".
+
+Every screen fits any width from 320 px. Only the Chart's table and the tray scroll sideways, within themselves.
 
 The book is kept in the browser, where it outlasts a crash, and the ⋯ menu saves it to a file or opens one. Undo goes back 200 steps, until the page is reloaded or another tab changes the book.
 
@@ -73,6 +75,7 @@ The box has a line for each day: any name and a colon, and then scene numbers be
 - A book has one creature, and its story days never run backward.
 - Two scenes may have the same number, and only the schedule's box objects.
 - A schedule can't be typed while any scene's number is blank, is shared with another (ignoring case), or holds a comma or a colon. Those scenes are named in place of the box, and the other controls still work.
+- The line at the top of a further page needs a browser that repeats a table's header when it prints. Chromium does. Firefox should, but hasn't been tried. Safari, and so any browser on an iPhone or iPad, may leave it out, so print from Chrome or Edge on a computer if a sheet runs on.
 - A saved book that can't be read is set aside in the browser's storage, and the page has no way to download it.
 - If two tabs save within a few milliseconds, one change can be lost.
 - Books that were saved before scenes held single settings open with every look as it was. A later version of a block in one holds the settings in which it differs from how the block last was, or all of them if the block hasn't begun by then. That earlier page can't open a book that this one has saved.
@@ -119,7 +122,9 @@ Those proofs stop at the book that's handed to `workshop.save`, and that it's th
 - Reading an old book's text, and that it's then trimmed and given one day. The tests open two that earlier pages saved, and generated ones.
 - Tidying names and details, the words for each particular, and the stages' names and usual lengths.
 - All that's drawn and printed. Page tests read the sheets' words, for the sample and for generated books, follow each list as a crew would, and compare the result with the next sheet, and what was added with "Have ready".
-- That each day and each sheet starts a new page. test/page_breaks.mjs prints the sample to PDF on four sizes of paper, and gets twelve pages of A4 or Letter, or four for one day. A day or a sheet with a great many pieces runs on to another page.
+- That each day and each sheet starts a new page. test/page_breaks.mjs prints the sample to PDF on four sizes of paper, and gets twelve pages of A4 or Letter, or four for one day.
+- That every printed page says whose it is. test/running_on.mjs reads the PDFs of books that run on, on several heights of paper, and checks that no words are lost or shrunk.
+- That every screen fits. test/small_screens.mjs reads the sheets on phones and tablets, and test/every_width.mjs tries each screen wherever its layout changes, with the longest names too. These are scripts because a page test has every sheet laid out, and a visitor's browser skips those that are out of sight.
 - Undo, the browser's storage, and files. test/crash.mjs kills Chromium after an edit, and finds the edit at the next visit.
 
 ## Where the brief was silent

@@ -76,6 +76,7 @@ test "a first visit opens on a dressed scene, and a saved book on its first" {
   expect tab.value("Scene") == "3"
 }
 
+// This has every sheet laid out. test/every_width.mjs checks what a visitor's browser does.
 test "every screen fits a phone and a tablet" {
   width = each(360, 820)
   tab = open_tab("/")
