@@ -39,6 +39,18 @@ Every scene is filmed exactly once, in one day. Days are numbered from 1, and ma
 - "Use story order" sorts within each day. A new scene goes last in the last day, and no story edit moves a scene to another day.
 - A book that was saved before there were days opens as one unnamed day.
 
+### Ticking a scene as shot
+
+Each scene in the filming order has a tick box, "Shot". Any scene can be ticked or unticked, and each is one step to undo. That never changes the story, the schedule or any scene's look. Once any is ticked, the list says how many, as in "3 of 9 scenes shot".
+
+- Ticks are saved with the book, and in its file. A tick stays with its scene however the story or the schedule is changed. A new scene is unticked, as is every scene of an older book.
+- A printout has one sheet for each unticked scene in the days that were asked for, and none for a ticked one.
+- The crew won't dress the creature for a shot scene again, so the lists pass over it. Each runs from the day's last unticked scene before it, or from the bare creature if there's none.
+- "Have ready", the counts of changes and setups, and a sheet's "Setup 1 of 2" cover only the unticked scenes. So do the scenes that a day's page lists on paper.
+- On screen, a shot scene keeps its place in its day, and its sheet, marked "Shot". That has its outlines and finished look, and no list of changes.
+- A day whose scenes are all shot prints no page of its own, and has no "Print this day". The other days keep their numbers.
+- If every scene is shot, "Print sheets" and its shortcut say "Every scene is shot." and print nothing.
+
 ### Have ready
 
 A day's page lists its scenes, marks those with a clash, and has a line for each block that's worn that day. Following the day's lists puts on just those pieces, as many times as their lines say.
