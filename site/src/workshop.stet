@@ -2,7 +2,7 @@
 // and can be undone.
 import storage
 import extra/undo
-import ./rules/book { Book, read }
+import ./rules/book { Book, keeps_ticks, read }
 import ./rules/carry
 import ./rules/sample
 import ./rules/scenes { SceneId }
@@ -72,8 +72,11 @@ pub fn try_apply_at(position: Size, change: Edit, in_burst: Bool = false) {
       story: @book.story.edited(position, change),
       order: next.order,
       days: next.days,
+      shot: next.shot,
     }
   }
+
+  claim before save(next) { keeps_ticks(@book, next) }
 
   claim if succeeds { save called }
 
@@ -93,9 +96,7 @@ pub fn film_in(days: List<ShootDay>, in_burst: Bool = false) {
 }
 
 pub fn rename(creature: Text, film: Text) {
-  claim before save(next) {
-    next.story == @book.story and next.order == @book.order and next.days == @book.days
-  }
+  claim before save(next) { next == Book { ..@book, creature, film } }
 
   save(Book { ..@book, creature, film }, in_burst: true)
 }

@@ -1,4 +1,4 @@
-// A continuity book is one creature's story, and the days that it's filmed on.
+// A continuity book is one creature's story, the days that it's filmed on, and what's been shot.
 import json { Json }
 import ./blocks { BlockId, Look }
 import ./carry { looks, stays_sound }
@@ -20,6 +20,7 @@ pub data Book {
   order: List<SceneId>,
   format: Format = :whole_copies,
   days: List<ShootDay> = [],
+  shot: List<SceneId> = [],
 }
 
 pub Format is Json
@@ -65,8 +66,13 @@ pub fn Book.apply(edit self, at: Size, change: Edit) {
 
   // The story gets this edit and no other, so the earlier scenes look as they did.
   claim if succeeds {
-    self == Book { ..old self, story: (old @story).edited(at, change), order: @order, days: @days }
-      and keeps_earlier(old @story, @story, at, change)
+    self == Book {
+      ..old self,
+      story: (old @story).edited(at, change),
+      order: @order,
+      days: @days,
+      shot: @shot,
+    } and keeps_earlier(old @story, @story, at, change)
   }
 
   // A new scene is filmed last, a removed one gives up its place, and the rest keep their order.
@@ -87,6 +93,8 @@ pub fn Book.apply(edit self, at: Size, change: Edit) {
     }
   }
 
+  claim if succeeds { keeps_ticks(old self, self) }
+
   // This is read before the edit, or a stray id in `days` could be taken for a new scene's.
   var days = @schedule()
   ids = @story.ids()
@@ -97,9 +105,37 @@ pub fn Book.apply(edit self, at: Size, change: Edit) {
     else => {}
   }
 
+  // Ids are used again, so a new scene mustn't find a tick waiting for it.
+  if change is :insert(_) { @tick(@story.scenes[at].id, false) }
+
   prove is_permutation(filmed(days), @story.ids())
   prove covers(days, @story.ids())
   @film_in(days)
+}
+
+// A tick stays with its scene, and a new scene has none.
+pub spec fn keeps_ticks(was: Book, now: Book) -> Bool {
+  every id in now.story.ids() {
+    now.is_shot(id) == (was.story.ids().has(id) and was.is_shot(id))
+  }
+}
+
+pub fn Book.is_shot(self, id: SceneId) -> Bool { @shot.has(id) }
+
+// `shot` may also have the ids of scenes that have gone.
+pub fn Book.shot_count(self) -> Int { @story.scenes.count(scene => @is_shot(scene.id)) }
+
+pub fn Book.tick(edit self, id: SceneId, is_shot: Bool) {
+  claim every other: SceneId {
+    @is_shot(other) == if other == id { is_shot } else { old @is_shot(other) }
+  }
+
+  // Ticking or unticking never changes the story, the schedule or any scene's look.
+  claim identical(self, Book { ..old self, shot: @shot })
+  claim @schedule() == old @schedule() and looks(@story.scenes) == looks(old @story.scenes)
+
+  @shot.retain(other => other != id)
+  if is_shot { @shot.push(id) }
 }
 
 pub fn Book.film_in(edit self, take days: List<ShootDay>) {
