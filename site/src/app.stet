@@ -15,10 +15,11 @@ import ./workshop
 
 const config = site.Config { base: "./" }
 
-// The book changes only through these, and the first three prove what they leave alone.
+// The book changes only through these, and the first four prove what they leave alone.
 claim never uses workshop.save except [
   workshop.try_apply_at,
   workshop.film_in,
+  workshop.tick,
   workshop.rename,
   workshop.replace,
 ]

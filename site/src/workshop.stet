@@ -95,6 +95,21 @@ pub fn film_in(days: List<ShootDay>, in_burst: Bool = false) {
   save(next, in_burst: in_burst)
 }
 
+pub fn tick(id: SceneId, is_shot: Bool) {
+  claim before save(next) { next == Book { ..@book, shot: next.shot } }
+  claim before save(next) {
+    every other: SceneId {
+      next.is_shot(other) == if other == id { is_shot } else { @book.is_shot(other) }
+    }
+  }
+
+  claim save called
+
+  var next = copy @book
+  next.tick(id, is_shot)
+  save(next)
+}
+
 pub fn rename(creature: Text, film: Text) {
   claim before save(next) { next == Book { ..@book, creature, film } }
 

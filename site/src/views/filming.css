@@ -15,6 +15,10 @@
   max-height: var(--column-height);
 }
 
+/* The count takes no line of its own, so the first tick doesn't move the boxes under the pointer. */
+.order-head { display: flex; gap: .5rem; align-items: center; justify-content: space-between; min-height: 1rem }
+.shot-count { margin: 0; color: var(--primary-text); font-weight: 600; line-height: 1rem }
+
 .total { margin: 0; color: var(--muted-foreground) }
 .total strong { color: var(--foreground); font: 700 1.5rem var(--font-heading) }
 .orders { display: flex; flex-wrap: wrap; gap: .35rem }
@@ -40,8 +44,22 @@
 .day .ghost { flex: none; color: var(--muted-foreground) }
 .split-day { width: 2rem; margin-inline: -.35rem .15rem }
 
-/* A day's first scene has no such button, and its count lines up with the others'. */
-.scene-button.first { margin-inline-end: 1.8rem }
+.shot-box {
+  display: flex;
+  flex: none;
+  flex-direction: column;
+  gap: .1rem;
+  align-items: center;
+  align-self: stretch;
+  justify-content: center;
+  padding-inline: .5rem;
+  color: var(--muted-foreground);
+  font-size: .8em;
+  cursor: pointer;
+}
+
+/* A day's first scene has no button to start a day, and its box lines up with the others'. */
+.shot-box:last-child { margin-inline-end: 1.8rem }
 
 /* The column sets the sheets' width. One that's out of sight would ask for the width it last had. */
 .sheets { display: grid; grid-template-columns: minmax(0, 1fr); gap: 1.25rem }

@@ -2,7 +2,7 @@
 import icons { Icon }
 import extra/sortable
 import ../rules/clashes
-import ../rules/scenes { SceneId }
+import ../rules/scenes { Scene, SceneId }
 import ../rules/schedule { Slot }
 import ../workshop
 import ./schedule_box { ScheduleBox }
@@ -22,6 +22,7 @@ pub view Filming() {
 
   live setups = @days.flatten()
   live change_count = @setups.sum(setup => setup.sheet.changes.size())
+  live shot_count = workshop.book.shot_count()
   live board = sortable.board(
     @days,
     setup => setup.scene.id,
@@ -31,7 +32,14 @@ pub view Filming() {
 
   <div class="filming">
     <section class="order" aria-label="Setups">
-      <h2 class="caption">"Filming order"</h2>
+      <div class="order-head">
+        <h2 class="caption">"Filming order"</h2>
+        if @shot_count > 0 {
+          <p class="shot-count">
+            "{@shot_count} of {@setups.size.with_noun("scene", "scenes")} shot"
+          </p>
+        }
+      </div>
       <p class="total">
         <strong>{@change_count.with_noun("change", "changes")}</strong>
         " over {@setups.size.with_noun("setup", "setups")}"
@@ -52,6 +60,7 @@ pub view Filming() {
             >
               view row(setup) {
                 <SetupButton setup={setup}/>
+                <ShotBox scene={setup.scene}/>
                 if setup.slot.setup > 0 { <SplitButton setup={setup}/> }
               }
             </sortable.Column>
@@ -123,7 +132,6 @@ view SetupButton(setup: Setup) {
 
   <button
     class="plain scene-button"
-    class.first={setup.slot.setup == 0}
     aria-label="Show the sheet for {scene.label()}"
     on.click={Window.scroll_to("sheet-{scene.id}")}
   >
@@ -134,6 +142,18 @@ view SetupButton(setup: Setup) {
     <small class="aside">{setup.sheet.changes.size().with_noun("change", "changes")}</small>
     <span class="title">{scene.title}</span>
   </button>
+}
+
+view ShotBox(scene: Scene) {
+  <label class="shot-box">
+    <input
+      type="checkbox"
+      aria-label="Shot: {scene.label()}"
+      checked={workshop.book.is_shot(scene.id)}
+      on.change={workshop.tick(scene.id, checked)}
+    />
+    "Shot"
+  </label>
 }
 
 fn move_setup(move: sortable.Move<SceneId>) {

@@ -37,3 +37,8 @@ pub fn alter(tab: BrowserTab, scene: Str, block: Int, field: Str, value: Str) {
   tab.type(field, value)
   tab.click("Sheets")
 }
+
+// Presses each of these scenes' boxes, as in "8 44".
+pub fn tick(tab: BrowserTab, scenes: Str) {
+  for scene in scenes.split(' ') { tab.click("Shot: Sc {scene}") }
+}

@@ -1,0 +1,107 @@
+import test_tabs { BrowserTab, css, open_blank_tab, open_tab }
+import ./helpers { days, move, open_days, sample_days, tick, total }
+
+with test_tabs
+
+// The ticked scenes' numbers, in filming order.
+fn ticked(tab: BrowserTab) -> Text {
+  tab.texts(css(".scene-button strong"))
+    .filter(scene => tab.is_checked("Shot: {scene}"))
+    .join(" ")
+    .replace("Sc ", "")
+}
+
+fn count(tab: BrowserTab) -> List<Text> { tab.texts(css(".shot-count")) }
+
+fn press_each(tab: BrowserTab, labels: [Str]) {
+  for label in labels { tab.click(label) }
+}
+
+test "ticks are counted, and each tick or untick is one step to undo" {
+  tab = open_days()
+  expect tab.texts(css(".shot-box")) == List.filled(9, Text("Shot"))
+  tick(tab, "8 44 3")
+  expect ticked(tab) == "8 44 3" and count(tab) == ["3 of 9 scenes shot"]
+  tick(tab, "44")
+  expect ticked(tab) == "8 3" and count(tab) == ["2 of 9 scenes shot"]
+
+  for wanted in ["8 44 3", "8 44", "8", ""] {
+    tab.click("Undo")
+    expect ticked(tab) == wanted
+  }
+
+  expect count(tab) == [] and tab.is_disabled("Undo")
+  tab.click("Redo")
+  expect ticked(tab) == "8" and count(tab) == ["1 of 9 scenes shot"]
+}
+
+test "Space ticks a scene without lifting it, and the keys undo that" {
+  tab = open_days()
+  tab.focus("Move Sc 12")
+  for key in ["tab", "tab", "space", "down"] { tab.press(key) }
+  expect ticked(tab) == "12" and days(tab) == sample_days and tab.is_focused("Shot: Sc 12")
+  tab.press("ctrl+z")
+  expect ticked(tab) == "" and tab.is_disabled("Undo")
+}
+
+test "a finger can tick and untick a scene, and the box stays under it" {
+  tab = open_blank_tab()
+  tab.add_touch_screen()
+  tab.resize(320, 800)
+  tab.visit("/")
+  tab.click("Sheets")
+  box = css(".shot-box:has([aria-label='Shot: Sc 44'])")
+  place = tab.bounding_box(box)
+  expect place.width >= 40.0 and place.height >= 40.0
+
+  tab.tap(box)
+  expect ticked(tab) == "44" and tab.bounding_box(box) == place
+  tab.tap("Shot: Sc 44")
+  expect ticked(tab) == "" and days(tab) == sample_days
+}
+
+test "ticks outlast a reload, and go with the book in its file" {
+  tab = open_days()
+  tick(tab, "26 12 17")
+  tab.reload()
+  tab.click("Sheets")
+  expect ticked(tab) == "26 12 17"
+
+  press_each(tab, ["Book menu", "Save to a file", "Book menu", "New book", "Replace", "Sheets"])
+  expect ticked(tab) == "" and count(tab) == []
+  tab.add_file("book.json", "application/json", tab.downloads()[0].body)
+  press_each(tab, ["Book menu", "Open a file…"])
+  tab.drop_files(css(".drop-zone"), ["book.json"])
+  press_each(tab, ["Replace", "Sheets"])
+  expect ticked(tab) == "26 12 17"
+}
+
+test "a tick goes with its scene to another day, and comes back with a deleted one" {
+  tab = open_days()
+  tick(tab, "3 12")
+  move(tab, "3", ["right"])
+  press_each(tab, ["Use story order", "Dress Sc 12", "Delete scene", "Delete", "Sheets"])
+  expect days(tab) == "8 44 | 3 17 26 | 21A 33 38"
+  expect ticked(tab) == "3" and count(tab) == ["1 of 8 scenes shot"]
+  tab.click("Undo")
+  expect ticked(tab) == "3 12"
+}
+
+test "two tabs keep each other's ticks" {
+  (first, second) = (open_days(), open_days())
+  tick(first, "8")
+  tick(second, "26")
+  tick(first, "33")
+  expect ticked(first) == "8 26 33" and ticked(second) == "8 26 33"
+}
+
+const no_ticks: Str = embed "../rules/golden/no_ticks.json"
+
+test "a book that was saved before there were ticks opens with none" {
+  tab = open_tab("/")
+  tab.store(:unsent, "book", no_ticks.replace("Mossback", "Grendel"))
+  tab.reload()
+  tab.click("Sheets")
+  expect tab.value("Creature") == "Grendel" and total(tab) == "74 changes"
+  expect ticked(tab) == "" and count(tab) == []
+}
