@@ -174,18 +174,20 @@ pub fn Book.filming(self) -> List<Size> {
   @filmed_ids().map(id => @place_of(id))
 }
 
-fn Book.place_of(self, id: SceneId) -> Size {
+pub fn Book.place_of(self, id: SceneId) -> Size {
   @story.position_of(id) else panic("only the story's scenes are filmed")
 }
 
-// The sheets of each day in the schedule.
+// The sheets that the crew has still to follow, for each day in the schedule. Nobody dresses the
+// creature for a shot scene again, so no list leads to one or starts from one.
 pub fn Book.sheets(self) -> List<List<Sheet>> {
   claim never panics
 
-  // Each scene has one sheet, in its own day, and they come in filming order.
+  // Each scene that isn't shot has one sheet, in its own day, and they come in filming order.
   claim result.size == @schedule().size
   claim every day, sheets in result {
-    sheets.map(sheet => @story.scenes[sheet.at].id) == @schedule()[day].scenes
+    sheets.map(sheet => @story.scenes[sheet.at].id)
+      == @schedule()[day].scenes.filter(id => not @is_shot(id))
   }
 
   // A sheet shows the look that the story gives its scene, wherever that's filmed.
@@ -213,7 +215,9 @@ pub fn Book.sheets(self) -> List<List<Sheet>> {
     schedule.has_no_strangers(days, @story.ids(), at)
   }
 
-  days.map(day => day_sheets(all, day.scenes.map(id => @place_of(id))))
+  days.map(
+    day => day_sheets(all, day.scenes.filter(id => not @is_shot(id)).map(id => @place_of(id)))
+  )
 }
 
 // All that's claimed of `between` is true of each of these sheets' lists.

@@ -76,6 +76,17 @@ fn partly_shot() -> Book {
   book
 }
 
+test "a day's sheets are as if its shot scenes weren't in it" (shot: List<u8>) {
+  var ticked = sample.book()
+  for n in shot { ticked.tick(Int(n) % 9 + 1, true) }
+  for index, whole in ticked.days {
+    left = whole.scenes.filter(id => not shot.any(n => Int(n) % 9 + 1 == id))
+    var plain = sample.book()
+    plain.film_in([day("", left), day("", plain.order.filter(id => not left.has(id)))])
+    expect ticked.sheets()[index] == if left.is_empty() { [] } else { plain.sheets()[0] }
+  }
+}
+
 test "a tick stays with its scene through changes to the story and the schedule" {
   var book = partly_shot()
   book.apply(8, :move(0))

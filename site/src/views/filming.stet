@@ -1,27 +1,21 @@
 // The screen where the shoot days are set, beside the sheets that they give.
 import icons { Icon }
 import extra/sortable
+import ../rules/book { Sheet }
 import ../rules/clashes
 import ../rules/scenes { Scene, SceneId }
 import ../rules/schedule { Slot }
 import ../workshop
 import ./schedule_box { ScheduleBox }
-import ./sheet { DayPage, Setup, SheetPage }
+import ./sheet { DayPage, Setup, SheetPage, Work }
 
 pub view Filming() {
   var is_typing = false
 
   live sheets = workshop.book.sheets()
-  live days = List.filled_by(@sheets.size, day => {
-    List.filled_by(@sheets[day].size, setup => Setup {
-      scene: workshop.scenes[@sheets[day][setup].at],
-      sheet: @sheets[day][setup],
-      slot: Slot { day, setup },
-    })
-  })
-
+  live days = List.filled_by(@sheets.size, day => setups_of(day, @sheets[day]))
   live setups = @days.flatten()
-  live change_count = @setups.sum(setup => setup.sheet.changes.size())
+  live change_count = @sheets.sum(day => day.sum(sheet => sheet.changes.size()))
   live shot_count = workshop.book.shot_count()
   live board = sortable.board(
     @days,
@@ -42,7 +36,7 @@ pub view Filming() {
       </div>
       <p class="total">
         <strong>{@change_count.with_noun("change", "changes")}</strong>
-        " over {@setups.size.with_noun("setup", "setups")}"
+        " over {@sheets.sum(day => day.size).with_noun("setup", "setups")}"
       </p>
       <div class="orders">
         <button class="small" on.click={use_story_order()}>"Use story order"</button>
@@ -72,18 +66,37 @@ pub view Filming() {
       </small>
     </section>
     <div class="sheets">
-      for index, setup in @setups key setup.scene.id {
-        if setup.slot.setup == 0 and @days.get(setup.slot.day) is some(setups) {
-          <DayPage day={setup.slot.day} setups={setups}/>
+      for setup in @setups key setup.scene.id {
+        day = setup.slot.day
+        if setup.slot.setup == 0 and @days.get(day) is some(setups) and @sheets.get(day) is some(sheets) {
+          <DayPage day={day} setups={setups} sheets={sheets}/>
         }
-        <SheetPage
-          setup={setup}
-          previous={if setup.slot.setup > 0 { @setups.get(index - 1)?.scene } else { none }}
-        />
+        <SheetPage setup={setup}/>
       }
     </div>
     if @is_typing { <ScheduleBox on.close={@is_typing = false}/> }
   </div>
+}
+
+// Every scene of a day, whether or not it's shot. `sheets` are for those that aren't.
+fn setups_of(day: Size, sheets: [Sheet]) -> List<Setup> {
+  ids = workshop.days[day].scenes
+  List.filled_by(ids.size, setup => {
+    at = workshop.book.place_of(ids[setup])
+    Setup {
+      scene: workshop.scenes[at],
+      at,
+      slot: Slot { day, setup },
+      look: workshop.looks[at],
+      work: work_for(at, sheets),
+    }
+  })
+}
+
+fn work_for(at: Size, sheets: [Sheet]) -> Work? {
+  index = try sheets.find_where(sheet => sheet.at == at)
+  previous = if index > 0 { workshop.scenes[sheets[index - 1].at].label() } else { none }
+  Work { changes: sheets[index].changes, previous, number: index + 1, count: sheets.size }
 }
 
 // `day` counts from 0.
@@ -136,10 +149,12 @@ view SetupButton(setup: Setup) {
     on.click={Window.scroll_to("sheet-{scene.id}")}
   >
     <strong>{scene.label()}</strong>
-    if not clashes.flagged(setup.sheet.look).is_empty() {
+    if not clashes.flagged(setup.look).is_empty() {
       <span class="badge warning">"Clash"</span>
     }
-    <small class="aside">{setup.sheet.changes.size().with_noun("change", "changes")}</small>
+    if setup.work is some(work) {
+      <small class="aside">{work.changes.size().with_noun("change", "changes")}</small>
+    }
     <span class="title">{scene.title}</span>
   </button>
 }

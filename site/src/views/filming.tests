@@ -250,11 +250,17 @@ test "a busy book's sheets can be followed, waste no work, and warn of each clas
 
 test "each day of a busy book can be followed from the bare creature, with just what's ready" {
   set_time_limit(120s)
-  var busy = busy_book(each(7..=9))
+
+  // The second of each pair has the places in the filming order that are shot.
+  (seed, shot): (Int, List<Int>) =
+    each((7, []), (8, []), (9, []), (7, [0, 2, 6]), (8, [1, 2, 4, 5]))
+  var busy = busy_book(seed)
   busy.film_in(schedule.split(busy.days, schedule.Slot { day: 0, setup: 5 }))
+  for at in shot { busy.tick(busy.order[at], true) }
   tab = open_book(busy)
   for index, day in busy.days {
-    follow_the_sheets(tab, day.scenes.map(id => Int(id)))
+    left = day.scenes.filter(id => not busy.is_shot(id))
+    follow_the_sheets(tab, left.map(id => Int(id)))
 
     var ready = List<Text>()
     for line in tab.texts(css("#day-{index + 1} .ready li")) {
@@ -267,7 +273,7 @@ test "each day of a busy book can be followed from the bare creature, with just 
       for _ in 0..times { ready.push(placing(line)) }
     }
 
-    added = day.scenes.flat_map(scene => lines(tab, scene, ".add")).map(line => placing(line))
+    added = left.flat_map(scene => lines(tab, scene, ".add")).map(line => placing(line))
     expect not ready.is_empty() and added.sorted() == ready.sorted()
   }
 }

@@ -22,6 +22,7 @@ header {
 }
 
 h3 { margin: 0; font: 700 2.3em/1 var(--font-heading) }
+header .badge { padding: .15em .7em; font-size: 1.1em; font-weight: 700 }
 .about { display: grid; flex: 1 1 9rem }
 .about strong { font-size: 1.15em }
 dl { display: flex; gap: 1rem; margin: 0 }
@@ -57,6 +58,7 @@ em { display: block; white-space: pre-line }
 .day-body li { padding: .36em 0; border-top: 1px solid var(--border) }
 .scenes b { flex: 0 0 4.4em }
 .scenes .badge, .times { flex: none; margin-inline-start: auto }
+.scenes .badge + .badge { margin-inline-start: 0 }
 .times { padding-inline-start: .6em; color: var(--muted-foreground) }
 .times.again { color: var(--foreground); font-weight: 700 }
 

@@ -1,6 +1,6 @@
 // The pages that are printed: one for each shoot day, and a sheet for each of its setups.
 import icons { Icon }
-import ../rules/blocks { BlockId, Design, Piece, in_order }
+import ../rules/blocks { BlockId, Design, Look, Piece, in_order }
 import ../rules/book { Sheet }
 import ../rules/changes { ChangeList }
 import ../rules/clashes
@@ -14,11 +14,15 @@ import ../workshop
 import ./figure { Figure }
 import ./labels { ClashWarnings, Number }
 
-pub data Setup { scene: Scene, sheet: Sheet, slot: Slot }
+// A scene, at its place in the story and in the schedule. It has no `work` once it's shot.
+pub data Setup { scene: Scene, at: Size, slot: Slot, look: Look, work: Work? }
 
-// `day` counts from 0.
-pub view DayPage(day: Size, setups: [Setup]) {
-  live needs = ready.needs(setups.map(setup => setup.sheet))
+// It's setup `number` of the `count` that its day has left, and follows the one named `previous`.
+pub data Work { changes: ChangeList, previous: Text?, number: Int, count: Int }
+
+// `day` counts from 0. `sheets` are those of its setups that aren't shot.
+pub view DayPage(day: Size, setups: [Setup], sheets: [Sheet]) {
+  live needs = ready.needs(sheets)
 
   <article class="day-page light" class.unprinted={is_unprinted(day)} id="day-{day + 1}">
     <Pages name="Shoot day {day + 1}">
@@ -33,8 +37,8 @@ pub view DayPage(day: Size, setups: [Setup]) {
           <Icon name={icons.printer}/>"Print this day"
         </button>
         <dl>
-          <div><dt>"Setups"</dt><dd>{setups.size}</dd></div>
-          <div><dt>"Changes"</dt><dd>{setups.sum(setup => setup.sheet.changes.size())}</dd></div>
+          <div><dt>"Setups"</dt><dd>{sheets.size}</dd></div>
+          <div><dt>"Changes"</dt><dd>{sheets.sum(sheet => sheet.changes.size())}</dd></div>
         </dl>
       </header>
       <div class="day-body">
@@ -45,16 +49,21 @@ pub view DayPage(day: Size, setups: [Setup]) {
               <li>
                 <b>{setup.scene.label()}</b>
                 <span>" {setup.scene.title} "</span>
-                if not clashes.flagged(setup.sheet.look).is_empty() {
+                if not clashes.flagged(setup.look).is_empty() {
                   <span class="badge warning">"Clash"</span>
                 }
+                if setup.work is none { <ShotBadge/> }
               </li>
             }
           </ol>
         </section>
         <section class="ready">
           <h4>"Have ready"</h4>
-          if @needs.is_empty() { <p>"Nothing. The creature is bare all day."</p> }
+          if sheets.is_empty() {
+            <p>"Nothing. This day’s scenes are all shot."</p>
+          } else if @needs.is_empty() {
+            <p>"Nothing. The creature is bare all day."</p>
+          }
           <ul>
             for need in @needs key (need.id, need.first) { <NeedLine need={need}/> }
           </ul>
@@ -65,6 +74,8 @@ pub view DayPage(day: Size, setups: [Setup]) {
 }
 
 fn is_unprinted(day: Size) -> Bool { screens.day_to_print is some(only) and only != day }
+
+view ShotBadge() { <span class="badge success">"Shot"</span> }
 
 // On paper, each further page that `children` runs on to has `name` at the top.
 view Pages(name: Str, children: view()) {
@@ -100,9 +111,8 @@ view About(title: Str) {
   </div>
 }
 
-// `previous` is the scene that's filmed just before, on the same day.
-pub view SheetPage(setup: Setup, previous: Scene?) {
-  (scene, sheet) = (setup.scene, setup.sheet)
+pub view SheetPage(setup: Setup) {
+  (scene, look) = (setup.scene, setup.look)
 
   <article
     class="sheet light"
@@ -111,21 +121,25 @@ pub view SheetPage(setup: Setup, previous: Scene?) {
     data-scene={scene.id}
   >
     <Pages name={scene.label()}>
-      <Heading at={sheet.at} slot={setup.slot} scene={scene}/>
-      <ClashWarnings look={sheet.look}/>
+      <Heading setup={setup}/>
+      <ClashWarnings look={look}/>
       <div class="body">
         <div class="figures">
-          for side in Side.all key side { <Figure look={sheet.look} side={side}/> }
+          for side in Side.all key side { <Figure look={look} side={side}/> }
         </div>
         <section class="changes">
-          <h4>"Changes from {previous?.label() else "the bare creature"}"</h4>
-          <Changes list={sheet.changes}/>
+          if setup.work is some(work) {
+            <h4>"Changes from {work.previous else "the bare creature"}"</h4>
+            <Changes list={work.changes}/>
+          } else {
+            <p class="muted">"This scene is shot, so it has no changes and isn’t printed."</p>
+          }
         </section>
         <section class="look">
           <h4>"The finished look"</h4>
-          if sheet.look.is_empty() { <p>"The creature is bare."</p> }
+          if look.is_empty() { <p>"The creature is bare."</p> }
           <ul>
-            for (id, piece) in in_order(sheet.look) key id { <PieceLine id={id} piece={piece}/> }
+            for (id, piece) in in_order(look) key id { <PieceLine id={id} piece={piece}/> }
           </ul>
         </section>
       </div>
@@ -133,16 +147,18 @@ pub view SheetPage(setup: Setup, previous: Scene?) {
   </article>
 }
 
-view Heading(at: Size, slot: Slot, scene: Scene) {
+view Heading(setup: Setup) {
+  (scene, slot) = (setup.scene, setup.slot)
   day = workshop.days.get(slot.day) else return
 
   <header>
     <h3>{scene.label()}</h3>
+    if setup.work is none { <ShotBadge/> }
     <About title={scene.title}/>
     <button
       class="small ghost"
       aria-label="Dress {scene.label()}"
-      on.click={screens.open_on_bench(at)}
+      on.click={screens.open_on_bench(setup.at)}
     >
       "Edit"
     </button>
@@ -155,7 +171,9 @@ view Heading(at: Size, slot: Slot, scene: Scene) {
           if not day.title().is_empty() { " " <span>{day.title()}</span> }
         </dd>
       </div>
-      <div><dt>"Setup"</dt><dd>"{slot.setup + 1} of {day.scenes.size}"</dd></div>
+      if setup.work is some(work) {
+        <div><dt>"Setup"</dt><dd>"{work.number} of {work.count}"</dd></div>
+      }
     </dl>
   </header>
 }

@@ -87,6 +87,58 @@ test "a tick goes with its scene to another day, and comes back with a deleted o
   expect ticked(tab) == "3 12"
 }
 
+// The sample's scenes have the ids 1 to 9, in story order.
+fn part(tab: BrowserTab, scene: Int, selector: Str) -> List<Text> {
+  tab.texts(css("#sheet-{scene} {selector}"))
+}
+
+test "a shot scene keeps its place and its sheet, with its outlines and look but no changes" {
+  tab = open_days()
+  (pages, looks, tags) = (tab.texts(css("h3")), tab.texts(css(".look")), tab.texts(css(".tag")))
+  tick(tab, "8 44 3")
+  expect days(tab) == sample_days and tab.texts(css("h3")) == pages
+  expect tab.texts(css(".look")) == looks and tab.texts(css(".tag")) == tags
+  expect tab.texts(css(".sheet:has(header .badge) h3")) == ["Sc 8", "Sc 44", "Sc 3"]
+  expect part(tab, 2, "header .badge") == ["Shot"] and part(tab, 2, ".look li").size == 7
+  expect part(tab, 2, ".tag").size == 7 and part(tab, 2, "dd") == ["1", "1 Forest"]
+  expect part(tab, 2, ".changes") == ["This scene is shot, so it has no changes and isn’t printed."]
+
+  expect tab.texts(css("#day-1 .scenes .badge")) == ["Shot", "Shot", "Shot"]
+  expect tab.texts(css("#day-1 .ready :is(p, li)")) == ["Nothing. This day’s scenes are all shot."]
+  expect tab.texts(css(".total")) == ["51 changes over 6 setups"]
+}
+
+test "the list after a shot scene runs from the scene before that" {
+  tab = open_days()
+  tick(tab, "44")
+  expect part(tab, 1, ".changes h4") == ["Changes from Sc 8"]
+  expect part(tab, 1, ".changes :is(h5, li)") == [
+    "Remove",
+    "5 Stake gash Left thigh · Fresh",
+    "6 Pit clay Right shin · Wet",
+    "7 Clay splash Left flank · Wet",
+  ]
+  expect part(tab, 2, "dd").last() == "1 of 2" and part(tab, 1, "dd").last() == "2 of 2"
+  expect tab.texts(css(".day:first-child .aside")) == ["7 changes", "3 changes"]
+  expect tab.texts(css("#day-1 dd")) == ["2", "10"] and total(tab) == "61 changes"
+
+  // The left horn would have come off for Sc 44, and the gash would have been a scar.
+  ready = tab.texts(css("#day-1 .ready li"))
+  expect ready.map(line => Text(line.cut(' ').0)).join(" ") == "1 2 3 4 5 6 7"
+  expect ready.all(line => line.ends_with("Goes on once") and not line.contains("Scar"))
+}
+
+test "a day's first unticked scene starts from the bare creature, until that's unticked again" {
+  tab = open_days()
+  before = tab.texts(css(".filming"))
+  tick(tab, "26")
+  expect part(tab, 3, ".changes :is(h4, h5)") == ["Changes from the bare creature", "Add"]
+  expect part(tab, 3, ".add li") == part(tab, 3, ".look li") and part(tab, 3, ".add li").size == 9
+  expect part(tab, 4, ".changes h4") == ["Changes from Sc 12"]
+  tick(tab, "26")
+  expect tab.texts(css(".filming")) == before
+}
+
 test "two tabs keep each other's ticks" {
   (first, second) = (open_days(), open_days())
   tick(first, "8")
