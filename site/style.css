@@ -39,6 +39,7 @@ dialog { overflow-wrap: anywhere }
   flex-wrap: wrap;
   gap: 0 .4rem;
   align-items: baseline;
+  justify-content: start;
   min-width: 0;
   padding: .45rem .6rem .45rem .2rem;
   text-align: start;

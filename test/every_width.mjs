@@ -26,6 +26,7 @@ function screens(book) {
     ["Chart", "Filming order"],
     ["Chart", "Book menu", "How it works"],
     ["Sheets"],
+    ["Sheets", `Shot: Sc ${scene}`],
     ["Sheets", "Type a schedule"],
   ];
 }

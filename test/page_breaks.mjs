@@ -31,7 +31,7 @@ function check(paper, pdf, filmingOrder) {
 }
 
 await withSite(async visit => {
-  const { press, askToPrint, print } = await visit();
+  const { run, until, press, askToPrint, print } = await visit();
   await press("Sheets");
   for (const paper of papers) {
     await askToPrint("Print this day: day 2");
@@ -46,4 +46,38 @@ await withSite(async visit => {
     check(papers[0], await print(papers[0]), pages);
     check(papers[0], await print(papers[0]), days.flat());
   }
+
+  // Whichever scenes are shot, the others still start their own pages, and no page is left blank.
+  const whole = day => days[day].slice(1);
+  for (const [shot, left] of [
+    [whole(0), [...days[1], ...days[2]]],
+    [whole(1), [...days[0], ...days[2]]],
+    [whole(2), [...days[0], ...days[1]]],
+    [["Sc 8", "Sc 12", "Sc 21A"], ["Shoot day 1", "Sc 44", "Sc 3", "Shoot day 2", "Sc 26", "Sc 17", "Shoot day 3", "Sc 38", "Sc 33"]],
+  ]) {
+    for (const scene of shot) await press(`Shot: ${scene}`);
+    for (const paper of papers) {
+      await askToPrint("Print sheets");
+      check(paper, await print(paper), left);
+      if (!left.includes("Shoot day 2")) continue;
+      await askToPrint("Print this day: day 2");
+      check(paper, await print(paper), days[1].filter(page => left.includes(page)));
+    }
+
+    for (const _ of shot) await press("Undo");
+  }
+
+  // With every scene shot, no dialog opens.
+  for (const scene of [0, 1, 2].flatMap(whole)) await press(`Shot: ${scene}`);
+  await run(() => (window.asked = false));
+  await press("Print sheets");
+  await until(() => document.body.innerText.includes("Every scene is shot."));
+  await press("Shot: Sc 12");
+  assert.equal(await run(() => window.asked), false, "whether a dialog opened");
+
+  // That notice is still on screen, and mustn't be on the next printout.
+  await askToPrint("Print sheets");
+  const pdf = await print(papers[0]);
+  check(papers[0], pdf, ["Shoot day 2", "Sc 12"]);
+  assert.ok(!readPages(pdf).flatMap(page => page.texts).some(it => it.text.includes("is shot")));
 });

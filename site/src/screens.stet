@@ -1,4 +1,5 @@
 // Which screen is showing.
+import widgets/toasts
 import ./hand
 import ./rules/blocks { BlockId }
 import ./workshop
@@ -35,7 +36,11 @@ pub action print_sheets() {
   await next_draw()
   show(:sheets)
   await next_draw()
-  Window.print()
+  if workshop.book.shot_count() == workshop.scenes.size {
+    toasts.show("Every scene is shot.")
+  } else {
+    Window.print()
+  }
 }
 
 pub action print_day(day: Size) {

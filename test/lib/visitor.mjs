@@ -55,7 +55,7 @@ async function openTab(call, url, { width = 1280, height = 800, touch = false, b
   async function press(label) {
     await until(label => {
       const named = it => (it.ariaLabel ?? it.textContent.trim()) === label;
-      const control = [...document.querySelectorAll("button, [role=tab], [role=menuitem]")].find(named);
+      const control = [...document.querySelectorAll("button, [type=checkbox], [role=tab], [role=menuitem]")].find(named);
       control?.click();
       return control != null;
     }, label);

@@ -62,6 +62,7 @@ view Help(on.close) {
       <li>
         "Under Sheets, drag the scenes into shoot days or type the schedule, and print. Each day opens with what to have ready."
       </li>
+      <li>"Tick each scene once it’s shot. It’s then left out of the lists and the printout."</li>
     </ol>
     <p>
       "Left and right are the creature’s own. The book is kept only in this browser, so save it to a file to back it up or share it."

@@ -68,7 +68,9 @@ pub view Filming() {
     <div class="sheets">
       for setup in @setups key setup.scene.id {
         day = setup.slot.day
-        if setup.slot.setup == 0 and @days.get(day) is some(setups) and @sheets.get(day) is some(sheets) {
+        if setup.slot.setup == 0
+            and @days.get(day) is some(setups)
+            and @sheets.get(day) is some(sheets) {
           <DayPage day={day} setups={setups} sheets={sheets}/>
         }
         <SheetPage setup={setup}/>

@@ -42,3 +42,11 @@ pub fn alter(tab: BrowserTab, scene: Str, block: Int, field: Str, value: Str) {
 pub fn tick(tab: BrowserTab, scenes: Str) {
   for scene in scenes.split(' ') { tab.click("Shot: Sc {scene}") }
 }
+
+// The heading of each page that would be printed.
+pub fn printed(tab: BrowserTab) -> Text {
+  tab.set_printing(true)
+  pages = tab.texts(css("h3")).join(",").replace("Sc ", "")
+  tab.set_printing(false)
+  pages
+}

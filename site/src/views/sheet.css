@@ -78,7 +78,7 @@ em { display: block; white-space: pre-line }
 
 @media print {
   .sheet, .day-page { display: flow-root; padding: 0; border: 0; box-shadow: none; font-size: 9.5pt }
-  article:not(.unprinted) + article { break-before: page }
+  article:not(.unprinted) ~ article { break-before: page }
   header { margin-bottom: .8rem }
   h3 { align-self: start }
   button, .unprinted { display: none }

@@ -24,18 +24,24 @@ pub data Work { changes: ChangeList, previous: Text?, number: Int, count: Int }
 pub view DayPage(day: Size, setups: [Setup], sheets: [Sheet]) {
   live needs = ready.needs(sheets)
 
-  <article class="day-page light" class.unprinted={is_unprinted(day)} id="day-{day + 1}">
+  <article
+    class="day-page light"
+    class.unprinted={sheets.is_empty() or is_unprinted(day)}
+    id="day-{day + 1}"
+  >
     <Pages name="Shoot day {day + 1}">
       <header>
         <h3>"Shoot day {day + 1}"</h3>
         <About title={workshop.days.get(day)?.title() else ""}/>
-        <button
-          class="small"
-          aria-label="Print this day: day {day + 1}"
-          on.click={screens.print_day(day)}
-        >
-          <Icon name={icons.printer}/>"Print this day"
-        </button>
+        if not sheets.is_empty() {
+          <button
+            class="small"
+            aria-label="Print this day: day {day + 1}"
+            on.click={screens.print_day(day)}
+          >
+            <Icon name={icons.printer}/>"Print this day"
+          </button>
+        }
         <dl>
           <div><dt>"Setups"</dt><dd>{sheets.size}</dd></div>
           <div><dt>"Changes"</dt><dd>{sheets.sum(sheet => sheet.changes.size())}</dd></div>
@@ -46,7 +52,7 @@ pub view DayPage(day: Size, setups: [Setup], sheets: [Sheet]) {
           <h4>"Scenes"</h4>
           <ol>
             for setup in setups key setup.scene.id {
-              <li>
+              <li class.unprinted={setup.work is none}>
                 <b>{setup.scene.label()}</b>
                 <span>" {setup.scene.title} "</span>
                 if not clashes.flagged(setup.look).is_empty() {
@@ -116,7 +122,7 @@ pub view SheetPage(setup: Setup) {
 
   <article
     class="sheet light"
-    class.unprinted={is_unprinted(setup.slot.day)}
+    class.unprinted={setup.work is none or is_unprinted(setup.slot.day)}
     id="sheet-{scene.id}"
     data-scene={scene.id}
   >

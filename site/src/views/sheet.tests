@@ -1,5 +1,5 @@
 import test_tabs { BrowserTab, css, open_tab }
-import ./helpers { alter, days, names, open_days, total }
+import ./helpers { alter, days, names, open_days, printed, total }
 
 with test_tabs
 
@@ -89,13 +89,6 @@ test "a bare creature needs nothing" {
   tab = open_days()
   for step in ["Book menu", "New book", "Replace", "Sheets"] { tab.click(step) }
   expect tab.is_visible("Nothing. The creature is bare all day.")
-}
-
-fn printed(tab: BrowserTab) -> Text {
-  tab.set_printing(true)
-  pages = tab.texts(css("h3")).join(",").replace("Sc ", "")
-  tab.set_printing(false)
-  pages
 }
 
 test "one day can be printed alone, and every day straight afterward" {

@@ -1,5 +1,5 @@
 import test_tabs { BrowserTab, css, open_blank_tab, open_tab }
-import ./helpers { days, move, open_days, sample_days, tick, total }
+import ./helpers { days, move, open_days, printed, sample_days, tick, total }
 
 with test_tabs
 
@@ -137,6 +137,64 @@ test "a day's first unticked scene starts from the bare creature, until that's u
   expect part(tab, 4, ".changes h4") == ["Changes from Sc 12"]
   tick(tab, "26")
   expect tab.texts(css(".filming")) == before
+}
+
+test "a day that's all shot isn't printed, and the others keep their numbers" {
+  tab = open_days()
+  tick(tab, "8 44 3")
+  expect tab.count(css("#day-1 button")) == 0
+  tab.click("Print this day: day 2")
+  expect printed(tab) == "Shoot day 2,26,12,17"
+  tab.click("Print sheets")
+  expect printed(tab) == "Shoot day 2,26,12,17,Shoot day 3,38,33,21A"
+
+  for _ in 0..3 { tab.click("Undo") }
+  expect printed(tab) == "Shoot day 1,8,44,3,Shoot day 2,26,12,17,Shoot day 3,38,33,21A"
+  expect tab.count(css("#day-1 button")) == 1
+}
+
+test "a typed schedule keeps the ticks" {
+  tab = open_days()
+  tick(tab, "8 44 3")
+  tab.click("Type a schedule")
+  tab.type(css("textarea"), "Studio: 26, 12, 17\nHigh country: 38, 33, 21A\nForest: 3, 8, 44")
+  tab.click("Apply")
+  expect ticked(tab) == "3 8 44" and printed(tab) == "Shoot day 1,26,12,17,Shoot day 2,38,33,21A"
+}
+
+test "on paper, a day that's partly shot reads just as a day of its other scenes would" {
+  tab = open_days()
+  tick(tab, "44 26 17")
+  expect printed(tab) == "Shoot day 1,8,3,Shoot day 2,12,Shoot day 3,38,33,21A"
+
+  plain = open_tab("/", browser: "trailer")
+  press_each(plain, ["Sheets", "Type a schedule"])
+  plain.type(css("textarea"), "Forest: 8, 3\nStudio: 12\nHigh country: 38, 33, 21A")
+  plain.click("Apply")
+  for it in [tab, plain] { it.set_printing(true) }
+  expect tab.texts(css("article")) == plain.texts(css("article"))[..9]
+}
+
+test "a scene that's added in place of a shot one isn't ticked" {
+  tab = open_tab("/")
+  press_each(tab, ["Book menu", "New book", "Replace", "Add a scene after Sc 1", "Sheets"])
+  press_each(tab, ["Start a new day at Sc 2", "Shot: Sc 2"])
+  expect printed(tab) == "Shoot day 1,1"
+  press_each(tab, ["Dress Sc 2", "Delete scene", "Add a scene after Sc 1", "Sheets"])
+  expect ticked(tab) == "" and count(tab) == [] and printed(tab) == "Shoot day 1,1,2"
+}
+
+// test/page_breaks.mjs checks that no print dialog opens.
+test "asking to print when every scene is shot says so" {
+  tab = open_days()
+  tick(tab, "8 44 3 26 12 17 38 33")
+  tab.click("Print sheets")
+  expect not tab.is_visible("Every scene is shot.") and printed(tab) == "Shoot day 3,21A"
+
+  tick(tab, "21A")
+  expect count(tab) == ["9 of 9 scenes shot"]
+  if each(false, true) { tab.press("ctrl+p") } else { tab.click("Print sheets") }
+  expect tab.is_visible("Every scene is shot.") and printed(tab) == ""
 }
 
 test "two tabs keep each other's ticks" {
