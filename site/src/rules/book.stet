@@ -123,7 +123,11 @@ pub spec fn keeps_ticks(was: Book, now: Book) -> Bool {
 pub fn Book.is_shot(self, id: SceneId) -> Bool { @shot.has(id) }
 
 // `shot` may also have the ids of scenes that have gone.
-pub fn Book.shot_count(self) -> Int { @story.scenes.count(scene => @is_shot(scene.id)) }
+pub fn Book.shot_count(self) -> Int {
+  claim (result == @story.scenes.size) == every scene in @story.scenes { @is_shot(scene.id) }
+
+  @story.scenes.count(scene => @is_shot(scene.id))
+}
 
 pub fn Book.tick(edit self, id: SceneId, is_shot: Bool) {
   claim every other: SceneId {
@@ -188,6 +192,17 @@ pub fn Book.sheets(self) -> List<List<Sheet>> {
   claim every day, sheets in result {
     sheets.map(sheet => @story.scenes[sheet.at].id)
       == @schedule()[day].scenes.filter(id => not @is_shot(id))
+  }
+
+  // No paper goes on a scene that's finished, and the crew is never without a sheet that it needs.
+  claim every sheets in result {
+    every sheet in sheets { not @is_shot(@story.scenes[sheet.at].id) }
+  }
+
+  claim every day, sheets in result {
+    every id in @schedule()[day].scenes {
+      @is_shot(id) or any sheet in sheets { @story.scenes[sheet.at].id == id }
+    }
   }
 
   // A sheet shows the look that the story gives its scene, wherever that's filmed.
