@@ -44,6 +44,22 @@ test "Space ticks a scene without lifting it, and the keys undo that" {
   expect ticked(tab) == "" and tab.is_disabled("Undo")
 }
 
+test "the word beside the box ticks it too, by a mouse or a finger" {
+  tab = open_blank_tab()
+  tab.add_touch_screen()
+  tab.visit("/")
+  tab.click("Sheets")
+  label = css(".shot-box:has([aria-label='Shot: Sc 44'])")
+  foot = tab.bounding_box(label).height - 10.0
+  tab.point_at(label, 12.0, foot)
+  tab.pointer_down()
+  tab.pointer_up()
+  expect ticked(tab) == "44"
+  tab.finger_down(label, 12.0, foot)
+  tab.finger_up()
+  expect ticked(tab) == "" and days(tab) == sample_days
+}
+
 test "a finger can tick and untick a scene, and the box stays under it" {
   tab = open_blank_tab()
   tab.add_touch_screen()
