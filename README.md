@@ -15,7 +15,7 @@ It opens on a sample film, which has one clash left in it to find.
 
 - **Story.** List the scenes in the order that the creature lives them, each with its story day. Drag a block from the tray to a spot, or press the block and then the spot. Press a piece to name it, move it, time its healing or take it off. `[` and `]` step through the story.
 - **Chart.** See every block against every scene, in either order. The filming order shows where each shoot day begins.
-- **Sheets.** Drag the scenes into shoot days, or type the schedule, and print one day or all of them. Each sheet starts a new page. If a sheet or a day's page runs on, each further page has its scene or shoot day at the top, as in "Sc 26 continued".
+- **Sheets.** Drag the scenes into shoot days, or type the schedule, and print one day or all of them. Tick a scene once it's shot, and it's no longer printed. Each sheet starts a new page. If a sheet or a day's page runs on, each further page has its scene or shoot day at the top, as in "Sc 26 continued".
 
 Every screen fits any width from 320 px. Only the Chart's table and the tray scroll sideways, within themselves.
 
@@ -45,11 +45,11 @@ Each scene in the filming order has a tick box, "Shot". Any scene can be ticked 
 
 - Ticks are saved with the book, and in its file. A tick stays with its scene however the story or the schedule is changed. A new scene is unticked, as is every scene of an older book.
 - A printout has one sheet for each unticked scene in the days that were asked for, and none for a ticked one.
-- The crew won't dress the creature for a shot scene again, so the lists pass over it. Each runs from the day's last unticked scene before it, or from the bare creature if there's none.
+- The crew won't dress the creature for a shot scene again, so the lists pass over it. Each starts from the unticked scene before it that day, or from the bare creature if there's none.
 - "Have ready", the counts of changes and setups, and a sheet's "Setup 1 of 2" cover only the unticked scenes. So do the scenes that a day's page lists on paper.
 - On screen, a shot scene keeps its place in its day, and its sheet, marked "Shot". That has its outlines and finished look, and no list of changes.
 - A day whose scenes are all shot prints no page of its own, and has no "Print this day". The other days keep their numbers.
-- If every scene is shot, "Print sheets" and its shortcut say "Every scene is shot." and print nothing.
+- If every scene is shot, "Print sheets" and its shortcut show Sheets, say "Every scene is shot." and print nothing.
 
 ### Have ready
 
@@ -91,7 +91,7 @@ The box has a line for each day: any name and a colon, and then scene numbers be
 - A saved book that can't be read is set aside in the browser's storage, and the page has no way to download it.
 - If two tabs save within a few milliseconds, one change can be lost.
 - Books that were saved before scenes held single settings open with every look as it was. A later version of a block in one holds the settings in which it differs from how the block last was, or all of them if the block hasn't begun by then. That earlier page can't open a book that this one has saved.
-- The page from just before there were shoot days can open such a book, in its filming order, but drops the days if it saves.
+- The page from just before there were shoot days can open such a book, in its filming order, but drops the days if it saves. In the same way, a page from before there were ticks drops those.
 
 ## The rules, and what's proved
 
@@ -99,9 +99,11 @@ A scene stores only what happens in it. Looks and change lists are always worked
 
 | Rule | What's proved | Where |
 |-|-|-|
-| Every scene is filmed exactly once, in one day. | Whatever days a book holds, its schedule has each scene once and no empty day. Given days that are already so, the schedule and the sheets are exactly those. Naming, starting, joining and sorting days, moving a scene and typing a schedule all give such days. Editing the story keeps every scene in its day and its place, and a new scene goes last in the last day. | schedule.stet, book.stet, typed_schedule.stet |
-| No change to the schedule changes the story or a scene's look. | It changes nothing else in the book. Whatever the days, each scene has exactly one sheet, with the look that the story gives it. | book.stet |
-| Following a day's lists from the bare creature gives each of its looks. | Every sheet's list gives exactly its look, words included, and each day's first starts from the bare creature. Each step finds the piece that it describes, and none touches a piece that's already right. A piece that's in both setups comes off exactly when its shape, spot, size or turn differs. Otherwise it's listed for just its stage, its words or both, whichever differ. | changes.stet, book.stet |
+| Every scene is filmed exactly once, in one day. | Whatever days a book holds, its schedule has each scene once and no empty day. Given days that are already so, the schedule is exactly those. Naming, starting, joining and sorting days, moving a scene and typing a schedule all give such days. Editing the story keeps every scene in its day and its place, and a new scene goes last in the last day. | schedule.stet, book.stet, typed_schedule.stet |
+| No change to the schedule changes the story or a scene's look. | It changes nothing else in the book. Whatever the days, each sheet that's printed is worked out with the look that the story gives its scene. | book.stet |
+| A printout has one sheet for each unticked scene, and none for a ticked one. | The sheets that are worked out for a day are for just its unticked scenes, one each, in filming order. That those are the ones that reach the paper, for the days that were asked for, is only tested. | book.stet |
+| Ticking or unticking never changes the story, the schedule or any scene's look. | It sets that scene's tick, and changes nothing else in the book. No edit to the story, new schedule or new name changes any scene's tick, and a new scene has none. | book.stet, workshop.stet |
+| Following a day's lists from the bare creature gives each of its looks. | Every unticked scene's list gives exactly its look, words included, from that of the unticked scene before. Each day's first starts from the bare creature. Each step finds the piece that it describes, and none touches a piece that's already right. A piece that's in both setups comes off exactly when its shape, spot, size or turn differs. Otherwise it's listed for just its stage, its words or both, whichever differ. | changes.stet, book.stet |
 | The lists put on just what "Have ready" gives, as many times as it says. | Each piece that's worn or added has exactly one line, whose count is the number of lists that add it, and is never 0. A line has the design of its first use, and each different stage and crew note in order of first use. Lines go by block number, and then by first use. | ready.stet |
 | Applying the box's text unedited changes nothing. | Text that's just as the box wrote it is recognized, and gives the schedule as it is, which isn't saved again. That the lines would also read back is only tested. | typed_schedule.stet, workshop.stet |
 | An edit affects only its own and later story scenes. | Every edit leaves the earlier scenes and their looks as they were, and changes only what it's about. A scene that's moved counts from the earlier of its two places. Editing one block never changes how another looks. | story.stet, book.stet |
@@ -118,7 +120,7 @@ A scene stores only what happens in it. Looks and change lists are always worked
 **The page can't go around these.** It's proved, in app.stet and workshop.stet, that the page saves a book only in these ways:
 
 - by an edit, which does to the story just what was asked, and leaves the earlier scenes as they were;
-- by a new schedule, or a new name for the film or the creature, which leave the story alone;
+- by a new schedule, a tick, or a new name for the film or the creature, which leave the story alone;
 - by opening another book, after a yes;
 - by undo or redo.
 
@@ -131,10 +133,11 @@ Those proofs stop at the book that's handed to `workshop.save`, and that it's th
 - Which edit each control makes, and in which scene, and which days each control on Sheets asks for, such as where a dragged scene lands and which name stays. A slow model checks a block's settings through random edits, moves and deletions.
 - What typed lines mean, which mistakes they have, and which scenes' numbers can't be typed. Generated schedules, with odd names and numbers, are written out and read back.
 - That the page asks before a deletion or a move and heeds the answer, and the words of those questions and of the panel.
-- Reading an old book's text, and that it's then trimmed and given one day. The tests open two that earlier pages saved, and generated ones.
+- Reading an old book's text, and that it's then trimmed, given one day if it has none, and unticked. The tests open three that earlier pages saved, and generated ones.
 - Tidying names and details, the words for each particular, and the stages' names and usual lengths.
 - All that's drawn and printed. Page tests read the sheets' words, for the sample and for generated books, follow each list as a crew would, and compare the result with the next sheet, and what was added with "Have ready".
 - That each day and each sheet starts a new page. test/page_breaks.mjs prints the sample to PDF on four sizes of paper, and gets twelve pages of A4 or Letter, or four for one day.
+- That shot scenes and finished days stay off the paper, and on the screen. test/page_breaks.mjs prints with several sets of scenes ticked, finds no blank page, and sees that no dialog opens once all are shot.
 - That every printed page says whose it is. test/running_on.mjs reads the PDFs of books that run on, on several heights of paper, and checks that no words are lost or shrunk.
 - That every screen fits. test/small_screens.mjs reads the sheets on phones and tablets, and test/every_width.mjs tries each screen wherever its layout changes, with the longest names too. These are scripts because a page test has every sheet laid out, and a visitor's browser skips those that are out of sight.
 - Undo, the browser's storage, and files. test/crash.mjs kills Chromium after an edit, and finds the edit at the next visit.
@@ -148,10 +151,10 @@ Those proofs stop at the book that's handed to `workshop.save`, and that it's th
 - Wounds and mud have four stages. Mud dries, but stays until it's taken off. A bruise fades away, unless it's set to leave a mark. A block that's put back in a later scene starts fresh.
 - A scene's day can't be before the previous scene's, so a flashback goes where it happens in the creature's life. A later day takes along any scenes that it passes, and a moved scene takes the nearest day that fits.
 - Names, details and the numbers in a typed schedule are tidied before they're compared or printed: extra spaces, blank lines and invisible characters are dropped, and a macron counts the same however it was typed. Letters that only look alike, such as a Latin and a Greek O, still differ.
-- A saved book is refused if its days run backward, two scenes share an id, a number is out of range, or a block's healing doesn't go with its shape. Other things that no control makes, such as a size between the slider's steps or stray ids in the schedule, are read, since the rules above hold for them too. A scene that a saved schedule repeats keeps its first place, and one that it leaves out is filmed last.
+- A saved book is refused if its days run backward, two scenes share an id, a number is out of range, or a block's healing doesn't go with its shape. Other things that no control makes, such as a size between the slider's steps or stray ids in the schedule or among the ticks, are read, since the rules above hold for them too. A scene that a saved schedule repeats keeps its first place, and one that it leaves out is filmed last.
 - A new block takes the number after the highest. Once that's 1,000,000, it takes the lowest that's free.
 - A story day is stored at Enter, or when its field is left, and a typed schedule at Apply. Every other field is stored at each key.
-- The browser's own Print menu prints the screen that's showing. "Print sheets" and its shortcut always print every day's sheets.
+- The browser's own Print menu prints the screen that's showing. On Sheets it leaves out shot scenes too, and gives a blank page if they all are. "Print sheets" and its shortcut always print every day that has a scene left to shoot.
 
 ## The code
 
