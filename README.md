@@ -95,38 +95,40 @@ The box has a line for each day: any name and a colon, and then scene numbers be
 
 ## The rules, and what's proved
 
-A scene stores only what happens in it. Looks and change lists are always worked out afresh, in site/src/rules, where these are proved for every book:
+A scene stores only what happens in it. Looks and change lists are always worked out afresh, in site/src/rules, where the rules below are proved for every book.
+
+The proofs cover what's worked out, and stop short of the screen and the paper. That each control asks for the right thing, and that each page then shows the right look, list and warnings, is only tested.
 
 | Rule | What's proved | Where |
 |-|-|-|
-| Every scene is filmed exactly once, in one day. | Whatever days a book holds, its schedule has each scene once and no empty day. Given days that are already so, the schedule is exactly those. Naming, starting, joining and sorting days, moving a scene and typing a schedule all give such days. Editing the story keeps every scene in its day and its place, and a new scene goes last in the last day. | schedule.stet, book.stet, typed_schedule.stet |
-| No change to the schedule changes the story or a scene's look. | It changes nothing else in the book. Whatever the days, each sheet that's printed is worked out with the look that the story gives its scene. | book.stet |
-| A printout has one sheet for each unticked scene, and none for a ticked one. | The sheets that are worked out for a day are for just its unticked scenes, one each, in filming order. That those are the ones that reach the paper, for the days that were asked for, is only tested. | book.stet |
+| Every scene is filmed exactly once, in one day. | Any book's schedule has each scene once, and no empty day. Days that are already so are used as they are. They stay so when a day is named, started, joined or sorted, a scene is moved or a schedule is typed. Editing the story keeps every scene in its day and its place, and a new scene goes last in the last day. | schedule.stet, book.stet, typed_schedule.stet |
+| No change to the schedule changes the story or a scene's look. | It changes nothing else in the book. Whatever the days, each change list leads to the look that the story gives its scene. | book.stet |
+| A printout has one sheet for each unticked scene, and none for a ticked one. | One sheet is worked out for each of a day's unticked scenes, in filming order, and none for a ticked one. | book.stet |
 | Ticking or unticking never changes the story, the schedule or any scene's look. | It sets that scene's tick, and changes nothing else in the book. No edit to the story, new schedule or new name changes any scene's tick, and a new scene has none. | book.stet, workshop.stet |
-| Following a day's lists from the bare creature gives each of its looks. | Every unticked scene's list gives exactly its look, words included, from that of the unticked scene before. Each day's first starts from the bare creature. Each step finds the piece that it describes, and none touches a piece that's already right. A piece that's in both setups comes off exactly when its shape, spot, size or turn differs. Otherwise it's listed for just its stage, its words or both, whichever differ. | changes.stet, book.stet |
-| The lists put on just what "Have ready" gives, as many times as it says. | Each piece that's worn or added has exactly one line, whose count is the number of lists that add it, and is never 0. A line has the design of its first use, and each different stage and crew note in order of first use. Lines go by block number, and then by first use. | ready.stet |
-| Applying the box's text unedited changes nothing. | Text that's just as the box wrote it is recognized, and gives the schedule as it is, which isn't saved again. That the lines would also read back is only tested. | typed_schedule.stet, workshop.stet |
-| An edit affects only its own and later story scenes. | Every edit leaves the earlier scenes and their looks as they were, and changes only what it's about. A scene that's moved counts from the earlier of its two places. Editing one block never changes how another looks. | story.stet, book.stet |
-| Changing one setting never changes another. | In every scene, the block's other settings are as they were, and so is whether it's on. A scene comes to hold a setting only by changing it, and lets go of one that's set back. | reach.stet, dressing.stet |
-| Each setting runs on until a later scene changes it. | An edit reaches every scene before the next one that holds that setting while the block is on, even past a taking-off or a fresh start. That leaves out a hand-written book in which a block gains or loses its stages. The scenes that are found for the panel, where each setting next changes and where the block comes off, are the right ones. | reach.stet |
-| Deleting or moving a scene loses nothing unnamed. | The list for a deletion has just the blocks that begin, change or come off in the scene, with their names. The lists for a move have just the changes and takings-off that would lose their effect, and the put-backs whose blocks would be on already. | stakes.stet |
-| Pieces that claim the same attachment spot are flagged. | A piece is flagged exactly when it and another in that scene both claim one spot. | clashes.stet |
-| Blocks carry forward. | A block never shows before it begins, stays on while it's left alone (though a wound may heal out of sight), and stays off once it's taken off, until it's put back. The list of blocks to put back has just those that have come off. One that's put back is as it was in the last scene that it was on in, and "Fresh again here" changes no setting. | carry.stet, dressing.stet |
+| Following a day's lists from the bare creature gives each of its looks. | Each list turns the look of the unticked scene before into exactly its own scene's, names and crew notes included. A day's first list starts from the bare creature. Each step finds the piece that it describes, and none touches a piece that's already right. A piece that's in both looks comes off exactly when its shape, spot, size or turn differs. Otherwise it's listed only for a new stage, new notes or both. | changes.stet, book.stet |
+| The lists put on just what "Have ready" gives, as many times as it says. | Each piece that's worn or added has exactly one line, whose count is the number of lists that add it, and is never 0. A line describes the piece as it's first used, with each different stage and crew note in order of first use. Lines go by block number, and then by first use. | ready.stet |
+| Applying a typed schedule unedited changes nothing. | Text that's exactly as the box first showed it leaves the schedule as it is. That its lines keep their meaning once any of them is edited is only tested. | typed_schedule.stet, workshop.stet |
+| An edit affects only its own and later story scenes. | Every edit leaves the earlier scenes and their looks as they were, and changes only what it's about. A scene that's moved counts from the earlier of its two places. Editing one block never changes how another looks. "Earlier" means in the story, so an edit can still change the look of a scene that's been shot. | story.stet, book.stet |
+| Changing one setting never changes another. | In every scene, the block's other settings are as they were, and so is whether it's on. A scene gets its own value for a setting only when that's changed there, and follows the earlier scenes again once it's set back. | reach.stet, dressing.stet |
+| Each setting runs on until a later scene changes it. | An edit runs on, even past a taking-off or a fresh start, until a scene that has the block on and its own value for that setting. The scenes that the panel is given, where each setting next changes and where the block comes off, are the right ones. This leaves out a hand-written book in which a block gains or loses its stages. | reach.stet |
+| Deleting or moving a scene loses nothing unnamed. | This is proved in part. For a deletion, the blocks that are found are exactly those that begin, change or come off in the scene. For a move, they're exactly the changes and takings-off that would lose all their effect, and the put-backs whose blocks would be on already. Nothing else is named, such as a change that's waiting while its block is off, or what becomes of later scenes' looks. | stakes.stet |
+| Pieces that claim the same attachment spot are flagged. | A piece is flagged exactly when it and another that shows in that scene both claim one spot. A wound that has faded away claims nothing. | clashes.stet |
+| Blocks carry forward. | A block never shows before it begins. It stays on while it's left alone, though a wound may heal out of sight. Once it's taken off, it stays off until it's put back. The blocks that can be put back are just those that have come off, and each returns with the settings that it last had. "Fresh again here" changes no setting. | carry.stet, dressing.stet |
 | Healing advances by story day. | While a block keeps the timings that it began with, each stage lasts its number of days, counted from the day that it began. Altering a block or keeping it on doesn't change that day, and putting it back in a later scene starts it again. Story days never run backward. However a wound is altered or retimed, it never gets fresher, or comes back once it has faded, until it's started again. | healing.stet, carry.stet, dressing.stet, story.stet |
-| A fair edit is never refused. | An edit is refused only for a scene that isn't there, a day before the previous scene's, deleting the only scene, or a million scenes. A new block gets a number that's not in use, if any is left. Neither editing nor working out the sheets panics. | story.stet, ids.stet, book.stet |
-| A saved book reads back. | A book is read only if its wounds and mud have a healing and its other blocks have none. Every such book that this page saves reads back as it was written. Trimming an old book's whole copies to the settings that differ changes no look. | book.stet, old_books.stet |
-| A sheet shows what differs. | In such a book, a change of stage names two different stages. Two pieces that differ have a different name, spot, stage, detail or list of particulars, such as size and turn. | book.stet, wording.stet |
+| A fair edit to the story is never refused. | It's refused only for a scene that isn't there, a day before the previous scene's, deleting the only scene, or a million scenes. A new block gets a number that's not in use, if any is left. Neither making the edit nor working out the sheets can crash. | story.stet, ids.stet, book.stet |
+| A saved book reads back. | The text that this page writes for a book reads back as the same book. A book is read only if its wounds and mud have stages and its other blocks have none. Converting a book from before scenes held single settings changes no look. | book.stet, old_books.stet |
+| A sheet shows what differs. | A change of stage names two different stages. Two pieces that differ have a different name, spot, stage, crew note or particulars, such as size and turn. | book.stet, wording.stet |
 
-**The page can't go around these.** It's proved, in app.stet and workshop.stet, that the page saves a book only in these ways:
+**The page saves a book only in these ways,** which is proved in app.stet and workshop.stet:
 
-- by an edit, which does to the story just what was asked, and leaves the earlier scenes as they were;
+- by an edit, which does to the story just what was asked, and keeps the earlier scenes and the ticks;
 - by a new schedule, a tick, or a new name for the film or the creature, which leave the story alone;
 - by opening another book, after a yes;
-- by undo or redo.
+- by undo or redo, though which book those bring back is only tested.
 
-Those proofs stop at the book that's handed to `workshop.save`, and that it's then stored is only tested. They rest on Stet's model of a page, which is experimental. All of the proofs suppose that memory doesn't run out, and that Stet's libraries do what they say.
+That the browser then keeps the book is only tested too. These proofs rest on Stet's model of a page, which is experimental. All of the proofs suppose that memory doesn't run out, and that Stet's libraries do what they say.
 
-**This is checked at run time,** before each edit is saved: that no block has gained or lost a healing against its shape.
+**This is checked at run time,** before each edit is saved: that wounds and mud have stages and other blocks have none, so that the book can be read again.
 
 **These are only tested:**
 
