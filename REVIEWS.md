@@ -33,3 +33,44 @@ None of these breaks a written rule, but each could hurt a user. Undo brings bac
 8. **Typing only what's left to shoot puts the shot scenes in a day named "Not yet scheduled".** They stay ticked, but the book no longer says which day they were shot on.
 9. **The limits in README.md lose work as it says.** A damaged saved book can't be downloaded, and its warning goes at the first edit to the sample that stands in. Of two ticks made at once in two tabs, one was lost. One edit in the page from before ticks dropped them, with no warning.
 10. **Two scenes with one number print with no warning.** Renumber Sc 17 as 12, and day 2 has two sheets headed "Sc 12".
+
+## 2027-01-09, at 2596820: a second look
+
+I drove the built site in Chromium, and looked where the review above didn't: at the Chart, the outlines, touch, and tabs that come back. The code is the same, so its bug still stands.
+
+- 20 runs of about 220 random clicks, taps, keys and drags never panicked. After each, the scene list, Chart and Sheets matched a fresh tab's, and undoing and then redoing every step gave the first book and the last.
+- These held too: all 51 spots by mouse and on a 320 px phone, 200 steps of undo, a reload just after a key, blocked storage, and a frozen tab or one reached by Back after another had saved.
+- So did composed macrons, emoji and control characters, a file with a byte order mark opened twice, jumping to a sheet among 100, and printing with a notice, a menu or a lifted scene showing.
+- With 250 scenes and 120 blocks, the Chart opens in 1.1 s, and a key in a title, the search or a day's name takes 0.06 to 0.22 s.
+
+Touch was emulated, and the PDFs came from headless Chromium. Each case below starts from the sample.
+
+### Bugs
+
+**1. A sheet draws a wound on top of the bandage that covers it, if the wound was entered later.**
+
+- Input: in Sc 21A, put a Gash on the right forearm, where #14 Flour-sack wrap goes on in Sc 26. In Sc 26, clear the clash by unticking the wrap's "Claims the spot". Print the sheets.
+- Right answer: Sc 26's outline has the wrap over the gash. The gash comes first in the story, and the box's tip says "Untick it for a piece that's meant to go over another". README.md gives this very case, "a bandage that's meant to cover a wound", though no rule there names an order of drawing.
+- What it did: the whole gash is drawn on top of the wrap. "Add" also lists the wrap (#14) before the gash (#18), and says only that it "shares the spot". A crew that matches the sheet leaves the wound showing. No control changes which is on top.
+
+**2. A printed Chart loses its later scenes, with no warning.**
+
+- Input: open Sc 44, press "Add a scene" six times, and put a Gash on the belly in the last, Sc 50. Show the Chart, and print from the browser's menu, on A4.
+- Right answer: all fifteen scenes, on further pages if need be. README.md says that the Chart has "every block against every scene", and that the browser's menu "prints the screen that's showing".
+- What it did: one page, which stops after Sc 47, the twelfth scene. Sc 48 to Sc 50 are on no page, and #18 Gash has an empty row, as if it were never worn. Letter stops after Sc 48. Landscape fits this book, but printed only 18 scenes of a book of 20, and 22 of a book of 40.
+
+**3. By touch, a yes to moving a scene is ignored if a story day has just been typed.**
+
+- Input: on a tablet, type 4 as Sc 17's story day, without Enter. Drag Sc 44 above Sc 38 by its handle, and answer "Move".
+- Right answer: Sc 17 is on day 4 and Sc 44 moves, as they do by mouse. README.md sets a yes aside only "if another tab has changed the story since the question", and there's no other tab.
+- What it did: Sc 44 stays, and it says "The story changed while you were being asked, so nothing was done."
+- A move that asks nothing goes wrong too. Type 20 as Sc 33's day, and drag it below Sc 38. The notice says "Sc 33 is now on day 12", and at the next tap it's on day 20. Type 5 as Sc 17's, and drag it above Sc 8: the 5 is never stored, so Sc 21A stays on day 4, where by mouse it goes to day 5.
+
+### For the owner to decide
+
+1. **The Chart knows a block only by its first name and spot.** In Sc 26, move #8 Iron shackle to the right forearm, and rename it "Broken cuff". Its row still says "Left wrist". A search for "cuff" finds nothing, and one for "Right forearm" finds the wrap but not the shackle that clashes with it there.
+2. **Moving a scene back doesn't give it its story day back.** Drag Sc 44 above Sc 38, and then back. It's on day 12 and no longer 30, so three scars are unhealed again. Only the first move has a notice. Undo does restore the day.
+3. **A pasted crew note is cut at 300 characters, with no notice.** One that ended "Do not use latex: allergy" was saved as "Do not us". README.md doesn't give the limit.
+4. **Escape in "Type a schedule" drops all that was typed, without asking,** and undo can't bring it back.
+5. **A deleted block's number can go to another block.** Delete #17 Roofing-iron guard, and place a gash. It's #17, which means the guard on sheets that are already printed.
+6. **By touch, sliding Size and then Turn is one step to undo,** so undoing the turn loses the size too.
