@@ -1,4 +1,10 @@
+import json
+import random
 import test_tabs { BrowserTab, css, open_tab }
+import ../rules/blocks { Block, Kind, Shape }
+import ../rules/book { Book }
+import ../rules/spots { Spot }
+import ../rules/versions { Version }
 import ./helpers { open_days, total }
 
 with test_tabs
@@ -63,4 +69,44 @@ test "the sample's wounds are added before its costume" {
   tab = open_days()
   expect listed(tab, 8, ".add") == [1, 3, 4, 10, 5, 11, 12, 16, 15, 17]
   expect total(tab) == "74 changes"
+}
+
+const skin_out: List<Kind> = [:prosthetic, :wound, :costume, :mud, :note]
+
+// Block n has the nth shape. Each begins in one of two scenes, in no order, on the front or the
+// back.
+fn heaped_book(seed: Int, shapes: [Shape]) -> Book {
+  var rng = random.new(seed), heaped = Book(), places = List.filled_by(shapes.size, at => at)
+  heaped.apply(1, :insert("2"))
+  rng.shuffle(edit places)
+  for at in places {
+    block = Block(shapes[at], [Spot.belly, :waist, :nape][rng.below(3)])
+    heaped.apply(rng.below(2), :record(at + 1, :begin(Version(block))))
+  }
+
+  heaped
+}
+
+test "however blocks are numbered, each outline and each Add goes from the skin out" {
+  set_time_limit(120s)
+  seed = each(1..=4)
+  var shapes = Shape.all.flat_map(shape => [shape, shape]), rng = random.new(seed)
+  rng.shuffle(edit shapes)
+  tab = open_tab("/")
+  tab.store(:unsent, "book", json.encode(heaped_book(seed, shapes)))
+
+  tab.click("Open Sc 2")
+  var orders = ["front", "back"].map(side => drawn(tab, ".board [data-side={side}]"))
+  expect orders.flatten().size == shapes.size
+  tab.click("Sheets")
+  for scene in 1..=2 {
+    for side in ["front", "back"] { orders.push(drawn(tab, "#sheet-{scene} [data-side={side}]")) }
+    orders.push(listed(tab, scene, ".add"))
+    expect listed(tab, scene, ".look") == listed(tab, scene, ".look").sorted()
+  }
+
+  for ids in orders {
+    expect ids.size > 1
+    expect ids == skin_out.flat_map(kind => ids.filter(id => shapes[id - 1].kind == kind).sorted())
+  }
 }
