@@ -72,8 +72,8 @@ await withSite(async visit => {
         const changes = pages.flatMap(page => page.texts).filter(it => it.x < paper.width * 36).map(it => it.text);
         const added = changes.slice(changes.indexOf("ADD"));
         const pieces = [
-          "Right horn", "Back ridge", "Lichen plates", "Stake gash", "Iron shackle", "Rifle-butt bruise",
-          "Snapped horn", "Dog claws", "Dog bite", "Flour-sack wrap", "Ada’s whistle",
+          "Right horn", "Back ridge", "Lichen plates", "Snapped horn", "Stake gash", "Rifle-butt bruise",
+          "Dog claws", "Dog bite", "Iron shackle", "Flour-sack wrap", "Ada’s whistle",
         ];
         assert.deepEqual(added.filter(text => pieces.includes(text)), pieces);
       });

@@ -4,13 +4,14 @@ import ./healing { Healing, Stage }
 import ./spots { Spot }
 import ./tidy
 
-// Pieces that are glued or strapped on claim their spot. Mud and notes go over anything.
-pub table Kind | label: Str   | claims_spot: Bool {
-  prosthetic   | "Prosthetic" | true
-  costume      | "Costume"    | true
-  wound        | "Wound"      | true
-  mud          | "Mud"        | false
-  note         | "Note"       | false
+// Pieces that are glued or strapped on claim their spot. Mud and notes go over anything. Layers are
+// counted from the skin.
+pub table Kind | label: Str   | claims_spot: Bool | layer: Int {
+  prosthetic   | "Prosthetic" | true              | 1
+  costume      | "Costume"    | true              | 3
+  wound        | "Wound"      | true              | 2
+  mud          | "Mud"        | false             | 4
+  note         | "Note"       | false             | 5
 }
 
 // What the stages are called, for each way that a block can age.
@@ -137,4 +138,28 @@ test "a block with no name goes by its shape" {
 // Whatever is kept for each block, from the lowest number up.
 pub fn in_order<T: Copy>(by_block: Map<BlockId, T>) -> List<(BlockId, T)> {
   by_block.map((id, it) => (id, copy it)).sorted_by(((id, _)) => id)
+}
+
+// The order in which pieces go on, and are drawn.
+pub fn from_the_skin_out(pieces: Map<BlockId, Piece>) -> List<(BlockId, Piece)> {
+  // Each piece is there once.
+  claim result.size == pieces.size
+  claim every (id, piece) in result { pieces.get(id) == piece }
+  claim every id, piece in pieces { result.has((id, piece)) }
+
+  // No piece goes on after one that has to cover it.
+  claim every later, outer in result {
+    every inner in result[..later] {
+      match (inner.1.design.shape.kind, outer.1.design.shape.kind) {
+        (a, b) if a == b => inner.0 < outer.0
+        (:prosthetic, _) | (_, :note) => true
+        (:wound, :costume | :mud) | (:costume, :mud) => true
+        else => false
+      }
+    }
+  }
+
+  pieces
+    .map((id, piece) => (id, copy piece))
+    .sorted_by(((id, piece)) => (piece.design.shape.kind.layer, id))
 }

@@ -1,5 +1,5 @@
 // One side of the creature, wearing a look.
-import ../rules/blocks { BlockId, Look, Piece, in_order }
+import ../rules/blocks { BlockId, Look, Piece, from_the_skin_out }
 import ../rules/clashes
 import ../rules/spots { Side }
 import ./art { Art }
@@ -14,6 +14,7 @@ pub view Figure(
   on.pick: BlockId,
   on.grab: (BlockId, PointerEvent),
 ) {
+  live pieces = from_the_skin_out(look)
   live flagged = clashes.flagged(look)
 
   <svg
@@ -25,14 +26,14 @@ pub view Figure(
   >
     <Captions side={side}/>
     <g class="far-side" transform="scale(-1 1)">
-      for (id, piece) in in_order(look) key id {
+      for (id, piece) in @pieces key id {
         if piece.design.spot.side != side and art.sticks_out(piece.design.shape) {
           <Placed piece={piece}/>
         }
       }
     </g>
     <Outline side={side}/>
-    for (id, piece) in in_order(look) key id {
+    for (id, piece) in @pieces key id {
       if piece.design.spot.side == side {
         <g
           class="piece"

@@ -1,6 +1,6 @@
 // The pages that are printed: one for each shoot day, and a sheet for each of its setups.
 import icons { Icon }
-import ../rules/blocks { BlockId, Design, Look, Piece, in_order }
+import ../rules/blocks { BlockId, Design, Look, Piece, from_the_skin_out, in_order }
 import ../rules/book { Sheet }
 import ../rules/changes { ChangeList }
 import ../rules/clashes
@@ -210,7 +210,7 @@ view Changes(list: ChangeList) {
   if not list.add.is_empty() {
     <h5 class="caption add">"Add"</h5>
     <ul class="add">
-      for (id, piece) in in_order(list.add) key id { <PieceLine id={id} piece={piece}/> }
+      for (id, piece) in from_the_skin_out(list.add) key id { <PieceLine id={id} piece={piece}/> }
     </ul>
   }
   if not list.notes.is_empty() {

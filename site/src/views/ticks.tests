@@ -149,7 +149,9 @@ test "a day's first unticked scene starts from the bare creature, until that's u
   before = tab.texts(css(".filming"))
   tick(tab, "26")
   expect part(tab, 3, ".changes :is(h4, h5)") == ["Changes from the bare creature", "Add"]
-  expect part(tab, 3, ".add li") == part(tab, 3, ".look li") and part(tab, 3, ".add li").size == 9
+  look = part(tab, 3, ".look li")
+  expect look.size == 9
+    and part(tab, 3, ".add li") == [1, 2, 3, 4, 5, 9, 8, 6, 7].map(id => look[id - 1])
   expect part(tab, 4, ".changes h4") == ["Changes from Sc 12"]
   tick(tab, "26")
   expect tab.texts(css(".filming")) == before
