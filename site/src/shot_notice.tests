@@ -1,5 +1,9 @@
+import random
 import test_tabs { BrowserTab, css, open_tab, wait }
+import ./rules/book { Book, read }
+import ./rules/carry
 import ./views/helpers { move, open_days, tick }
+import ./rules/blocks
 
 with test_tabs
 
@@ -114,4 +118,114 @@ test "opening a book gives no notice" {
   tab.drop_files(css(".drop-zone"), ["book.json"])
   press_each(tab, ["Replace", "Open Sc 44"])
   expect notices(tab) == [] and tab.is_visible("Edit #5 Stake gash")
+}
+
+// Every way that the page has to edit the story.
+type Step =
+  | place
+  | rename
+  | move_block
+  | claim_spot
+  | resize
+  | turn
+  | note
+  | retime
+  | leave_mark
+  | take_off
+  | renew
+  | drop_change
+  | put_back
+  | retitle
+  | set_day
+  | add_scene
+  | move_scene
+  | delete_scene
+
+// A step does nothing if the open scene or its block hasn't got that control.
+fn take_step(tab: BrowserTab, step: Step, n: Int) {
+  match step {
+    :place => press_each(tab, ["Add Bruise", "Place on Jaw"])
+    :rename => fill(tab, "[aria-label='Block name']", ["Hero", "", "Horn "][n % 3])
+    :move_block => fill(tab, ".inspector select", "Nape")
+    :claim_spot => press_any(tab, [css(".claims input")])
+    :resize => fill(tab, "[aria-label=Size]", "{100 + n % 5 * 10}")
+    :turn => fill(tab, "[aria-label=Turn]", ["180", "-180", "15"][n % 3])
+    :note => fill(tab, ".inspector textarea", ["Foam ", " "][n % 2])
+    :retime => fill(tab, ".stages li:nth-child({n % 3 + 1}) input", "{n % 20 + 1}")
+    :leave_mark => press_any(tab, [css(".stages [type=checkbox]")])
+    :take_off => press_any(tab, ["Take off here", "Delete block"])
+    :renew => press_any(tab, ["Fresh again here"])
+    :drop_change => press_any(tab, ["Drop this change"])
+    :put_back => {
+      press_any(tab, ["Close block"])
+      press_any(tab, [css(".gone > :nth-child(1 of .piece-row) button")])
+    }
+    :retitle => tab.type("What happens", "Dusk")
+    :set_day => {
+      tab.type("Story day", "{n % 12 + 1}")
+      tab.press("enter")
+    }
+    :add_scene => tab.click(css(".scene-list > button"))
+    :move_scene => move(tab, tab.value("Scene"), List.filled(n % 3 + 1, ["up", "down"][n % 2]))
+    :delete_scene => tab.click("Delete scene")
+  }
+
+  press_any(tab, [css("dialog .danger")])
+}
+
+fn fill(tab: BrowserTab, selector: Str, text: Str) {
+  if tab.count(css(selector)) > 0 { tab.type(css(selector), text) }
+}
+
+fn press_any(tab: BrowserTab, targets: [Str]) {
+  if targets.first_where(target => tab.count(target) > 0) is some(target) { tab.click(target) }
+}
+
+fn saved(tab: BrowserTab) -> Book {
+  read(tab.stored(:unsent, "book") else "") else panic("the page has saved a book")
+}
+
+// The shot scenes that are in both books and look different, in the later one's order.
+fn spoilt(was: Book, now: Book) -> List<Text> {
+  var filmed_as = Map<Int, blocks.Look>(), labels = List<Text>()
+  for at, look in carry.looks(was.story.scenes) { filmed_as[was.story.scenes[at].id] = look }
+  for at, look in carry.looks(now.story.scenes) {
+    scene = now.story.scenes[at]
+    if was.shot.has(scene.id) and filmed_as.get(scene.id) is some(filmed) and filmed != look {
+      labels.push(scene.label())
+    }
+  }
+
+  labels
+}
+
+test "whatever the edit, its notice names just the shot scenes whose look it changed" {
+  set_time_limit(120s)
+  (seed, shot): (Int, Str) = each((1, "8 26 44"), (2, "3 17 21A 33 38"), (3, "12 26 33 44"))
+  var rng = random.new(seed), steps = Step.all.flat_map(step => [step, step]), told = 0
+  rng.shuffle(edit steps)
+  tab = open_with_shot(shot)
+  for step in steps {
+    was = saved(tab)
+    at = rng.below(was.story.scenes.size)
+    tab.click("Open {was.story.scenes[at].label()}")
+    worn = carry.looks(was.story.scenes)[at].keys()
+    press_any(tab, ["Close block"])
+    if not worn.is_empty() {
+      tab.click(css(".wearing [aria-label^='Edit #{worn[rng.below(worn.size)]} ']"))
+    }
+
+    take_step(tab, step, rng.below(60))
+    named = notices(tab).map(text => {
+      Text(text.cut_text("look of ").1 else "").cut_text(", which").0.replace(" and ", ", ")
+    })
+
+    wanted = spoilt(was, saved(tab))
+    expect named == if wanted.is_empty() { [] } else { [wanted.join(", ")] }
+    told += named.size
+    tab.hover("Undo")
+    wait(1m)
+  }
+
+  expect told >= steps.size / 3
 }
