@@ -51,6 +51,15 @@ Each scene in the filming order has a tick box, "Shot". Any scene can be ticked 
 - A day whose scenes are all shot prints no page of its own, and has no "Print this day". The other days keep their numbers.
 - If every scene is shot, "Print sheets" and its shortcut show Sheets, say "Every scene is shot." and print nothing.
 
+### Editing what's been shot
+
+An edit to the story is made even if it changes the look of a shot scene, and a notice then names those scenes in story order: "This changes the look of Sc 44, which is shot." Past five, it counts the rest. That goes for days, moves and deletions too.
+
+- A look is all that a sheet's "finished look" gives, with the blocks' names and crew notes. A scene's own number, title and day aren't part of it, and a shot scene that's deleted isn't named.
+- Typing in a field until it's left is one edit, as is one slide of a slider. Its notice is for the change so far, and goes if that comes to nothing.
+- One such notice shows at a time, for ten seconds, and takes no focus. The next takes its place.
+- Undo, redo and opening a book give none, and take away one that's showing. A change in another tab gives none here.
+
 ### Have ready
 
 A day's page lists its scenes, marks those with a clash, and has a line for each block that's worn that day. Following the day's lists puts on just those pieces, as many times as their lines say.
@@ -115,6 +124,7 @@ The proofs cover what's worked out, and stop short of the screen and the paper. 
 | The lists put on just what "Have ready" gives, as many times as it says. | Each piece that's worn or added has exactly one line, whose count is the number of lists that add it, and is never 0. A line describes the piece as it's first used, with each different stage and crew note in order of first use. Lines go by block number, and then by first use. | ready.stet |
 | Applying a typed schedule unedited changes nothing. | Text that's exactly as the box first showed it leaves the schedule as it is. That its lines keep their meaning once any of them is edited is only tested. | typed_schedule.stet, workshop.stet |
 | An edit affects only its own and later story scenes. | Every edit leaves the earlier scenes and their looks as they were, and changes only what it's about. A scene that's moved counts from the earlier of its two places. Editing one block never changes how another looks. "Earlier" means in the story, so an edit can still change the look of a scene that's been shot. | story.stet, book.stet |
+| An edit's notice covers just the shot scenes whose look it changed. | The scenes that are found are exactly the shot ones that are in the story before and after, and look different, in story order. No edit is saved without being handed to the code that gives the notice. Which keys make up one edit, the notice's words and that it shows are only tested. | book.stet, workshop.stet |
 | Changing one setting never changes another. | In every scene, the block's other settings are as they were, and so is whether it's on. A scene gets its own value for a setting only when that's changed there, and follows the earlier scenes again once it's set back. | reach.stet, dressing.stet |
 | Each setting runs on until a later scene changes it. | An edit runs on, even past a taking-off or a fresh start, until a scene that has the block on and its own value for that setting. The scenes that the panel is given, where each setting next changes and where the block comes off, are the right ones. This leaves out a hand-written book in which a block gains or loses its stages. | reach.stet |
 | Deleting or moving a scene loses nothing unnamed. | This is proved in part. For a deletion, the blocks that are found are exactly those that begin, change or come off in the scene. For a move, they're exactly the changes and takings-off that would lose all their effect, and the put-backs whose blocks would be on already. Nothing else is named, such as a change that's waiting while its block is off, or what becomes of later scenes' looks. | stakes.stet |

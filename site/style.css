@@ -52,6 +52,15 @@ dialog { overflow-wrap: anywhere }
   main { padding: .75rem }
 }
 
+/* A notice keeps clear of a block's fields, which may be being typed in. */
+@media (height < 48rem) {
+  .app:has(.inspector) .toasts { --toasts-inset: auto 23rem 1rem auto }
+}
+
+@media (width < 68rem) {
+  .app:has(.inspector) .toasts { --toasts-inset: auto 1rem calc(42dvh + .5rem) auto }
+}
+
 @page { margin: 12mm }
 
 @media print {

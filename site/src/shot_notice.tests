@@ -98,6 +98,15 @@ test "a notice takes the place of the last, and outlasts an edit that changes no
   expect notices(tab) == []
 }
 
+test "a notice stays for its full time, even if it reads like the last" {
+  tab = open_with_shot("44")
+  press_each(tab, take_off_gash)
+  wait(8s)
+  press_each(tab, ["Edit #3 Back ridge", "Take off here"])
+  wait(8s)
+  expect notices(tab) == [only_44]
+}
+
 test "typing is one edit, so a scene that it passes through and leaves as it was isn't named" {
   tab = open_with_shot("38")
   tab.click("Edit #11 Dog claws")
@@ -107,6 +116,27 @@ test "typing is one edit, so a scene that it passes through and leaves as it was
   expect notices(tab) == ["This changes the look of Sc 38, which is shot."]
   tab.press("2")
   expect tab.value("Days Scabbed") == "12" and notices(tab) == []
+}
+
+test "by a finger, each slide is an edit of its own" {
+  tab = open_with_shot("44")
+  tab.click("Open Sc 33")
+  for block in [16, 14] {
+    tab.tap(css(".tag[data-block='{block}'] .disc"))
+    tab.finger_down("Size", 10.0, 8.0)
+    tab.finger_up()
+    expect tab.value("Size") == "50" and notices(tab) == if block == 16 { [only_44] } else { [] }
+    wait(1m)
+  }
+}
+
+test "the notice doesn't cover the note that's being typed" {
+  (width, height) = each((390, 800), (820, 1100), (1280, 620), (1280, 800))
+  tab = open_with_shot("44")
+  press_each(tab, ["Open Sc 33", "Edit #16 Tussock burn"])
+  tab.resize(width, height)
+  tab.type("For the crew", "Mould B2")
+  expect not tab.bounding_box(css(".toast")).overlaps(tab.bounding_box("For the crew"))
 }
 
 test "opening a book gives no notice" {

@@ -8,6 +8,7 @@ import ./rules/sample
 import ./rules/scenes { SceneId }
 import ./rules/schedule { ShootDay }
 import ./rules/story { Edit, keeps_earlier }
+import ./shot_notice
 
 // Undo goes back to the scene where a change was made, so that it can be seen to go.
 data Version { book: Book, scene_id: SceneId }
@@ -80,9 +81,14 @@ pub fn try_apply_at(position: Size, change: Edit, in_burst: Bool = false) {
 
   claim if succeeds { save called }
 
+  // No edit is saved without being checked against the scenes that are shot.
+  claim after save(next) returned _ { shot_notice.tell(was: old @book.story, now: next) called }
+
+  was = copy @book.story
   var next = copy @book
   next.apply(position, change)
   save(next, in_burst: in_burst)
+  shot_notice.tell(was, next, in_burst)
 }
 
 pub fn film_in(days: List<ShootDay>, in_burst: Bool = false) {
@@ -117,7 +123,10 @@ pub fn rename(creature: Text, film: Text) {
 }
 
 // Puts another book in place of the open one.
-pub fn replace(other: Book) { save(other) }
+pub fn replace(other: Book) {
+  shot_notice.withdraw()
+  save(other)
+}
 
 fn save(next: Book, in_burst: Bool = false) {
   require next.is_sound()  // Any other book would be refused at the next visit.
@@ -134,7 +143,10 @@ fn save(next: Book, in_burst: Bool = false) {
   @store.set(next)
 }
 
-pub fn end_burst() { @is_in_burst = false }
+pub fn end_burst() {
+  @is_in_burst = false
+  shot_notice.end_edit()
+}
 
 pub fn undo() {
   var version = Version { book: @book, scene_id: @scene_id }
@@ -149,6 +161,7 @@ pub fn redo() {
 fn restore(version: Version) {
   @store.set(version.book)
   @scene_id = version.scene_id
+  shot_notice.withdraw()
   end_burst()
 }
 

@@ -129,6 +129,32 @@ pub fn Book.shot_count(self) -> Int {
   @story.scenes.count(scene => @is_shot(scene.id))
 }
 
+// The shot scenes that don't look as they did in `was`, by their places in this book's story.
+pub fn Book.shot_and_changed_since(self, was: Story) -> List<Size> {
+  claim every at: Size {
+    result.has(at)
+      == (at < @story.scenes.size
+        and @is_shot(@story.scenes[at].id)
+        and any then in 0..was.scenes.size {
+          was.scenes[then].id == @story.scenes[at].id
+            and looks(was.scenes)[then] != looks(@story.scenes)[at]
+        })
+  }
+
+  claim every later in 1..result.size { result[later - 1] < result[later] }
+
+  if @shot.is_empty() { return [] }
+  (before, after) = (looks(was.scenes), looks(@story.scenes))
+  var found = List<Size>()
+  for at, scene in @story.scenes {
+    if @is_shot(scene.id) and was.position_of(scene.id) is some(then) and before[then] != after[at] {
+      found.push(at)
+    }
+  }
+
+  found
+}
+
 pub fn Book.tick(edit self, id: SceneId, is_shot: Bool) {
   claim every other: SceneId {
     @is_shot(other) == if other == id { is_shot } else { old @is_shot(other) }

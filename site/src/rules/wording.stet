@@ -65,6 +65,22 @@ pub fn listed(words: [Text]) -> Text {
   "{words[..words.size - 1].join(", ")} and {words[words.size - 1]}"
 }
 
+const most_named = 5
+
+// Names the shot scenes that an edit has changed, if there are any.
+pub fn shot_notice(scenes: [Text]) -> Text? {
+  claim (result is none) == scenes.is_empty()
+
+  if scenes.is_empty() { return none }
+  named = if scenes.size > most_named {
+    "{scenes[..most_named].join(", ")} and {scenes.size - most_named} more"
+  } else {
+    listed(scenes)
+  }
+
+  "This changes the look of {named}, which {if scenes.size == 1 { "is" } else { "are" }} shot."
+}
+
 // As in "Yellowing, Red, then Purple".
 pub fn in_turn(words: [Text]) -> Text {
   if words.size < 2 { return words.join("") }
