@@ -14,7 +14,7 @@ It's written in Stet, whose pages are experimental, and it has been tried only i
 It opens on a sample film, which has one clash left in it to find.
 
 - **Story.** List the scenes in the order that the creature lives them, each with its story day. Drag a block from the tray to a spot, or press the block and then the spot. Press a piece to name it, move it, time its healing or take it off. `[` and `]` step through the story.
-- **Chart.** See every block against every scene, in either order. The filming order shows where each shoot day begins.
+- **Chart.** See every block against every scene, in either order. The filming order shows where each shoot day begins. The browser's Print menu prints it whole.
 - **Sheets.** Drag the scenes into shoot days, or type the schedule, and print one day or all of them. Tick a scene once it's shot, and it's no longer printed. Each sheet starts a new page. If a sheet or a day's page runs on, each further page has its scene or shoot day at the top, as in "Sc 26 continued".
 
 Every screen fits any width from 320 px. Only the Chart's table and the tray scroll sideways, within themselves.
@@ -89,6 +89,10 @@ No control changes this order, not even "Claims the spot". A piece that's covere
 - If only its name, crew note or "Claims the spot" differs, it's under "Stays on, new notes", as one change. If its stage differs too, it's also under "Change stage", as another.
 - Turns of 180° and -180° are the same turn, and both print as 180°. The slider keeps the end that it was put at, so a scene that goes from one to the other holds its turn.
 
+### Printing the Chart
+
+The paper has every scene in the order that's showing, and the blocks that the search and the filter leave, at the screen's size. A page has five scenes, or seven in landscape, and further pages follow for more blocks and then more scenes. Each has its scenes' headings, and its blocks' numbers and names. A shoot day's name is cut short if it's too long for its column, as on screen.
+
 ### Deleting and moving scenes
 
 - What happens in a scene moves with it, and is deleted with it. A change or a taking-off does nothing in a scene where its block isn't on.
@@ -102,7 +106,7 @@ No control changes this order, not even "Claims the spot". A piece that's covere
 - A book has one creature, and its story days never run backward.
 - Two scenes may have the same number, and only the schedule's box objects.
 - A schedule can't be typed while any scene's number is blank, is shared with another (ignoring case), or holds a comma or a colon. Those scenes are named in place of the box, and the other controls still work.
-- The line at the top of a further page needs a browser that repeats a table's header when it prints. Chromium does. Firefox should, but hasn't been tried. Safari, and so any browser on an iPhone or iPad, may leave it out, so print from Chrome or Edge on a computer if a sheet runs on.
+- The line at the top of a sheet's further page, and the Chart's headings on a page of further blocks, need a browser that repeats a table's header when it prints. Chromium does. Firefox should, but hasn't been tried. Safari, and so any browser on an iPhone or iPad, may leave them out, so print from Chrome or Edge on a computer if either runs on.
 - A saved book that can't be read is set aside in the browser's storage, and the page has no way to download it.
 - If two tabs save within a few milliseconds, one change can be lost.
 - Books that were saved before scenes held single settings open with every look as it was. A later version of a block in one holds the settings in which it differs from how the block last was, or all of them if the block hasn't begun by then. That earlier page can't open a book that this one has saved.
@@ -158,6 +162,7 @@ That the browser then keeps the book is only tested too. These proofs rest on St
 - That each day and each sheet starts a new page. test/page_breaks.mjs prints the sample to PDF on four sizes of paper, and gets twelve pages of A4 or Letter, or four for one day.
 - That shot scenes and finished days stay off the paper, and on the screen. test/page_breaks.mjs prints with several sets of scenes ticked, finds no blank page, and sees that no dialog opens once all are shot.
 - That every printed page says whose it is. test/running_on.mjs reads the PDFs of books that run on, on several heights of paper, and checks that no words are lost or shrunk.
+- That a printed Chart has every cell that the screen's has. test/printed_chart.mjs compares them for books of up to 120 scenes, on A4 and Letter, both ways up, and checks that nothing is shrunk.
 - That every screen fits. test/small_screens.mjs reads the sheets on phones and tablets, and test/every_width.mjs tries each screen wherever its layout changes, with the longest names too. These are scripts because a page test has every sheet laid out, and a visitor's browser skips those that are out of sight.
 - Undo, the browser's storage, and files. test/crash.mjs kills Chromium after an edit, and finds the edit at the next visit.
 
@@ -184,4 +189,4 @@ It uses Stet's look, icons, sortable lists and dragging, data table, undo, tabs,
 - extra/panes, since the columns restack on a small screen, and the outlines size themselves.
 - extra/zoomable, since a drag on the outlines moves a piece, and blocks snap to spots.
 - widgets/combobox, since the browser's own select is enough for a fixed list of spots.
-- extra/data_table, since "Have ready" is a checklist in a fixed order, whose lines read like the sheets'.
+- extra/data_table, since "Have ready" is a checklist in a fixed order, whose lines read like the sheets'. The printed Chart takes its rows from the data table, but draws plain tables, since that one can't run on sideways over pages.

@@ -73,6 +73,8 @@ async function readScreen(tab) {
   return { scenes, cells, sizes: new Set(sizes) };
 }
 
+const blocksOf = cells => [...new Set([...cells.keys()].map(it => it.split(" ")[0]))];
+
 async function assertPrintsWhole(tab, cellCount, paperNames = Object.keys(papers)) {
   const screen = await readScreen(tab);
   assert.equal(screen.cells.size, cellCount, "the cells on screen");
@@ -80,6 +82,7 @@ async function assertPrintsWhole(tab, cellCount, paperNames = Object.keys(papers
     const { scenes, cells, sizes } = readChart(await tab.print(papers[name]));
     assert.deepEqual(scenes, screen.scenes, `the scenes on ${name}`);
     assert.deepEqual(cells, screen.cells, `the cells on ${name}`);
+    assert.deepEqual(blocksOf(cells), blocksOf(screen.cells), `the order of the blocks on ${name}`);
     for (const size of sizes) {
       assert.ok([...screen.sizes].some(it => Math.abs(it - size) < 0.05), `${name} has words of ${size} pt`);
     }
@@ -131,13 +134,15 @@ await withSite(async visit => {
     await assertPrintsWhole(tab, 9 * 17);
   });
 
-  await test("the paper has just the blocks that a search has left", async () => {
+  await test("the paper has just the blocks that a search has left, as they're sorted", async () => {
     const tab = await openChart(visit);
     await tab.run(() => {
       document.querySelector(".toolbar input").focus();
       document.execCommand("insertText", false, "temple");
     });
     await tab.until(() => document.querySelectorAll(".name").length === 3);
+    await tab.run(() => document.querySelector(".table-sort").click());
+    await tab.until(() => document.querySelector(".name b").textContent === "Left horn");
     await assertPrintsWhole(tab, 9 * 3);
   });
 });

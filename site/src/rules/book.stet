@@ -147,7 +147,9 @@ pub fn Book.shot_and_changed_since(self, was: Story) -> List<Size> {
   (before, after) = (looks(was.scenes), looks(@story.scenes))
   var found = List<Size>()
   for at, scene in @story.scenes {
-    if @is_shot(scene.id) and was.position_of(scene.id) is some(then) and before[then] != after[at] {
+    if @is_shot(scene.id)
+        and was.position_of(scene.id) is some(then)
+        and before[then] != after[at] {
       found.push(at)
     }
   }

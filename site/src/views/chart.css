@@ -33,7 +33,26 @@ small { display: block; color: var(--muted-foreground); font-weight: 400 }
 .bar.begins { border-inline-start: 4px solid var(--kind) }
 .bar.clash { box-shadow: inset 0 0 0 2px var(--clash) }
 
+.paper { display: none }
+
 @media print {
-  .chart { max-height: none }
-  .toolbar { display: none }
+  .chart { display: none }
+  .upright { display: block }
+
+  /* A scene's column is as wide in the last table, which may have fewer, as in the others. */
+  table { table-layout: fixed; width: calc(100% * (var(--scenes) + 1.3) / (var(--across) + 1.3)) }
+  th:first-child { width: calc(100% * 1.3 / (var(--scenes) + 1.3)) }
+  table + table { break-before: page }
+  tr { break-inside: avoid }
+  th, td { padding: 2px .3rem; overflow-wrap: anywhere; white-space: normal }
+  td.scene-cell { padding-inline: 0 }
+  .opens-day { border-inline-start: 2px solid var(--primary) }
+  .shoot-day small { white-space: nowrap }
+  .bar { gap: .2rem; padding-inline: .15rem }
+  .name { print-color-adjust: exact }
+}
+
+@media print and (width > 235mm) {
+  .upright { display: none }
+  .landscape { display: block }
 }

@@ -19,6 +19,18 @@ pub Row is fields.Fields
 pub view Chart() {
   var is_in_filming_order = false
 
+  // What's for paper is only drawn while it's being printed, so it doesn't slow the screen.
+  var is_printing = false
+
+  task follow_printing {
+    loop {
+      await Window.wait_for(["beforeprint"])
+      @is_printing = true
+      await Window.wait_for(["afterprint"])
+      @is_printing = false
+    }
+  }
+
   live designs = first_designs()
   live rows = in_order(@designs).map(((id, design)) => Row {
     id,
@@ -72,15 +84,64 @@ pub view Chart() {
       view cell(row, field) {
         if field.to_int() is some(at) {
           <Cell id={row.id} at={at}/>
-        } else if @designs.get(row.id) is some(design) {
-          <span class="name">
-            <Number id={row.id} design={design}/>
-            <span><b>{row.name}</b><small>{row.spot}</small></span>
-          </span>
+        } else {
+          <Name row={row} designs={@designs}/>
         }
       }
     </data_table.Table>
   </div>
+  if @is_printing {
+    found = @table.matching_rows()
+
+    // The page isn't told which way up the paper is, so the styles pick one of these.
+    <div class="paper upright">
+      <Paper across={5} order={@order} openers={@openers} rows={found} designs={@designs}/>
+    </div>
+    <div class="paper landscape">
+      <Paper across={7} order={@order} openers={@openers} rows={found} designs={@designs}/>
+    </div>
+  }
+}
+
+// A table for each page's width of scenes. One that runs on has its headings on each page.
+view Paper(
+  across: Size,
+  order: [Size],
+  openers: Map<SceneId, Size>,
+  rows: [Row],
+  designs: Map<BlockId, Design>,
+) {
+  for index, places in order.chunks(across) key index {
+    <table style.--scenes={places.size} style.--across={across}>
+      <thead>
+        <tr>
+          <th scope="col">"Block"</th>
+          for at in places { <SceneHeader at={at} openers={openers}/> }
+        </tr>
+      </thead>
+      <tbody>
+        for row in rows key row.id {
+          <tr>
+            <td><Name row={row} designs={designs}/></td>
+            for at in places {
+              <td class="scene-cell" class.opens-day={openers.has(workshop.scenes[at].id)}>
+                <Cell id={row.id} at={at}/>
+              </td>
+            }
+          </tr>
+        }
+      </tbody>
+    </table>
+  }
+}
+
+view Name(row: Row, designs: Map<BlockId, Design>) {
+  design = designs.get(row.id) else return
+
+  <span class="name">
+    <Number id={row.id} design={design}/>
+    <span><b>{row.name}</b><small>{row.spot}</small></span>
+  </span>
 }
 
 // A scene's column is named by its place in the story.
