@@ -1,4 +1,5 @@
 import test_tabs { BrowserTab, css, open_blank_tab, wait }
+import ./helpers { tick }
 
 with test_tabs
 
@@ -49,4 +50,75 @@ test "a yes to a finger's move counts, though a day was being typed" {
   tab.tap("Move")
   expect story(tab) == "3@1 8@1 12@2 17@4 21A@4 26@6 33@10 44@12 38@12"
   expect notices(tab) == ["Sc 44 is now on day 12, to fit its new place."]
+}
+
+data Point { target: Text, x: F64, y: F64 }
+
+fn on(target: Str, x: F64 = 10.0, y: F64 = 10.0) -> Point { Point { target, x, y } }
+
+// Where each thing on Story that can be dragged is pressed, and where it's let go.
+fn drags() -> List<(Point, Point)> {
+  front = css("[data-side=front]")
+  [
+    (on("Move Sc 17"), on("Move Sc 12", y: -5.0)),
+    (on("Move Sc 44"), on("Move Sc 38", y: -5.0)),
+    (on("Move Sc 17"), on("Move Sc 17", y: 18.0)),
+    (on("Open Sc 17"), on("Open Sc 21A", y: 45.0)),
+    (on("Add Burn"), on(front, x: 0.0, y: 262.0)),
+    (on(front, x: 48.0, y: 364.0), on(front, x: 0.0, y: 262.0)),
+    (on("Size", x: 70.0), on("Size", x: 110.0)),
+    (on("Turn", x: 70.0), on("Turn", x: 20.0)),
+  ]
+}
+
+// The notices, and the book at each step back to the start.
+fn outcome(day: Str, from: Point, to: Point, by_finger: Bool) -> List<Text> {
+  tab = open_tablet(browser: "{by_finger}")
+  tab.click("Sheets")
+  tick(tab, "26 44")
+  tab.reload()
+  for step in ["Open Sc 17", "Edit #8 Iron shackle"] { tab.click(step) }
+  tab.type("Story day", day)
+  if by_finger {
+    tab.finger_down(from.target, from.x, from.y)
+    wait(1s)
+    tab.finger_move(to.target, to.x, to.y)
+    tab.finger_up()
+  } else {
+    tab.point_at(from.target, from.x, from.y)
+    tab.pointer_down()
+    wait(1s)
+    tab.point_at(to.target, to.x, to.y)
+    tab.pointer_up()
+  }
+
+  wait(1s)
+  if tab.count(css("dialog")) > 0 { tab.click("Move") }
+  var found = notices(tab)
+  loop {
+    found.push(tab.stored(:unsent, "book") else "")
+    if tab.is_disabled("Undo") { break }
+    tab.click("Undo")
+  }
+
+  tab.close()
+  found
+}
+
+// Day 6 takes Sc 21A along and changes Sc 26, and day 1 is refused.
+test "after a day is typed, every drag gives the same story and notices by finger as by mouse" {
+  set_time_limit(120s)
+  (day, (from, to)): (Str, (Point, Point)) = (each("6", "1"), drags()[each(0..8)])
+  expect outcome(day, from, to, true) == outcome(day, from, to, false)
+}
+
+test "a finger that only scrolls leaves a day that's being typed" {
+  tab = open_tablet()
+  tab.resize(1180, 500)
+  tab.type("Story day", "2")
+  tab.finger_down("Open Sc 12", 40.0, 30.0)
+  tab.finger_move("Open Sc 12", 40.0, -60.0)
+  tab.finger_up()
+  wait(1s)
+  expect tab.is_focused("Story day") and tab.is_disabled("Undo")
 }
