@@ -177,7 +177,7 @@ That the browser then keeps the book is only tested too. These proofs rest on St
 - Names, details and the numbers in a typed schedule are tidied before they're compared or printed: extra spaces, blank lines and invisible characters are dropped, and a macron counts the same however it was typed. Letters that only look alike, such as a Latin and a Greek O, still differ.
 - A saved book is refused if its days run backward, two scenes share an id, a number is out of range, or a block's healing doesn't go with its shape. Other things that no control makes, such as a size between the slider's steps or stray ids in the schedule or among the ticks, are read, since the rules above hold for them too. A scene that a saved schedule repeats keeps its first place, and one that it leaves out is filmed last.
 - A new block takes the number after the highest. Once that's 1,000,000, it takes the lowest that's free.
-- A story day is stored at Enter, or when its field is left, and a typed schedule at Apply. Every other field is stored at each key.
+- A story day is stored at Enter, when its field is left, or as a drag or a slide begins, so a finger gives the same story and notices as a mouse. A typed schedule is stored at Apply, and every other field at each key.
 - The browser's own Print menu prints the screen that's showing. On Sheets it leaves out shot scenes too, and gives a blank page if they all are. "Print sheets" and its shortcut always print every day that has a scene left to shoot.
 
 ## The code

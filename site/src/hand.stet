@@ -1,4 +1,5 @@
 // What the person is holding or has selected, and what becomes of it when it's put down.
+import browser
 import page
 import extra/sortable/dragging
 import widgets/toasts
@@ -7,6 +8,7 @@ import ./rules/carry
 import ./rules/dressing
 import ./rules/spots { Side, Spot }
 import ./rules/versions { Version }
+import ./shot_notice
 import ./views/layout
 import ./workshop
 
@@ -69,7 +71,16 @@ pub fn alter(id: BlockId, change: fn(edit Block), in_burst: Bool = false) {
   workshop.apply(dressing.alteration(workshop.scenes, workshop.at, id, block), in_burst: in_burst)
 }
 
+// Every drag on Story begins with this. A mouse's press takes the focus, which stores a typed day
+// and ends the last edit, but a finger's doesn't.
+pub fn begin_drag() {
+  if document.get_element_by_id("story-day") is some(field) { field.blur() }
+  shot_notice.end_edit()
+}
+
 fn lift(held: Held) {
+  begin_drag()
+
   // On a small screen, a selected block's fields would cover some of the spots.
   select(none)
   @dragged = held

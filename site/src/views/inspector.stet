@@ -7,7 +7,6 @@ import ../rules/reach
 import ../rules/spots { Side, Spot }
 import ../rules/versions { Setting }
 import ../rules/wording
-import ../shot_notice
 import ../workshop
 import ./labels { Number }
 import ./stages { Stages }
@@ -173,7 +172,7 @@ view Placement(id: BlockId, design: Design) {
         max="200"
         step="10"
         value={design.size}
-        on.pointerdown={begin_slide()}
+        on.pointerdown={hand.begin_drag()}
         on.input={hand.alter(id, it => it.design.size = value, in_burst: true)}
       />
     </label>
@@ -186,12 +185,9 @@ view Placement(id: BlockId, design: Design) {
         max="180"
         step="15"
         value={design.turn}
-        on.pointerdown={begin_slide()}
+        on.pointerdown={hand.begin_drag()}
         on.input={hand.alter(id, it => it.design.turn = value, in_burst: true)}
       />
     </label>
   </div>
 }
-
-// A finger on a slider doesn't move the focus, which is what ends any other edit.
-fn begin_slide() { shot_notice.end_edit() }

@@ -1,13 +1,27 @@
 // The scenes in story order, to open, add to and rearrange.
 import icons { Icon }
-import extra/sortable { Sortable }
+import extra/sortable
 import widgets/toasts
+import ../hand
 import ../questions
 import ../rules/clashes
 import ../rules/scenes { Scene, SceneId }
 import ../workshop
 
 pub view SceneList() {
+  live board = sortable.board(
+    [workshop.scenes],
+    scene => scene.id,
+    scene => scene.label(),
+    on.move: move_scene(value),
+  )
+
+  task hear_lift {
+    run while @board.holding is not none
+
+    hand.begin_drag()
+  }
+
   task keep_open_scene_in_sight {
     restart on workshop.at
 
@@ -17,16 +31,9 @@ pub view SceneList() {
 
   <section class="scene-list" aria-label="Scenes">
     <h2 class="caption">"Story order"</h2>
-    <Sortable
-      items={workshop.scenes}
-      id={scene => scene.id}
-      name={scene => scene.label()}
-      label="Story order"
-      class="scene-rows"
-      on.move={move_scene(value)}
-    >
+    <sortable.Column board={@board} index={0} label="Story order" class="scene-rows">
       view row(scene) { <SceneButton scene={scene}/> }
-    </Sortable>
+    </sortable.Column>
     <button on.click={add_scene()}>
       <Icon name={icons.plus}/>"Add a scene after {workshop.scene.label()}"
     </button>

@@ -28,7 +28,7 @@ pub view Slate() {
     </label>
     <label class="short">
       "Story day"
-      <input type="number" value={@scene.day} on.change={set_day(value)}/>
+      <input id="story-day" type="number" value={@scene.day} on.change={set_day(value)}/>
     </label>
     <button
       class="ghost icon"

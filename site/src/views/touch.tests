@@ -21,6 +21,7 @@ fn story(tab: BrowserTab) -> Text {
     .replace("Day ", "")
 }
 
+// The newest is first.
 fn notices(tab: BrowserTab) -> List<Text> { tab.texts(css(".toast > span")) }
 
 fn drag_above(tab: BrowserTab, scene: Str, other: Str) {
@@ -37,7 +38,7 @@ test "a day that's typed is stored before a finger moves its scene" {
   moved = "3@1 17@1 8@1 12@2 21A@5 26@6 33@10 38@12 44@30"
   expect story(tab) == moved and tab.value("Story day") == "1"
   expect notices(tab)
-    == ["1 later scene moved to day 5 too.", "Sc 17 is now on day 1, to fit its new place."]
+    == ["Sc 17 is now on day 1, to fit its new place.", "1 later scene moved to day 5 too."]
 
   tab.tap("Open Sc 3")
   expect story(tab) == moved and tab.value("Scene") == "3"
