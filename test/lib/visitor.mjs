@@ -62,6 +62,13 @@ async function openTab(call, url, { width = 1280, height = 800, touch = false, b
     await drawn();
   }
 
+  // Presses a key wherever the focus is, while `held` is down.
+  async function pressKey(key, held) {
+    const modifiers = { ctrl: 2, meta: 4 }[held] ?? 0;
+    for (const type of ["keyDown", "keyUp"]) await send("Input.dispatchKeyEvent", { type, key, modifiers });
+    await drawn();
+  }
+
   // Presses one of the page's print buttons, with no dialog.
   async function askToPrint(label) {
     await run(() => {
@@ -93,5 +100,5 @@ async function openTab(call, url, { width = 1280, height = 800, touch = false, b
   await until(() => document.querySelector("[role=tab]") != null);
   const isRefused = await run(() => document.querySelector("main > .alert") != null);
   assert.equal(isRefused, book === "damaged", "whether the book was refused");
-  return { run, until, drawn, resize, press, askToPrint, print, close };
+  return { run, until, drawn, resize, press, pressKey, askToPrint, print, close };
 }
