@@ -2,6 +2,7 @@
 // Presses the shortcut for printing while a dialog is open, and reads the PDF that it gives.
 import assert from "node:assert/strict";
 import { test } from "node:test";
+import { sample } from "./lib/books.mjs";
 import { readPages } from "./lib/pdf.mjs";
 import { withSite } from "./lib/visitor.mjs";
 
@@ -18,23 +19,57 @@ async function pressPrintKey(tab, held = "ctrl") {
   assert.ok(await tab.run(() => window.lastKey.defaultPrevented), "the browser was left the key");
 }
 
+async function moveSceneDown(tab) {
+  await tab.run(() => document.querySelector("[aria-label='Move Sc 21A']").focus());
+  for (const key of [" ", "ArrowDown", " "]) await tab.pressKey(key);
+}
+
+const unnumbered = sample();
+unnumbered.story.scenes[0].number = "3,4";
+
+// Every dialog that the page has, and the steps that open it.
+const dialogs = [
+  { name: "How it works", steps: ["Chart", "Book menu", "How it works"] },
+  { name: "Open a book", steps: ["Book menu", "Open a file…"] },
+  { name: "Start a new book?", steps: ["Sheets", "Book menu", "New book"] },
+  { name: "Delete Sc 17?", steps: ["Delete scene"] },
+  { name: "Move Sc 21A?", steps: [moveSceneDown] },
+  { name: "Type a schedule", steps: ["Sheets", "Print this day: day 2", "Type a schedule"] },
+  { name: "Type a schedule", steps: ["Sheets", "Type a schedule"], book: unnumbered },
+];
+
+// Runs in the page. It gives false once the focus has been everywhere, which includes nowhere.
+function putFocus(at) {
+  const places = document.querySelectorAll("dialog, dialog :is(button, input, textarea)");
+  if (at < places.length) places[at].focus();
+  else document.activeElement.blur();
+  return at <= places.length;
+}
+
 await withSite(async visit => {
-  const plain = await visit();
-  await plain.askToPrint("Print sheets");
-  const sheets = readPages(await plain.print(a4));
-  assert.equal(sheets.length, 12);
+  async function printedByButton(book) {
+    const tab = await visit({ book });
+    await tab.askToPrint("Print sheets");
+    return readPages(await tab.print(a4));
+  }
+
+  const usual = await printedByButton();
+  assert.equal(usual.length, 12);
 
   // The boxes count too, since a backdrop would hide the words and leave them in the PDF.
-  async function assertPrintsSheets(tab) {
+  async function assertPrintsSheets(tab, sheets = usual) {
     const pages = readPages(await tab.print(a4));
     assert.equal(pages.length, sheets.length, "the number of pages");
     for (const [at, page] of pages.entries()) assert.deepEqual(page, sheets[at], `page ${at + 1}`);
   }
 
-  async function open(presses, options) {
-    const tab = await visit(options);
-    await tab.run(() => addEventListener("keydown", key => (window.lastKey = key), true));
-    for (const label of presses) await tab.press(label);
+  async function open(steps, book) {
+    const tab = await visit({ book });
+    await tab.run(() => {
+      addEventListener("keydown", key => (window.lastKey = key), true);
+      window.print = () => {};
+    });
+    for (const step of steps) await (typeof step === "string" ? tab.press(step) : step(tab));
     await tab.until(() => document.querySelector("dialog:modal") != null);
     return tab;
   }
@@ -63,5 +98,26 @@ await withSite(async visit => {
     await assertPrintsSheets(tab);
     await tab.press("Cancel");
     await assertPrintsSheets(tab);
+  });
+
+  for (const { name, steps, book } of dialogs) {
+    await test(`${name} prints as the button does, wherever the focus is, and stays open`, async () => {
+      const tab = await open(steps, book);
+      for (let at = 0; await tab.run(putFocus, at); at++) {
+        await pressPrintKey(tab, at % 2 === 0 ? "ctrl" : "meta");
+        assert.equal(await tab.run(() => document.querySelector("dialog:modal h2").textContent), name);
+      }
+
+      await assertPrintsSheets(tab, book && (await printedByButton(book)));
+      assert.ok(await tab.run(() => document.querySelector("[aria-label=Undo]").disabled), "the book was changed");
+    });
+  }
+
+  await test("with every scene shot, it says so and prints nothing", async () => {
+    const tab = await open(["Book menu", "How it works"], { ...sample(), shot: sample().order });
+    await tab.run(() => (window.print = () => (window.asked = true)));
+    await tab.pressKey("p", "ctrl");
+    const found = await tab.run(() => [document.querySelector(".toast > span")?.textContent, window.asked]);
+    assert.deepEqual(found, ["Every scene is shot.", null]);
   });
 });
