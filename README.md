@@ -162,6 +162,7 @@ That the browser then keeps the book is only tested too. These proofs rest on St
 - That each day and each sheet starts a new page. test/page_breaks.mjs prints the sample to PDF on four sizes of paper, and gets twelve pages of A4 or Letter, or four for one day.
 - That shot scenes and finished days stay off the paper, and on the screen. test/page_breaks.mjs prints with several sets of scenes ticked, finds no blank page, and sees that no dialog opens once all are shot.
 - That every printed page says whose it is. test/running_on.mjs reads the PDFs of books that run on, on several heights of paper, and checks that no words are lost or shrunk.
+- That the shortcut prints the sheets from any dialog, and changes nothing. test/print_key.mjs tries it on each control of each, and compares the PDF with the button's.
 - That a printed Chart has every cell that the screen's has. test/printed_chart.mjs compares them for books of up to 120 scenes, on A4 and Letter, both ways up, and checks that nothing is shrunk.
 - That every screen fits. test/small_screens.mjs reads the sheets on phones and tablets, and test/every_width.mjs tries each screen wherever its layout changes, with the longest names too. These are scripts because a page test has every sheet laid out, and a visitor's browser skips those that are out of sight.
 - Undo, the browser's storage, and files. test/crash.mjs kills Chromium after an edit, and finds the edit at the next visit.
@@ -178,7 +179,8 @@ That the browser then keeps the book is only tested too. These proofs rest on St
 - A saved book is refused if its days run backward, two scenes share an id, a number is out of range, or a block's healing doesn't go with its shape. Other things that no control makes, such as a size between the slider's steps or stray ids in the schedule or among the ticks, are read, since the rules above hold for them too. A scene that a saved schedule repeats keeps its first place, and one that it leaves out is filmed last.
 - A new block takes the number after the highest. Once that's 1,000,000, it takes the lowest that's free.
 - A story day is stored at Enter, when its field is left, or as a drag or a slide begins, so a finger gives the same story and notices as a mouse. A typed schedule is stored at Apply, and every other field at each key.
-- The browser's own Print menu prints the screen that's showing. On Sheets it leaves out shot scenes too, and gives a blank page if they all are. "Print sheets" and its shortcut always print every day that has a scene left to shoot.
+- The browser's own Print menu prints the screen that's showing. On Sheets it leaves out shot scenes too, and gives a blank page if they all are. It never prints a dialog. "Print sheets" and its shortcut always print every day that has a scene left to shoot.
+- The shortcut works in any dialog, which stays open with whatever was typed in it. Only the question before deleting a scene goes, as a no, and a notice says so.
 
 ## The code
 

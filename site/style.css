@@ -66,4 +66,8 @@ dialog { overflow-wrap: anywhere }
 @media print {
   :root, body { background: white }
   main { padding: 0 }
+
+  /* Stet's look would print an open dialog in place of the page, and leave room for a notice. */
+  dialog { display: none }
+  body { padding: 0 }
 }

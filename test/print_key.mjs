@@ -27,16 +27,22 @@ async function moveSceneDown(tab) {
 const unnumbered = sample();
 unnumbered.story.scenes[0].number = "3,4";
 
-// Every dialog that the page has, and the steps that open it.
+// Every dialog that the page has, and the steps that open it. The question about the open scene goes
+// with that scene's screen.
 const dialogs = [
   { name: "How it works", steps: ["Chart", "Book menu", "How it works"] },
   { name: "Open a book", steps: ["Book menu", "Open a file…"] },
   { name: "Start a new book?", steps: ["Sheets", "Book menu", "New book"] },
-  { name: "Delete Sc 17?", steps: ["Delete scene"] },
+  { name: "Delete Sc 17?", steps: ["Story", "Delete scene"], goes: true },
   { name: "Move Sc 21A?", steps: [moveSceneDown] },
   { name: "Type a schedule", steps: ["Sheets", "Print this day: day 2", "Type a schedule"] },
   { name: "Type a schedule", steps: ["Sheets", "Type a schedule"], book: unnumbered },
 ];
+
+async function openDialog(tab, steps) {
+  for (const step of steps) await (typeof step === "string" ? tab.press(step) : step(tab));
+  await tab.until(() => document.querySelector("dialog:modal") != null);
+}
 
 // Runs in the page. It gives false once the focus has been everywhere, which includes nowhere.
 function putFocus(at) {
@@ -56,11 +62,14 @@ await withSite(async visit => {
   const usual = await printedByButton();
   assert.equal(usual.length, 12);
 
-  // The boxes count too, since a backdrop would hide the words and leave them in the PDF.
+  // The boxes count too, since a backdrop would hide the words and leave them in the PDF. Its
+  // bookmarks don't, which aren't on the paper, and which a page that's behind a dialog has none of.
   async function assertPrintsSheets(tab, sheets = usual) {
     const pages = readPages(await tab.print(a4));
     assert.equal(pages.length, sheets.length, "the number of pages");
-    for (const [at, page] of pages.entries()) assert.deepEqual(page, sheets[at], `page ${at + 1}`);
+    for (const [at, { texts, boxes }] of pages.entries()) {
+      assert.deepEqual([texts, boxes], [sheets[at].texts, sheets[at].boxes], `page ${at + 1}`);
+    }
   }
 
   async function open(steps, book) {
@@ -69,8 +78,7 @@ await withSite(async visit => {
       addEventListener("keydown", key => (window.lastKey = key), true);
       window.print = () => {};
     });
-    for (const step of steps) await (typeof step === "string" ? tab.press(step) : step(tab));
-    await tab.until(() => document.querySelector("dialog:modal") != null);
+    await openDialog(tab, steps);
     return tab;
   }
 
@@ -96,19 +104,20 @@ await withSite(async visit => {
     const tab = await open(["Open Sc 8", "Delete scene"]);
     await pressPrintKey(tab);
     await assertPrintsSheets(tab);
-    await tab.press("Cancel");
-    await assertPrintsSheets(tab);
+    await tab.press("Story");
+    await tab.press("Open Sc 8");
   });
 
-  for (const { name, steps, book } of dialogs) {
-    await test(`${name} prints as the button does, wherever the focus is, and stays open`, async () => {
+  for (const { name, steps, book, goes } of dialogs) {
+    await test(`${name} prints as the button does, wherever the focus is, and changes nothing`, async () => {
       const tab = await open(steps, book);
       for (let at = 0; await tab.run(putFocus, at); at++) {
         await pressPrintKey(tab, at % 2 === 0 ? "ctrl" : "meta");
-        assert.equal(await tab.run(() => document.querySelector("dialog:modal h2").textContent), name);
+        assert.equal(await tab.run(() => document.querySelector("dialog:modal h2")?.textContent), goes ? undefined : name);
+        if (at === 0) await assertPrintsSheets(tab, book && (await printedByButton(book)));
+        if (goes) await openDialog(tab, steps);
       }
 
-      await assertPrintsSheets(tab, book && (await printedByButton(book)));
       assert.ok(await tab.run(() => document.querySelector("[aria-label=Undo]").disabled), "the book was changed");
     });
   }
