@@ -1,21 +1,21 @@
 // The screen where the shoot days are set, beside the sheets that they give.
 import icons { Icon }
 import extra/sortable
-import ../rules/book { Sheet }
 import ../rules/clashes
 import ../rules/scenes { Scene, SceneId }
 import ../rules/schedule { Slot }
+import ../rules/setups { Setup, plan }
 import ../workshop
 import ./schedule_box { ScheduleBox }
-import ./sheet { DayPage, Setup, SheetPage, Work }
+import ./sheet { DayPage, SheetPage }
 
 pub view Filming() {
   var is_typing = false
 
-  live sheets = workshop.book.sheets()
-  live days = List.filled_by(@sheets.size, day => setups_of(day, @sheets[day]))
+  live plans = plan(workshop.book)
+  live days = @plans.map(day => day.setups)
   live setups = @days.flatten()
-  live change_count = @sheets.sum(day => day.sum(sheet => sheet.changes.size()))
+  live change_count = @plans.sum(day => day.sheets.sum(sheet => sheet.changes.size()))
   live shot_count = workshop.book.shot_count()
   live board = sortable.board(
     @days,
@@ -36,7 +36,7 @@ pub view Filming() {
       </div>
       <p class="total">
         <strong>{@change_count.with_noun("change", "changes")}</strong>
-        " over {@sheets.sum(day => day.size).with_noun("setup", "setups")}"
+        " over {@plans.sum(day => day.sheets.size).with_noun("setup", "setups")}"
       </p>
       <div class="orders">
         <button class="small" on.click={use_story_order()}>"Use story order"</button>
@@ -67,38 +67,14 @@ pub view Filming() {
     </section>
     <div class="sheets">
       for setup in @setups key setup.scene.id {
-        day = setup.slot.day
-        if setup.slot.setup == 0
-            and @days.get(day) is some(setups)
-            and @sheets.get(day) is some(sheets) {
-          <DayPage day={day} setups={setups} sheets={sheets}/>
+        if setup.slot.setup == 0 and @plans.get(setup.slot.day) is some(day) {
+          <DayPage day={setup.slot.day} setups={day.setups} sheets={day.sheets}/>
         }
         <SheetPage setup={setup}/>
       }
     </div>
     if @is_typing { <ScheduleBox on.close={@is_typing = false}/> }
   </div>
-}
-
-// Every scene of a day, whether or not it's shot. `sheets` are for those that aren't.
-fn setups_of(day: Size, sheets: [Sheet]) -> List<Setup> {
-  ids = workshop.days[day].scenes
-  List.filled_by(ids.size, setup => {
-    at = workshop.book.place_of(ids[setup])
-    Setup {
-      scene: workshop.scenes[at],
-      at,
-      slot: Slot { day, setup },
-      look: workshop.looks[at],
-      work: work_for(at, sheets),
-    }
-  })
-}
-
-fn work_for(at: Size, sheets: [Sheet]) -> Work? {
-  index = try sheets.find_where(sheet => sheet.at == at)
-  previous = if index > 0 { workshop.scenes[sheets[index - 1].at].label() } else { none }
-  Work { changes: sheets[index].changes, previous, number: index + 1, count: sheets.size }
 }
 
 // `day` counts from 0.

@@ -1,24 +1,17 @@
 // The pages that are printed: one for each shoot day, and a sheet for each of its setups.
 import icons { Icon }
-import ../rules/blocks { BlockId, Design, Look, Piece, from_the_skin_out, in_order }
+import ../rules/blocks { BlockId, Design, Piece, from_the_skin_out, in_order }
 import ../rules/book { Sheet }
 import ../rules/changes { ChangeList }
 import ../rules/clashes
 import ../rules/ready { Need }
-import ../rules/scenes { Scene }
-import ../rules/schedule { Slot }
+import ../rules/setups { Setup }
 import ../rules/spots { Side }
 import ../rules/wording
 import ../screens
 import ../workshop
 import ./figure { Figure }
 import ./labels { ClashWarnings, Number }
-
-// A scene, at its place in the story and in the schedule. It has no `work` once it's shot.
-pub data Setup { scene: Scene, at: Size, slot: Slot, look: Look, work: Work? }
-
-// It's setup `number` of the `count` that its day has left, and follows the one named `previous`.
-pub data Work { changes: ChangeList, previous: Text?, number: Int, count: Int }
 
 // `day` counts from 0. `sheets` are those of its setups that aren't shot.
 pub view DayPage(day: Size, setups: [Setup], sheets: [Sheet]) {
