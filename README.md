@@ -104,6 +104,9 @@ The paper has every scene in the order that's showing, and the blocks that the s
 ### Limits
 
 - A book has one creature, and its story days never run backward.
+- A scene's number takes 8 characters and its title 80, a block's name 40 and its crew note 300, and the creature's name 40 and the film's 60. Most emoji count as two. Anything more that's pasted is cut off, with no notice.
+- A story day is from 1 to 99,999, and a stage lasts from 1 to 99 days. A shoot day's name, a typed schedule and the Chart's search have no limit on their length.
+- A deleted block's number can be reused: delete the highest, and the next block that's placed takes it. So a sheet that's already printed may mean another piece by that number.
 - Two scenes may have the same number, and only the schedule's box objects.
 - A schedule can't be typed while any scene's number is blank, is shared with another (ignoring case), or holds a comma or a colon. Those scenes are named in place of the box, and the other controls still work.
 - The line at the top of a sheet's further page, and the Chart's headings on a page of further blocks, need a browser that repeats a table's header when it prints. Chromium does. Firefox should, but hasn't been tried. Safari, and so any browser on an iPhone or iPad, may leave them out, so print from Chrome or Edge on a computer if either runs on.
@@ -157,6 +160,7 @@ That the browser then keeps the book is only tested too. These proofs rest on St
 - Which edit each control makes, and in which scene, and which days each control on Sheets asks for, such as where a dragged scene lands and which name stays. A slow model checks a block's settings through random edits, moves and deletions.
 - What typed lines mean, which mistakes they have, and which scenes' numbers can't be typed. Generated schedules, with odd names and numbers, are written out and read back.
 - That the page asks before a deletion or a move and heeds the answer, and the words of those questions and of the panel.
+- That a typed day is stored before a drag does anything. Each drag on Story is made by a finger and by a mouse, and has to give the same notices and the same steps to undo. The finger is Chromium's stand-in for one.
 - Reading an old book's text, and that it's then trimmed, given one day if it has none, and unticked. The tests open three that earlier pages saved, and generated ones.
 - Tidying names and details, the words for each particular, and the stages' names and usual lengths.
 - All that's drawn and printed. Page tests read the sheets' words, for the sample and for generated books, follow each list as a crew would, and compare the result with the next sheet, and what was added with "Have ready".
@@ -185,7 +189,7 @@ That the browser then keeps the book is only tested too. These proofs rest on St
 
 ## The code
 
-site/src/rules has no vars or views. workshop.stet holds the open book and its undo, and is the only file that saves it. hand.stet holds what's being placed, questions.stet asks before a scene is deleted or moved, and site/src/views the screens, with their styles and page tests.
+site/src/rules has no vars or views. workshop.stet holds the open book and its undo, and is the only file that saves it. hand.stet holds what's being placed, questions.stet asks before a scene is deleted or moved, shot_notice.stet says when a shot scene's look changes, and site/src/views the screens, with their styles and page tests.
 
 It uses Stet's look, icons, sortable lists and dragging, data table, undo, tabs, menus, dialogs, toasts, tooltips, shortcuts and uploads. Three parts were left out, and one is used only for the Chart:
 

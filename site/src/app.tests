@@ -76,6 +76,24 @@ test "a first visit opens on a dressed scene, and a saved book on its first" {
   expect tab.value("Scene") == "3"
 }
 
+test "each field has the limit on its length that README.md gives" {
+  tab = open_tab("/")
+  tab.click("Edit #5 Stake gash")
+  fields = ["Scene", "What happens", "Block name", "For the crew", "Creature", "Film"]
+  expect fields.map(field => tab.attribute(field, "maxlength") else "none").join(" ")
+    == "8 80 40 300 40 60"
+}
+
+test "a deleted block's number goes to the next block, if it was the highest" {
+  tab = open_tab("/")
+  for step in ["Open Sc 38", "Edit #17 Roofing-iron guard", "Delete block", "Add Gash"] {
+    tab.click(step)
+  }
+
+  tab.click("Place on Belly")
+  expect tab.texts(css(".inspector .block-number")) == ["17"]
+}
+
 // This has every sheet laid out. test/every_width.mjs checks what a visitor's browser does.
 test "every screen fits a phone and a tablet" {
   width = each(360, 820)

@@ -191,7 +191,7 @@ pub fn Story.ids(self) -> List<SceneId> { @scenes.map(scene => scene.id) }
 
 pub fn Story.position_of(self, id: SceneId) -> Size? { @scenes.find_where(scene => scene.id == id) }
 
-// A number that no scene has used, so that a new block can't be taken for an old one.
+// A number that no scene has an entry for. It may be one that a deleted block had.
 pub fn Story.unused_block_id(self) -> BlockId? {
   claim never panics
   claim if result is some(id) {
