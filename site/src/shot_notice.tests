@@ -2,14 +2,10 @@ import random
 import test_tabs { BrowserTab, css, open_tab, wait }
 import ./rules/book { Book, read }
 import ./rules/carry
-import ./views/helpers { move, open_days, tick }
+import ./views/helpers { move, open_days, press_each, tick }
 import ./rules/blocks
 
 with test_tabs
-
-fn press_each(tab: BrowserTab, labels: [Str]) {
-  for label in labels { tab.click(label) }
-}
 
 fn open_with_shot(scenes: Str) -> BrowserTab {
   tab = open_days()

@@ -9,6 +9,10 @@ pub fn open_days() -> BrowserTab {
   tab
 }
 
+pub fn press_each(tab: BrowserTab, labels: [Str]) {
+  for label in labels { tab.click(label) }
+}
+
 // Each day's scene numbers, as in `sample_days`.
 pub fn days(tab: BrowserTab) -> Text {
   List

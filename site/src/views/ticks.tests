@@ -1,5 +1,5 @@
 import test_tabs { BrowserTab, css, open_blank_tab, open_tab }
-import ./helpers { days, move, open_days, printed, sample_days, tick, total }
+import ./helpers { days, move, open_days, press_each, printed, sample_days, tick, total }
 
 with test_tabs
 
@@ -12,10 +12,6 @@ fn ticked(tab: BrowserTab) -> Text {
 }
 
 fn count(tab: BrowserTab) -> List<Text> { tab.texts(css(".shot-count")) }
-
-fn press_each(tab: BrowserTab, labels: [Str]) {
-  for label in labels { tab.click(label) }
-}
 
 test "ticks are counted, and each tick or untick is one step to undo" {
   tab = open_days()
