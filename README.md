@@ -80,7 +80,7 @@ The box has a line for each day: any name and a colon, and then scene numbers be
 
 Pieces go on in one order, from the skin out: prosthetics, wounds, costume pieces, mud and notes, and by block number within a kind. Every outline draws in that order, and "Add" lists in it. Other lists go by number.
 
-No control changes this order, not even "Claims the spot". A piece that's covered can still be picked by its number on the outline.
+No control changes this order, not even "Claims the spot". A piece that's covered can still be picked by its number on the outline. If a list adds a piece under one that stays on, it doesn't say to lift that one.
 
 ### What a sheet asks for
 
@@ -136,7 +136,7 @@ The proofs cover what's worked out, and stop short of the screen and the paper. 
 | Changing one setting never changes another. | In every scene, the block's other settings are as they were, and so is whether it's on. A scene gets its own value for a setting only when that's changed there, and follows the earlier scenes again once it's set back. | reach.stet, dressing.stet |
 | Each setting runs on until a later scene changes it. | An edit runs on, even past a taking-off or a fresh start, until a scene that has the block on and its own value for that setting. The scenes that the panel is given, where each setting next changes and where the block comes off, are the right ones. This leaves out a hand-written book in which a block gains or loses its stages. | reach.stet |
 | Deleting or moving a scene loses nothing unnamed. | This is proved in part. For a deletion, the blocks that are found are exactly those that begin, change or come off in the scene. For a move, they're exactly the changes and takings-off that would lose all their effect, and the put-backs whose blocks would be on already. Nothing else is named, such as a change that's waiting while its block is off, or what becomes of later scenes' looks. | stakes.stet |
-| The inner of two pieces goes on first. | Putting pieces in order from the skin out keeps each of them once, and gives the order above. That the outlines and "Add" use it is only tested, on books with every shape. | blocks.stet |
+| The outer of two pieces is drawn over the inner, and a list that adds both adds the inner first. | Putting pieces in order from the skin out keeps each of them once, and gives the order above. That the outlines and "Add" use it is only tested, on books with every shape. | blocks.stet |
 | Pieces that claim the same attachment spot are flagged. | A piece is flagged exactly when it and another that shows in that scene both claim one spot. A wound that has faded away claims nothing. | clashes.stet |
 | Blocks carry forward. | A block never shows before it begins. It stays on while it's left alone, though a wound may heal out of sight. Once it's taken off, it stays off until it's put back. The blocks that can be put back are just those that have come off, and each returns with the settings that it last had. "Fresh again here" changes no setting. | carry.stet, dressing.stet |
 | Healing advances by story day. | While a block keeps the timings that it began with, each stage lasts its number of days, counted from the day that it began. Altering a block or keeping it on doesn't change that day, and putting it back in a later scene starts it again. Story days never run backward. However a wound is altered or retimed, it never gets fresher, or comes back once it has faded, until it's started again. | healing.stet, carry.stet, dressing.stet, story.stet |
