@@ -1,6 +1,7 @@
 import json
 import test_tabs { css, open_blank_tab, open_tab }
 import ./rules/sample
+import ./views/helpers { press_each }
 
 with test_tabs
 
@@ -86,10 +87,7 @@ test "each field has the limit on its length that README.md gives" {
 
 test "a deleted block's number goes to the next block, if it was the highest" {
   tab = open_tab("/")
-  for step in ["Open Sc 38", "Edit #17 Roofing-iron guard", "Delete block", "Add Gash"] {
-    tab.click(step)
-  }
-
+  press_each(tab, ["Open Sc 38", "Edit #17 Roofing-iron guard", "Delete block", "Add Gash"])
   tab.click("Place on Belly")
   expect tab.texts(css(".inspector .block-number")) == ["17"]
 }

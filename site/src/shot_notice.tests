@@ -2,8 +2,8 @@ import random
 import test_tabs { BrowserTab, css, open_tab, wait }
 import ./rules/book { Book, read }
 import ./rules/carry
-import ./views/helpers { move, open_days, press_each, tick }
 import ./rules/blocks
+import ./views/helpers { edit_block, move, open_days, press_each, tick }
 
 with test_tabs
 
@@ -237,9 +237,7 @@ test "whatever the edit, its notice names just the shot scenes whose look it cha
     tab.click("Open {was.story.scenes[at].label()}")
     worn = carry.looks(was.story.scenes)[at].keys()
     press_any(tab, ["Close block"])
-    if not worn.is_empty() {
-      tab.click(css(".wearing [aria-label^='Edit #{worn[rng.below(worn.size)]} ']"))
-    }
+    if not worn.is_empty() { edit_block(tab, worn[rng.below(worn.size)]) }
 
     take_step(tab, step, rng.below(60))
     named = notices(tab).map(text => {

@@ -5,6 +5,7 @@ import ../rules/blocks { Block }
 import ../rules/book { Book }
 import ../rules/carry
 import ../rules/versions { Version }
+import ./helpers { press_keys }
 
 with test_tabs
 
@@ -151,7 +152,7 @@ test "a block that's undone while it's being dragged stays gone" {
 test "a block can be placed and named with the keyboard alone" {
   tab = open_tab("/")
   tab.focus("Add Note")
-  for key in ["enter", "tab", "enter", "tab"] { tab.press(key) }
+  press_keys(tab, ["enter", "tab", "enter", "tab"])
   expect place_of(tab, 18) == "front 0 54" and tab.is_focused("Block name")
 }
 

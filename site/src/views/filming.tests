@@ -8,7 +8,7 @@ import ../rules/dressing
 import ../rules/sample
 import ../rules/spots { Spot }
 import ../rules/versions { Version }
-import ./helpers { alter }
+import ./helpers { alter, move }
 
 with test_tabs
 
@@ -298,8 +298,7 @@ test "typing that can't be seen on paper changes no sheet" {
 test "a new filming order changes the lists, and no scene's look" {
   tab = open_sheets()
   looks = List.filled_by(9, at => lines(tab, at + 1, ".look"))
-  tab.focus("Move Sc 8")
-  for key in ["space", "down", "down", "space"] { tab.press(key) }
+  move(tab, "8", ["down", "down"])
   expect order(tab) == "44,3,8,26,12,17,38,33,21A"
   expect List.filled_by(9, at => lines(tab, at + 1, ".look")) == looks
   expect tab.texts(css("#sheet-9 .changes h4")) == ["Changes from the bare creature"]
@@ -308,8 +307,7 @@ test "a new filming order changes the lists, and no scene's look" {
 
 test "a setup can be moved earlier, and the order outlasts edits to the story and a reload" {
   tab = open_sheets()
-  tab.focus("Move Sc 26")
-  for key in ["space", "up", "up", "space"] { tab.press(key) }
+  move(tab, "26", ["up", "up"])
   tab.click("Dress Sc 12")
   tab.click("Delete scene")
   tab.click("Delete")

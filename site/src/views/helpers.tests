@@ -1,4 +1,4 @@
-// What the tests of shoot days read from the Sheets screen.
+// What the page tests share: ways to open the page, steps to take, and readings of its screens.
 import test_tabs { BrowserTab, css, open_tab }
 
 pub const sample_days = "8 44 3 | 26 12 17 | 38 33 21A"
@@ -11,6 +11,15 @@ pub fn open_days() -> BrowserTab {
 
 pub fn press_each(tab: BrowserTab, labels: [Str]) {
   for label in labels { tab.click(label) }
+}
+
+pub fn press_keys(tab: BrowserTab, keys: [Str]) {
+  for key in keys { tab.press(key) }
+}
+
+// Opens a block's fields in the open scene, whatever it's called there.
+pub fn edit_block(tab: BrowserTab, block: Int) {
+  tab.click(css(".wearing [aria-label^='Edit #{block} ']"))
 }
 
 // Each day's scene numbers, as in `sample_days`.
@@ -28,18 +37,24 @@ pub fn names(tab: BrowserTab) -> List<Text> {
 
 pub fn total(tab: BrowserTab) -> Text { tab.texts(css(".total strong")).join("") }
 
-// Moves a scene by the keys.
+// Moves a scene by the keys, one place for each.
 pub fn move(tab: BrowserTab, scene: Str, keys: [Str]) {
   tab.focus("Move Sc {scene}")
-  for key in ["space"] + keys + ["space"] { tab.press(key) }
+  press_keys(tab, ["space"] + keys + ["space"])
 }
 
 // Sets one of a block's fields in a scene, and comes back to the sheets.
 pub fn alter(tab: BrowserTab, scene: Str, block: Int, field: Str, value: Str) {
   tab.click("Dress Sc {scene}")
-  tab.click(css(".wearing [aria-label^='Edit #{block} ']"))
+  edit_block(tab, block)
   tab.type(field, value)
   tab.click("Sheets")
+}
+
+pub fn type_schedule(tab: BrowserTab, text: Str) {
+  tab.click("Type a schedule")
+  tab.type(css("textarea"), text)
+  tab.click("Apply")
 }
 
 // Presses each of these scenes' boxes, as in "8 44".

@@ -1,4 +1,5 @@
 import test_tabs { BrowserTab, css, open_tab, wait }
+import ./helpers { edit_block, press_each }
 
 with test_tabs
 
@@ -90,7 +91,7 @@ test "a wound that's fresh again, and a piece that's put back, follow the earlie
   set(tab, "8", "Spot", "Right thigh")
   expect rows(tab, 5, ["33", "38"])
     == ["Stake gash Right thigh · Fresh Begins", "Stake gash Right thigh · Clotted"]
-  for step in ["Open Sc 44", "Put back #8", "Edit #8 Iron shackle"] { tab.click(step) }
+  press_each(tab, ["Open Sc 44", "Put back #8", "Edit #8 Iron shackle"])
   set(tab, "12", "Spot", "Right wrist")
   expect rows(tab, 8, ["12", "26", "33", "38", "44"]) == [
     "Iron shackle Right wrist Begins",
@@ -177,7 +178,7 @@ test "the panel says how far an edit to each setting goes" {
   expect tab.is_visible(
     "Begins in this scene. Edits apply from Sc 12 until it comes off, in Sc 33."
   )
-  for step in ["Open Sc 44", "Put back #8"] { tab.click(step) }
+  press_each(tab, ["Open Sc 44", "Put back #8"])
   tab.type("Block name", "Rusty shackle")
   expect tab.texts(css(".changed")) == ["This scene changes its name."]
   set(tab, "26", "Size", "150")
@@ -190,10 +191,7 @@ test "the panel says how far an edit to each setting goes" {
   ]
 
   // The change in Sc 26 has no effect once the shackle is off by then.
-  for step in ["Open Sc 17", "Take off here", "Open Sc 12", "Edit #8 Iron shackle"] {
-    tab.click(step)
-  }
-
+  press_each(tab, ["Open Sc 17", "Take off here", "Open Sc 12", "Edit #8 Iron shackle"])
   expect tab.texts(css(".scope")) == [
     "Begins in this scene. Edits to its name apply until the change in Sc 44."
       + " Other edits apply from Sc 12 until it comes off, in Sc 17, and again once it’s put back.",
@@ -310,7 +308,7 @@ test "whatever is typed about a block is kept, however its panel goes away" {
     }
 
     tab.click("Open Sc 17")
-    tab.click(css(".wearing [aria-label^='Edit #11 ']"))
+    edit_block(tab, 11)
     expect tab.value(field) == "60"
   }
 }

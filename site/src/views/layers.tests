@@ -5,7 +5,7 @@ import ../rules/blocks { Block, Kind, Shape }
 import ../rules/book { Book }
 import ../rules/spots { Spot }
 import ../rules/versions { Version }
-import ./helpers { open_days, total }
+import ./helpers { open_days, press_each, total }
 
 with test_tabs
 
@@ -27,19 +27,14 @@ fn listed(tab: BrowserTab, scene: Int, list: Str) -> List<Int> {
 }
 
 fn put_on_forearm(tab: BrowserTab, shape: Str, scene: Str) {
-  for step in ["Story", "Open Sc {scene}", "Add {shape}", "Place on Right forearm"] {
-    tab.click(step)
-  }
+  press_each(tab, ["Story", "Open Sc {scene}", "Add {shape}", "Place on Right forearm"])
 }
 
 // The gash is #18, and Sc 26's wrap is #14.
 fn bandage_a_gash() -> BrowserTab {
   tab = open_tab("/")
   put_on_forearm(tab, "Gash", "21A")
-  for step in ["Open Sc 26", "Close block", "Edit #14 Flour-sack wrap", "Claims the spot"] {
-    tab.click(step)
-  }
-
+  press_each(tab, ["Open Sc 26", "Close block", "Edit #14 Flour-sack wrap", "Claims the spot"])
   tab
 }
 

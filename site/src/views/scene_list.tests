@@ -1,4 +1,5 @@
 import test_tabs { BrowserTab, css, open_tab }
+import ./helpers { move, press_each, press_keys }
 
 with test_tabs
 
@@ -57,8 +58,7 @@ test "a day that's typed and left goes to the scene it was typed in" {
 
 test "a scene can be moved in the story" {
   tab = open_tab("/")
-  tab.focus("Move Sc 12")
-  for key in ["space", "down", "space"] { tab.press(key) }
+  move(tab, "12", ["down"])
   expect story(tab) == "3,8,17,12,21A,26,33,38,44"
   expect tab.is_visible("Sc 12 is now on day 3, to fit its new place.")
 }
@@ -112,10 +112,7 @@ test "a new scene is deleted at once, unless a block has changed in it" {
 
 test "a scene goes at once if all that it took off has gone already" {
   tab = open_tab("/")
-  for step in ["Open Sc 38", "Delete scene", "Delete", "Open Sc 44", "Delete scene"] {
-    tab.click(step)
-  }
-
+  press_each(tab, ["Open Sc 38", "Delete scene", "Delete", "Open Sc 44", "Delete scene"])
   expect question(tab) == "" and story(tab) == "3,8,12,17,21A,26,33"
 }
 
@@ -133,17 +130,11 @@ test "the shortcuts can't turn a question to another scene, or undo anything beh
   tab = open_tab("/")
   tab.type("What happens", "Dogs")
   tab.click("Delete scene")
-  for key in ["]", "ctrl+z"] { tab.press(key) }
+  press_keys(tab, ["]", "ctrl+z"])
   tab.click("Delete")
   expect story(tab) == "3,8,12,21A,26,33,38,44"
   tab.click("Undo")
   expect tab.value("What happens") == "Dogs"
-}
-
-// Moves a scene by the keys, one place for each.
-fn move(tab: BrowserTab, scene: Str, keys: [Str]) {
-  tab.focus("Move Sc {scene}")
-  for key in ["space"] + keys + ["space"] { tab.press(key) }
 }
 
 test "a move that would leave a piece on for good asks first, whichever scene is moved" {

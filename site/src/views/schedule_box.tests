@@ -1,5 +1,5 @@
 import test_tabs { BrowserTab, css, open_tab }
-import ./helpers { days, move, names, open_days, sample_days, total }
+import ./helpers { days, move, names, open_days, press_each, sample_days, total, type_schedule }
 
 with test_tabs
 
@@ -10,12 +10,6 @@ fn lines(tab: BrowserTab) -> Text {
   text = tab.value(css("textarea"))
   tab.click("Cancel")
   text
-}
-
-fn apply(tab: BrowserTab, text: Str) {
-  tab.click("Type a schedule")
-  tab.type(css("textarea"), text)
-  tab.click("Apply")
 }
 
 test "the box opens with the schedule, and applying it unedited changes nothing" {
@@ -40,7 +34,7 @@ test "an unedited box doesn't take back what another tab has done since it opene
 test "a typed schedule is one step to undo, and outlasts a reload and a file" {
   set_time_limit(120s)
   tab = open_days()
-  apply(tab, "Mon 6:30 call: 21a , 17\n\n3, 8,")
+  type_schedule(tab, "Mon 6:30 call: 21a , 17\n\n3, 8,")
   expect days(tab) == "21A 17 | 3 8 | 44 26 12 38 33" and total(tab) == "66 changes"
   expect names(tab) == ["Mon 6:30 call", "", "Not yet scheduled"]
   expect tab.is_visible("5 scenes were left out, and went into day 3, “Not yet scheduled”.")
@@ -53,18 +47,18 @@ test "a typed schedule is one step to undo, and outlasts a reload and a file" {
   tab.click("Sheets")
   expect lines(tab) == typed
 
-  for step in ["Book menu", "Save to a file"] { tab.click(step) }
+  press_each(tab, ["Book menu", "Save to a file"])
   other = open_tab("/", browser: "trailer")
   other.add_file("book.json", "application/json", tab.downloads()[0].body)
-  for step in ["Book menu", "Open a file…"] { other.click(step) }
+  press_each(other, ["Book menu", "Open a file…"])
   other.drop_files(css(".drop-zone"), ["book.json"])
-  for step in ["Replace", "Sheets"] { other.click(step) }
+  press_each(other, ["Replace", "Sheets"])
   expect lines(other) == typed
 }
 
 test "a refusal names every mistake, keeps the text and changes nothing" {
   tab = open_days()
-  apply(tab, "A: 8, 99\nB: 3, 8\nC:")
+  type_schedule(tab, "A: 8, 99\nB: 3, 8\nC:")
   expect tab.texts(css(".mistakes li")) == [
     "Line 1: no scene has the number “99”.",
     "Line 2: Sc 8 is listed again.",
@@ -84,7 +78,7 @@ test "scenes that share a number are named in place of the box, and can still be
   tab.resize(1366, 1000)
   tab.click("Dress Sc 12")
   tab.type("Scene", "21a")
-  for step in ["Sheets", "Type a schedule"] { tab.click(step) }
+  press_each(tab, ["Sheets", "Type a schedule"])
   expect tab.count(css("textarea")) == 0
   expect tab.texts(css(".flaws li div")) == [
     "Sc 21a Chained at the sawmill 3 of 9 in the story. Its number is shared.",
@@ -96,14 +90,14 @@ test "scenes that share a number are named in place of the box, and can still be
   tab.drag("Move Sc 21A", "Move Sc 17")
   expect days(tab) == "8 21a 44 3 | 26 21A 17 | 38 33"
 
-  for step in ["Type a schedule", "Edit scene 3 in the story"] { tab.click(step) }
+  press_each(tab, ["Type a schedule", "Edit scene 3 in the story"])
   expect tab.value("What happens") == "Chained at the sawmill"
 }
 
 test "moving a scene in the story leaves the box's lines as they were" {
   tab = open_tab("/")
-  for step in ["Open Sc 38", "Put back #8"] { tab.click(step) }
+  press_each(tab, ["Open Sc 38", "Put back #8"])
   move(tab, "38", ["up"])
-  for step in ["Move", "Sheets"] { tab.click(step) }
+  press_each(tab, ["Move", "Sheets"])
   expect lines(tab) == sample_lines
 }

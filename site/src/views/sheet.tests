@@ -1,5 +1,5 @@
 import test_tabs { BrowserTab, css, open_tab }
-import ./helpers { alter, days, names, open_days, printed, total }
+import ./helpers { alter, days, names, open_days, press_each, printed, total }
 
 with test_tabs
 
@@ -87,7 +87,7 @@ test "the sample as it was saved before there were days is one unnamed day, with
 
 test "a bare creature needs nothing" {
   tab = open_days()
-  for step in ["Book menu", "New book", "Replace", "Sheets"] { tab.click(step) }
+  press_each(tab, ["Book menu", "New book", "Replace", "Sheets"])
   expect tab.is_visible("Nothing. The creature is bare all day.")
 }
 

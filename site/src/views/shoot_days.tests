@@ -1,5 +1,5 @@
 import test_tabs { BrowserTab, css, open_blank_tab, wait }
-import ./helpers { days, move, names, open_days, sample_days, total }
+import ./helpers { days, move, names, open_days, press_each, sample_days, total }
 
 with test_tabs
 
@@ -59,10 +59,7 @@ test "story order sorts within each day" {
 
 test "a day goes on without a deleted scene, and a new scene goes last in the last day" {
   tab = open_days()
-  for step in ["Dress Sc 26", "Delete scene", "Delete", "Add a scene after Sc 21A", "Sheets"] {
-    tab.click(step)
-  }
-
+  press_each(tab, ["Dress Sc 26", "Delete scene", "Delete", "Add a scene after Sc 21A", "Sheets"])
   expect days(tab) == "8 44 3 | 12 17 | 38 33 21A 45"
   expect changes(tab, 3).ends_with("from the bare creature")
 }
@@ -101,7 +98,7 @@ test "a new day starts at a scene, goes if that's deleted, and comes back with i
   expect days(tab) == "8 44 | 3 | 26 12 17 | 38 33 21A" and total(tab) == "71 changes"
   expect names(tab) == ["Forest", "", "Studio", "High country"] and tab.is_focused("Show day 2")
 
-  for step in ["Dress Sc 3", "Delete scene", "Delete", "Sheets"] { tab.click(step) }
+  press_each(tab, ["Dress Sc 3", "Delete scene", "Delete", "Sheets"])
   expect days(tab) == "8 44 | 26 12 17 | 38 33 21A"
   tab.click("Undo")
   expect days(tab) == "8 44 | 3 | 26 12 17 | 38 33 21A"

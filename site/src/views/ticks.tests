@@ -1,5 +1,7 @@
 import test_tabs { BrowserTab, css, open_blank_tab, open_tab }
-import ./helpers { days, move, open_days, press_each, printed, sample_days, tick, total }
+import ./helpers {
+  days, move, open_days, press_each, press_keys, printed, sample_days, tick, total, type_schedule,
+}
 
 with test_tabs
 
@@ -34,7 +36,7 @@ test "ticks are counted, and each tick or untick is one step to undo" {
 test "Space ticks a scene without lifting it, and the keys undo that" {
   tab = open_days()
   tab.focus("Move Sc 12")
-  for key in ["tab", "tab", "space", "down"] { tab.press(key) }
+  press_keys(tab, ["tab", "tab", "space", "down"])
   expect ticked(tab) == "12" and days(tab) == sample_days and tab.is_focused("Shot: Sc 12")
   tab.press("ctrl+z")
   expect ticked(tab) == "" and tab.is_disabled("Undo")
@@ -170,9 +172,7 @@ test "a day that's all shot isn't printed, and the others keep their numbers" {
 test "a typed schedule keeps the ticks" {
   tab = open_days()
   tick(tab, "8 44 3")
-  tab.click("Type a schedule")
-  tab.type(css("textarea"), "Studio: 26, 12, 17\nHigh country: 38, 33, 21A\nForest: 3, 8, 44")
-  tab.click("Apply")
+  type_schedule(tab, "Studio: 26, 12, 17\nHigh country: 38, 33, 21A\nForest: 3, 8, 44")
   expect ticked(tab) == "3 8 44" and printed(tab) == "Shoot day 1,26,12,17,Shoot day 2,38,33,21A"
 }
 
@@ -182,9 +182,8 @@ test "on paper, a day that's partly shot reads just as a day of its other scenes
   expect printed(tab) == "Shoot day 1,8,3,Shoot day 2,12,Shoot day 3,38,33,21A"
 
   plain = open_tab("/", browser: "trailer")
-  press_each(plain, ["Sheets", "Type a schedule"])
-  plain.type(css("textarea"), "Forest: 8, 3\nStudio: 12\nHigh country: 38, 33, 21A")
-  plain.click("Apply")
+  plain.click("Sheets")
+  type_schedule(plain, "Forest: 8, 3\nStudio: 12\nHigh country: 38, 33, 21A")
   for it in [tab, plain] { it.set_printing(true) }
   expect tab.texts(css("article")) == plain.texts(css("article"))[..9]
 }

@@ -1,5 +1,5 @@
 import test_tabs { BrowserTab, css, open_blank_tab, wait }
-import ./helpers { tick }
+import ./helpers { press_each, tick }
 
 with test_tabs
 
@@ -78,7 +78,7 @@ fn outcome(day: Str, from: Point, to: Point, by_finger: Bool) -> List<Text> {
   tab.click("Sheets")
   tick(tab, "26 44")
   tab.reload()
-  for step in ["Open Sc 17", "Edit #8 Iron shackle"] { tab.click(step) }
+  press_each(tab, ["Open Sc 17", "Edit #8 Iron shackle"])
   tab.type("Story day", day)
   if by_finger {
     tab.finger_down(from.target, from.x, from.y)
