@@ -1,7 +1,7 @@
 import json
-import test_tabs { css, open_blank_tab, open_tab }
+import test_tabs { css, open_tab }
 import ./rules/sample
-import ./views/helpers { press_each }
+import ./views/helpers { open_saved, press_each }
 
 with test_tabs
 
@@ -42,18 +42,14 @@ test "two tabs share the book, and neither can undo the other's work" {
 test "a saved book that can't be read is reported, and isn't thrown away" {
   healing_horn = json.encode(sample.book()).replace(`"shape":"gash"`, `"shape":"horn"`)
   saved: Str = each("damaged", healing_horn)
-  tab = open_tab("/")
-  tab.store(:unsent, "book", saved)
-  tab.reload()
+  tab = open_saved(saved)
   expect tab.has_text(css(".alert"), "couldn’t be read")
   tab.type("Film", "Beowulf")
   expect tab.stored(:unsent, "book.unread") == saved
 }
 
 test "a book that an earlier version of the page saved is opened, and can be worked on" {
-  tab = open_blank_tab()
-  tab.store(:local, "book", json.encode(sample.book()).replace("Mossback", "Grendel"))
-  tab.visit("/")
+  tab = open_saved(json.encode(sample.book()).replace("Mossback", "Grendel"), area: :local)
   expect tab.value("Creature") == "Grendel" and tab.value("Scene") == "3"
   tab.type("Film", "Beowulf")
   tab.reload()
@@ -61,9 +57,7 @@ test "a book that an earlier version of the page saved is opened, and can be wor
 }
 
 test "an earlier version's book that can't be read is reported, and is left where it is" {
-  tab = open_blank_tab()
-  tab.store(:local, "book", "damaged")
-  tab.visit("/")
+  tab = open_saved("damaged", area: :local)
   expect tab.has_text(css(".alert"), "couldn’t be read")
   tab.type("Film", "Beowulf")
   expect tab.count(css(".alert")) == 0 and tab.stored(:local, "book") == "damaged"

@@ -3,12 +3,14 @@ import test_tabs { BrowserTab, css, open_tab, wait }
 import ./rules/book { Book, read }
 import ./rules/carry
 import ./rules/blocks
-import ./views/helpers { edit_block, move, open_days, press_each, tick }
+import ./views/helpers {
+  edit_block, move, open_file, open_sheets, press_each, save_to_file, stored_book, tick,
+}
 
 with test_tabs
 
 fn open_with_shot(scenes: Str) -> BrowserTab {
-  tab = open_days()
+  tab = open_sheets()
   tick(tab, scenes)
   tab.click("Story")
   tab
@@ -137,12 +139,11 @@ test "the notice doesn't cover the note that's being typed" {
 
 test "opening a book gives no notice" {
   tab = open_with_shot("8 44 26")
-  press_each(tab, ["Book menu", "Save to a file"] + take_off_gash)
+  file = save_to_file(tab)
+  press_each(tab, take_off_gash)
   expect notices(tab) == [both]
-  tab.add_file("book.json", "application/json", tab.downloads()[0].body)
-  press_each(tab, ["Book menu", "Open a file…"])
-  tab.drop_files(css(".drop-zone"), ["book.json"])
-  press_each(tab, ["Replace", "Open Sc 44"])
+  open_file(tab, file.body)
+  tab.click("Open Sc 44")
   expect notices(tab) == [] and tab.is_visible("Edit #5 Stake gash")
 }
 
@@ -208,7 +209,7 @@ fn press_any(tab: BrowserTab, targets: [Str]) {
 }
 
 fn saved(tab: BrowserTab) -> Book {
-  read(tab.stored(:unsent, "book") else "") else panic("the page has saved a book")
+  read(stored_book(tab) else "") else panic("the page has saved a book")
 }
 
 // The shot scenes that are in both books and look different, in the later one's order.

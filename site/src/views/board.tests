@@ -1,11 +1,10 @@
-import json
 import random
 import test_tabs { BrowserTab, css, open_tab, wait }
 import ../rules/blocks { Block }
 import ../rules/book { Book }
 import ../rules/carry
 import ../rules/versions { Version }
-import ./helpers { press_keys }
+import ./helpers { open_book, press_keys }
 
 with test_tabs
 
@@ -124,8 +123,7 @@ fn covered_book() -> Book {
 test "a press that slips a little selects a piece and moves none, wherever it lands" {
   set_time_limit(120s)
   (side, covered) = (each(Side.all), covered_book())
-  tab = open_tab("/")
-  tab.store(:unsent, "book", json.encode(covered))
+  tab = open_book(covered)
   var rng = random.new(1)
   for tag in layout.tags(carry.looks(covered.story.scenes)[0], side) {
     (x, y, reach) = if rng.below(2) == 0 { (tag.x, tag.y, 8) } else { (tag.spot.x, tag.spot.y, 20) }

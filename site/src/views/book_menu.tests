@@ -1,23 +1,12 @@
 import json
-import test_tabs { BrowserTab, css, open_tab }
+import test_tabs { css, open_tab }
+import ./helpers { choose, offer_file, open_file, save_to_file, start_new_book, stored_book }
 
 with test_tabs
 
-fn choose(tab: BrowserTab, item: Str) {
-  tab.click("Book menu")
-  tab.click(item)
-}
-
-fn open_file(tab: BrowserTab, contents: [u8]) {
-  tab.add_file("book.json", "application/json", contents)
-  choose(tab, "Open a file…")
-  tab.drop_files(css(".drop-zone"), ["book.json"])
-}
-
 test "a new book is bare on every screen, and can be undone" {
   tab = open_tab("/")
-  choose(tab, "New book")
-  tab.click("Replace")
+  start_new_book(tab)
   expect tab.texts(css(".scene-button")) == ["Sc 1 Day 1"]
   expect tab.is_visible("Nothing yet. Put each block on in the scene where it begins.")
   tab.click("Chart")
@@ -38,15 +27,13 @@ test "the book is kept if its replacement is declined" {
 test "a book that's saved to a file opens in another browser" {
   tab = open_tab("/")
   tab.type("Creature", "Grendel")
-  choose(tab, "Save to a file")
-  [saved] = tab.downloads() else panic("one file is saved")
+  saved = save_to_file(tab)
   expect saved.name == "Grendel continuity.json"
 
   other = open_tab("/", browser: "trailer")
   open_file(other, saved.body)
-  other.click("Replace")
-  expect other.stored(:unsent, "book") == saved.text()
-  expect tab.stored(:unsent, "book") == saved.text()
+  expect stored_book(other) == saved.text()
+  expect stored_book(tab) == saved.text()
   expect other.value("Creature") == "Grendel"
 }
 
@@ -55,7 +42,6 @@ const whole_copies: Str = embed "../rules/golden/whole_copies.json"
 test "a file that an earlier version of the page saved is opened" {
   tab = open_tab("/")
   open_file(tab, whole_copies)
-  tab.click("Replace")
   tab.click("Open Sc 21A")
   expect tab.texts(css(".wearing li")).has("5 Stake gash Right thigh · Scabbed")
 }
@@ -66,7 +52,7 @@ test "a file that isn't a sound book is refused" {
   healing_horn = json.encode(sample.book()).replace(`"shape":"gash"`, `"shape":"horn"`)
   for contents in ["", "\{}", backward, healing_horn] {
     tab = open_tab("/")
-    open_file(tab, contents)
+    offer_file(tab, contents)
     expect tab.is_visible("book.json isn’t a continuity book, or is damaged.")
     expect tab.is_disabled("Undo")
   }
@@ -77,7 +63,6 @@ test "a book that has the highest ids can still be added to" {
     json.encode(sample.book()).replace(`"id":9,`, `"id":1000000,`).replace(`[17,`, `[1000000,`)
   tab = open_tab("/")
   open_file(tab, saved)
-  tab.click("Replace")
   tab.click("Add a scene after Sc 3")
   expect tab.value("Scene") == "45" and tab.count(css(".scene-button")) == 10
   tab.click("Add Gash")

@@ -1,4 +1,3 @@
-import json
 import random
 import test_tabs { BrowserTab, css, open_tab, wait }
 import ../rules/blocks { Block, Shape }
@@ -8,23 +7,17 @@ import ../rules/dressing
 import ../rules/sample
 import ../rules/spots { Spot }
 import ../rules/versions { Version }
-import ./helpers { alter, move }
+import ./helpers { alter, move, open_book }
 
 with test_tabs
 
-fn open_book(book: Book) -> BrowserTab {
-  tab = open_tab("/")
-  tab.store(:unsent, "book", json.encode(book))
-  tab.reload()
-  tab.click("Sheets")
-  tab
-}
-
 // The sample, with its days joined into one. shoot_days.tests has them apart.
-fn open_sheets() -> BrowserTab {
+fn open_one_day() -> BrowserTab {
   var joined = sample.book()
   joined.film_in([schedule.ShootDay { name: "", scenes: joined.filmed_ids() }])
-  open_book(joined)
+  tab = open_book(joined)
+  tab.click("Sheets")
+  tab
 }
 
 fn order(tab: BrowserTab) -> Text { tab.texts(css(".sheet h3")).join(",").replace("Sc ", "") }
@@ -71,7 +64,7 @@ fn follow_the_sheets(tab: BrowserTab, scenes: [Int]) {
 }
 
 test "a sheet says what to remove, restage and add after the setup before" {
-  tab = open_sheets()
+  tab = open_one_day()
   expect order(tab) == "8,44,3,26,12,17,38,33,21A"
   expect tab.texts(css("#sheet-3 dd")) == ["2", "1", "5 of 9"]
   expect tab.texts(css("#sheet-3 .changes h4")) == ["Changes from Sc 26"]
@@ -96,7 +89,7 @@ test "a sheet says what to remove, restage and add after the setup before" {
 }
 
 test "following each printed list gives exactly the next look, even for altered pieces" {
-  tab = open_sheets()
+  tab = open_one_day()
   tab.click("Dress Sc 17")
   tab.click("Edit #5 Stake gash")
   tab.type("For the crew", "Stitched")
@@ -125,7 +118,7 @@ fn changes_to(tab: BrowserTab, block: Int) -> List<Text> {
 }
 
 test "a piece that's renamed stays on, and is only replaced once its size differs too" {
-  tab = open_sheets()
+  tab = open_one_day()
   alter(tab, "38", 4, "Block name", "Mossy plates")
   expect changes_to(tab, 4) == [
     "8 add: Lichen plates Right shoulder (Scales, 120% size)",
@@ -142,7 +135,7 @@ test "a piece that's renamed stays on, and is only replaced once its size differ
 }
 
 test "new notes count as one change" {
-  tab = open_sheets()
+  tab = open_one_day()
   tab.click("Use story order")
   alter(tab, "33", 4, "Block name", "Mossy plates")
   alter(tab, "33", 4, "For the crew", "Mist them")
@@ -151,7 +144,7 @@ test "new notes count as one change" {
 }
 
 test "half a turn is the same either way" {
-  tab = open_sheets()
+  tab = open_one_day()
   alter(tab, "3", 4, "Turn", "180")
   alter(tab, "38", 4, "Turn", "-180")
   expect changes_to(tab, 4)
@@ -160,7 +153,7 @@ test "half a turn is the same either way" {
 }
 
 test "a wound with a new note and a new stage is under both, and stays on" {
-  tab = open_sheets()
+  tab = open_one_day()
   alter(tab, "26", 5, "For the crew", "Mould G5")
   alter(tab, "8", 5, "Spot", "Right thigh")
   changes = changes_to(tab, 5)
@@ -228,6 +221,7 @@ test "a busy book's sheets can be followed, waste no work, and warn of each clas
   set_time_limit(120s)
   busy = busy_book(each(1..=6))
   tab = open_book(busy)
+  tab.click("Sheets")
   expect order(tab) == busy.order.map(id => "{id}").join(",")
   follow_the_sheets(tab, busy.order.map(id => Int(id)))
 
@@ -258,6 +252,7 @@ test "each day of a busy book can be followed from the bare creature, with just 
   busy.film_in(schedule.split(busy.days, schedule.Slot { day: 0, setup: 5 }))
   for at in shot { busy.tick(busy.order[at], true) }
   tab = open_book(busy)
+  tab.click("Sheets")
   for index, day in busy.days {
     left = day.scenes.filter(id => not busy.is_shot(id))
     follow_the_sheets(tab, left.map(id => Int(id)))
@@ -285,7 +280,7 @@ test "typing that can't be seen on paper changes no sheet" {
     ("For the crew", " \n"),
   )
 
-  tab = open_sheets()
+  tab = open_one_day()
   before = tab.texts(css(".sheet"))
   tab.click("Dress Sc 17")
   tab.click("Edit #1 Right horn")
@@ -296,7 +291,7 @@ test "typing that can't be seen on paper changes no sheet" {
 }
 
 test "a new filming order changes the lists, and no scene's look" {
-  tab = open_sheets()
+  tab = open_one_day()
   looks = List.filled_by(9, at => lines(tab, at + 1, ".look"))
   move(tab, "8", ["down", "down"])
   expect order(tab) == "44,3,8,26,12,17,38,33,21A"
@@ -306,7 +301,7 @@ test "a new filming order changes the lists, and no scene's look" {
 }
 
 test "a setup can be moved earlier, and the order outlasts edits to the story and a reload" {
-  tab = open_sheets()
+  tab = open_one_day()
   move(tab, "26", ["up", "up"])
   tab.click("Dress Sc 12")
   tab.click("Delete scene")
@@ -318,7 +313,7 @@ test "a setup can be moved earlier, and the order outlasts edits to the story an
 }
 
 test "the changes are counted for each setup, and in all" {
-  tab = open_sheets()
+  tab = open_one_day()
   tab.click("Use story order")
   expect order(tab) == "3,8,12,17,21A,26,33,38,44"
   expect tab.texts(css(".scene-button .aside"))
@@ -327,7 +322,7 @@ test "the changes are counted for each setup, and in all" {
 }
 
 test "a sheet leads back to its scene" {
-  tab = open_sheets()
+  tab = open_one_day()
   tab.click("Dress Sc 26")
   expect tab.value("Scene") == "26"
 }
@@ -350,7 +345,7 @@ test "a day that's still being typed is on the sheets that the keys print" {
 }
 
 test "pressing a setup brings its sheet to the top" {
-  tab = open_sheets()
+  tab = open_one_day()
   tab.click("Show the sheet for Sc 38")
   wait(1s)
   expect 0.0 <= tab.bounding_box(css("#sheet-8")).y < 30.0

@@ -1,13 +1,38 @@
 // What the page tests share: ways to open the page, steps to take, and readings of its screens.
-import test_tabs { BrowserTab, css, open_tab }
+import json
+import test_tabs { BrowserTab, TabStorageArea, TestFile, css, open_blank_tab, open_tab }
+import ../rules/book { Book }
 
 pub const sample_days = "8 44 3 | 26 12 17 | 38 33 21A"
 
-pub fn open_days() -> BrowserTab {
+// Opens the sample, on Sheets.
+pub fn open_sheets() -> BrowserTab {
   tab = open_tab("/")
   tab.click("Sheets")
   tab
 }
+
+// Opens the page in a browser that has this text saved as its book.
+pub fn open_saved(saved: Str, area: TabStorageArea = :unsent, browser: Str = "tab") -> BrowserTab {
+  tab = open_tab("/", browser: browser)
+  tab.store(area, "book", saved)
+  tab.reload()
+  tab
+}
+
+pub fn open_book(book: Book) -> BrowserTab { open_saved(json.encode(book)) }
+
+// The screen is a tablet's, unless it's given another size.
+pub fn open_touch_screen(width: Int = 1180, height: Int = 900, browser: Str = "tab") -> BrowserTab {
+  tab = open_blank_tab(browser: browser)
+  tab.add_touch_screen()
+  tab.resize(width, height)
+  tab.visit("/")
+  tab
+}
+
+// The text that the browser has saved as its book.
+pub fn stored_book(tab: BrowserTab) -> Text? { tab.stored(:unsent, "book") }
 
 pub fn press_each(tab: BrowserTab, labels: [Str]) {
   for label in labels { tab.click(label) }
@@ -15,6 +40,32 @@ pub fn press_each(tab: BrowserTab, labels: [Str]) {
 
 pub fn press_keys(tab: BrowserTab, keys: [Str]) {
   for key in keys { tab.press(key) }
+}
+
+// Picks an item from the book's menu.
+pub fn choose(tab: BrowserTab, item: Str) { press_each(tab, ["Book menu", item]) }
+
+pub fn start_new_book(tab: BrowserTab) {
+  choose(tab, "New book")
+  tab.click("Replace")
+}
+
+pub fn save_to_file(tab: BrowserTab) -> TestFile {
+  choose(tab, "Save to a file")
+  [file] = tab.downloads() else panic("one file is saved")
+  file
+}
+
+// This stops short of the question, which a damaged file never gets to.
+pub fn offer_file(tab: BrowserTab, contents: [u8]) {
+  tab.add_file("book.json", "application/json", contents)
+  choose(tab, "Open a file…")
+  tab.drop_files(css(".drop-zone"), ["book.json"])
+}
+
+pub fn open_file(tab: BrowserTab, contents: [u8]) {
+  offer_file(tab, contents)
+  tab.click("Replace")
 }
 
 // Opens a block's fields in the open scene, whatever it's called there.

@@ -1,5 +1,5 @@
 import test_tabs { BrowserTab, css, open_tab, wait }
-import ./helpers { edit_block, press_each }
+import ./helpers { edit_block, open_saved, press_each }
 
 with test_tabs
 
@@ -120,9 +120,7 @@ const whole_copies: Str = embed "../rules/golden/whole_copies.json"
 
 test "a book of whole copies opens as it was, and edits then pass through its later versions" {
   set_time_limit(120s)
-  tab = open_tab("/")
-  tab.store(each(:unsent, :local), "book", whole_copies)
-  tab.reload()
+  tab = open_saved(whole_copies, area: each(:unsent, :local))
   tab.click("Open Sc 8")
   tab.click("Edit #5 Stake gash")
   spots = List.filled(4, Text("right_thigh")) + List.filled(4, Text("left_thigh"))

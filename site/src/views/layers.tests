@@ -1,11 +1,10 @@
-import json
 import random
 import test_tabs { BrowserTab, css, open_tab }
 import ../rules/blocks { Block, Kind, Shape }
 import ../rules/book { Book }
 import ../rules/spots { Spot }
 import ../rules/versions { Version }
-import ./helpers { open_days, press_each, total }
+import ./helpers { open_book, open_sheets, press_each, total }
 
 with test_tabs
 
@@ -61,7 +60,7 @@ test "scales go under a wound and its bandage, and mud over them, whichever came
 }
 
 test "the sample's wounds are added before its costume" {
-  tab = open_days()
+  tab = open_sheets()
   expect listed(tab, 8, ".add") == [1, 3, 4, 10, 5, 11, 12, 16, 15, 17]
   expect total(tab) == "74 changes"
 }
@@ -87,9 +86,7 @@ test "however blocks are numbered, each outline and each Add goes from the skin 
   seed = each(1..=4)
   var shapes = Shape.all.flat_map(shape => [shape, shape]), rng = random.new(seed)
   rng.shuffle(edit shapes)
-  tab = open_tab("/")
-  tab.store(:unsent, "book", json.encode(heaped_book(seed, shapes)))
-
+  tab = open_book(heaped_book(seed, shapes))
   tab.click("Open Sc 2")
   var orders = ["front", "back"].map(side => drawn(tab, ".board [data-side={side}]"))
   expect orders.flatten().size == shapes.size

@@ -1,5 +1,8 @@
 import test_tabs { BrowserTab, css, open_tab }
-import ./helpers { days, move, names, open_days, press_each, sample_days, total, type_schedule }
+import ./helpers {
+  days, move, names, open_file, open_sheets, press_each, sample_days, save_to_file, total,
+  type_schedule,
+}
 
 with test_tabs
 
@@ -13,7 +16,7 @@ fn lines(tab: BrowserTab) -> Text {
 }
 
 test "the box opens with the schedule, and applying it unedited changes nothing" {
-  tab = open_days()
+  tab = open_sheets()
   expect lines(tab) == sample_lines
   tab.type("Name of day 1", " Call  6:30: ")
   tab.click("Type a schedule")
@@ -24,7 +27,7 @@ test "the box opens with the schedule, and applying it unedited changes nothing"
 }
 
 test "an unedited box doesn't take back what another tab has done since it opened" {
-  (first, second) = (open_days(), open_days())
+  (first, second) = (open_sheets(), open_sheets())
   first.click("Type a schedule")
   second.click("Join day 3 to the day before")
   first.click("Apply")
@@ -33,7 +36,7 @@ test "an unedited box doesn't take back what another tab has done since it opene
 
 test "a typed schedule is one step to undo, and outlasts a reload and a file" {
   set_time_limit(120s)
-  tab = open_days()
+  tab = open_sheets()
   type_schedule(tab, "Mon 6:30 call: 21a , 17\n\n3, 8,")
   expect days(tab) == "21A 17 | 3 8 | 44 26 12 38 33" and total(tab) == "66 changes"
   expect names(tab) == ["Mon 6:30 call", "", "Not yet scheduled"]
@@ -47,17 +50,15 @@ test "a typed schedule is one step to undo, and outlasts a reload and a file" {
   tab.click("Sheets")
   expect lines(tab) == typed
 
-  press_each(tab, ["Book menu", "Save to a file"])
+  file = save_to_file(tab)
   other = open_tab("/", browser: "trailer")
-  other.add_file("book.json", "application/json", tab.downloads()[0].body)
-  press_each(other, ["Book menu", "Open a file…"])
-  other.drop_files(css(".drop-zone"), ["book.json"])
-  press_each(other, ["Replace", "Sheets"])
+  open_file(other, file.body)
+  other.click("Sheets")
   expect lines(other) == typed
 }
 
 test "a refusal names every mistake, keeps the text and changes nothing" {
-  tab = open_days()
+  tab = open_sheets()
   type_schedule(tab, "A: 8, 99\nB: 3, 8\nC:")
   expect tab.texts(css(".mistakes li")) == [
     "Line 1: no scene has the number “99”.",
@@ -74,7 +75,7 @@ test "a refusal names every mistake, keeps the text and changes nothing" {
 }
 
 test "scenes that share a number are named in place of the box, and can still be dragged" {
-  tab = open_days()
+  tab = open_sheets()
   tab.resize(1366, 1000)
   tab.click("Dress Sc 12")
   tab.type("Scene", "21a")

@@ -1,5 +1,5 @@
-import test_tabs { BrowserTab, css, open_tab }
-import ./helpers { alter, days, names, open_days, press_each, printed, total }
+import test_tabs { BrowserTab, css }
+import ./helpers { alter, days, names, open_saved, open_sheets, printed, start_new_book, total }
 
 with test_tabs
 
@@ -19,7 +19,7 @@ fn tally(tab: BrowserTab, day: Int) -> Text {
 }
 
 test "each day opens with a page that lists its scenes, and marks those with a clash" {
-  tab = open_days()
+  tab = open_sheets()
   expect tab.texts(css(".sheets h3")).join(",").replace("Sc ", "")
     == "Shoot day 1,8,44,3,Shoot day 2,26,12,17,Shoot day 3,38,33,21A"
   expect tab.texts(css("#day-2 :is(.about strong, dd)")) == ["Studio", "3", "28"]
@@ -32,7 +32,7 @@ test "each day opens with a page that lists its scenes, and marks those with a c
 }
 
 test "a day has a line for each block, with how often it goes on and each of its stages" {
-  tab = open_days()
+  tab = open_sheets()
   expect tally(tab, 1) == "1, 2 twice, 3, 4, 5, 6, 7, 10, 11, 12, 15, 16"
   expect about(tab, 1, 5) == [
     "5 Stake gash Left thigh · Fresh, then Scar (Gash, turned 30°) Silicone, mould G4 Goes on once",
@@ -46,7 +46,7 @@ test "a day has a line for each block, with how often it goes on and each of its
 }
 
 test "a new size is another line, and a new name or note isn't" {
-  tab = open_days()
+  tab = open_sheets()
   alter(tab, "26", 5, "For the crew", "Mould G5")
   alter(tab, "38", 4, "Size", "150")
   alter(tab, "38", 1, "Block name", "Chipped horn")
@@ -65,7 +65,7 @@ test "a new size is another line, and a new name or note isn't" {
 }
 
 test "joining two days counts their pieces together" {
-  tab = open_days()
+  tab = open_sheets()
   tab.click("Join day 2 to the day before")
   expect about(tab, 1, 2) == ["2 Left horn Left temple (Horn) Goes on 3 times"]
 }
@@ -73,12 +73,10 @@ test "joining two days counts their pieces together" {
 const no_days: Str = embed "../rules/golden/no_days.json"
 
 test "the sample as it was saved before there were days is one unnamed day, with the same lists" {
-  joined = open_days()
+  joined = open_sheets()
   for _ in 0..2 { joined.click("Join day 2 to the day before") }
 
-  tab = open_tab("/", browser: "trailer")
-  tab.store(:unsent, "book", no_days)
-  tab.reload()
+  tab = open_saved(no_days, browser: "trailer")
   tab.click("Sheets")
   expect days(tab) == "8 44 3 26 12 17 38 33 21A" and names(tab) == [""]
   expect total(tab) == "72 changes" and ready_lines(tab, 1).size == 17
@@ -86,13 +84,14 @@ test "the sample as it was saved before there were days is one unnamed day, with
 }
 
 test "a bare creature needs nothing" {
-  tab = open_days()
-  press_each(tab, ["Book menu", "New book", "Replace", "Sheets"])
+  tab = open_sheets()
+  start_new_book(tab)
+  tab.click("Sheets")
   expect tab.is_visible("Nothing. The creature is bare all day.")
 }
 
 test "one day can be printed alone, and every day straight afterward" {
-  tab = open_days()
+  tab = open_sheets()
   every_page = printed(tab)
   tab.click("Print this day: day 2")
   expect printed(tab) == "Shoot day 2,26,12,17" and tab.count(css(".sheets h3")) == 12

@@ -1,5 +1,7 @@
-import test_tabs { BrowserTab, css, open_blank_tab, wait }
-import ./helpers { days, move, names, open_days, press_each, sample_days, total }
+import test_tabs { BrowserTab, css, wait }
+import ./helpers {
+  days, move, names, open_sheets, open_touch_screen, press_each, sample_days, total,
+}
 
 with test_tabs
 
@@ -11,7 +13,7 @@ fn changes(tab: BrowserTab, scene: Int) -> Text {
 }
 
 test "each day starts from the bare creature, and counts its own setups" {
-  tab = open_days()
+  tab = open_sheets()
   expect days(tab) == sample_days and total(tab) == "74 changes"
   expect tab.texts(css(".scene-button .aside"))
     == [7, 9, 7, 11, 10, 7, 10, 5, 8].map(n => "{n} changes")
@@ -21,7 +23,7 @@ test "each day starts from the bare creature, and counts its own setups" {
 }
 
 test "the keys move a scene to the start of the next day, as one step" {
-  tab = open_days()
+  tab = open_sheets()
   move(tab, "3", ["right", "up", "up"])
   expect days(tab) == "8 44 | 3 26 12 17 | 38 33 21A" and tab.is_focused("Move Sc 3")
   expect changes(tab, 1) == "4 from the bare creature" and changes(tab, 6) == "9 from Sc 3"
@@ -30,7 +32,7 @@ test "the keys move a scene to the start of the next day, as one step" {
 }
 
 test "a scene can be dragged to the end of one day, or the start of another" {
-  tab = open_days()
+  tab = open_sheets()
   tab.resize(1366, 1000)
   for (scene, onto, y, wanted) in [
     ("3", "26", 4.0, "8 44 | 3 26 12 17 | 38 33 21A"),
@@ -45,27 +47,27 @@ test "a scene can be dragged to the end of one day, or the start of another" {
 }
 
 test "a day goes when its last scene is moved out" {
-  tab = open_days()
+  tab = open_sheets()
   for scene in ["17", "12", "26"] { move(tab, scene, ["right"]) }
   expect days(tab) == "8 44 3 | 26 38 12 33 17 21A" and tab.is_focused("Move Sc 26")
   expect tab.texts(css("#sheet-6 .shoot-day dd")) == ["2 High country"]
 }
 
 test "story order sorts within each day" {
-  tab = open_days()
+  tab = open_sheets()
   tab.click("Use story order")
   expect days(tab) == "3 8 44 | 12 17 26 | 21A 33 38" and total(tab) == "63 changes"
 }
 
 test "a day goes on without a deleted scene, and a new scene goes last in the last day" {
-  tab = open_days()
+  tab = open_sheets()
   press_each(tab, ["Dress Sc 26", "Delete scene", "Delete", "Add a scene after Sc 21A", "Sheets"])
   expect days(tab) == "8 44 3 | 12 17 | 38 33 21A 45"
   expect changes(tab, 3).ends_with("from the bare creature")
 }
 
 test "naming a day is one step to undo, and the name is on its sheets and outlasts a reload" {
-  tab = open_days()
+  tab = open_sheets()
   for name in ["S", "Stage ", "Stage  B "] { tab.type("Name of day 2", name) }
   tab.type("Name of day 3", "")
   expect tab.texts(css(":is(#sheet-3, #sheet-8) .shoot-day dd")) == ["2 Stage B", "3"]
@@ -81,7 +83,7 @@ test "naming a day is one step to undo, and the name is on its sheets and outlas
 }
 
 test "a day that's joined to the one before takes its name, and follows on from its last look" {
-  tab = open_days()
+  tab = open_sheets()
   expect tab.count(css("[aria-label^='Join day']")) == 2
   tab.click("Join day 2 to the day before")
   expect days(tab) == "8 44 3 26 12 17 | 38 33 21A" and names(tab) == ["Forest", "High country"]
@@ -92,7 +94,7 @@ test "a day that's joined to the one before takes its name, and follows on from 
 }
 
 test "a new day starts at a scene, goes if that's deleted, and comes back with it" {
-  tab = open_days()
+  tab = open_sheets()
   expect tab.count(css("[aria-label^='Start a new day']")) == 6
   tab.click("Start a new day at Sc 3")
   expect days(tab) == "8 44 | 3 | 26 12 17 | 38 33 21A" and total(tab) == "71 changes"
@@ -107,7 +109,7 @@ test "a new day starts at a scene, goes if that's deleted, and comes back with i
 }
 
 test "the days fit their column, on a laptop and a phone, however long their names" {
-  tab = open_days()
+  tab = open_sheets()
   tab.type("Name of day 2", "Stage".repeat(40))
   for width in [1366, 360] {
     tab.resize(width, 800)
@@ -118,10 +120,7 @@ test "the days fit their column, on a laptop and a phone, however long their nam
 }
 
 test "on a phone, a finger at the list's edge scrolls it to a day that's out of sight" {
-  tab = open_blank_tab()
-  tab.add_touch_screen()
-  tab.resize(390, 800)
-  tab.visit("/")
+  tab = open_touch_screen(width: 390, height: 800)
   tab.click("Sheets")
   bottom = tab.bounding_box(css(".days")).height
   expect tab.bounding_box("Move Sc 21A").y > tab.bounding_box(css(".sheets")).y

@@ -1,6 +1,7 @@
-import test_tabs { BrowserTab, css, open_blank_tab, open_tab }
+import test_tabs { BrowserTab, css, open_tab }
 import ./helpers {
-  days, move, open_days, press_each, press_keys, printed, sample_days, tick, total, type_schedule,
+  days, move, open_file, open_saved, open_sheets, open_touch_screen, press_each, press_keys,
+  printed, sample_days, save_to_file, start_new_book, tick, total, type_schedule,
 }
 
 with test_tabs
@@ -16,7 +17,7 @@ fn ticked(tab: BrowserTab) -> Text {
 fn count(tab: BrowserTab) -> List<Text> { tab.texts(css(".shot-count")) }
 
 test "ticks are counted, and each tick or untick is one step to undo" {
-  tab = open_days()
+  tab = open_sheets()
   expect tab.texts(css(".shot-box")) == List.filled(9, Text("Shot"))
   tick(tab, "8 44 3")
   expect ticked(tab) == "8 44 3" and count(tab) == ["3 of 9 scenes shot"]
@@ -34,7 +35,7 @@ test "ticks are counted, and each tick or untick is one step to undo" {
 }
 
 test "Space ticks a scene without lifting it, and the keys undo that" {
-  tab = open_days()
+  tab = open_sheets()
   tab.focus("Move Sc 12")
   press_keys(tab, ["tab", "tab", "space", "down"])
   expect ticked(tab) == "12" and days(tab) == sample_days and tab.is_focused("Shot: Sc 12")
@@ -43,9 +44,7 @@ test "Space ticks a scene without lifting it, and the keys undo that" {
 }
 
 test "the word beside the box ticks it too, by a mouse or a finger" {
-  tab = open_blank_tab()
-  tab.add_touch_screen()
-  tab.visit("/")
+  tab = open_touch_screen(width: 1280, height: 800)
   tab.click("Sheets")
   label = css(".shot-box:has([aria-label='Shot: Sc 44'])")
   foot = tab.bounding_box(label).height - 10.0
@@ -59,10 +58,7 @@ test "the word beside the box ticks it too, by a mouse or a finger" {
 }
 
 test "a finger can tick and untick a scene, and the box stays under it" {
-  tab = open_blank_tab()
-  tab.add_touch_screen()
-  tab.resize(320, 800)
-  tab.visit("/")
+  tab = open_touch_screen(width: 320, height: 800)
   tab.click("Sheets")
   box = css(".shot-box:has([aria-label='Shot: Sc 44'])")
   place = tab.bounding_box(box)
@@ -75,23 +71,23 @@ test "a finger can tick and untick a scene, and the box stays under it" {
 }
 
 test "ticks outlast a reload, and go with the book in its file" {
-  tab = open_days()
+  tab = open_sheets()
   tick(tab, "26 12 17")
   tab.reload()
   tab.click("Sheets")
   expect ticked(tab) == "26 12 17"
 
-  press_each(tab, ["Book menu", "Save to a file", "Book menu", "New book", "Replace", "Sheets"])
+  file = save_to_file(tab)
+  start_new_book(tab)
+  tab.click("Sheets")
   expect ticked(tab) == "" and count(tab) == []
-  tab.add_file("book.json", "application/json", tab.downloads()[0].body)
-  press_each(tab, ["Book menu", "Open a file…"])
-  tab.drop_files(css(".drop-zone"), ["book.json"])
-  press_each(tab, ["Replace", "Sheets"])
+  open_file(tab, file.body)
+  tab.click("Sheets")
   expect ticked(tab) == "26 12 17"
 }
 
 test "a tick goes with its scene to another day, and comes back with a deleted one" {
-  tab = open_days()
+  tab = open_sheets()
   tick(tab, "3 12")
   move(tab, "3", ["right"])
   press_each(tab, ["Use story order", "Dress Sc 12", "Delete scene", "Delete", "Sheets"])
@@ -107,7 +103,7 @@ fn part(tab: BrowserTab, scene: Int, selector: Str) -> List<Text> {
 }
 
 test "a shot scene keeps its place and its sheet, with its outlines and look but no changes" {
-  tab = open_days()
+  tab = open_sheets()
   (pages, looks, tags) = (tab.texts(css("h3")), tab.texts(css(".look")), tab.texts(css(".tag")))
   tick(tab, "8 44 3")
   expect days(tab) == sample_days and tab.texts(css("h3")) == pages
@@ -123,7 +119,7 @@ test "a shot scene keeps its place and its sheet, with its outlines and look but
 }
 
 test "the list after a shot scene runs from the scene before that" {
-  tab = open_days()
+  tab = open_sheets()
   tick(tab, "44")
   expect part(tab, 1, ".changes h4") == ["Changes from Sc 8"]
   expect part(tab, 1, ".changes :is(h5, li)") == [
@@ -143,7 +139,7 @@ test "the list after a shot scene runs from the scene before that" {
 }
 
 test "a day's first unticked scene starts from the bare creature, until that's unticked again" {
-  tab = open_days()
+  tab = open_sheets()
   before = tab.texts(css(".filming"))
   tick(tab, "26")
   expect part(tab, 3, ".changes :is(h4, h5)") == ["Changes from the bare creature", "Add"]
@@ -156,7 +152,7 @@ test "a day's first unticked scene starts from the bare creature, until that's u
 }
 
 test "a day that's all shot isn't printed, and the others keep their numbers" {
-  tab = open_days()
+  tab = open_sheets()
   tick(tab, "8 44 3")
   expect tab.count(css("#day-1 button")) == 0
   tab.click("Print this day: day 2")
@@ -170,14 +166,14 @@ test "a day that's all shot isn't printed, and the others keep their numbers" {
 }
 
 test "a typed schedule keeps the ticks" {
-  tab = open_days()
+  tab = open_sheets()
   tick(tab, "8 44 3")
   type_schedule(tab, "Studio: 26, 12, 17\nHigh country: 38, 33, 21A\nForest: 3, 8, 44")
   expect ticked(tab) == "3 8 44" and printed(tab) == "Shoot day 1,26,12,17,Shoot day 2,38,33,21A"
 }
 
 test "on paper, a day that's partly shot reads just as a day of its other scenes would" {
-  tab = open_days()
+  tab = open_sheets()
   tick(tab, "44 26 17")
   expect printed(tab) == "Shoot day 1,8,3,Shoot day 2,12,Shoot day 3,38,33,21A"
 
@@ -190,7 +186,8 @@ test "on paper, a day that's partly shot reads just as a day of its other scenes
 
 test "a scene that's added in place of a shot one isn't ticked" {
   tab = open_tab("/")
-  press_each(tab, ["Book menu", "New book", "Replace", "Add a scene after Sc 1", "Sheets"])
+  start_new_book(tab)
+  press_each(tab, ["Add a scene after Sc 1", "Sheets"])
   press_each(tab, ["Start a new day at Sc 2", "Shot: Sc 2"])
   expect printed(tab) == "Shoot day 1,1"
   press_each(tab, ["Dress Sc 2", "Delete scene", "Add a scene after Sc 1", "Sheets"])
@@ -199,7 +196,7 @@ test "a scene that's added in place of a shot one isn't ticked" {
 
 // test/page_breaks.mjs checks that no print dialog opens.
 test "asking to print when every scene is shot says so" {
-  tab = open_days()
+  tab = open_sheets()
   tick(tab, "8 44 3 26 12 17 38 33")
   tab.click("Print sheets")
   expect not tab.is_visible("Every scene is shot.") and printed(tab) == "Shoot day 3,21A"
@@ -211,7 +208,7 @@ test "asking to print when every scene is shot says so" {
 }
 
 test "two tabs keep each other's ticks" {
-  (first, second) = (open_days(), open_days())
+  (first, second) = (open_sheets(), open_sheets())
   tick(first, "8")
   tick(second, "26")
   tick(first, "33")
@@ -221,9 +218,7 @@ test "two tabs keep each other's ticks" {
 const no_ticks: Str = embed "../rules/golden/no_ticks.json"
 
 test "a book that was saved before there were ticks opens with none" {
-  tab = open_tab("/")
-  tab.store(:unsent, "book", no_ticks.replace("Mossback", "Grendel"))
-  tab.reload()
+  tab = open_saved(no_ticks.replace("Mossback", "Grendel"))
   tab.click("Sheets")
   expect tab.value("Creature") == "Grendel" and total(tab) == "74 changes"
   expect ticked(tab) == "" and count(tab) == []

@@ -1,15 +1,7 @@
-import test_tabs { BrowserTab, css, open_blank_tab, wait }
-import ./helpers { press_each, tick }
+import test_tabs { BrowserTab, css, wait }
+import ./helpers { open_touch_screen, press_each, stored_book, tick }
 
 with test_tabs
-
-fn open_tablet(browser: Str = "tablet") -> BrowserTab {
-  tab = open_blank_tab(browser: browser)
-  tab.add_touch_screen()
-  tab.resize(1180, 900)
-  tab.visit("/")
-  tab
-}
 
 fn story(tab: BrowserTab) -> Text {
   numbers = tab.texts(css(".scene-button strong"))
@@ -32,7 +24,7 @@ fn drag_above(tab: BrowserTab, scene: Str, other: Str) {
 }
 
 test "a day that's typed is stored before a finger moves its scene" {
-  tab = open_tablet()
+  tab = open_touch_screen()
   tab.type("Story day", "5")
   drag_above(tab, "17", "8")
   moved = "3@1 17@1 8@1 12@2 21A@5 26@6 33@10 38@12 44@30"
@@ -45,7 +37,7 @@ test "a day that's typed is stored before a finger moves its scene" {
 }
 
 test "a yes to a finger's move counts, though a day was being typed" {
-  tab = open_tablet()
+  tab = open_touch_screen()
   tab.type("Story day", "4")
   drag_above(tab, "44", "38")
   tab.tap("Move")
@@ -74,7 +66,7 @@ fn drags() -> List<(Point, Point)> {
 
 // The notices, and the book at each step back to the start.
 fn outcome(day: Str, from: Point, to: Point, by_finger: Bool) -> List<Text> {
-  tab = open_tablet(browser: "{by_finger}")
+  tab = open_touch_screen(browser: "{by_finger}")
   tab.click("Sheets")
   tick(tab, "26 44")
   tab.reload()
@@ -97,7 +89,7 @@ fn outcome(day: Str, from: Point, to: Point, by_finger: Bool) -> List<Text> {
   if tab.count(css("dialog")) > 0 { tab.click("Move") }
   var found = notices(tab)
   loop {
-    found.push(tab.stored(:unsent, "book") else "")
+    found.push(stored_book(tab) else "")
     if tab.is_disabled("Undo") { break }
     tab.click("Undo")
   }
@@ -114,8 +106,7 @@ test "after a day is typed, every drag gives the same story and notices by finge
 }
 
 test "a finger that only scrolls leaves a day that's being typed" {
-  tab = open_tablet()
-  tab.resize(1180, 500)
+  tab = open_touch_screen(height: 500)
   tab.type("Story day", "2")
   tab.finger_down("Open Sc 12", 40.0, 30.0)
   tab.finger_move("Open Sc 12", 40.0, -60.0)
