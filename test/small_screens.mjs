@@ -30,7 +30,7 @@ await withSite(async visit => {
       const tab = await openSheets(width, height);
       const [print] = await boxes(tab, "#day-1 button");
       const [twice] = await boxes(tab, "#day-1 .ready li:nth-child(2) .times");
-      const outlines = await boxes(tab, "#sheet-2 .figure");
+      const outlines = await boxes(tab, ".sheet:has([aria-label='Dress Sc 8']) .figure");
       assert.deepEqual([print.text, twice.text, outlines.length], ["Print this day", "Goes on twice", 2]);
       for (const box of [print, twice, ...outlines]) {
         assert.ok(0 <= box.left && box.left < box.right && box.right <= width, JSON.stringify(box));

@@ -5,9 +5,10 @@ import ../rules/book { Book }
 import ../rules/carry
 import ../rules/dressing
 import ../rules/sample
+import ../rules/scenes { SceneId }
 import ../rules/spots { Spot }
 import ../rules/versions { Version }
-import ./helpers { alter, move, open_book }
+import ./helpers { alter, move, on_sheet, open_book, sheet }
 
 with test_tabs
 
@@ -20,12 +21,11 @@ fn open_one_day() -> BrowserTab {
   tab
 }
 
+const sample_order: List<Text> = ["8", "44", "3", "26", "12", "17", "38", "33", "21A"]
+
 fn order(tab: BrowserTab) -> Text { tab.texts(css(".sheet h3")).join(",").replace("Sc ", "") }
 
-// The sample's scenes have the ids 1 to 9, in story order.
-fn lines(tab: BrowserTab, scene: Int, list: Str) -> List<Text> {
-  tab.texts(css(".sheet[data-scene='{scene}'] {list} li"))
-}
+fn lines(tab: BrowserTab, scene: Str, list: Str) -> List<Text> { on_sheet(tab, scene, "{list} li") }
 
 // A line's number, spot, size and turn, which are all that a piece has to come off for.
 fn placing(line: Str) -> Text {
@@ -38,7 +38,7 @@ fn placing(line: Str) -> Text {
 fn stage_in(line: Str) -> Text { (line.cut_text(" · ").1 else "").cut(' ').0 }
 
 // Does to each look what the next sheet's words say, as a crew would, and checks the result.
-fn follow_the_sheets(tab: BrowserTab, scenes: [Int]) {
+fn follow_the_sheets(tab: BrowserTab, scenes: [Text]) {
   var worn = List<Text>()
   for scene in scenes {
     for line in lines(tab, scene, ".remove") {
@@ -66,25 +66,25 @@ fn follow_the_sheets(tab: BrowserTab, scenes: [Int]) {
 test "a sheet says what to remove, restage and add after the setup before" {
   tab = open_one_day()
   expect order(tab) == "8,44,3,26,12,17,38,33,21A"
-  expect tab.texts(css("#sheet-3 dd")) == ["2", "1", "5 of 9"]
-  expect tab.texts(css("#sheet-3 .changes h4")) == ["Changes from Sc 26"]
-  expect lines(tab, 3, ".remove") == [
+  expect on_sheet(tab, "12", "dd") == ["2", "1", "5 of 9"]
+  expect on_sheet(tab, "12", ".changes h4") == ["Changes from Sc 26"]
+  expect lines(tab, "12", ".remove") == [
     "10 Snapped horn Left temple",
     "11 Dog claws Left chest · Scabbed",
     "12 Dog bite Right calf · Scabbed",
     "14 Flour-sack wrap Right forearm",
     "15 Ada’s whistle Throat",
   ]
-  expect lines(tab, 3, ".restage") == [
+  expect lines(tab, "12", ".restage") == [
     "5 Stake gash Left thigh · Scabbed → Clotted",
     "9 Rifle-butt bruise Right ribs · Yellowing → Red",
   ]
-  expect lines(tab, 3, ".add") == [
+  expect lines(tab, "12", ".add") == [
     "2 Left horn Left temple (Horn)",
     "6 Pit clay Right shin · Tacky (Caked mud, 130% size)",
     "7 Clay splash Left flank · Tacky (Splatter, 130% size)",
   ]
-  expect tab.texts(css("#sheet-3 .tag")).sorted() == ["1", "2", "3", "4", "5", "6", "7", "8", "9"]
+  expect on_sheet(tab, "12", ".tag").sorted() == ["1", "2", "3", "4", "5", "6", "7", "8", "9"]
   expect tab.texts(css(".sheet:has(.clash-warning) h3")) == ["Sc 38"]
 }
 
@@ -96,20 +96,18 @@ test "following each printed list gives exactly the next look, even for altered 
   tab.click("Open Sc 33")
   tab.type("Turn", "90")
   tab.click("Sheets")
-  follow_the_sheets(tab, [2, 9, 1, 6, 3, 4, 8, 7, 5])
-  expect lines(tab, 7, ".look").has("5 Stake gash Left thigh · Scabbed (Gash, turned 90°) Stitched")
+  follow_the_sheets(tab, sample_order)
+  expect lines(tab, "33", ".look")
+    .has("5 Stake gash Left thigh · Scabbed (Gash, turned 90°) Stitched")
 }
 
 // Every line about one block among the changes, in filming order, after its scene and its list.
 fn changes_to(tab: BrowserTab, block: Int) -> List<Text> {
   var found = List<Text>()
-  for (scene, number) in [
-    (2, "8"), (9, "44"), (1, "3"), (6, "26"), (3, "12"), (4, "17"), (8, "38"), (7, "33"),
-    (5, "21A"),
-  ] {
+  for scene in sample_order {
     for list in ["remove", "restage", "add", "notes"] {
       for line in lines(tab, scene, ".{list}") {
-        if line.strip_prefix("{block} ") is some(rest) { found.push("{number} {list}: {rest}") }
+        if line.strip_prefix("{block} ") is some(rest) { found.push("{scene} {list}: {rest}") }
       }
     }
   }
@@ -127,7 +125,7 @@ test "a piece that's renamed stays on, and is only replaced once its size differ
     "38 notes: Mossy plates Right shoulder (Scales, 120% size)",
     "33 notes: Lichen plates Right shoulder (Scales, 120% size)",
   ]
-  expect tab.texts(css("#sheet-9 h5")) == ["Remove", "Change stage", "Add", "Stays on, new notes"]
+  expect on_sheet(tab, "44", "h5") == ["Remove", "Change stage", "Add", "Stays on, new notes"]
 
   alter(tab, "38", 4, "Size", "150")
   expect changes_to(tab, 4).map(line => Text(line.cut(':').0)).join(", ")
@@ -149,7 +147,7 @@ test "half a turn is the same either way" {
   alter(tab, "38", 4, "Turn", "-180")
   expect changes_to(tab, 4)
     == ["8 add: Lichen plates Right shoulder (Scales, 120% size, turned 180°)"]
-  follow_the_sheets(tab, [2, 9, 1, 6, 3, 4, 8, 7, 5])
+  follow_the_sheets(tab, sample_order)
 }
 
 test "a wound with a new note and a new stage is under both, and stays on" {
@@ -212,6 +210,10 @@ fn busy_book(seed: Int) -> Book {
   busy
 }
 
+fn numbers_of(book: Book, ids: [SceneId]) -> List<Text> {
+  ids.map(id => book.story.scenes[book.place_of(id)].number)
+}
+
 // Whether a printed line says that its piece claims its spot. Blocks 1 to 4 usually do.
 fn claims(line: Str) -> Bool {
   line.contains("claims the spot") or (line < "5" and not line.contains("shares the spot"))
@@ -222,17 +224,18 @@ test "a busy book's sheets can be followed, waste no work, and warn of each clas
   busy = busy_book(each(1..=6))
   tab = open_book(busy)
   tab.click("Sheets")
-  expect order(tab) == busy.order.map(id => "{id}").join(",")
-  follow_the_sheets(tab, busy.order.map(id => Int(id)))
+  scenes = numbers_of(busy, busy.order)
+  expect order(tab) == scenes.join(",")
+  follow_the_sheets(tab, scenes)
 
   // This has each piece of the look before, with its spot, size and turn.
   var before = List<Text>()
-  for scene in busy.order {
+  for scene in scenes {
     expect not lines(tab, scene, ".add").any(line => before.has(placing(line)))
     look = lines(tab, scene, ".look")
     before = look.map(line => placing(line))
 
-    warnings = tab.texts(css("#sheet-{scene} .clash-warning"))
+    warnings = on_sheet(tab, scene, ".clash-warning")
     for spot in ["Jaw", "Nape"] {
       rivals = look.filter(line => line.contains(spot) and claims(line))
       warning = warnings.filter(it => it.starts_with(spot)).join("")
@@ -254,8 +257,8 @@ test "each day of a busy book can be followed from the bare creature, with just 
   tab = open_book(busy)
   tab.click("Sheets")
   for index, day in busy.days {
-    left = day.scenes.filter(id => not busy.is_shot(id))
-    follow_the_sheets(tab, left.map(id => Int(id)))
+    left = numbers_of(busy, day.scenes.filter(id => not busy.is_shot(id)))
+    follow_the_sheets(tab, left)
 
     var ready = List<Text>()
     for line in tab.texts(css("#day-{index + 1} .ready li")) {
@@ -292,12 +295,12 @@ test "typing that can't be seen on paper changes no sheet" {
 
 test "a new filming order changes the lists, and no scene's look" {
   tab = open_one_day()
-  looks = List.filled_by(9, at => lines(tab, at + 1, ".look"))
+  looks = sample_order.map(scene => lines(tab, scene, ".look"))
   move(tab, "8", ["down", "down"])
   expect order(tab) == "44,3,8,26,12,17,38,33,21A"
-  expect List.filled_by(9, at => lines(tab, at + 1, ".look")) == looks
-  expect tab.texts(css("#sheet-9 .changes h4")) == ["Changes from the bare creature"]
-  follow_the_sheets(tab, [9, 1, 2, 6, 3, 4, 8, 7, 5])
+  expect sample_order.map(scene => lines(tab, scene, ".look")) == looks
+  expect on_sheet(tab, "44", ".changes h4") == ["Changes from the bare creature"]
+  follow_the_sheets(tab, ["44", "3", "8", "26", "12", "17", "38", "33", "21A"])
 }
 
 test "a setup can be moved earlier, and the order outlasts edits to the story and a reload" {
@@ -341,12 +344,12 @@ test "a day that's still being typed is on the sheets that the keys print" {
   tab.click("Open Sc 44")
   tab.type("Story day", "31")
   tab.press("ctrl+p")
-  expect tab.texts(css("#sheet-9 dd")) == ["31", "1 Forest", "2 of 3"]
+  expect on_sheet(tab, "44", "dd") == ["31", "1 Forest", "2 of 3"]
 }
 
 test "pressing a setup brings its sheet to the top" {
   tab = open_one_day()
   tab.click("Show the sheet for Sc 38")
   wait(1s)
-  expect 0.0 <= tab.bounding_box(css("#sheet-8")).y < 30.0
+  expect 0.0 <= tab.bounding_box(css(sheet("38"))).y < 30.0
 }

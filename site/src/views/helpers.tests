@@ -113,6 +113,14 @@ pub fn tick(tab: BrowserTab, scenes: Str) {
   for scene in scenes.split(' ') { tab.click("Shot: Sc {scene}") }
 }
 
+// The selector for a scene's sheet, which is found by the scene's number.
+pub fn sheet(scene: Str) -> Text { ".sheet:has([aria-label='Dress Sc {scene}'])" }
+
+// The text of each part of a scene's sheet that a selector matches.
+pub fn on_sheet(tab: BrowserTab, scene: Str, selector: Str) -> List<Text> {
+  tab.texts(css("{sheet(scene)} {selector}"))
+}
+
 // The heading of each page that would be printed.
 pub fn printed(tab: BrowserTab) -> Text {
   tab.set_printing(true)

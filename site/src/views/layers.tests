@@ -4,7 +4,7 @@ import ../rules/blocks { Block, Kind, Shape }
 import ../rules/book { Book }
 import ../rules/spots { Spot }
 import ../rules/versions { Version }
-import ./helpers { open_book, open_sheets, press_each, total }
+import ./helpers { on_sheet, open_book, open_sheets, press_each, sheet, total }
 
 with test_tabs
 
@@ -20,9 +20,9 @@ fn drawn_on_forearm(tab: BrowserTab, part: Str) -> List<Int> {
   drawn(tab, "{part} [data-side=front]").filter(id => id == 14 or id >= 18)
 }
 
-// The blocks in one of a sheet's lists. The sample's scenes have the ids 1 to 9, in story order.
-fn listed(tab: BrowserTab, scene: Int, list: Str) -> List<Int> {
-  tab.texts(css("#sheet-{scene} {list} .block-number")).filter_map(it => it.to_int())
+// The blocks in one of a sheet's lists.
+fn listed(tab: BrowserTab, scene: Str, list: Str) -> List<Int> {
+  on_sheet(tab, scene, "{list} .block-number").filter_map(it => it.to_int())
 }
 
 fn put_on_forearm(tab: BrowserTab, shape: Str, scene: Str) {
@@ -44,9 +44,9 @@ test "a bandage is drawn over a wound that was entered later, and is added after
   expect tab.value("Block name") == "Gash"
 
   tab.click("Sheets")
-  for sheet in ["#sheet-6", "#sheet-7"] { expect drawn_on_forearm(tab, sheet) == [18, 14] }
-  expect listed(tab, 6, ".add") == [1, 3, 4, 10, 5, 9, 11, 12, 18, 8, 14, 15]
-  expect listed(tab, 6, ".look") == [1, 3, 4, 5, 8, 9, 10, 11, 12, 14, 15, 18]
+  for scene in ["26", "33"] { expect drawn_on_forearm(tab, sheet(scene)) == [18, 14] }
+  expect listed(tab, "26", ".add") == [1, 3, 4, 10, 5, 9, 11, 12, 18, 8, 14, 15]
+  expect listed(tab, "26", ".look") == [1, 3, 4, 5, 8, 9, 10, 11, 12, 14, 15, 18]
 }
 
 test "scales go under a wound and its bandage, and mud over them, whichever came first" {
@@ -55,13 +55,13 @@ test "scales go under a wound and its bandage, and mud over them, whichever came
   put_on_forearm(tab, "Scales", "26")
   expect drawn_on_forearm(tab, ".board") == [20, 18, 14, 19]
   tab.click("Sheets")
-  expect drawn_on_forearm(tab, "#sheet-6") == [20, 18, 14, 19]
-  expect listed(tab, 6, ".add") == [1, 3, 4, 10, 20, 5, 9, 11, 12, 18, 8, 14, 15, 19]
+  expect drawn_on_forearm(tab, sheet("26")) == [20, 18, 14, 19]
+  expect listed(tab, "26", ".add") == [1, 3, 4, 10, 20, 5, 9, 11, 12, 18, 8, 14, 15, 19]
 }
 
 test "the sample's wounds are added before its costume" {
   tab = open_sheets()
-  expect listed(tab, 8, ".add") == [1, 3, 4, 10, 5, 11, 12, 16, 15, 17]
+  expect listed(tab, "38", ".add") == [1, 3, 4, 10, 5, 11, 12, 16, 15, 17]
   expect total(tab) == "74 changes"
 }
 
@@ -91,8 +91,8 @@ test "however blocks are numbered, each outline and each Add goes from the skin 
   var orders = ["front", "back"].map(side => drawn(tab, ".board [data-side={side}]"))
   expect orders.flatten().size == shapes.size
   tab.click("Sheets")
-  for scene in 1..=2 {
-    for side in ["front", "back"] { orders.push(drawn(tab, "#sheet-{scene} [data-side={side}]")) }
+  for scene in ["1", "2"] {
+    for side in ["front", "back"] { orders.push(drawn(tab, "{sheet(scene)} [data-side={side}]")) }
     orders.push(listed(tab, scene, ".add"))
     expect listed(tab, scene, ".look") == listed(tab, scene, ".look").sorted()
   }

@@ -117,7 +117,6 @@ pub view SheetPage(setup: Setup) {
     class="sheet light"
     class.unprinted={setup.work is none or is_unprinted(setup.slot.day)}
     id="sheet-{scene.id}"
-    data-scene={scene.id}
   >
     <Pages name={scene.label()}>
       <Heading setup={setup}/>

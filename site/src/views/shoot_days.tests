@@ -1,15 +1,14 @@
 import test_tabs { BrowserTab, css, wait }
 import ./helpers {
-  days, move, names, open_sheets, open_touch_screen, press_each, sample_days, total,
+  days, move, names, on_sheet, open_sheets, open_touch_screen, press_each, sample_days, total,
 }
 
 with test_tabs
 
-// What a sheet's changes are from, and how many there are. The sample's scenes have the ids 1 to 9,
-// in story order.
-fn changes(tab: BrowserTab, scene: Int) -> Text {
-  heading = tab.texts(css("#sheet-{scene} .changes h4")).join("")
-  "{tab.count(css("#sheet-{scene} .changes li"))} {heading.replace("Changes ", "")}"
+// What a sheet's changes are from, and how many there are.
+fn changes(tab: BrowserTab, scene: Str) -> Text {
+  heading = on_sheet(tab, scene, ".changes h4").join("")
+  "{on_sheet(tab, scene, ".changes li").size} {heading.replace("Changes ", "")}"
 }
 
 test "each day starts from the bare creature, and counts its own setups" {
@@ -17,16 +16,16 @@ test "each day starts from the bare creature, and counts its own setups" {
   expect days(tab) == sample_days and total(tab) == "74 changes"
   expect tab.texts(css(".scene-button .aside"))
     == [7, 9, 7, 11, 10, 7, 10, 5, 8].map(n => "{n} changes")
-  expect tab.texts(css("#sheet-6 dl div")) == ["Story day 6", "Shoot day 2 Studio", "Setup 1 of 3"]
-  expect changes(tab, 6) == "11 from the bare creature"
-  expect tab.texts(css("#sheet-6 h5")) == ["Add"]
+  expect on_sheet(tab, "26", "dl div") == ["Story day 6", "Shoot day 2 Studio", "Setup 1 of 3"]
+  expect changes(tab, "26") == "11 from the bare creature"
+  expect on_sheet(tab, "26", "h5") == ["Add"]
 }
 
 test "the keys move a scene to the start of the next day, as one step" {
   tab = open_sheets()
   move(tab, "3", ["right", "up", "up"])
   expect days(tab) == "8 44 | 3 26 12 17 | 38 33 21A" and tab.is_focused("Move Sc 3")
-  expect changes(tab, 1) == "4 from the bare creature" and changes(tab, 6) == "9 from Sc 3"
+  expect changes(tab, "3") == "4 from the bare creature" and changes(tab, "26") == "9 from Sc 3"
   tab.click("Undo")
   expect days(tab) == sample_days and tab.is_disabled("Undo")
 }
@@ -50,7 +49,7 @@ test "a day goes when its last scene is moved out" {
   tab = open_sheets()
   for scene in ["17", "12", "26"] { move(tab, scene, ["right"]) }
   expect days(tab) == "8 44 3 | 26 38 12 33 17 21A" and tab.is_focused("Move Sc 26")
-  expect tab.texts(css("#sheet-6 .shoot-day dd")) == ["2 High country"]
+  expect on_sheet(tab, "26", ".shoot-day dd") == ["2 High country"]
 }
 
 test "story order sorts within each day" {
@@ -63,14 +62,15 @@ test "a day goes on without a deleted scene, and a new scene goes last in the la
   tab = open_sheets()
   press_each(tab, ["Dress Sc 26", "Delete scene", "Delete", "Add a scene after Sc 21A", "Sheets"])
   expect days(tab) == "8 44 3 | 12 17 | 38 33 21A 45"
-  expect changes(tab, 3).ends_with("from the bare creature")
+  expect changes(tab, "12").ends_with("from the bare creature")
 }
 
 test "naming a day is one step to undo, and the name is on its sheets and outlasts a reload" {
   tab = open_sheets()
   for name in ["S", "Stage ", "Stage  B "] { tab.type("Name of day 2", name) }
   tab.type("Name of day 3", "")
-  expect tab.texts(css(":is(#sheet-3, #sheet-8) .shoot-day dd")) == ["2 Stage B", "3"]
+  expect on_sheet(tab, "12", ".shoot-day dd") == ["2 Stage B"]
+  expect on_sheet(tab, "38", ".shoot-day dd") == ["3"]
   tab.click("Undo")
   expect names(tab) == ["Forest", "Stage  B ", "High country"]
   tab.click("Undo")
@@ -87,8 +87,8 @@ test "a day that's joined to the one before takes its name, and follows on from 
   expect tab.count(css("[aria-label^='Join day']")) == 2
   tab.click("Join day 2 to the day before")
   expect days(tab) == "8 44 3 26 12 17 | 38 33 21A" and names(tab) == ["Forest", "High country"]
-  expect changes(tab, 6) == "9 from Sc 3" and tab.is_focused("Show day 1")
-  expect tab.texts(css("#sheet-8 .shoot-day dd")) == ["2 High country"]
+  expect changes(tab, "26") == "9 from Sc 3" and tab.is_focused("Show day 1")
+  expect on_sheet(tab, "38", ".shoot-day dd") == ["2 High country"]
   tab.click("Undo")
   expect days(tab) == sample_days and tab.is_disabled("Undo")
 }

@@ -1,7 +1,7 @@
 import test_tabs { BrowserTab, css, open_tab }
 import ./helpers {
-  days, move, open_file, open_saved, open_sheets, open_touch_screen, press_each, press_keys,
-  printed, sample_days, save_to_file, start_new_book, tick, total, type_schedule,
+  days, move, on_sheet, open_file, open_saved, open_sheets, open_touch_screen, press_each,
+  press_keys, printed, sample_days, save_to_file, start_new_book, tick, total, type_schedule,
 }
 
 with test_tabs
@@ -97,11 +97,6 @@ test "a tick goes with its scene to another day, and comes back with a deleted o
   expect ticked(tab) == "3 12"
 }
 
-// The sample's scenes have the ids 1 to 9, in story order.
-fn part(tab: BrowserTab, scene: Int, selector: Str) -> List<Text> {
-  tab.texts(css("#sheet-{scene} {selector}"))
-}
-
 test "a shot scene keeps its place and its sheet, with its outlines and look but no changes" {
   tab = open_sheets()
   (pages, looks, tags) = (tab.texts(css("h3")), tab.texts(css(".look")), tab.texts(css(".tag")))
@@ -109,9 +104,11 @@ test "a shot scene keeps its place and its sheet, with its outlines and look but
   expect days(tab) == sample_days and tab.texts(css("h3")) == pages
   expect tab.texts(css(".look")) == looks and tab.texts(css(".tag")) == tags
   expect tab.texts(css(".sheet:has(header .badge) h3")) == ["Sc 8", "Sc 44", "Sc 3"]
-  expect part(tab, 2, "header .badge") == ["Shot"] and part(tab, 2, ".look li").size == 7
-  expect part(tab, 2, ".tag").size == 7 and part(tab, 2, "dd") == ["1", "1 Forest"]
-  expect part(tab, 2, ".changes") == ["This scene is shot, so it has no changes and isn’t printed."]
+  expect on_sheet(tab, "8", "header .badge") == ["Shot"]
+    and on_sheet(tab, "8", ".look li").size == 7
+  expect on_sheet(tab, "8", ".tag").size == 7 and on_sheet(tab, "8", "dd") == ["1", "1 Forest"]
+  expect on_sheet(tab, "8", ".changes")
+    == ["This scene is shot, so it has no changes and isn’t printed."]
 
   expect tab.texts(css("#day-1 .scenes .badge")) == ["Shot", "Shot", "Shot"]
   expect tab.texts(css("#day-1 .ready :is(p, li)")) == ["Nothing. This day’s scenes are all shot."]
@@ -121,14 +118,14 @@ test "a shot scene keeps its place and its sheet, with its outlines and look but
 test "the list after a shot scene runs from the scene before that" {
   tab = open_sheets()
   tick(tab, "44")
-  expect part(tab, 1, ".changes h4") == ["Changes from Sc 8"]
-  expect part(tab, 1, ".changes :is(h5, li)") == [
+  expect on_sheet(tab, "3", ".changes h4") == ["Changes from Sc 8"]
+  expect on_sheet(tab, "3", ".changes :is(h5, li)") == [
     "Remove",
     "5 Stake gash Left thigh · Fresh",
     "6 Pit clay Right shin · Wet",
     "7 Clay splash Left flank · Wet",
   ]
-  expect part(tab, 2, "dd").last() == "1 of 2" and part(tab, 1, "dd").last() == "2 of 2"
+  expect on_sheet(tab, "8", "dd").last() == "1 of 2" and on_sheet(tab, "3", "dd").last() == "2 of 2"
   expect tab.texts(css(".day:first-child .aside")) == ["7 changes", "3 changes"]
   expect tab.texts(css("#day-1 dd")) == ["2", "10"] and total(tab) == "61 changes"
 
@@ -142,11 +139,11 @@ test "a day's first unticked scene starts from the bare creature, until that's u
   tab = open_sheets()
   before = tab.texts(css(".filming"))
   tick(tab, "26")
-  expect part(tab, 3, ".changes :is(h4, h5)") == ["Changes from the bare creature", "Add"]
-  look = part(tab, 3, ".look li")
+  expect on_sheet(tab, "12", ".changes :is(h4, h5)") == ["Changes from the bare creature", "Add"]
+  look = on_sheet(tab, "12", ".look li")
   expect look.size == 9
-    and part(tab, 3, ".add li") == [1, 2, 3, 4, 5, 9, 8, 6, 7].map(id => look[id - 1])
-  expect part(tab, 4, ".changes h4") == ["Changes from Sc 12"]
+    and on_sheet(tab, "12", ".add li") == [1, 2, 3, 4, 5, 9, 8, 6, 7].map(id => look[id - 1])
+  expect on_sheet(tab, "17", ".changes h4") == ["Changes from Sc 12"]
   tick(tab, "26")
   expect tab.texts(css(".filming")) == before
 }
