@@ -1,10 +1,10 @@
 import random
 import test_tabs { BrowserTab, css, open_tab, wait }
+import ./rules/blocks { Look }
 import ./rules/book { Book, read }
 import ./rules/carry
-import ./rules/blocks
 import ./views/helpers {
-  edit_block, move, open_file, open_sheets, press_each, save_to_file, stored_book, tick,
+  edit_block, move, notices, open_file, open_sheets, press_each, save_to_file, stored_book, tick,
 }
 
 with test_tabs
@@ -16,8 +16,8 @@ fn open_with_shot(scenes: Str) -> BrowserTab {
   tab
 }
 
-fn notices(tab: BrowserTab) -> List<Text> {
-  tab.texts(css(".toast > span")).filter(text => text.starts_with("This changes"))
+fn shot_notices(tab: BrowserTab) -> List<Text> {
+  notices(tab).filter(text => text.starts_with("This changes"))
 }
 
 const take_off_gash: List<Str> = ["Open Sc 12", "Edit #5 Stake gash", "Take off here"]
@@ -28,18 +28,18 @@ const both = "This changes the look of Sc 26 and Sc 44, which are shot."
 test "an edit is made, and names the shot scenes that it changes, in story order" {
   tab = open_with_shot("8 44 26")
   press_each(tab, take_off_gash)
-  expect notices(tab) == [both] and tab.is_visible("Keep on #5")
+  expect shot_notices(tab) == [both] and tab.is_visible("Keep on #5")
 
   for step in ["Undo", "Redo"] {
     tab.click(step)
-    expect notices(tab) == []
+    expect shot_notices(tab) == []
   }
 }
 
 test "with no scene shot, there's no notice" {
   tab = open_tab("/")
   press_each(tab, take_off_gash)
-  expect notices(tab) == [] and tab.is_visible("Keep on #5")
+  expect shot_notices(tab) == [] and tab.is_visible("Keep on #5")
 }
 
 test "a new day, a deletion and a move each name just the shot scenes that they change" {
@@ -53,24 +53,24 @@ test "a new day, a deletion and a move each name just the shot scenes that they 
     else => move(tab, "17", ["down"])
   }
 
-  expect notices(tab) == [only_26]
+  expect shot_notices(tab) == [only_26]
 }
 
 test "a new name gives a notice only if a shot scene has the block" {
   tab = open_with_shot("8 44 26")
   press_each(tab, ["Open Sc 21A", "Edit #13 Soaked through"])
   tab.type("Block name", "Drenched")
-  expect notices(tab) == []
+  expect shot_notices(tab) == []
   press_each(tab, ["Close block", "Edit #8 Iron shackle"])
   tab.type("Block name", "Cuff")
-  expect notices(tab) == [only_26]
+  expect shot_notices(tab) == [only_26]
 }
 
 test "typing a crew note leaves one notice, and the cursor where it was" {
   tab = open_with_shot("8 44 26")
   press_each(tab, ["Open Sc 33", "Edit #16 Tussock burn"])
   tab.type("For the crew", each("Mould B2", "Mould "))
-  expect notices(tab) == [only_44] and tab.is_focused("For the crew")
+  expect shot_notices(tab) == [only_44] and tab.is_focused("For the crew")
 }
 
 test "past five, the shot scenes are counted" {
@@ -82,18 +82,18 @@ test "past five, the shot scenes are counted" {
 
   tab = open_with_shot(shot)
   press_each(tab, take_off_gash)
-  expect notices(tab) == ["This changes the look of {named}, which are shot."]
+  expect shot_notices(tab) == ["This changes the look of {named}, which are shot."]
 }
 
 test "a notice takes the place of the last, and outlasts an edit that changes no shot scene" {
   tab = open_with_shot("8 44 26")
   press_each(tab, take_off_gash + ["Edit #8 Iron shackle", "Delete block"])
-  expect notices(tab) == [only_26]
+  expect shot_notices(tab) == [only_26]
   tab.click("Add a scene after Sc 12")
-  expect notices(tab) == [only_26]
+  expect shot_notices(tab) == [only_26]
   wait(1m)
   tab.type("What happens", "A quiet night")
-  expect notices(tab) == []
+  expect shot_notices(tab) == []
 }
 
 test "a notice stays for its full time, even if it reads like the last" {
@@ -102,7 +102,7 @@ test "a notice stays for its full time, even if it reads like the last" {
   wait(8s)
   press_each(tab, ["Edit #3 Back ridge", "Take off here"])
   wait(8s)
-  expect notices(tab) == [only_44]
+  expect shot_notices(tab) == [only_44]
 }
 
 test "typing is one edit, so a scene that it passes through and leaves as it was isn't named" {
@@ -111,9 +111,9 @@ test "typing is one edit, so a scene that it passes through and leaves as it was
 
   // After the first key it's a scar in Sc 38, and after the second it's scabbed again.
   tab.type("Days Scabbed", "1")
-  expect notices(tab) == ["This changes the look of Sc 38, which is shot."]
+  expect shot_notices(tab) == ["This changes the look of Sc 38, which is shot."]
   tab.press("2")
-  expect tab.value("Days Scabbed") == "12" and notices(tab) == []
+  expect tab.value("Days Scabbed") == "12" and shot_notices(tab) == []
 }
 
 test "by a finger, each slide is an edit of its own" {
@@ -123,7 +123,8 @@ test "by a finger, each slide is an edit of its own" {
     tab.tap(css(".tag[data-block='{block}'] .disc"))
     tab.finger_down("Size", 10.0, 8.0)
     tab.finger_up()
-    expect tab.value("Size") == "50" and notices(tab) == if block == 16 { [only_44] } else { [] }
+    expect tab.value("Size") == "50"
+      and shot_notices(tab) == if block == 16 { [only_44] } else { [] }
     wait(1m)
   }
 }
@@ -141,14 +142,14 @@ test "opening a book gives no notice" {
   tab = open_with_shot("8 44 26")
   file = save_to_file(tab)
   press_each(tab, take_off_gash)
-  expect notices(tab) == [both]
+  expect shot_notices(tab) == [both]
   open_file(tab, file.body)
   tab.click("Open Sc 44")
-  expect notices(tab) == [] and tab.is_visible("Edit #5 Stake gash")
+  expect shot_notices(tab) == [] and tab.is_visible("Edit #5 Stake gash")
 }
 
 // Every way that the page has to edit the story.
-type Step =
+type EditKind =
   | place
   | rename
   | move_block
@@ -168,9 +169,9 @@ type Step =
   | move_scene
   | delete_scene
 
-// A step does nothing if the open scene or its block hasn't got that control.
-fn take_step(tab: BrowserTab, step: Step, n: Int) {
-  match step {
+// This does nothing if the open scene or its block hasn't got that control.
+fn make_edit(tab: BrowserTab, kind: EditKind, n: Int) {
+  match kind {
     :place => press_each(tab, ["Add Bruise", "Place on Jaw"])
     :rename => fill(tab, "[aria-label='Block name']", ["Hero", "", "Horn "][n % 3])
     :move_block => fill(tab, ".inspector select", "Nape")
@@ -214,7 +215,7 @@ fn saved(tab: BrowserTab) -> Book {
 
 // The shot scenes that are in both books and look different, in the later one's order.
 fn spoilt(was: Book, now: Book) -> List<Text> {
-  var filmed_as = Map<Int, blocks.Look>(), labels = List<Text>()
+  var filmed_as = Map<Int, Look>(), labels = List<Text>()
   for at, look in carry.looks(was.story.scenes) { filmed_as[was.story.scenes[at].id] = look }
   for at, look in carry.looks(now.story.scenes) {
     scene = now.story.scenes[at]
@@ -229,10 +230,10 @@ fn spoilt(was: Book, now: Book) -> List<Text> {
 test "whatever the edit, its notice names just the shot scenes whose look it changed" {
   set_time_limit(120s)
   (seed, shot): (Int, Str) = each((1, "8 26 44"), (2, "3 17 21A 33 38"), (3, "12 26 33 44"))
-  var rng = random.new(seed), steps = Step.all.flat_map(step => [step, step]), told = 0
-  rng.shuffle(edit steps)
+  var rng = random.new(seed), kinds = EditKind.all.flat_map(kind => [kind, kind]), told = 0
+  rng.shuffle(edit kinds)
   tab = open_with_shot(shot)
-  for step in steps {
+  for kind in kinds {
     was = saved(tab)
     at = rng.below(was.story.scenes.size)
     tab.click("Open {was.story.scenes[at].label()}")
@@ -240,8 +241,8 @@ test "whatever the edit, its notice names just the shot scenes whose look it cha
     press_any(tab, ["Close block"])
     if not worn.is_empty() { edit_block(tab, worn[rng.below(worn.size)]) }
 
-    take_step(tab, step, rng.below(60))
-    named = notices(tab).map(text => {
+    make_edit(tab, kind, rng.below(60))
+    named = shot_notices(tab).map(text => {
       Text(text.cut_text("look of ").1 else "").cut_text(", which").0.replace(" and ", ", ")
     })
 
@@ -252,5 +253,5 @@ test "whatever the edit, its notice names just the shot scenes whose look it cha
     wait(1m)
   }
 
-  expect told >= steps.size / 3
+  expect told >= kinds.size / 3
 }

@@ -6,11 +6,11 @@ import ./spots { Spot }
 import ./versions { Version }
 
 // Eight scenes in three shuffled days, where three blocks come and go in a few forms.
-fn busy_book(seed: Int) -> Book {
-  var rng = random.new(seed), busy = Book()
+fn three_day_book(seed: Int) -> Book {
+  var rng = random.new(seed), made = Book()
   for at in 1..8 {
-    busy.apply(at, :insert(""))
-    busy.apply(at, :set_day(busy.story.scenes[at].day + rng.below(3)))
+    made.apply(at, :insert(""))
+    made.apply(at, :set_day(made.story.scenes[at].day + rng.below(3)))
   }
 
   for at in 0..8 {
@@ -20,19 +20,19 @@ fn busy_book(seed: Int) -> Book {
       block.design.detail = ["", " ", "Foam", "Latex"][rng.below(4)]
       block.design.turn = [0, 180, -180][rng.below(3)]
       match rng.below(5) {
-        0 => busy.apply(at, :record(index + 1, :begin(Version(block))))
-        1 | 2 => busy.apply(at, :record(index + 1, :revise(Version(block))))
-        3 if at % 2 == 0 => busy.apply(at, :record(index + 1, :end))
+        0 => made.apply(at, :record(index + 1, :begin(Version(block))))
+        1 | 2 => made.apply(at, :record(index + 1, :revise(Version(block))))
+        3 if at % 2 == 0 => made.apply(at, :record(index + 1, :end))
         else => {}
       }
     }
   }
 
-  var scenes = busy.story.ids()
+  var scenes = made.story.ids()
   rng.shuffle(edit scenes)
   two = schedule.split([ShootDay { name: "", scenes }], Slot { day: 0, setup: 2 + rng.below(6) })
-  busy.film_in(schedule.split(two, Slot { day: 0, setup: 1 }))
-  busy
+  made.film_in(schedule.split(two, Slot { day: 0, setup: 1 }))
+  made
 }
 
 fn placing(design: Design) -> Text {
@@ -69,7 +69,7 @@ fn slow_needs(looks: [Look]) -> List<Need> {
 }
 
 test "each day's needs are those of a slow model" (seed: u32) {
-  for sheets in busy_book(seed).sheets() {
+  for sheets in three_day_book(seed).sheets() {
     expect needs(sheets) == slow_needs(sheets.map(sheet => sheet.look))
   }
 }

@@ -3,8 +3,6 @@ import json
 import test_tabs { BrowserTab, TabStorageArea, TestFile, css, open_blank_tab, open_tab }
 import ../rules/book { Book }
 
-pub const sample_days = "8 44 3 | 26 12 17 | 38 33 21A"
-
 // Opens the sample, on Sheets.
 pub fn open_sheets() -> BrowserTab {
   tab = open_tab("/")
@@ -30,9 +28,6 @@ pub fn open_touch_screen(width: Int = 1180, height: Int = 900, browser: Str = "t
   tab.visit("/")
   tab
 }
-
-// The text that the browser has saved as its book.
-pub fn stored_book(tab: BrowserTab) -> Text? { tab.stored(:unsent, "book") }
 
 pub fn press_each(tab: BrowserTab, labels: [Str]) {
   for label in labels { tab.click(label) }
@@ -73,33 +68,18 @@ pub fn edit_block(tab: BrowserTab, block: Int) {
   tab.click(css(".wearing [aria-label^='Edit #{block} ']"))
 }
 
-// Each day's scene numbers, as in `sample_days`.
-pub fn days(tab: BrowserTab) -> Text {
-  List
-    .filled_by(tab.count(css(".day")), day => {
-      tab.texts(css(".day:nth-child({day + 1}) .scene-button strong")).join(" ").replace("Sc ", "")
-    })
-    .join(" | ")
-}
-
-pub fn names(tab: BrowserTab) -> List<Text> {
-  List.filled_by(tab.count(css(".day")), day => tab.value("Name of day {day + 1}"))
-}
-
-pub fn total(tab: BrowserTab) -> Text { tab.texts(css(".total strong")).join("") }
-
-// Moves a scene by the keys, one place for each.
-pub fn move(tab: BrowserTab, scene: Str, keys: [Str]) {
-  tab.focus("Move Sc {scene}")
-  press_keys(tab, ["space"] + keys + ["space"])
-}
-
 // Sets one of a block's fields in a scene, and comes back to the sheets.
 pub fn alter(tab: BrowserTab, scene: Str, block: Int, field: Str, value: Str) {
   tab.click("Dress Sc {scene}")
   edit_block(tab, block)
   tab.type(field, value)
   tab.click("Sheets")
+}
+
+// Moves a scene by the keys, one place for each.
+pub fn move(tab: BrowserTab, scene: Str, keys: [Str]) {
+  tab.focus("Move Sc {scene}")
+  press_keys(tab, ["space"] + keys + ["space"])
 }
 
 pub fn type_schedule(tab: BrowserTab, text: Str) {
@@ -112,6 +92,29 @@ pub fn type_schedule(tab: BrowserTab, text: Str) {
 pub fn tick(tab: BrowserTab, scenes: Str) {
   for scene in scenes.split(' ') { tab.click("Shot: Sc {scene}") }
 }
+
+// The text that the browser has saved as its book.
+pub fn stored_book(tab: BrowserTab) -> Text? { tab.stored(:unsent, "book") }
+
+// The newest is first.
+pub fn notices(tab: BrowserTab) -> List<Text> { tab.texts(css(".toast > span")) }
+
+pub const sample_days = "8 44 3 | 26 12 17 | 38 33 21A"
+
+// Each shoot day's scene numbers, as in `sample_days`.
+pub fn shoot_days(tab: BrowserTab) -> Text {
+  List
+    .filled_by(tab.count(css(".day")), day => {
+      tab.texts(css(".day:nth-child({day + 1}) .scene-button strong")).join(" ").replace("Sc ", "")
+    })
+    .join(" | ")
+}
+
+pub fn day_names(tab: BrowserTab) -> List<Text> {
+  List.filled_by(tab.count(css(".day")), day => tab.value("Name of day {day + 1}"))
+}
+
+pub fn total(tab: BrowserTab) -> Text { tab.texts(css(".total strong")).join("") }
 
 // The selector for a scene's sheet, which is found by the scene's number.
 pub fn sheet(scene: Str) -> Text { ".sheet:has([aria-label='Dress Sc {scene}'])" }

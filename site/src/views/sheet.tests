@@ -1,5 +1,7 @@
 import test_tabs { BrowserTab, css }
-import ./helpers { alter, days, names, open_saved, open_sheets, printed, start_new_book, total }
+import ./helpers {
+  alter, day_names, open_saved, open_sheets, printed, shoot_days, start_new_book, total,
+}
 
 with test_tabs
 
@@ -78,7 +80,7 @@ test "the sample as it was saved before there were days is one unnamed day, with
 
   tab = open_saved(no_days, browser: "trailer")
   tab.click("Sheets")
-  expect days(tab) == "8 44 3 26 12 17 38 33 21A" and names(tab) == [""]
+  expect shoot_days(tab) == "8 44 3 26 12 17 38 33 21A" and day_names(tab) == [""]
   expect total(tab) == "72 changes" and ready_lines(tab, 1).size == 17
   expect tab.texts(css(".changes")) == joined.texts(css(".changes"))
 }

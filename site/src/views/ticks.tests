@@ -1,7 +1,7 @@
 import test_tabs { BrowserTab, css, open_tab }
 import ./helpers {
-  days, move, on_sheet, open_file, open_saved, open_sheets, open_touch_screen, press_each,
-  press_keys, printed, sample_days, save_to_file, start_new_book, tick, total, type_schedule,
+  move, on_sheet, open_file, open_saved, open_sheets, open_touch_screen, press_each, press_keys,
+  printed, sample_days, save_to_file, shoot_days, start_new_book, tick, total, type_schedule,
 }
 
 with test_tabs
@@ -38,7 +38,7 @@ test "Space ticks a scene without lifting it, and the keys undo that" {
   tab = open_sheets()
   tab.focus("Move Sc 12")
   press_keys(tab, ["tab", "tab", "space", "down"])
-  expect ticked(tab) == "12" and days(tab) == sample_days and tab.is_focused("Shot: Sc 12")
+  expect ticked(tab) == "12" and shoot_days(tab) == sample_days and tab.is_focused("Shot: Sc 12")
   tab.press("ctrl+z")
   expect ticked(tab) == "" and tab.is_disabled("Undo")
 }
@@ -54,7 +54,7 @@ test "the word beside the box ticks it too, by a mouse or a finger" {
   expect ticked(tab) == "44"
   tab.finger_down(label, 12.0, foot)
   tab.finger_up()
-  expect ticked(tab) == "" and days(tab) == sample_days
+  expect ticked(tab) == "" and shoot_days(tab) == sample_days
 }
 
 test "a finger can tick and untick a scene, and the box stays under it" {
@@ -67,7 +67,7 @@ test "a finger can tick and untick a scene, and the box stays under it" {
   tab.tap(box)
   expect ticked(tab) == "44" and tab.bounding_box(box) == place
   tab.tap("Shot: Sc 44")
-  expect ticked(tab) == "" and days(tab) == sample_days
+  expect ticked(tab) == "" and shoot_days(tab) == sample_days
 }
 
 test "ticks outlast a reload, and go with the book in its file" {
@@ -91,7 +91,7 @@ test "a tick goes with its scene to another day, and comes back with a deleted o
   tick(tab, "3 12")
   move(tab, "3", ["right"])
   press_each(tab, ["Use story order", "Dress Sc 12", "Delete scene", "Delete", "Sheets"])
-  expect days(tab) == "8 44 | 3 17 26 | 21A 33 38"
+  expect shoot_days(tab) == "8 44 | 3 17 26 | 21A 33 38"
   expect ticked(tab) == "3" and count(tab) == ["1 of 8 scenes shot"]
   tab.click("Undo")
   expect ticked(tab) == "3 12"
@@ -101,7 +101,7 @@ test "a shot scene keeps its place and its sheet, with its outlines and look but
   tab = open_sheets()
   (pages, looks, tags) = (tab.texts(css("h3")), tab.texts(css(".look")), tab.texts(css(".tag")))
   tick(tab, "8 44 3")
-  expect days(tab) == sample_days and tab.texts(css("h3")) == pages
+  expect shoot_days(tab) == sample_days and tab.texts(css("h3")) == pages
   expect tab.texts(css(".look")) == looks and tab.texts(css(".tag")) == tags
   expect tab.texts(css(".sheet:has(header .badge) h3")) == ["Sc 8", "Sc 44", "Sc 3"]
   expect on_sheet(tab, "8", "header .badge") == ["Shot"]

@@ -1,20 +1,14 @@
 import test_tabs { BrowserTab, css, wait }
-import ./helpers { open_touch_screen, press_each, stored_book, tick }
+import ./helpers { notices, open_touch_screen, press_each, stored_book, tick }
 
 with test_tabs
 
-fn story(tab: BrowserTab) -> Text {
-  numbers = tab.texts(css(".scene-button strong"))
-  days = tab.texts(css(".scene-button .aside"))
-  List
-    .filled_by(numbers.size, at => "{numbers[at]}@{days[at]}")
-    .join(" ")
-    .replace("Sc ", "")
-    .replace("Day ", "")
+// Each scene's number and story day, as in "3@1 8@1".
+fn dated_scenes(tab: BrowserTab) -> Text {
+  numbers = tab.texts(css(".scene-button strong")).map(it => it.replace("Sc ", ""))
+  days = tab.texts(css(".scene-button .aside")).map(it => it.replace("Day ", ""))
+  List.filled_by(numbers.size, at => "{numbers[at]}@{days[at]}").join(" ")
 }
-
-// The newest is first.
-fn notices(tab: BrowserTab) -> List<Text> { tab.texts(css(".toast > span")) }
 
 fn drag_above(tab: BrowserTab, scene: Str, other: Str) {
   tab.finger_down("Move Sc {scene}", 10.0, 10.0)
@@ -28,12 +22,12 @@ test "a day that's typed is stored before a finger moves its scene" {
   tab.type("Story day", "5")
   drag_above(tab, "17", "8")
   moved = "3@1 17@1 8@1 12@2 21A@5 26@6 33@10 38@12 44@30"
-  expect story(tab) == moved and tab.value("Story day") == "1"
+  expect dated_scenes(tab) == moved and tab.value("Story day") == "1"
   expect notices(tab)
     == ["Sc 17 is now on day 1, to fit its new place.", "1 later scene moved to day 5 too."]
 
   tab.tap("Open Sc 3")
-  expect story(tab) == moved and tab.value("Scene") == "3"
+  expect dated_scenes(tab) == moved and tab.value("Scene") == "3"
 }
 
 test "a yes to a finger's move counts, though a day was being typed" {
@@ -41,7 +35,7 @@ test "a yes to a finger's move counts, though a day was being typed" {
   tab.type("Story day", "4")
   drag_above(tab, "44", "38")
   tab.tap("Move")
-  expect story(tab) == "3@1 8@1 12@2 17@4 21A@4 26@6 33@10 44@12 38@12"
+  expect dated_scenes(tab) == "3@1 8@1 12@2 17@4 21A@4 26@6 33@10 44@12 38@12"
   expect notices(tab) == ["Sc 44 is now on day 12, to fit its new place."]
 }
 
