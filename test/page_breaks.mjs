@@ -2,22 +2,17 @@
 // Prints the built site to PDF in Chromium, and checks that each day and each sheet starts a new
 // page. A page test can't, since it sees the print styles but no pages.
 import assert from "node:assert/strict";
-import { readPages } from "./lib/pdf.mjs";
+import { a4, cutTo, letter } from "./lib/paper.mjs";
 import { withSite } from "./lib/visitor.mjs";
 
 const days = [["8", "44", "3"], ["26", "12", "17"], ["38", "33", "21A"]]
   .map((scenes, day) => [`Shoot day ${day + 1}`, ...scenes.map(n => `Sc ${n}`)]);
 
-// The sizes are in inches. Several sheets would fit on the tall paper, and none fits on the short.
-const papers = [
-  { name: "A4", width: 8.27, height: 11.69, fits: true },
-  { name: "Letter", width: 8.5, height: 11, fits: true },
-  { name: "tall", width: 8.5, height: 40, fits: true },
-  { name: "short", width: 8.5, height: 6, fits: false },
-];
+// Several sheets would fit on the tall paper, and none fits on the short.
+const [tall, short] = [cutTo(40), cutTo(6)];
+const papers = [a4, letter, tall, short];
 
-function check(paper, pdf, filmingOrder) {
-  const pages = readPages(pdf);
+function check(paper, pages, filmingOrder) {
   const headings = pages.flatMap(page => page.headings);
   assert.deepEqual(headings.map(it => it.title), filmingOrder, `the sheets on ${paper.name} paper`);
   for (const { title, y } of headings) {
@@ -26,12 +21,12 @@ function check(paper, pdf, filmingOrder) {
   }
 
   assert.ok(pages[0].headings.length > 0, "there's a page before the first sheet");
-  if (paper.fits) assert.equal(pages.length, filmingOrder.length, `the pages of ${paper.name} paper`);
+  if (paper !== short) assert.equal(pages.length, filmingOrder.length, `the pages of ${paper.name} paper`);
   else assert.ok(pages.length > filmingOrder.length, "no sheet ran on to another page");
 }
 
 await withSite(async visit => {
-  const { run, until, press, askToPrint, print } = await visit();
+  const { until, press, countPrints, askToPrint, print } = await visit();
   await press("Sheets");
   for (const paper of papers) {
     await askToPrint("Print this day: day 2");
@@ -43,8 +38,8 @@ await withSite(async visit => {
   // Once a day has been printed, the browser's own menu prints them all again.
   for (const [day, pages] of days.entries()) {
     await askToPrint(`Print this day: day ${day + 1}`);
-    check(papers[0], await print(papers[0]), pages);
-    check(papers[0], await print(papers[0]), days.flat());
+    check(a4, await print(a4), pages);
+    check(a4, await print(a4), days.flat());
   }
 
   // Whichever scenes are shot, the others still start their own pages, and no page is left blank.
@@ -69,15 +64,16 @@ await withSite(async visit => {
 
   // With every scene shot, no dialog opens.
   for (const scene of [0, 1, 2].flatMap(whole)) await press(`Shot: ${scene}`);
-  await run(() => (window.asked = false));
-  await press("Print sheets");
-  await until(() => document.body.innerText.includes("Every scene is shot."));
-  await press("Shot: Sc 12");
-  assert.equal(await run(() => window.asked), false, "whether a dialog opened");
+  const dialogs = await countPrints(async () => {
+    await press("Print sheets");
+    await until(() => document.body.innerText.includes("Every scene is shot."));
+    await press("Shot: Sc 12");
+  });
+  assert.equal(dialogs, 0, "how many dialogs opened");
 
   // That notice is still on screen, and mustn't be on the next printout.
   await askToPrint("Print sheets");
-  const pdf = await print(papers[0]);
-  check(papers[0], pdf, ["Shoot day 2", "Sc 12"]);
-  assert.ok(!readPages(pdf).flatMap(page => page.texts).some(it => it.text.includes("is shot")));
+  const pages = await print(a4);
+  check(a4, pages, ["Shoot day 2", "Sc 12"]);
+  assert.ok(!pages.flatMap(page => page.texts).some(it => it.text.includes("is shot")));
 });

@@ -3,19 +3,12 @@
 import assert from "node:assert/strict";
 import { test } from "node:test";
 import { sample } from "./lib/books.mjs";
-import { readPages } from "./lib/pdf.mjs";
+import { a4 } from "./lib/paper.mjs";
 import { withSite } from "./lib/visitor.mjs";
-
-const a4 = { width: 8.27, height: 11.69 };
 
 // The page has to ask to print just once, and keep the key from the browser, which would print too.
 async function pressPrintKey(tab, held = "ctrl") {
-  await tab.run(() => {
-    window.asked = 0;
-    window.print = () => window.asked++;
-  });
-  await tab.pressKey("p", held);
-  assert.equal(await tab.run(() => window.asked), 1, "how often the page asked to print");
+  assert.equal(await tab.countPrints(() => tab.pressKey("p", held)), 1, "how often the page asked to print");
   assert.ok(await tab.run(() => window.lastKey.defaultPrevented), "the browser was left the key");
 }
 
@@ -56,7 +49,7 @@ await withSite(async visit => {
   async function printedByButton(book) {
     const tab = await visit({ book });
     await tab.askToPrint("Print sheets");
-    return readPages(await tab.print(a4));
+    return tab.print(a4);
   }
 
   const usual = await printedByButton();
@@ -65,7 +58,7 @@ await withSite(async visit => {
   // The boxes count too, since a backdrop would hide the words and leave them in the PDF. Its
   // bookmarks don't, which aren't on the paper, and which a page that's behind a dialog has none of.
   async function assertPrintsSheets(tab, sheets = usual) {
-    const pages = readPages(await tab.print(a4));
+    const pages = await tab.print(a4);
     assert.equal(pages.length, sheets.length, "the number of pages");
     for (const [at, { texts, boxes }] of pages.entries()) {
       assert.deepEqual([texts, boxes], [sheets[at].texts, sheets[at].boxes], `page ${at + 1}`);
@@ -74,10 +67,7 @@ await withSite(async visit => {
 
   async function open(steps, book) {
     const tab = await visit({ book });
-    await tab.run(() => {
-      addEventListener("keydown", key => (window.lastKey = key), true);
-      window.print = () => {};
-    });
+    await tab.run(() => addEventListener("keydown", key => (window.lastKey = key), true));
     await openDialog(tab, steps);
     return tab;
   }
@@ -124,9 +114,7 @@ await withSite(async visit => {
 
   await test("with every scene shot, it says so and prints nothing", async () => {
     const tab = await open(["Book menu", "How it works"], { ...sample(), shot: sample().order });
-    await tab.run(() => (window.print = () => (window.asked = true)));
-    await tab.pressKey("p", "ctrl");
-    const found = await tab.run(() => [document.querySelector(".toast > span")?.textContent, window.asked]);
-    assert.deepEqual(found, ["Every scene is shot.", null]);
+    assert.equal(await tab.countPrints(() => tab.pressKey("p", "ctrl")), 0, "how often the page asked to print");
+    assert.equal(await tab.run(() => document.querySelector(".toast > span")?.textContent), "Every scene is shot.");
   });
 });

@@ -3,16 +3,10 @@
 import assert from "node:assert/strict";
 import { test } from "node:test";
 import { film, wordy } from "./lib/books.mjs";
-import { readPages } from "./lib/pdf.mjs";
+import { a4, landscape, letter, margin } from "./lib/paper.mjs";
 import { withSite } from "./lib/visitor.mjs";
 
-const papers = {
-  "A4": { width: 8.27, height: 11.69 },
-  "Letter": { width: 8.5, height: 11 },
-  "A4 landscape": { width: 11.69, height: 8.27 },
-  "Letter landscape": { width: 11, height: 8.5 },
-};
-const margin = (12 / 25.4) * 72;
+const everyPaper = [a4, letter, landscape(a4), landscape(letter)];
 const barHeight = 24; // A bar is under this many points tall, and a row is over it.
 const squeezed = texts => texts.map(it => it.text).join("").replace(/\s/g, "");
 
@@ -21,9 +15,9 @@ const shortened = heading => heading.replace(/^(Shootday\d+W)W*…?/, "$1");
 
 // Gives the scenes and the cells, as someone would find them who had just one page at a time. A cell
 // is the words on its bar, or null if it has no bar. Spaces are left out, since lines may wrap.
-function readChart(pdf) {
+function readChart(pages) {
   const [scenes, cells, sizes] = [[], new Map(), new Set()];
-  for (const [index, page] of readPages(pdf).entries()) {
+  for (const [index, page] of pages.entries()) {
     const { texts, boxes } = page;
     for (const { text, x, y, size } of texts) {
       sizes.add(size);
@@ -75,16 +69,16 @@ async function readScreen(tab) {
 
 const blocksOf = cells => [...new Set([...cells.keys()].map(it => it.split(" ")[0]))];
 
-async function assertPrintsWhole(tab, cellCount, paperNames = Object.keys(papers)) {
+async function assertPrintsWhole(tab, cellCount, papers = everyPaper) {
   const screen = await readScreen(tab);
   assert.equal(screen.cells.size, cellCount, "the cells on screen");
-  for (const name of paperNames) {
-    const { scenes, cells, sizes } = readChart(await tab.print(papers[name]));
-    assert.deepEqual(scenes, screen.scenes, `the scenes on ${name}`);
-    assert.deepEqual(cells, screen.cells, `the cells on ${name}`);
-    assert.deepEqual(blocksOf(cells), blocksOf(screen.cells), `the order of the blocks on ${name}`);
+  for (const paper of papers) {
+    const { scenes, cells, sizes } = readChart(await tab.print(paper));
+    assert.deepEqual(scenes, screen.scenes, `the scenes on ${paper.name}`);
+    assert.deepEqual(cells, screen.cells, `the cells on ${paper.name}`);
+    assert.deepEqual(blocksOf(cells), blocksOf(screen.cells), `the order of the blocks on ${paper.name}`);
     for (const size of sizes) {
-      assert.ok([...screen.sizes].some(it => Math.abs(it - size) < 0.05), `${name} has words of ${size} pt`);
+      assert.ok([...screen.sizes].some(it => Math.abs(it - size) < 0.05), `${paper.name} has words of ${size} pt`);
     }
   }
 
@@ -106,10 +100,10 @@ await withSite(async visit => {
 
     for (const [order, first] of [["Story order", "3 8 12 17 21A 26 33 38 44"], ["Filming order", "8 44 3 26 12 17 38 33 21A"]]) {
       await tab.press(order);
-      for (const [name, paper] of Object.entries(papers)) {
+      for (const paper of everyPaper) {
         const { scenes, cells } = readChart(await tab.print(paper));
-        assert.equal(scenes.map(it => it.match(/Sc(\w+)Day/)[1]).join(" "), `${first} 45 46 47 48 49 50`, name);
-        assert.deepEqual(["49", "50"].map(it => cells.get(`18GashBelly Sc${it}Day30`)), [null, "Fresh"], name);
+        assert.equal(scenes.map(it => it.match(/Sc(\w+)Day/)[1]).join(" "), `${first} 45 46 47 48 49 50`, paper.name);
+        assert.deepEqual(["49", "50"].map(it => cells.get(`18GashBelly Sc${it}Day30`)), [null, "Fresh"], paper.name);
       }
     }
   });
@@ -123,9 +117,9 @@ await withSite(async visit => {
 
   await test("120 scenes and 40 blocks are printed whole", async () => {
     const tab = await openChart(visit, film({ scenes: 120, days: 9, blocks: 40 }));
-    await assertPrintsWhole(tab, 120 * 40, ["A4"]);
+    await assertPrintsWhole(tab, 120 * 40, [a4]);
     await tab.press("Filming order");
-    await assertPrintsWhole(tab, 120 * 40, ["Letter landscape"]);
+    await assertPrintsWhole(tab, 120 * 40, [landscape(letter)]);
   });
 
   await test("the longest names are printed whole", async () => {

@@ -3,11 +3,9 @@
 import assert from "node:assert/strict";
 import { test } from "node:test";
 import { film, sample, wordy } from "./lib/books.mjs";
-import { readPages } from "./lib/pdf.mjs";
+import { a4, cutTo, letter, margin } from "./lib/paper.mjs";
 import { withSite } from "./lib/visitor.mjs";
 
-const papers = { Letter: { width: 8.5, height: 11 }, A4: { width: 8.27, height: 11.69 } };
-const margin = (12 / 25.4) * 72;
 const note = "Silicone, mould G4. Pros-Aide, powder the edges, then two coats of sealer.";
 const noted = sample(design => ({ ...design, detail: note }));
 
@@ -16,7 +14,7 @@ async function print(tab, button, paper) {
   await tab.askToPrint(button);
   const owned = new Map();
   let owner;
-  for (const [index, page] of readPages(await tab.print(paper)).entries()) {
+  for (const [index, page] of (await tab.print(paper)).entries()) {
     if (page.headings.length > 0) {
       owner = page.headings[0].title;
       owned.set(owner, [page]);
@@ -59,9 +57,9 @@ const books = {
 };
 
 await withSite(async visit => {
-  for (const [name, paper] of Object.entries(papers)) {
+  for (const paper of [letter, a4]) {
     for (const button of ["Print sheets", "Print this day: day 2"]) {
-      await test(`${button}, with a long note on every block, on ${name}`, async () => {
+      await test(`${button}, with a long note on every block, on ${paper.name}`, async () => {
         const tab = await visit({ book: noted });
         await tab.press("Sheets");
         const owned = await print(tab, button, paper);
@@ -79,7 +77,7 @@ await withSite(async visit => {
       });
     }
 
-    await test(`60 blocks in one scene, on ${name}`, async () => {
+    await test(`60 blocks in one scene, on ${paper.name}`, async () => {
       const tab = await visit({ book: film({ scenes: 1, days: 1, blocks: 60 }) });
       const owned = await print(tab, "Print sheets", paper);
       assert.deepEqual([...owned.keys()], ["Shoot day 1", "Sc 1"]);
@@ -90,10 +88,10 @@ await withSite(async visit => {
   for (const [name, book] of Object.entries(books)) {
     await test(`${name}: wherever the pages break, each is named, and nothing is lost or shrunk`, async () => {
       const tab = await visit({ book });
-      const unbroken = await print(tab, "Print sheets", { width: 8.5, height: 150 });
+      const unbroken = await print(tab, "Print sheets", cutTo(150));
       assert.ok([...unbroken.values()].every(pages => pages.length === 1));
       for (const height of [5.5, 6.6, 7.7, 8.8, 9.9, 11]) {
-        const owned = await print(tab, "Print sheets", { width: 8.5, height });
+        const owned = await print(tab, "Print sheets", cutTo(height));
         assert.deepEqual(contents(owned), contents(unbroken), `on paper that's ${height} inches tall`);
       }
     });
@@ -103,7 +101,7 @@ await withSite(async visit => {
     const tab = await visit({ book: "damaged" });
     await tab.press("Sheets");
     for (const day of [1, 2]) {
-      const [first] = (await print(tab, `Print this day: day ${day}`, papers.A4)).get(`Shoot day ${day}`);
+      const [first] = (await print(tab, `Print this day: day ${day}`, a4)).get(`Shoot day ${day}`);
       assert.ok(first.texts.some(it => it.text.includes("couldn’t be read")));
     }
   });

@@ -5,6 +5,7 @@ import { tmpdir } from "node:os";
 import { join } from "node:path";
 import { setTimeout as sleep } from "node:timers/promises";
 import { serveSite, startChromium } from "./chromium.mjs";
+import { readPages } from "./pdf.mjs";
 
 // Hands `steps` a function that opens the site in a tab, with storage of its own.
 export async function withSite(steps) {
@@ -18,6 +19,12 @@ export async function withSite(steps) {
     server.close();
     rmSync(profile, { recursive: true, force: true, maxRetries: 10 });
   }
+}
+
+// Runs in the page, which then counts each time that it asks to print, and opens no dialog.
+function standInForPrint() {
+  window.timesAsked = 0;
+  window.print = () => window.timesAsked++;
 }
 
 // It opens on the sample, unless it's given a book, or "damaged" for one that it can't read. A
@@ -69,21 +76,24 @@ async function openTab(call, url, { width = 1280, height = 800, touch = false, b
     await drawn();
   }
 
-  // Presses one of the page's print buttons, with no dialog.
-  async function askToPrint(label) {
-    await run(() => {
-      window.asked = false;
-      window.print = () => (window.asked = true);
-    });
-    await press(label);
-    await until(() => window.asked);
+  // How often the page asks to print while `steps` are taken.
+  async function countPrints(steps) {
+    await run(() => (window.timesAsked = 0));
+    await steps();
+    return run(() => window.timesAsked);
   }
 
-  // The PDF that the browser's dialog would now give. The paper's size is in inches.
+  // Presses one of the page's print buttons, and waits for the page to ask.
+  const askToPrint = label => countPrints(async () => {
+    await press(label);
+    await until(() => window.timesAsked > 0);
+  });
+
+  // The pages that the browser's dialog would now give, on one of paper.mjs's papers.
   async function print({ width, height }) {
     const options = { paperWidth: width, paperHeight: height, generateDocumentOutline: true };
     const { data } = await send("Page.printToPDF", { ...options, generateTaggedPDF: true });
-    return Buffer.from(data, "base64").toString("latin1");
+    return readPages(Buffer.from(data, "base64").toString("latin1"));
   }
 
   const close = () => call("Target.disposeBrowserContext", { browserContextId });
@@ -100,5 +110,6 @@ async function openTab(call, url, { width = 1280, height = 800, touch = false, b
   await until(() => document.querySelector("[role=tab]") != null);
   const isRefused = await run(() => document.querySelector("main > .alert") != null);
   assert.equal(isRefused, book === "damaged", "whether the book was refused");
-  return { run, until, drawn, resize, press, pressKey, askToPrint, print, close };
+  await run(standInForPrint);
+  return { run, until, drawn, resize, press, pressKey, countPrints, askToPrint, print, close };
 }
