@@ -26,7 +26,7 @@ function check(paper, pages, filmingOrder) {
 }
 
 await withSite(async visit => {
-  const { until, press, countPrints, askToPrint, print } = await visit();
+  const { until, press, type, countPrints, askToPrint, print } = await visit();
   await press("Sheets");
   for (const paper of papers) {
     await askToPrint("Print this day: day 2");
@@ -76,4 +76,18 @@ await withSite(async visit => {
   const pages = await print(a4);
   check(a4, pages, ["Shoot day 2", "Sc 12"]);
   assert.ok(!pages.flatMap(page => page.texts).some(it => it.text.includes("is shot")));
+
+  // README.md's example takes three pages.
+  for (const label of ["Book menu", "New book", "Replace", "Add Gash", "Place on Left thigh", "Add a scene after Sc 1"]) {
+    await press(label);
+  }
+
+  await type("#story-day", "4");
+  for (const label of ["Sheets", "Type a schedule"]) await press(label);
+  await type("textarea", "2, 1");
+  await press("Apply");
+  await askToPrint("Print sheets");
+  const example = await print(a4);
+  check(a4, example, ["Shoot day 1", "Sc 2", "Sc 1"]);
+  assert.match(example[2].texts.map(it => it.text).join(""), /Scabbed → Fresh/);
 });

@@ -130,10 +130,7 @@ await withSite(async visit => {
 
   await test("the paper has just the blocks that a search has left, as they're sorted", async () => {
     const tab = await openChart(visit);
-    await tab.run(() => {
-      document.querySelector(".toolbar input").focus();
-      document.execCommand("insertText", false, "temple");
-    });
+    await tab.type(".toolbar input", "temple");
     await tab.until(() => document.querySelectorAll(".name").length === 3);
     await tab.run(() => document.querySelector(".table-sort").click());
     await tab.until(() => document.querySelector(".name b").textContent === "Left horn");

@@ -1,9 +1,26 @@
 import json
 import test_tabs { css, open_tab }
 import ./rules/sample
-import ./views/helpers { open_saved, press_each }
+import ./views/helpers { on_sheet, open_saved, press_each, printed, start_new_book, type_schedule }
 
 with test_tabs
+
+// test/page_breaks.mjs checks that it prints on three pages.
+test "README.md's example runs as shown" {
+  tab = open_tab("/")
+  start_new_book(tab)
+  press_each(tab, ["Add Gash", "Place on Left thigh", "Add a scene after Sc 1"])
+  tab.type("Story day", "4")
+  tab.press("enter")
+  tab.click("Sheets")
+  type_schedule(tab, "2, 1")
+  expect on_sheet(tab, "2", ".changes :is(h4, h5, li)")
+    == ["Changes from the bare creature", "Add", "1 Gash Left thigh · Scabbed"]
+  expect on_sheet(tab, "1", ".changes :is(h4, h5, li)")
+    == ["Changes from Sc 2", "Change stage", "1 Gash Left thigh · Scabbed → Fresh"]
+  expect tab.texts(css(".ready li")) == ["1 Gash Left thigh · Scabbed, then Fresh Goes on once"]
+  expect printed(tab) == "Shoot day 1,2,1"
+}
 
 test "a burst of typing is one step to undo, in the scene where it was typed" {
   tab = open_tab("/")

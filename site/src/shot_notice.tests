@@ -66,6 +66,20 @@ test "a new name gives a notice only if a shot scene has the block" {
   expect shot_notices(tab) == [only_26]
 }
 
+test "a shot scene's own number, title and day aren't its look, and nor is its being deleted" {
+  tab = open_with_shot("44")
+  tab.click("Open Sc 44")
+  for (field, text) in [("Scene", "44B"), ("What happens", "Home at last"), ("Story day", "31")] {
+    tab.type(field, text)
+    tab.press("enter")
+    expect notices(tab) == []
+  }
+
+  expect tab.texts(css(".scene-button")).last() == "Sc 44B Day 31 Home at last"
+  press_each(tab, ["Delete scene", "Delete"])
+  expect notices(tab) == ["Deleted Sc 44B and its 1 change to the creature. Undo brings it back."]
+}
+
 test "typing a crew note leaves one notice, and the cursor where it was" {
   tab = open_with_shot("8 44 26")
   press_each(tab, ["Open Sc 33", "Edit #16 Tussock burn"])

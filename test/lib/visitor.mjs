@@ -69,6 +69,18 @@ async function openTab(call, url, { width = 1280, height = 800, touch = false, b
     await drawn();
   }
 
+  // Replaces what's in a field, and then leaves it.
+  async function type(selector, text) {
+    await run((selector, text) => {
+      const field = document.querySelector(selector);
+      field.focus();
+      field.select();
+      document.execCommand("insertText", false, text);
+      field.blur();
+    }, selector, text);
+    await drawn();
+  }
+
   // Presses a key wherever the focus is, while `held` is down.
   async function pressKey(key, held) {
     const modifiers = { ctrl: 2, meta: 4 }[held] ?? 0;
@@ -111,5 +123,5 @@ async function openTab(call, url, { width = 1280, height = 800, touch = false, b
   const isRefused = await run(() => document.querySelector("main > .alert") != null);
   assert.equal(isRefused, book === "damaged", "whether the book was refused");
   await run(standInForPrint);
-  return { run, until, drawn, resize, press, pressKey, countPrints, askToPrint, print, close };
+  return { run, until, drawn, resize, press, type, pressKey, countPrints, askToPrint, print, close };
 }

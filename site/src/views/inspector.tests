@@ -1,5 +1,5 @@
 import test_tabs { BrowserTab, css, open_tab, wait }
-import ./helpers { edit_block, open_saved, press_each }
+import ./helpers { edit_block, on_sheet, open_saved, press_each }
 
 with test_tabs
 
@@ -322,6 +322,32 @@ test "a wound that's fresh again heals from there, until that change is dropped"
   tab.click("Edit #5 Stake gash")
   tab.click("Drop this change")
   expect rows(tab, 5, ["38"]) == ["Stake gash Left thigh · Scar"]
+}
+
+test "taking a wound off drops that scene's change, which Undo brings back and Keep on doesn't" {
+  tab = inspect("33", "#5 Stake gash")
+  tab.click("Fresh again here")
+  set(tab, "17", "Block name", "Stitched gash")
+  tab.click("Take off here")
+  expect rows(tab, 5, ["17", "26", "33"]) == ["", "", "Stake gash Left thigh · Fresh Begins"]
+  press_each(tab, ["Open Sc 17", "Keep on #5"])
+  expect rows(tab, 5, ["17"]) == ["Stake gash Left thigh · Clotted"]
+  press_each(tab, ["Undo", "Undo"])
+  expect rows(tab, 5, ["17", "33"])
+    == ["Stitched gash Left thigh · Clotted Altered", "Stitched gash Left thigh · Fresh Begins"]
+}
+
+test "a scene that goes from one end of the half turn to the other holds its turn" {
+  tab = inspect("3", "#4 Lichen plates")
+  tab.type("Turn", "180")
+  set(tab, "38", "Turn", "-180")
+  expect tab.texts(css(".changed")) == ["This scene changes its turn."]
+  set(tab, "3", "Turn", "90")
+  tab.click("Sheets")
+  for (scene, turn) in [("33", 90), ("38", 180), ("44", 180)] {
+    expect on_sheet(tab, scene, ".look li")
+      .has("4 Lichen plates Right shoulder (Scales, 120% size, turned {turn}°)")
+  }
 }
 
 test "a piece that's taken off stays on in the earlier scenes" {

@@ -4,7 +4,7 @@ import ../rules/blocks { Block, Kind, Shape }
 import ../rules/book { Book }
 import ../rules/spots { Spot }
 import ../rules/versions { Version }
-import ./helpers { on_sheet, open_book, open_sheets, press_each, sheet, total }
+import ./helpers { on_sheet, open_book, open_sheets, press_each, sheet, total, type_schedule }
 
 with test_tabs
 
@@ -57,6 +57,18 @@ test "scales go under a wound and its bandage, and mud over them, whichever came
   tab.click("Sheets")
   expect drawn_on_forearm(tab, sheet("26")) == [20, 18, 14, 19]
   expect listed(tab, "26", ".add") == [1, 3, 4, 10, 20, 5, 9, 11, 12, 18, 8, 14, 15, 19]
+}
+
+test "a list that adds a wound under a bandage that stays on doesn't say to lift the bandage" {
+  tab = open_tab("/")
+  put_on_forearm(tab, "Gash", "33")
+  tab.click("Sheets")
+  type_schedule(tab, "26, 33")
+  expect listed(tab, "33", ".remove") == [8] and listed(tab, "33", ".add") == [16, 18]
+  expect not listed(tab, "33", ".changes").has(14)
+  expect drawn_on_forearm(tab, sheet("33")) == [18, 14]
+  expect on_sheet(tab, "33", ".clash-warning")
+    == ["Right forearm is claimed by #14 Flour-sack wrap and #18 Gash."]
 }
 
 test "the sample's wounds are added before its costume" {

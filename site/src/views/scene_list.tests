@@ -1,5 +1,5 @@
 import test_tabs { BrowserTab, css, open_tab }
-import ./helpers { move, press_each, press_keys }
+import ./helpers { move, press_each, press_keys, sample_days, shoot_days }
 
 with test_tabs
 
@@ -135,6 +135,15 @@ test "the shortcuts can't turn a question to another scene, or undo anything beh
   expect story_order(tab) == "3,8,12,21A,26,33,38,44"
   tab.click("Undo")
   expect tab.value("What happens") == "Dogs"
+}
+
+test "the shortcut for printing drops the question before a deletion, as a no, and says so" {
+  tab = open_tab("/")
+  press_each(tab, ["Open Sc 8", "Delete scene"])
+  expect question(tab).starts_with("Delete Sc 8?")
+  tab.press("ctrl+p")
+  expect question(tab) == "" and shoot_days(tab) == sample_days
+  expect tab.is_visible("This page changed before you could answer “Delete Sc 8?”")
 }
 
 test "a move that would leave a piece on for good asks first, whichever scene is moved" {

@@ -34,6 +34,16 @@ test "ticks are counted, and each tick or untick is one step to undo" {
   expect ticked(tab) == "8" and count(tab) == ["1 of 9 scenes shot"]
 }
 
+test "undo goes back 200 steps, and no further" {
+  set_time_limit(180s)
+  tab = open_sheets()
+  for _ in 0..201 { tick(tab, "8") }
+  for _ in 0..199 { tab.click("Undo") }
+  expect count(tab) == [] and not tab.is_disabled("Undo")
+  tab.click("Undo")
+  expect count(tab) == ["1 of 9 scenes shot"] and tab.is_disabled("Undo")
+}
+
 test "Space ticks a scene without lifting it, and the keys undo that" {
   tab = open_sheets()
   tab.focus("Move Sc 12")

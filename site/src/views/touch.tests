@@ -43,6 +43,23 @@ data Point { target: Text, x: F64, y: F64 }
 
 fn on(target: Str, x: F64 = 10.0, y: F64 = 10.0) -> Point { Point { target, x, y } }
 
+fn drag(tab: BrowserTab, from: Point, to: Point, by_finger: Bool) {
+  if by_finger {
+    tab.finger_down(from.target, from.x, from.y)
+    wait(1s)
+    tab.finger_move(to.target, to.x, to.y)
+    tab.finger_up()
+  } else {
+    tab.point_at(from.target, from.x, from.y)
+    tab.pointer_down()
+    wait(1s)
+    tab.point_at(to.target, to.x, to.y)
+    tab.pointer_up()
+  }
+
+  wait(1s)
+}
+
 // Where each thing on Story that can be dragged is pressed, and where it's let go.
 fn drags() -> List<(Point, Point)> {
   front = css("[data-side=front]")
@@ -66,20 +83,7 @@ fn outcome(day: Str, from: Point, to: Point, by_finger: Bool) -> List<Text> {
   tab.reload()
   press_each(tab, ["Open Sc 17", "Edit #8 Iron shackle"])
   tab.type("Story day", day)
-  if by_finger {
-    tab.finger_down(from.target, from.x, from.y)
-    wait(1s)
-    tab.finger_move(to.target, to.x, to.y)
-    tab.finger_up()
-  } else {
-    tab.point_at(from.target, from.x, from.y)
-    tab.pointer_down()
-    wait(1s)
-    tab.point_at(to.target, to.x, to.y)
-    tab.pointer_up()
-  }
-
-  wait(1s)
+  drag(tab, from, to, by_finger)
   if tab.count(css("dialog")) > 0 { tab.click("Move") }
   var found = notices(tab)
   loop {
@@ -97,6 +101,26 @@ test "after a day is typed, every drag gives the same story and notices by finge
   set_time_limit(120s)
   (day, (from, to)): (Str, (Point, Point)) = (each("6", "1"), drags()[each(0..8)])
   expect outcome(day, from, to, true) == outcome(day, from, to, false)
+}
+
+// The open block's size and turn.
+fn sliders(tab: BrowserTab) -> (Text, Text) { (tab.value("Size"), tab.value("Turn")) }
+
+test "sliding Size and then Turn is two steps to undo by mouse, and one by finger" {
+  by_finger = each(false, true)
+  tab = open_touch_screen()
+  press_each(tab, ["Open Sc 33", "Edit #16 Tussock burn"])
+  drag(tab, on("Size", x: 70.0), on("Size", x: 110.0), by_finger)
+  drag(tab, on("Turn", x: 70.0), on("Turn", x: 20.0), by_finger)
+  (size, turn) = sliders(tab)
+  expect size != "130" and turn != "0"
+  if not by_finger {
+    tab.click("Undo")
+    expect sliders(tab) == (size, "0")
+  }
+
+  tab.click("Undo")
+  expect sliders(tab) == ("130", "0") and tab.is_disabled("Undo")
 }
 
 test "a finger that only scrolls leaves a day that's being typed" {
