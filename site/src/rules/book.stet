@@ -75,16 +75,8 @@ pub fn Book.apply(edit self, at: Size, change: Edit) {
     } and keeps_earlier(old @story, @story, at, change)
   }
 
-  // A new scene is filmed last, a removed one gives up its place, and the rest keep their order.
-  claim if succeeds {
-    @filmed_ids() == match change {
-      :insert(_) => old @filmed_ids() + [@story.scenes[at].id]
-      :remove => (old @filmed_ids()).filter(id => id != (old @story.scenes)[at].id)
-      else => old @filmed_ids()
-    }
-  }
-
-  // They keep their days too, and the new one joins the last.
+  // A new scene goes last in the last day, a removed one gives up its place, and the rest keep
+  // their days and their order.
   claim if succeeds {
     @schedule() == match change {
       :insert(_) => schedule.ending_with(old @schedule(), [@story.scenes[at].id])
@@ -220,17 +212,6 @@ pub fn Book.sheets(self) -> List<List<Sheet>> {
   claim every day, sheets in result {
     sheets.map(sheet => @story.scenes[sheet.at].id)
       == @schedule()[day].scenes.filter(id => not @is_shot(id))
-  }
-
-  // No paper goes on a scene that's finished, and the crew is never without a sheet that it needs.
-  claim every sheets in result {
-    every sheet in sheets { not @is_shot(@story.scenes[sheet.at].id) }
-  }
-
-  claim every day, sheets in result {
-    every id in @schedule()[day].scenes {
-      @is_shot(id) or any sheet in sheets { @story.scenes[sheet.at].id == id }
-    }
   }
 
   // A sheet shows the look that the story gives its scene, wherever that's filmed.
