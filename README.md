@@ -124,11 +124,11 @@ The proofs cover what's worked out, and stop short of the screen and the paper. 
 | Rule | What's proved | Where |
 |-|-|-|
 | Every scene is filmed exactly once, in one day. | Any book's schedule has each scene once, and no empty day. Days that are already so are used as they are. They stay so when a day is named, started, joined or sorted, a scene is moved or a schedule is typed. Editing the story keeps every scene in its day and its place, and a new scene goes last in the last day. | schedule.stet, book.stet, typed_schedule.stet |
-| No change to the schedule changes the story or a scene's look. | It changes nothing else in the book. Whatever the days, each change list leads to the look that the story gives its scene. | book.stet |
-| A printout has one sheet for each unticked scene, and none for a ticked one. | One sheet is worked out for each of a day's unticked scenes, in filming order, and none for a ticked one. | book.stet |
-| A sheet is drawn with the look that's proved for it. | Sheets is handed each day's scenes in filming order, each with the look that the story gives it, whether or not it's shot. An unticked scene comes with its own list of changes, which leads to that very look. Turning those into words and pictures is only tested. | setups.stet |
+| No change to the schedule changes the story or a scene's look. | It changes nothing else in the book. Whatever the days, each change list leads to the look that the story gives its scene. | book.stet, sheets.stet |
+| A printout has one sheet for each unticked scene, and none for a ticked one. | One sheet is worked out for each of a day's unticked scenes, in filming order, and none for a ticked one. | sheets.stet |
+| A sheet is drawn with the look that's proved for it. | Sheets is handed each day's scenes in filming order, each with the look that the story gives it, whether or not it's shot. An unticked scene comes with its own list of changes, which leads to that very look. Turning those into words and pictures is only tested. | sheets.stet |
 | Ticking or unticking never changes the story, the schedule or any scene's look. | It sets that scene's tick, and changes nothing else in the book. No edit to the story, new schedule or new name changes any scene's tick, and a new scene has none. | book.stet, workshop.stet |
-| Following a day's lists from the bare creature gives each of its looks. | Each list turns the look of the unticked scene before into exactly its own scene's, names and crew notes included. A day's first list starts from the bare creature. Each step finds the piece that it describes, and none touches a piece that's already right. A piece that's in both looks comes off exactly when its shape, spot, size or turn differs. Otherwise it's listed only for a new stage, new notes or both. | changes.stet, book.stet |
+| Following a day's lists from the bare creature gives each of its looks. | Each list turns the look of the unticked scene before into exactly its own scene's, names and crew notes included. A day's first list starts from the bare creature. Each step finds the piece that it describes, and none touches a piece that's already right. A piece that's in both looks comes off exactly when its shape, spot, size or turn differs. Otherwise it's listed only for a new stage, new notes or both. | changes.stet, sheets.stet, book.stet |
 | The lists put on just what "Have ready" gives, as many times as it says. | Each piece that's worn or added has exactly one line, whose count is the number of lists that add it, and is never 0. A line describes the piece as it's first used, with each different stage and crew note in order of first use. Lines go by block number, and then by first use. | ready.stet |
 | Applying a typed schedule unedited changes nothing. | Text that's exactly as the box first showed it leaves the schedule as it is. That its lines keep their meaning once any of them is edited is only tested. | typed_schedule.stet, workshop.stet |
 | An edit affects only its own and later story scenes. | Every edit leaves the earlier scenes and their looks as they were, and changes only what it's about. A scene that's moved counts from the earlier of its two places. Editing one block never changes how another looks. "Earlier" means in the story, so an edit can still change the look of a scene that's been shot. | story.stet, book.stet |

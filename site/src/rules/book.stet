@@ -1,8 +1,8 @@
 // A continuity book is one creature's story, the days that it's filmed on, and what's been shot.
 import json { Json }
-import ./blocks { BlockId, Look }
+import ./blocks { BlockId }
 import ./carry { looks, stays_sound }
-import ./changes { ChangeList }
+import ./changes
 import ./scenes { SceneId }
 import ./schedule { ShootDay, covers, filmed }
 import ./story { Edit, Story, keeps_earlier }
@@ -25,9 +25,6 @@ pub data Book {
 
 pub Format is Json
 pub Book is Json { is_saved = true }
-
-// One setup: the scene's place in the story, its look, and the way there from the setup before.
-pub data Sheet { at: Size, look: Look, changes: ChangeList }
 
 pub fn Book.new() -> Book {
   days: List<ShootDay> = [ShootDay { name: "", scenes: [1] }]
@@ -200,64 +197,6 @@ pub fn Book.filming(self) -> List<Size> {
 
 pub fn Book.place_of(self, id: SceneId) -> Size {
   @story.position_of(id) else panic("only the story's scenes are filmed")
-}
-
-// The sheets that the crew has still to follow, for each day in the schedule. Nobody dresses the
-// creature for a shot scene again, so no list leads to one or starts from one.
-pub fn Book.sheets(self) -> List<List<Sheet>> {
-  claim never panics
-
-  // Each scene that isn't shot has one sheet, in its own day, and they come in filming order.
-  claim result.size == @schedule().size
-  claim every day, sheets in result {
-    sheets.map(sheet => @story.scenes[sheet.at].id)
-      == @schedule()[day].scenes.filter(id => not @is_shot(id))
-  }
-
-  // A sheet shows the look that the story gives its scene, wherever that's filmed.
-  claim every sheets in result {
-    every sheet in sheets { sheet.look == looks(@story.scenes)[sheet.at] }
-  }
-
-  // Each list turns the setup before into this one. A day's first starts from the bare creature.
-  claim every sheets in result {
-    every setup, sheet in sheets {
-      every id: BlockId {
-        sheet.changes.applied_to(id, if setup > 0 { sheets[setup - 1].look.get(id) } else { none })
-          == sheet.look.get(id)
-      }
-    }
-  }
-
-  claim every sheets in result { run_from_bare(sheets) }
-
-  all = looks(@story.scenes)
-  days = @schedule()
-  prove every at, day in days {
-    every id in day.scenes { @story.ids().has(id) }
-  } by {
-    schedule.has_no_strangers(days, @story.ids(), at)
-  }
-
-  days.map(
-    day => day_sheets(all, day.scenes.filter(id => not @is_shot(id)).map(id => @place_of(id)))
-  )
-}
-
-// All that's claimed of `between` is true of each of these sheets' lists.
-pub spec fn run_from_bare(sheets: [Sheet]) -> Bool {
-  every setup, sheet in sheets {
-    sheet.changes
-      == changes.between(if setup > 0 { sheets[setup - 1].look } else { Look() }, sheet.look)
-  }
-}
-
-fn day_sheets(all: [Look], order: [Size]) -> List<Sheet> {
-  List.filled_by(order.size, setup => {
-    look = all[order[setup]]
-    before = if setup > 0 { all[order[setup - 1]] } else { Look() }
-    Sheet { at: order[setup], look, changes: changes.between(before, look) }
-  })
 }
 
 // Whichever two scenes are filmed in a row, each change of stage names two different stages.

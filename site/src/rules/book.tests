@@ -1,10 +1,11 @@
 import ./blocks { Block }
 import ./clashes
 import ./sample
+import ./sheets { plan }
 import ./versions { Version }
 
 fn numbers(book: Book) -> Text {
-  book.sheets().flatten().map(sheet => book.story.scenes[sheet.at].number).join(" ")
+  plan(book).flat_map(day => day.to_shoot()).map(sheet => sheet.scene.number).join(" ")
 }
 
 fn day(name: Str, scenes: [SceneId]) -> ShootDay { ShootDay { name, scenes } }
@@ -74,17 +75,6 @@ fn partly_shot() -> Book {
   book.tick(9, true)
   book.tick(2, true)
   book
-}
-
-test "a day's sheets are as if its shot scenes weren't in it" (shot: List<u8>) {
-  var ticked = sample.book()
-  for n in shot { ticked.tick(Int(n) % 9 + 1, true) }
-  for index, whole in ticked.days {
-    left = whole.scenes.filter(id => not shot.any(n => Int(n) % 9 + 1 == id))
-    var plain = sample.book()
-    plain.film_in([day("", left), day("", plain.order.filter(id => not left.has(id)))])
-    expect ticked.sheets()[index] == if left.is_empty() { [] } else { plain.sheets()[0] }
-  }
 }
 
 test "a tick stays with its scene through changes to the story and the schedule" {

@@ -1,7 +1,7 @@
 // What a crew has to have ready for a day's sheets.
 import ./blocks { BlockId, Design, Look, Piece }
-import ./book { Sheet, run_from_bare }
 import ./healing { Stage }
+import ./sheets { Sheet, run_from_bare }
 
 // A block in one shape, spot, size and turn. `first` is the setup that first uses it so, and
 // `design` is as it is there. `times` counts its goings-on, since one that's peeled off may be
@@ -30,6 +30,14 @@ fn like(pieces: Look, id: BlockId, design: Design) -> read Piece? {
   if piece.design.sits_like(design) { piece } else { none }
 }
 
+// Whether a sheet's list puts the block on, in this design's shape, spot, size and turn.
+fn adds(sheet: Sheet, id: BlockId, design: Design) -> Bool {
+  claim result == (sheet.setup is some(setup) and like(setup.changes.add, id, design) is not none)
+
+  sheet.setup is some(setup) and like(setup.changes.add, id, design) is not none
+}
+
+// `sheets` are those of a day's scenes that are still to be shot.
 pub fn needs(sheets: [Sheet]) -> List<Need> {
   claim never panics
 
@@ -94,7 +102,7 @@ spec fn is_first_use(sheets: [Sheet], need: Need) -> Bool {
 // The lists put the piece on as many times as its line says, which has its stages and crew notes.
 spec fn is_tallied(sheets: [Sheet], need: Need) -> Bool {
   uses = uses_of(sheets, need.id, need.design)
-  need.times == sheets.count(sheet => like(sheet.changes.add, need.id, need.design) is not none)
+  need.times == sheets.count(sheet => adds(sheet, need.id, need.design))
     and are_firsts(need.stages, uses.map(piece => piece.stage))
     and are_firsts(need.notes, uses.map(piece => piece.design.detail).filter(note => note != ""))
 }
@@ -115,7 +123,7 @@ fn need_of(sheets: [Sheet], first: Size, id: BlockId, design: Design) -> Need {
     id,
     first,
     design,
-    times: sheets.count(sheet => like(sheet.changes.add, id, design) is not none),
+    times: sheets.count(sheet => adds(sheet, id, design)),
     stages: firsts(uses.map(piece => piece.stage)),
     notes: firsts(uses.map(piece => piece.design.detail).filter(note => note != "")),
   }
@@ -146,7 +154,8 @@ pub proof fn is_just_what_goes_on(sheets: [Sheet]) {
   require run_from_bare(sheets)
 
   claim every sheet in sheets {
-    every id, piece in sheet.changes.add { is_listed(needs(sheets), id, piece.design) }
+    sheet.setup is some(setup)
+      and every id, piece in setup.changes.add { is_listed(needs(sheets), id, piece.design) }
   }
 
   claim every need in needs(sheets) { need.times > 0 } by { goes_on_at_first_use(sheets, need) }
@@ -156,6 +165,6 @@ proof fn goes_on_at_first_use(sheets: [Sheet], need: Need) {
   require run_from_bare(sheets) and is_first_use(sheets, need) and is_tallied(sheets, need)
   claim need.times > 0
 
-  prove sheets[need.first].changes.add.get(need.id) == sheets[need.first].look.get(need.id)
-  prove like(sheets[need.first].changes.add, need.id, need.design) is not none
+  prove sheets[need.first].setup?.changes.add.get(need.id) == sheets[need.first].look.get(need.id)
+  prove adds(sheets[need.first], need.id, need.design)
 }

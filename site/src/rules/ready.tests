@@ -30,8 +30,8 @@ fn three_day_book(seed: Int) -> Book {
 
   var scenes = made.story.ids()
   rng.shuffle(edit scenes)
-  two = schedule.split([ShootDay { name: "", scenes }], Slot { day: 0, setup: 2 + rng.below(6) })
-  made.film_in(schedule.split(two, Slot { day: 0, setup: 1 }))
+  two = schedule.split([ShootDay { name: "", scenes }], Slot { day: 0, place: 2 + rng.below(6) })
+  made.film_in(schedule.split(two, Slot { day: 0, place: 1 }))
   made
 }
 
@@ -69,7 +69,7 @@ fn slow_needs(looks: [Look]) -> List<Need> {
 }
 
 test "each day's needs are those of a slow model" (seed: u32) {
-  for sheets in three_day_book(seed).sheets() {
-    expect needs(sheets) == slow_needs(sheets.map(sheet => sheet.look))
+  for day in sheets.plan(three_day_book(seed)) {
+    expect needs(day.to_shoot()) == slow_needs(day.sheets.map(sheet => sheet.look))
   }
 }

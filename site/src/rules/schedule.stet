@@ -37,14 +37,14 @@ pub fn fitted(days: [ShootDay], ids: [SceneId]) -> List<ShootDay> {
 
     proof filmed_around(days, index)
     var scenes = List<SceneId>()
-    for setup, id in day.scenes {
+    for place, id in day.scenes {
       invariant is_permutation(filmed(found) + scenes + left, ids)
-      invariant if covers(days, ids) { scenes == day.scenes[..setup] }
+      invariant if covers(days, ids) { scenes == day.scenes[..place] }
 
       prove if covers(days, ids) { left.has(id) } by {
         permutation_count_of(filmed(days), ids, id)
         permutation_count_of(filmed(found) + scenes + left, ids, id)
-        prove day.scenes == scenes + [id] + day.scenes[setup + 1..]
+        prove day.scenes == scenes + [id] + day.scenes[place + 1..]
         prove left.count_of(id) > 0
       }
 
@@ -117,16 +117,16 @@ fn busy(days: [ShootDay]) -> List<ShootDay> {
 }
 
 // A day, and how many other scenes come first in it.
-pub data Slot { day: Size, setup: Size }
+pub data Slot { day: Size, place: Size }
 
 // Moves a scene to any place in any day. A day that's left empty goes.
 pub fn moved(days: [ShootDay], from: Slot, to: Slot) -> List<ShootDay> {
   claim if covers(days, filmed(days)) { covers(result, filmed(days)) }
 
   var next = days.list()
-  id = next[from.day].scenes.remove(from.setup)
+  id = next[from.day].scenes.remove(from.place)
   spec lifted = next
-  next[to.day].scenes.insert(to.setup, id)
+  next[to.day].scenes.insert(to.place, id)
   prove is_permutation(filmed(lifted) + [id], filmed(days)) by {
     filmed_around(days, from.day)
     filmed_around(lifted, from.day)
@@ -151,13 +151,13 @@ pub fn named(days: [ShootDay], day: Size, name: Str) -> List<ShootDay> {
 
 // Starts a new day, with no name, at a scene that isn't first in its own.
 pub fn split(days: [ShootDay], at: Slot) -> List<ShootDay> {
-  require at.day < days.size and 0 < at.setup < days[at.day].scenes.size
+  require at.day < days.size and 0 < at.place < days[at.day].scenes.size
   claim filmed(result) == filmed(days)
   claim if covers(days, filmed(days)) { covers(result, filmed(days)) }
 
   whole = days[at.day]
-  first = ShootDay { ..whole, scenes: whole.scenes[..at.setup] }
-  second = ShootDay { name: "", scenes: whole.scenes[at.setup..] }
+  first = ShootDay { ..whole, scenes: whole.scenes[..at.place] }
+  second = ShootDay { name: "", scenes: whole.scenes[at.place..] }
   days[..at.day] + [first, second] + days[at.day + 1..]
 }
 

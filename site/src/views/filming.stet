@@ -4,7 +4,7 @@ import extra/sortable
 import ../rules/clashes
 import ../rules/scenes { Scene, SceneId }
 import ../rules/schedule { Slot }
-import ../rules/setups { Setup, plan }
+import ../rules/sheets { Sheet, plan }
 import ../workshop
 import ./schedule_box { ScheduleBox }
 import ./sheet { DayPage, SheetPage }
@@ -13,15 +13,15 @@ pub view Filming() {
   var is_typing = false
 
   live plans = plan(workshop.book)
-  live days = @plans.map(day => day.setups)
-  live setups = @days.flatten()
-  live change_count = @plans.sum(day => day.sheets.sum(sheet => sheet.changes.size()))
+  live days = @plans.map(day => day.sheets)
+  live all_sheets = @days.flatten()
+  live change_count = @plans.sum(day => day.change_count())
   live shot_count = workshop.book.shot_count()
   live board = sortable.board(
     @days,
-    setup => setup.scene.id,
-    setup => setup.scene.label(),
-    on.move: move_setup(value),
+    sheet => sheet.scene.id,
+    sheet => sheet.scene.label(),
+    on.move: move_scene(value),
   )
 
   <div class="filming">
@@ -30,13 +30,13 @@ pub view Filming() {
         <h2 class="caption">"Filming order"</h2>
         if @shot_count > 0 {
           <p class="shot-count">
-            "{@shot_count} of {@setups.size.with_noun("scene", "scenes")} shot"
+            "{@shot_count} of {@all_sheets.size.with_noun("scene", "scenes")} shot"
           </p>
         }
       </div>
       <p class="total">
         <strong>{@change_count.with_noun("change", "changes")}</strong>
-        " over {@plans.sum(day => day.sheets.size).with_noun("setup", "setups")}"
+        " over {@plans.sum(day => day.setup_count()).with_noun("setup", "setups")}"
       </p>
       <div class="orders">
         <button class="small" on.click={use_story_order()}>"Use story order"</button>
@@ -52,10 +52,10 @@ pub view Filming() {
               label="Shoot day {index + 1}"
               class="scene-rows"
             >
-              view row(setup) {
-                <SetupButton setup={setup}/>
-                <ShotBox scene={setup.scene}/>
-                if setup.slot.setup > 0 { <SplitButton setup={setup}/> }
+              view row(sheet) {
+                <SheetButton sheet={sheet}/>
+                <ShotBox scene={sheet.scene}/>
+                if sheet.slot.place > 0 { <SplitButton sheet={sheet}/> }
               }
             </sortable.Column>
           </div>
@@ -66,11 +66,10 @@ pub view Filming() {
       </small>
     </section>
     <div class="sheets">
-      for setup in @setups key setup.scene.id {
-        if setup.slot.setup == 0 and @plans.get(setup.slot.day) is some(day) {
-          <DayPage day={setup.slot.day} setups={day.setups} sheets={day.sheets}/>
-        }
-        <SheetPage setup={setup}/>
+      for sheet in @all_sheets key sheet.scene.id {
+        day = @plans.get(sheet.slot.day) else continue
+        if sheet.slot.place == 0 { <DayPage day={sheet.slot.day} plan={day}/> }
+        <SheetPage sheet={sheet} day_title={day.title}/>
       }
     </div>
     if @is_typing { <ScheduleBox on.close={@is_typing = false}/> }
@@ -107,19 +106,19 @@ view DayBar(day: Size, name: Str) {
   </div>
 }
 
-view SplitButton(setup: Setup) {
+view SplitButton(sheet: Sheet) {
   <button
     class="small ghost icon split-day"
-    aria-label="Start a new day at {setup.scene.label()}"
+    aria-label="Start a new day at {sheet.scene.label()}"
     data-tip="Start a new day here"
-    on.click={start_day(setup.slot)}
+    on.click={start_day(sheet.slot)}
   >
     <Icon name={icons.scissors}/>
   </button>
 }
 
-view SetupButton(setup: Setup) {
-  scene = setup.scene
+view SheetButton(sheet: Sheet) {
+  scene = sheet.scene
 
   <button
     class="plain scene-button"
@@ -127,11 +126,11 @@ view SetupButton(setup: Setup) {
     on.click={Window.scroll_to("sheet-{scene.id}")}
   >
     <strong>{scene.label()}</strong>
-    if not clashes.flagged(setup.look).is_empty() {
+    if not clashes.flagged(sheet.look).is_empty() {
       <span class="badge warning">"Clash"</span>
     }
-    if setup.work is some(work) {
-      <small class="aside">{work.changes.size().with_noun("change", "changes")}</small>
+    if sheet.setup is some(setup) {
+      <small class="aside">{setup.changes.size().with_noun("change", "changes")}</small>
     }
     <span class="title">{scene.title}</span>
   </button>
@@ -149,9 +148,9 @@ view ShotBox(scene: Scene) {
   </label>
 }
 
-fn move_setup(move: sortable.Move<SceneId>) {
-  from = Slot { day: move.from.list, setup: move.from.index }
-  to = Slot { day: move.to.list, setup: move.to.index }
+fn move_scene(move: sortable.Move<SceneId>) {
+  from = Slot { day: move.from.list, place: move.from.index }
+  to = Slot { day: move.to.list, place: move.to.index }
   workshop.film_in(schedule.moved(workshop.days, from, to))
 }
 

@@ -252,7 +252,7 @@ test "each day of a busy book can be followed from the bare creature, with just 
   (seed, shot): (Int, List<Int>) =
     each((7, []), (8, []), (9, []), (7, [0, 2, 6]), (8, [1, 2, 4, 5]))
   var busy = busy_book(seed)
-  busy.film_in(schedule.split(busy.days, schedule.Slot { day: 0, setup: 5 }))
+  busy.film_in(schedule.split(busy.days, schedule.Slot { day: 0, place: 5 }))
   for at in shot { busy.tick(busy.order[at], true) }
   tab = open_book(busy)
   tab.click("Sheets")
@@ -303,7 +303,7 @@ test "a new filming order changes the lists, and no scene's look" {
   follow_the_sheets(tab, ["44", "3", "8", "26", "12", "17", "38", "33", "21A"])
 }
 
-test "a setup can be moved earlier, and the order outlasts edits to the story and a reload" {
+test "a scene can be moved earlier, and the order outlasts edits to the story and a reload" {
   tab = open_one_day()
   move(tab, "26", ["up", "up"])
   tab.click("Dress Sc 12")
@@ -347,7 +347,7 @@ test "a day that's still being typed is on the sheets that the keys print" {
   expect on_sheet(tab, "44", "dd") == ["31", "1 Forest", "2 of 3"]
 }
 
-test "pressing a setup brings its sheet to the top" {
+test "pressing a scene brings its sheet to the top" {
   tab = open_one_day()
   tab.click("Show the sheet for Sc 38")
   wait(1s)

@@ -1,11 +1,10 @@
-// The pages that are printed: one for each shoot day, and a sheet for each of its setups.
+// The pages on Sheets: one for each shoot day, and a sheet for each of its scenes.
 import icons { Icon }
 import ../rules/blocks { BlockId, Design, Piece, from_the_skin_out, in_order }
-import ../rules/book { Sheet }
 import ../rules/changes { ChangeList }
 import ../rules/clashes
 import ../rules/ready { Need }
-import ../rules/setups { Setup }
+import ../rules/sheets { DayPlan, Sheet }
 import ../rules/spots { Side }
 import ../rules/wording
 import ../screens
@@ -13,20 +12,21 @@ import ../workshop
 import ./figure { Figure }
 import ./labels { ClashWarnings, Number }
 
-// `day` counts from 0. `sheets` are those of its setups that aren't shot.
-pub view DayPage(day: Size, setups: [Setup], sheets: [Sheet]) {
-  live needs = ready.needs(sheets)
+// `day` counts from 0.
+pub view DayPage(day: Size, plan: DayPlan) {
+  live to_shoot = plan.to_shoot()
+  live needs = ready.needs(@to_shoot)
 
   <article
     class="day-page light"
-    class.unprinted={sheets.is_empty() or is_unprinted(day)}
+    class.unprinted={@to_shoot.is_empty() or is_unprinted(day)}
     id="day-{day + 1}"
   >
     <Pages name="Shoot day {day + 1}">
       <header>
         <h3>"Shoot day {day + 1}"</h3>
-        <About title={workshop.days.get(day)?.title() else ""}/>
-        if not sheets.is_empty() {
+        <About title={plan.title}/>
+        if not @to_shoot.is_empty() {
           <button
             class="small"
             aria-label="Print this day: day {day + 1}"
@@ -36,29 +36,29 @@ pub view DayPage(day: Size, setups: [Setup], sheets: [Sheet]) {
           </button>
         }
         <dl>
-          <div><dt>"Setups"</dt><dd>{sheets.size}</dd></div>
-          <div><dt>"Changes"</dt><dd>{sheets.sum(sheet => sheet.changes.size())}</dd></div>
+          <div><dt>"Setups"</dt><dd>{plan.setup_count()}</dd></div>
+          <div><dt>"Changes"</dt><dd>{plan.change_count()}</dd></div>
         </dl>
       </header>
       <div class="day-body">
         <section class="scenes">
           <h4>"Scenes"</h4>
           <ol>
-            for setup in setups key setup.scene.id {
-              <li class.unprinted={setup.work is none}>
-                <b>{setup.scene.label()}</b>
-                <span>" {setup.scene.title} "</span>
-                if not clashes.flagged(setup.look).is_empty() {
+            for sheet in plan.sheets key sheet.scene.id {
+              <li class.unprinted={sheet.setup is none}>
+                <b>{sheet.scene.label()}</b>
+                <span>" {sheet.scene.title} "</span>
+                if not clashes.flagged(sheet.look).is_empty() {
                   <span class="badge warning">"Clash"</span>
                 }
-                if setup.work is none { <ShotBadge/> }
+                if sheet.setup is none { <ShotBadge/> }
               </li>
             }
           </ol>
         </section>
         <section class="ready">
           <h4>"Have ready"</h4>
-          if sheets.is_empty() {
+          if @to_shoot.is_empty() {
             <p>"Nothing. This day’s scenes are all shot."</p>
           } else if @needs.is_empty() {
             <p>"Nothing. The creature is bare all day."</p>
@@ -110,25 +110,25 @@ view About(title: Str) {
   </div>
 }
 
-pub view SheetPage(setup: Setup) {
-  (scene, look) = (setup.scene, setup.look)
+pub view SheetPage(sheet: Sheet, day_title: Str) {
+  (scene, look) = (sheet.scene, sheet.look)
 
   <article
     class="sheet light"
-    class.unprinted={setup.work is none or is_unprinted(setup.slot.day)}
+    class.unprinted={sheet.setup is none or is_unprinted(sheet.slot.day)}
     id="sheet-{scene.id}"
   >
     <Pages name={scene.label()}>
-      <Heading setup={setup}/>
+      <Heading sheet={sheet} day_title={day_title}/>
       <ClashWarnings look={look}/>
       <div class="body">
         <div class="figures">
           for side in Side.all key side { <Figure look={look} side={side}/> }
         </div>
         <section class="changes">
-          if setup.work is some(work) {
-            <h4>"Changes from {work.previous else "the bare creature"}"</h4>
-            <Changes list={work.changes}/>
+          if sheet.setup is some(setup) {
+            <h4>"Changes from {setup.previous else "the bare creature"}"</h4>
+            <Changes list={setup.changes}/>
           } else {
             <p class="muted">"This scene is shot, so it has no changes and isn’t printed."</p>
           }
@@ -145,18 +145,17 @@ pub view SheetPage(setup: Setup) {
   </article>
 }
 
-view Heading(setup: Setup) {
-  (scene, slot) = (setup.scene, setup.slot)
-  day = workshop.days.get(slot.day) else return
+view Heading(sheet: Sheet, day_title: Str) {
+  (scene, slot) = (sheet.scene, sheet.slot)
 
   <header>
     <h3>{scene.label()}</h3>
-    if setup.work is none { <ShotBadge/> }
+    if sheet.setup is none { <ShotBadge/> }
     <About title={scene.title}/>
     <button
       class="small ghost"
       aria-label="Dress {scene.label()}"
-      on.click={screens.open_on_bench(setup.at)}
+      on.click={screens.open_on_bench(sheet.at)}
     >
       "Edit"
     </button>
@@ -166,11 +165,11 @@ view Heading(setup: Setup) {
         <dt>"Shoot day"</dt>
         <dd>
           {slot.day + 1}
-          if not day.title().is_empty() { " " <span>{day.title()}</span> }
+          if not day_title.is_empty() { " " <span>{day_title}</span> }
         </dd>
       </div>
-      if setup.work is some(work) {
-        <div><dt>"Setup"</dt><dd>"{work.number} of {work.count}"</dd></div>
+      if sheet.setup is some(setup) {
+        <div><dt>"Setup"</dt><dd>"{setup.number} of {setup.count}"</dd></div>
       }
     </dl>
   </header>
