@@ -4,6 +4,7 @@ import json
 import widgets/dialog
 import widgets/toasts
 import ./rules/book { Book }
+import ./rules/saved_books
 import ./screens
 import ./workshop
 
@@ -17,7 +18,7 @@ pub action open_file(file: File) {
   queue if running
 
   text = await Files.read_text(file) else ""
-  if book.read(text) is some(opened) {
+  if saved_books.read(text) is some(opened) {
     await replace_with(opened, "Open {Files.name(file)}?")
   } else {
     toasts.show("{Files.name(file)} isn’t a continuity book, or is damaged.", kind: :error)

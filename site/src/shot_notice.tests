@@ -1,8 +1,9 @@
 import random
 import test_tabs { BrowserTab, css, open_tab, wait }
 import ./rules/blocks { Look }
-import ./rules/book { Book, read }
+import ./rules/book { Book }
 import ./rules/carry
+import ./rules/saved_books { read }
 import ./views/helpers {
   edit_block, move, notices, open_file, open_sheets, press_each, save_to_file, stored_book, tick,
 }

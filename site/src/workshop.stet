@@ -2,9 +2,10 @@
 // and can be undone.
 import storage
 import extra/undo
-import ./rules/book { Book, keeps_ticks, read }
+import ./rules/book { Book, keeps_ticks }
 import ./rules/carry
 import ./rules/sample
+import ./rules/saved_books { is_sound, read }
 import ./rules/scenes { SceneId }
 import ./rules/schedule { ShootDay }
 import ./rules/story { Edit, keeps_earlier }
@@ -129,7 +130,7 @@ pub fn replace(other: Book) {
 }
 
 fn save(next: Book, in_burst: Bool = false) {
-  require next.is_sound()  // Any other book would be refused at the next visit.
+  require is_sound(next)  // Any other book would be refused at the next visit.
 
   if next == @book { return }
 

@@ -1,15 +1,10 @@
 // A continuity book is one creature's story, the days that it's filmed on, and what's been shot.
 import json { Json }
-import ./blocks { BlockId }
-import ./carry { looks, stays_sound }
-import ./changes
+import ./carry { looks }
+import ./saved_books { Format }
 import ./scenes { SceneId }
 import ./schedule { ShootDay, covers, filmed }
 import ./story { Edit, Story, keeps_earlier }
-
-// What a book's later versions of a block hold. `read` trims whole copies, so no open book has
-// them.
-pub type Format = whole_copies | changed_settings
 
 // Whatever `days` holds, `schedule` drops no scene and films none twice. `order` is all that a page
 // from before there were days saved or reads. It's kept in step, and only read if there are none.
@@ -23,37 +18,11 @@ pub data Book {
   shot: List<SceneId> = [],
 }
 
-pub Format is Json
 pub Book is Json { is_saved = true }
 
 pub fn Book.new() -> Book {
   days: List<ShootDay> = [ShootDay { name: "", scenes: [1] }]
   Book { film: "", creature: "", story: Story(), order: [1], format: :changed_settings, days }
-}
-
-// Reads a book from a file or from the browser's storage, where it may have been written by hand.
-pub fn read(saved: Str) -> Book? {
-  claim if result is some(book) { book.is_sound() }
-
-  var book = try json.try_decode<Book>(saved)
-  if book.format == :whole_copies {
-    (book.story, book.format) = (book.story.trimmed(), :changed_settings)
-  }
-
-  if book.days.is_empty() { book.days = [ShootDay { name: "", scenes: book.order }] }
-  if book.is_sound() { book } else { none }
-}
-
-pub fn Book.is_sound(self) -> Bool {
-  @format == :changed_settings
-    and not @days.is_empty()
-    and @story.scenes.all(scene => scene.is_sound())
-}
-
-// A sound book is never refused, and loses nothing.
-pub proof fn reads_back(book: Book) {
-  require book.is_sound()
-  claim read(json.encode(book)) == book
 }
 
 pub fn Book.apply(edit self, at: Size, change: Edit) {
@@ -197,37 +166,4 @@ pub fn Book.filming(self) -> List<Size> {
 
 pub fn Book.place_of(self, id: SceneId) -> Size {
   @story.position_of(id) else panic("only the story's scenes are filmed")
-}
-
-// Whichever two scenes are filmed in a row, each change of stage names two different stages.
-pub proof fn restages_are_named(book: Book, from: Size, to: Size, id: BlockId) {
-  spec scenes = book.story.scenes
-
-  require book.is_sound() and from < scenes.size and to < scenes.size
-
-  claim if looks(scenes) returns all
-      and changes.between(all[from], all[to]).restage.get(id) is some(step) {
-    step.piece.design.shape.course is some(course)
-      and course.name_of(step.piece.stage) != course.name_of(step.to)
-  }
-
-  stays_sound(scenes[..from + 1], id)
-  stays_sound(scenes[..to + 1], id)
-}
-
-// Whichever two scenes are filmed in a row, a piece that's in both comes off only if it has to.
-pub proof fn stays_on_if_it_can(book: Book, from: Size, to: Size, id: BlockId) {
-  spec scenes = book.story.scenes
-
-  require from < scenes.size and to < scenes.size
-
-  claim if looks(scenes) returns all
-      and all[from].get(id)?.design is some(worn)
-      and all[to].get(id)?.design is some(wanted) {
-    changes.between(all[from], all[to]).remove.has(id)
-      == (worn.shape != wanted.shape
-        or worn.spot != wanted.spot
-        or worn.size != wanted.size
-        or (worn.turn - wanted.turn) % 360 != 0)
-  }
 }

@@ -1,8 +1,6 @@
-import ./blocks { Block }
 import ./clashes
 import ./sample
 import ./sheets { plan }
-import ./versions { Version }
 
 fn numbers(book: Book) -> Text {
   plan(book).flat_map(day => day.to_shoot()).map(sheet => sheet.scene.number).join(" ")
@@ -56,15 +54,6 @@ test "a new scene joins the last day, a moved one keeps its day, and a day that'
   expect book.order == [9, 2, 3, 4, 5, 6, 7, 8, 10]
 }
 
-// The sample, as the page saved it before there were days.
-const no_days: Str = embed "golden/no_days.json"
-
-test "a book from before there were days opens as one unnamed day, whatever its order holds" {
-  expect read(no_days)?.schedule() == [day("", [2, 9, 1, 6, 3, 4, 8, 7, 5])]
-  expect read(no_days.replace("[2,9,1,6,3,4,8,7,5]", "[9,9,500,2]"))?.schedule()
-    == [day("", [9, 2, 1, 3, 4, 5, 6, 7, 8])]
-}
-
 fn shot_numbers(book: Book) -> Text {
   book.story.scenes.filter(scene => book.is_shot(scene.id)).map(scene => scene.number).join(" ")
 }
@@ -104,36 +93,7 @@ test "repeats and strangers among the saved ticks aren't counted, and tick no ne
   expect book.shot_count() == 0
 }
 
-// The sample, as the page saved it before there were ticks.
-const no_ticks: Str = embed "golden/no_ticks.json"
-
-test "a book from before there were ticks opens with none" {
-  expect read(no_ticks) == sample.book() and sample.book().shot_count() == 0
-}
-
 test "the sample has one clash, in scene 38" {
   expect looks(sample.book().story.scenes).map(look => clashes.flagged(look))
     == [[], [], [], [], [], [], [], [4, 17], []]
-}
-
-test "a book reads back as it was saved" {
-  expect read(json.encode(sample.book())) == sample.book()
-  expect read(json.encode(partly_shot())) == partly_shot()
-}
-
-test "a book isn't read if a block has a healing that doesn't go with its shape" {
-  (is_revision, is_horn) = (each(false, true), each(false, true))
-  (horn, gash) = (Block(:horn, :jaw), Block(:gash, :jaw))
-  block = if is_horn {
-    Block { ..horn, healing: gash.healing }
-  } else {
-    Block { ..gash, healing: none }
-  }
-
-  var book = sample.book()
-  book.apply(
-    8,
-    :record(1, if is_revision { :revise(Version(block)) } else { :begin(Version(block)) }),
-  )
-  expect read(json.encode(book)) is none
 }

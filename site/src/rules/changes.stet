@@ -1,6 +1,8 @@
 // What a crew has to do to turn one look into another.
 import ./blocks { BlockId, Design, Look, Piece }
+import ./carry { looks, stays_sound }
 import ./healing { Stage }
+import ./scenes { Scene }
 
 // The piece stays where it is, and is painted to another stage.
 pub data Restage { piece: Piece, to: Stage }
@@ -135,3 +137,31 @@ fn has_new_words(before: Look, id: BlockId, piece: Piece) -> Bool {
 }
 
 pub fn ChangeList.size(self) -> Int { @remove.size + @restage.size + @add.size + @notes.size }
+
+// Whichever two scenes are filmed in a row, each change of stage names two different stages.
+pub proof fn restages_are_named(scenes: [Scene], from: Size, to: Size, id: BlockId) {
+  require from < scenes.size and to < scenes.size and every scene in scenes { scene.is_sound() }
+
+  claim if looks(scenes) returns all and between(all[from], all[to]).restage.get(id) is some(step) {
+    step.piece.design.shape.course is some(course)
+      and course.name_of(step.piece.stage) != course.name_of(step.to)
+  }
+
+  stays_sound(scenes[..from + 1], id)
+  stays_sound(scenes[..to + 1], id)
+}
+
+// Whichever two scenes are filmed in a row, a piece that's in both comes off only if it has to.
+pub proof fn stays_on_if_it_can(scenes: [Scene], from: Size, to: Size, id: BlockId) {
+  require from < scenes.size and to < scenes.size
+
+  claim if looks(scenes) returns all
+      and all[from].get(id)?.design is some(worn)
+      and all[to].get(id)?.design is some(wanted) {
+    between(all[from], all[to]).remove.has(id)
+      == (worn.shape != wanted.shape
+        or worn.spot != wanted.spot
+        or worn.size != wanted.size
+        or (worn.turn - wanted.turn) % 360 != 0)
+  }
+}

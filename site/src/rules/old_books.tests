@@ -1,8 +1,8 @@
 import json { Json }
 import random
 import ./blocks { Shape }
-import ./book
 import ./carry { Worn }
+import ./saved_books
 import ./spots { Spot }
 import ./versions { Setting }
 
@@ -21,7 +21,7 @@ fn opened(entries: [OldEntry?]) -> List<Scene> {
   })
 
   saved = `{"film":"","creature":"","order":[],"story":{"scenes":[` + scenes.join(",") + "]}}"
-  (book.read(saved) else panic("it's sound")).story.scenes
+  (saved_books.read(saved) else panic("it's sound")).story.scenes
 }
 
 test "a later version holds just the settings in which it differs from how the block last was" {
@@ -43,15 +43,15 @@ test "a later version holds just the settings in which it differs from how the b
 }
 
 test "an old book is upgraded once, and then reads back as it was saved" {
-  first = book.read(whole_copies) else panic("it's sound")
+  first = saved_books.read(whole_copies) else panic("it's sound")
   expect first.story.scenes[5].version_of(5)?.holds == [:spot, :detail]
-  expect book.read(json.encode(first)) == first
+  expect saved_books.read(json.encode(first)) == first
 }
 
 test "an old book that breaks the rules still isn't read" {
-  expect book.read(whole_copies.replace(`"day":30`, `"day":2`)) is none
-  expect book.read(whole_copies.replace(`"id":2`, `"id":1`)) is none
-  expect book.read(whole_copies.replace(`"shape":"gash"`, `"shape":"horn"`)) is none
+  expect saved_books.read(whole_copies.replace(`"day":30`, `"day":2`)) is none
+  expect saved_books.read(whole_copies.replace(`"id":2`, `"id":1`)) is none
+  expect saved_books.read(whole_copies.replace(`"shape":"gash"`, `"shape":"horn"`)) is none
 }
 
 // Only a book that was written by hand changes a block's shape.
