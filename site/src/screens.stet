@@ -2,6 +2,7 @@
 import widgets/toasts
 import ./hand
 import ./rules/blocks { BlockId }
+import ./rules/ticks
 import ./workshop
 
 pub table Screen | label: Str {
@@ -36,7 +37,7 @@ pub action print_sheets() {
   await next_draw()
   show(:sheets)
   await next_draw()
-  if workshop.book.shot_count() == workshop.scenes.size {
+  if ticks.shot_count(workshop.book) == workshop.scenes.size {
     toasts.show("Every scene is shot.")
   } else {
     Window.print()

@@ -2,6 +2,7 @@
 import widgets/toasts
 import ./rules/book { Book }
 import ./rules/story { Story }
+import ./rules/ticks
 import ./rules/wording
 
 // Typing in a field, or sliding a slider, is one edit. `was` is the story from before it began.
@@ -16,7 +17,7 @@ var edits_told = 0
 pub fn tell(was: Story, now: Book, in_burst: Bool) {
   if not in_burst { end_edit() }
   so_far = copy @burst else Burst { was, has_told: false }
-  changed = now.shot_and_changed_since(so_far.was).map(at => now.story.scenes[at].label())
+  changed = ticks.shot_and_changed_since(now, so_far.was).map(at => now.story.scenes[at].label())
   has_told = so_far.has_told or not changed.is_empty()
 
   // Until this edit has something to say, an earlier one's notice is left to be read.

@@ -2,13 +2,14 @@
 // and can be undone.
 import storage
 import extra/undo
-import ./rules/book { Book, keeps_ticks }
+import ./rules/book { Book }
 import ./rules/carry
 import ./rules/sample
 import ./rules/saved_books { is_sound, read }
 import ./rules/scenes { SceneId }
 import ./rules/schedule { ShootDay }
 import ./rules/story { Edit, keeps_earlier }
+import ./rules/ticks { keeps_ticks }
 import ./shot_notice
 
 // Undo goes back to the scene where a change was made, so that it can be seen to go.
@@ -113,7 +114,7 @@ pub fn tick(id: SceneId, is_shot: Bool) {
   claim save called
 
   var next = copy @book
-  next.tick(id, is_shot)
+  ticks.tick(edit next, id, is_shot)
   save(next)
 }
 

@@ -5,6 +5,7 @@ import ./saved_books { Format }
 import ./scenes { SceneId }
 import ./schedule { ShootDay, covers, filmed }
 import ./story { Edit, Story, keeps_earlier }
+import ./ticks { keeps_ticks, tick }
 
 // Whatever `days` holds, `schedule` drops no scene and films none twice. `order` is all that a page
 // from before there were days saved or reads. It's kept in step, and only read if there are none.
@@ -25,6 +26,9 @@ pub fn Book.new() -> Book {
   Book { film: "", creature: "", story: Story(), order: [1], format: :changed_settings, days }
 }
 
+pub fn Book.is_shot(self, id: SceneId) -> Bool { @shot.has(id) }
+
+// Edits the story, and keeps the schedule and the ticks in step with it.
 pub fn Book.apply(edit self, at: Size, change: Edit) {
   claim never panics
   claim succeeds == (old @story).allows(at, change)
@@ -64,68 +68,11 @@ pub fn Book.apply(edit self, at: Size, change: Edit) {
   }
 
   // Ids are used again, so a new scene mustn't find a tick waiting for it.
-  if change is :insert(_) { @tick(@story.scenes[at].id, false) }
+  if change is :insert(_) { tick(edit self, @story.scenes[at].id, false) }
 
   prove is_permutation(filmed(days), @story.ids())
   prove covers(days, @story.ids())
   @film_in(days)
-}
-
-// A tick stays with its scene, and a new scene has none.
-pub spec fn keeps_ticks(was: Book, now: Book) -> Bool {
-  every id in now.story.ids() {
-    now.is_shot(id) == (was.story.ids().has(id) and was.is_shot(id))
-  }
-}
-
-pub fn Book.is_shot(self, id: SceneId) -> Bool { @shot.has(id) }
-
-// `shot` may also have the ids of scenes that have gone.
-pub fn Book.shot_count(self) -> Int {
-  claim (result == @story.scenes.size) == every scene in @story.scenes { @is_shot(scene.id) }
-
-  @story.scenes.count(scene => @is_shot(scene.id))
-}
-
-// The shot scenes that don't look as they did in `was`, by their places in this book's story.
-pub fn Book.shot_and_changed_since(self, was: Story) -> List<Size> {
-  claim every at: Size {
-    result.has(at)
-      == (at < @story.scenes.size
-        and @is_shot(@story.scenes[at].id)
-        and any then in 0..was.scenes.size {
-          was.scenes[then].id == @story.scenes[at].id
-            and looks(was.scenes)[then] != looks(@story.scenes)[at]
-        })
-  }
-
-  claim every later in 1..result.size { result[later - 1] < result[later] }
-
-  if @shot.is_empty() { return [] }
-  (before, after) = (looks(was.scenes), looks(@story.scenes))
-  var found = List<Size>()
-  for at, scene in @story.scenes {
-    if @is_shot(scene.id)
-        and was.position_of(scene.id) is some(then)
-        and before[then] != after[at] {
-      found.push(at)
-    }
-  }
-
-  found
-}
-
-pub fn Book.tick(edit self, id: SceneId, is_shot: Bool) {
-  claim every other: SceneId {
-    @is_shot(other) == if other == id { is_shot } else { old @is_shot(other) }
-  }
-
-  // Ticking or unticking never changes the story, the schedule or any scene's look.
-  claim identical(self, Book { ..old self, shot: @shot })
-  claim @schedule() == old @schedule() and looks(@story.scenes) == looks(old @story.scenes)
-
-  @shot.retain(other => other != id)
-  if is_shot { @shot.push(id) }
 }
 
 pub fn Book.film_in(edit self, take days: List<ShootDay>) {

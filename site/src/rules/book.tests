@@ -54,45 +54,6 @@ test "a new scene joins the last day, a moved one keeps its day, and a day that'
   expect book.order == [9, 2, 3, 4, 5, 6, 7, 8, 10]
 }
 
-fn shot_numbers(book: Book) -> Text {
-  book.story.scenes.filter(scene => book.is_shot(scene.id)).map(scene => scene.number).join(" ")
-}
-
-// Sc 8 and Sc 44 are shot.
-fn partly_shot() -> Book {
-  var book = sample.book()
-  book.tick(9, true)
-  book.tick(2, true)
-  book
-}
-
-test "a tick stays with its scene through changes to the story and the schedule" {
-  var book = partly_shot()
-  book.apply(8, :move(0))
-  book.apply(0, :set_number("44B"))
-  book.apply(1, :remove)
-  book.apply(0, :insert("1"))
-  book.film_in([day("", book.story.ids())])
-  expect shot_numbers(book) == "44B 8" and book.shot_count() == 2
-}
-
-test "a new scene is unticked, even if it has a ticked scene's old id" {
-  var book = partly_shot()
-  book.apply(8, :remove)
-  expect book.shot_count() == 1
-  book.apply(8, :insert("45"))
-  expect book.story.scenes[8].id == 9 and shot_numbers(book) == "8"
-}
-
-test "repeats and strangers among the saved ticks aren't counted, and tick no new scene" {
-  var book = Book { ..sample.book(), shot: [10, 2, 2, 500, 10] }
-  expect book.shot_count() == 1
-  book.apply(0, :insert("1"))
-  expect shot_numbers(book) == "8"
-  book.tick(2, false)
-  expect book.shot_count() == 0
-}
-
 test "the sample has one clash, in scene 38" {
   expect looks(sample.book().story.scenes).map(look => clashes.flagged(look))
     == [[], [], [], [], [], [], [], [4, 17], []]

@@ -1,6 +1,7 @@
 import ./blocks { Block }
 import ./sample
 import ./scenes { SceneId }
+import ./ticks { shot_count }
 import ./versions { Version }
 
 test "a book reads back as it was saved" {
@@ -41,5 +42,5 @@ test "a book from before there were days opens as one unnamed day, whatever its 
 const no_ticks: Str = embed "golden/no_ticks.json"
 
 test "a book from before there were ticks opens with none" {
-  expect read(no_ticks) == sample.book() and sample.book().shot_count() == 0
+  expect read(no_ticks) == sample.book() and shot_count(sample.book()) == 0
 }

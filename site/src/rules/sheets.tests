@@ -1,5 +1,6 @@
 import ./sample
 import ./schedule { ShootDay }
+import ./ticks { tick }
 
 // All that a day's setups have, but for their places in the schedule.
 fn setups_of(day: DayPlan) -> List<(Size, Look, Setup?)> {
@@ -8,7 +9,7 @@ fn setups_of(day: DayPlan) -> List<(Size, Look, Setup?)> {
 
 test "a day's setups are as if its shot scenes weren't in it" (shot: List<u8>) {
   var ticked = sample.book()
-  for n in shot { ticked.tick(Int(n) % 9 + 1, true) }
+  for n in shot { tick(edit ticked, Int(n) % 9 + 1, true) }
   for index, whole in ticked.days {
     left = whole.scenes.filter(id => not shot.any(n => Int(n) % 9 + 1 == id))
     var plain = sample.book()

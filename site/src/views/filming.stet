@@ -5,6 +5,7 @@ import ../rules/clashes
 import ../rules/scenes { Scene, SceneId }
 import ../rules/schedule { Slot }
 import ../rules/sheets { Sheet, plan }
+import ../rules/ticks
 import ../workshop
 import ./schedule_box { ScheduleBox }
 import ./sheet { DayPage, SheetPage }
@@ -16,7 +17,7 @@ pub view Filming() {
   live days = @plans.map(day => day.sheets)
   live all_sheets = @days.flatten()
   live change_count = @plans.sum(day => day.change_count())
-  live shot_count = workshop.book.shot_count()
+  live shot_count = ticks.shot_count(workshop.book)
   live board = sortable.board(
     @days,
     sheet => sheet.scene.id,

@@ -253,7 +253,7 @@ test "each day of a busy book can be followed from the bare creature, with just 
     each((7, []), (8, []), (9, []), (7, [0, 2, 6]), (8, [1, 2, 4, 5]))
   var busy = busy_book(seed)
   busy.film_in(schedule.split(busy.days, schedule.Slot { day: 0, place: 5 }))
-  for at in shot { busy.tick(busy.order[at], true) }
+  for at in shot { ticks.tick(edit busy, busy.order[at], true) }
   tab = open_book(busy)
   tab.click("Sheets")
   for index, day in busy.days {
