@@ -13,7 +13,7 @@ import ./rules/ticks { keeps_ticks }
 import ./shot_notice
 
 // Undo goes back to the scene where a change was made, so that it can be seen to go.
-data Version { book: Book, scene_id: SceneId }
+data Snapshot { book: Book, scene_id: SceneId }
 
 // Earlier versions of the page kept the book here. It's only read, and stands in until a save.
 live old_store = storage.slot("book", sample.book(), from_text: read)
@@ -27,7 +27,7 @@ live store = storage.slot(
   on.outside_change: forget_history(),
 )
 
-var history = undo.History<Version>.new(max_steps: 200)
+var history = undo.History<Snapshot>.new(max_steps: 200)
 
 var scene_id: SceneId = if (@store.found else @old_store.found) is some(saved) {
   saved.story.scenes[0].id
@@ -138,7 +138,7 @@ fn save(next: Book, in_burst: Bool = false) {
   // The first scene stands in for one that has gone, and has to stay open if it's moved.
   @scene_id = @scene.id
   if not (in_burst and @is_in_burst) {
-    @history.record(Version { book: @book, scene_id: @scene_id })
+    @history.record(Snapshot { book: @book, scene_id: @scene_id })
   }
 
   @is_in_burst = in_burst
@@ -151,18 +151,18 @@ pub fn end_burst() {
 }
 
 pub fn undo() {
-  var version = Version { book: @book, scene_id: @scene_id }
-  if @history.undo(edit version) { restore(version) }
+  var snapshot = Snapshot { book: @book, scene_id: @scene_id }
+  if @history.undo(edit snapshot) { restore(snapshot) }
 }
 
 pub fn redo() {
-  var version = Version { book: @book, scene_id: @scene_id }
-  if @history.redo(edit version) { restore(version) }
+  var snapshot = Snapshot { book: @book, scene_id: @scene_id }
+  if @history.redo(edit snapshot) { restore(snapshot) }
 }
 
-fn restore(version: Version) {
-  @store.set(version.book)
-  @scene_id = version.scene_id
+fn restore(snapshot: Snapshot) {
+  @store.set(snapshot.book)
+  @scene_id = snapshot.scene_id
   shot_notice.withdraw()
   end_burst()
 }
