@@ -8,7 +8,6 @@ import ./rules/carry
 import ./rules/dressing
 import ./rules/spots { Side, Spot }
 import ./rules/versions { Version }
-import ./shot_notice
 import ./views/layout
 import ./workshop
 
@@ -71,11 +70,12 @@ pub fn alter(id: BlockId, change: fn(edit Block), in_burst: Bool = false) {
   workshop.apply(dressing.alteration(workshop.scenes, workshop.at, id, block), in_burst: in_burst)
 }
 
-// Every drag on Story begins with this. A mouse's press takes the focus, which stores a typed day
-// and ends the last edit, but a finger's doesn't.
+// Every drag on Story begins with this, since a finger doesn't take the focus as a mouse does. It
+// stores a typed day, and ends the last edit for the notice about shot scenes. Unlike a mouse, it
+// leaves a slide's step to undo open, so the next slide joins that.
 pub fn begin_drag() {
   if document.get_element_by_id("story-day") is some(field) { field.blur() }
-  shot_notice.end_edit()
+  workshop.end_edit()
 }
 
 fn lift(held: Held) {

@@ -5,36 +5,32 @@ import ./rules/story { Story }
 import ./rules/ticks
 import ./rules/wording
 
-// Typing in a field, or sliding a slider, is one edit. `was` is the story from before it began.
-data Burst { was: Story, has_told: Bool }
+// Each edit's notice has its full time, even if it reads like the last, so it has that edit's
+// number.
+data Notice { text: Text, edit_number: Int }
 
-var burst: Burst? = none
-var notice: Text? = none
+var notice: Notice? = none
+var edit_number = 0
 
-// How many edits have had a notice. Each has its full time, even if it reads like the last.
-var edits_told = 0
-
-pub fn tell(was: Story, now: Book, in_burst: Bool) {
-  if not in_burst { end_edit() }
-  so_far = copy @burst else Burst { was, has_told: false }
-  changed = ticks.shot_and_changed_since(now, so_far.was).map(at => now.story.scenes[at].label())
-  has_told = so_far.has_told or not changed.is_empty()
-
-  // Until this edit has something to say, an earlier one's notice is left to be read.
-  if has_told { @notice = wording.shot_notice(changed) }
-  if has_told and not so_far.has_told { @edits_told += 1 }
-  if in_burst { @burst = Burst { ..so_far, has_told } }
+// `was` is the story before this change. If that carries on an edit, as a second key does, then
+// `edit_began` is the story before the first, and the notice covers the whole edit so far.
+pub fn tell(was: Story, now: Book, edit_began: Story?) {
+  if edit_began is none { @edit_number += 1 }
+  changed = ticks.shot_and_changed_since(now, edit_began else was)
+  if wording.shot_notice(changed.map(at => now.story.scenes[at].label())) is some(text) {
+    @notice = Notice { text, edit_number: @edit_number }
+  } else if @notice?.edit_number == @edit_number {
+    // This edit has come to nothing. An earlier one's notice is left to be read.
+    withdraw()
+  }
 }
 
-pub fn end_edit() { @burst = none }
-
-// For when the book is no longer as the last edit left it.
-pub fn withdraw() { (@burst, @notice) = (none, none) }
+pub fn withdraw() { @notice = none }
 
 // Only a toast with a button goes when its task is stopped.
 task show_notice {
-  restart on @notice, @edits_told
+  restart on @notice
 
-  _ = await toasts.show_with_button(@notice else return, "OK", kind: :warning)
+  _ = await toasts.show_with_button((@notice else return).text, "OK", kind: :warning)
   @notice = none
 }

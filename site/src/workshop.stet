@@ -8,12 +8,20 @@ import ./rules/sample
 import ./rules/saved_books { is_sound, read }
 import ./rules/scenes { SceneId }
 import ./rules/schedule { ShootDay }
-import ./rules/story { Edit, keeps_earlier }
+import ./rules/story { Edit, Story, keeps_earlier }
 import ./rules/ticks { keeps_ticks }
 import ./shot_notice
 
 // Undo goes back to the scene where a change was made, so that it can be seen to go.
 data Snapshot { book: Book, scene_id: SceneId }
+
+// Typing in a field, or sliding a slider, is a burst of changes. It's one step to undo, and one
+// edit for the notice about shot scenes. Both end when the focus moves. A finger on a slider moves
+// no focus and ends only the edit, so two slides by finger are two edits, but one step to undo.
+type Burst =
+  | over
+  | same_step                // The burst's next change joins the last step to undo.
+  | same_edit(began: Story)  // It joins that step's latest edit too, which began with this story.
 
 // Earlier versions of the page kept the book here. It's only read, and stands in until a save.
 live old_store = storage.slot("book", sample.book(), from_text: read)
@@ -35,8 +43,7 @@ var scene_id: SceneId = if (@store.found else @old_store.found) is some(saved) {
   sample.showpiece
 }
 
-// Whether a field is being typed in or slid, which is all one step to undo.
-var is_in_burst = false
+var burst = Burst.over
 
 pub live book = @store.value
 pub live is_unreadable = @store.is_unreadable or (@store.found is none and @old_store.is_unreadable)
@@ -90,7 +97,7 @@ pub fn try_apply_at(position: Size, change: Edit, in_burst: Bool = false) {
   var next = copy @book
   next.apply(position, change)
   save(next, in_burst: in_burst)
-  shot_notice.tell(was, next, in_burst)
+  shot_notice.tell(was, next, edit_began: join_edit(was, in_burst))
 }
 
 pub fn film_in(days: List<ShootDay>, in_burst: Bool = false) {
@@ -137,32 +144,49 @@ fn save(next: Book, in_burst: Bool = false) {
 
   // The first scene stands in for one that has gone, and has to stay open if it's moved.
   @scene_id = @scene.id
-  if not (in_burst and @is_in_burst) {
-    @history.record(Snapshot { book: @book, scene_id: @scene_id })
+  if not in_burst or @burst is :over {
+    @history.record(snapshot())
+    @burst = if in_burst { :same_step } else { :over }
   }
 
-  @is_in_burst = in_burst
   @store.set(next)
 }
 
-pub fn end_burst() {
-  @is_in_burst = false
-  shot_notice.end_edit()
+// Counts a change to the story as part of the burst's edit. If that's already under way, this gives
+// the story that it began with.
+fn join_edit(was: Story, in_burst: Bool) -> Story? {
+  match @burst {
+    :same_edit(began) if in_burst => return began
+    :same_step if in_burst => @burst = :same_edit(was)
+    else => end_edit()
+  }
+
+  none
 }
 
+// Ends the step to undo, and the edit.
+pub fn end_burst() { @burst = :over }
+
+// Ends only the edit.
+pub fn end_edit() {
+  if @burst is :same_edit(_) { @burst = :same_step }
+}
+
+fn snapshot() -> Snapshot { Snapshot { book: @book, scene_id: @scene_id } }
+
 pub fn undo() {
-  var snapshot = Snapshot { book: @book, scene_id: @scene_id }
-  if @history.undo(edit snapshot) { restore(snapshot) }
+  var step = snapshot()
+  if @history.undo(edit step) { restore(step) }
 }
 
 pub fn redo() {
-  var snapshot = Snapshot { book: @book, scene_id: @scene_id }
-  if @history.redo(edit snapshot) { restore(snapshot) }
+  var step = snapshot()
+  if @history.redo(edit step) { restore(step) }
 }
 
-fn restore(snapshot: Snapshot) {
-  @store.set(snapshot.book)
-  @scene_id = snapshot.scene_id
+fn restore(step: Snapshot) {
+  @store.set(step.book)
+  @scene_id = step.scene_id
   shot_notice.withdraw()
   end_burst()
 }
