@@ -33,8 +33,8 @@ pub fn may_move(from: Size, to: Size) -> Bool {
     panic("both places are in the story")
   }
 
-  losses = stakes.stranded(workshop.scenes, moved.scenes).map(((at, id)) => loss(at, id))
-  put_backs = stakes.forestalled(workshop.scenes, moved.scenes).map(((at, id)) => put_back(at, id))
+  losses = stakes.stranded(workshop.scenes, moved.scenes).map(((at, id)) => in_words(at, id))
+  put_backs = stakes.forestalled(workshop.scenes, moved.scenes).map(((at, id)) => in_words(at, id))
   if losses.is_empty() and put_backs.is_empty() { return true }
 
   var outcomes = List<Text>()
@@ -50,15 +50,15 @@ pub fn may_move(from: Size, to: Size) -> Bool {
   await ask("Move {workshop.scenes[from].label()}?", detail, "Move")
 }
 
-fn put_back(at: Size, id: BlockId) -> Text {
-  it = copy stakes.happenings(workshop.scenes, at).get(id) else panic("what's put back begins")
-  "#{id} {it.name} (put back in {workshop.scenes[at].label()})"
-}
-
-fn loss(at: Size, id: BlockId) -> Text {
-  it = copy stakes.happenings(workshop.scenes, at).get(id) else panic("what has an effect happens")
-  doing = if it.event == :comes_off { "taking off" } else { "changing" }
-  "{doing} #{id} {it.name} in {workshop.scenes[at].label()}"
+// What happens to a block in a scene, as the question before a move names it.
+fn in_words(at: Size, id: BlockId) -> Text {
+  it = copy stakes.happenings(workshop.scenes, at).get(id) else panic("what's at stake happens")
+  (block, scene) = ("#{id} {it.name}", workshop.scenes[at].label())
+  match it.event {
+    :begins => "{block} (put back in {scene})"
+    :changes => "changing {block} in {scene}"
+    :comes_off => "taking off {block} in {scene}"
+  }
 }
 
 // A yes only counts for the story that was asked about, which another tab may change meanwhile.

@@ -62,48 +62,8 @@ pub fn stranded(was: [Scene], now: [Scene]) -> List<(Size, BlockId)> {
     }
   }
 
-  kept = Set.of(effects(now).map(((at, id)) => (now[at].id, id)))
-  effects(was).filter(((at, id)) => not kept.has((was[at].id, id))).sorted()
-}
-
-fn effects(scenes: [Scene]) -> List<(Size, BlockId)> {
-  claim every at: Size {
-    every id: BlockId { result.has((at, id)) == has_effect(scenes, at, id) }
-  }
-
-  var tracks = Map<BlockId, Track>(), found = List<(Size, BlockId)>()
-  for at, scene in scenes {
-    invariant every id: BlockId { tracks.get(id) == track_by(scenes[..at], id) }
-    invariant every done: Size {
-      every id: BlockId {
-        found.has((done, id)) == (done < at and has_effect(scenes, done, id))
-      }
-    }
-
-    found.extend(altered_in(scene, tracks).map(id => (Size(at), id)))
-    carry.advance(edit tracks, scene)
-  }
-
-  found
-}
-
-fn altered_in(scene: Scene, tracks: Map<BlockId, Track>) -> List<BlockId> {
-  claim every id: BlockId {
-    result.has(id)
-      == (not scene.begins(id) and carry.track_in(scene, id, tracks.get(id)) != tracks.get(id))
-  }
-
-  scene.entries.keys().filter(id => {
-    scene.entries.get(id) is some(entry) and tracks.get(id) is some(track) and alters(entry, track)
-  })
-}
-
-fn alters(entry: Entry, track: Track) -> Bool {
-  track.since is not none and match entry {
-    :begin(_) => false
-    :revise(version) => version.over(track.block) != track.block
-    :end => true
-  }
+  kept = Set.of(places_where(now, :altered).map(((at, id)) => (now[at].id, id)))
+  places_where(was, :altered).filter(((at, id)) => not kept.has((was[at].id, id))).sorted()
 }
 
 // Whether a block begins again in a scene, after it has come off.
@@ -112,6 +72,11 @@ pub spec fn is_put_back(scenes: [Scene], at: Size, id: BlockId) -> Bool {
     and scenes[at].begins(id)
     and track_by(scenes[..at], id) is some(track)
     and track.since is none
+}
+
+// Whether a block begins again in a scene, while it's still on.
+spec fn is_renewed(scenes: [Scene], at: Size, id: BlockId) -> Bool {
+  at < scenes.size and scenes[at].begins(id) and worn_by(scenes[..at], id) is not none
 }
 
 // The blocks that are put back in one story, and are on already in that scene of another, by their
@@ -129,24 +94,35 @@ pub fn forestalled(was: [Scene], now: [Scene]) -> List<(Size, BlockId)> {
     }
   }
 
-  renewed = Set.of(restarts(now, true).map(((at, id)) => (now[at].id, id)))
+  renewed = Set.of(places_where(now, :renewed).map(((at, id)) => (now[at].id, id)))
   prove every at, scene in now {
     every id: BlockId {
-      if is_restart(now, at, id, true) { renewed.has((scene.id, id)) }
+      if is_renewed(now, at, id) { renewed.has((scene.id, id)) }
     }
   }
 
   prove every (scene, id) in renewed {
-    any at in 0..now.size { now[at].id == scene and is_restart(now, at, id, true) }
+    any at in 0..now.size { now[at].id == scene and is_renewed(now, at, id) }
   }
 
-  restarts(was, false).filter(((at, id)) => renewed.has((was[at].id, id))).sorted()
+  places_where(was, :put_back).filter(((at, id)) => renewed.has((was[at].id, id))).sorted()
 }
 
-// Where a block begins again, either while it's on or while it's off.
-fn restarts(scenes: [Scene], while_on: Bool) -> List<(Size, BlockId)> {
+// What a scene can do to a block that has already begun.
+type Fate = altered | put_back | renewed
+
+spec fn meets(scenes: [Scene], at: Size, id: BlockId, fate: Fate) -> Bool {
+  match fate {
+    :altered => has_effect(scenes, at, id)
+    :put_back => is_put_back(scenes, at, id)
+    :renewed => is_renewed(scenes, at, id)
+  }
+}
+
+// Each place in the story where a block meets this fate, with that block.
+fn places_where(scenes: [Scene], fate: Fate) -> List<(Size, BlockId)> {
   claim every at: Size {
-    every id: BlockId { result.has((at, id)) == is_restart(scenes, at, id, while_on) }
+    every id: BlockId { result.has((at, id)) == meets(scenes, at, id, fate) }
   }
 
   var tracks = Map<BlockId, Track>(), found = List<(Size, BlockId)>()
@@ -154,33 +130,26 @@ fn restarts(scenes: [Scene], while_on: Bool) -> List<(Size, BlockId)> {
     invariant every id: BlockId { tracks.get(id) == track_by(scenes[..at], id) }
     invariant every done: Size {
       every id: BlockId {
-        found.has((done, id)) == (done < at and is_restart(scenes, done, id, while_on))
+        found.has((done, id)) == (done < at and meets(scenes, done, id, fate))
       }
     }
 
-    found.extend(restarted_in(scene, tracks, while_on).map(id => (Size(at), id)))
+    ids = scene.entries.keys().filter(id => fate_in(scene, id, tracks) == fate)
+    found.extend(ids.map(id => (Size(at), id)))
     carry.advance(edit tracks, scene)
   }
 
   found
 }
 
-spec fn is_restart(scenes: [Scene], at: Size, id: BlockId, while_on: Bool) -> Bool {
-  at < scenes.size
-    and scenes[at].begins(id)
-    and track_by(scenes[..at], id) is some(track)
-    and (track.since is not none) == while_on
-}
-
-fn restarted_in(scene: Scene, tracks: Map<BlockId, Track>, while_on: Bool) -> List<BlockId> {
-  claim every id: BlockId {
-    result.has(id)
-      == (scene.begins(id)
-        and tracks.get(id) is some(track)
-        and (track.since is not none) == while_on)
+// `tracks` has the blocks as the scene finds them.
+fn fate_in(scene: Scene, id: BlockId, tracks: Map<BlockId, Track>) -> Fate? {
+  track = try tracks.get(id)
+  is_on = track.since is not none
+  match try scene.entries.get(id) {
+    :begin(_) => if is_on { :renewed } else { :put_back }
+    :revise(version) if is_on and version.over(track.block) != track.block => :altered
+    :end if is_on => :altered
+    else => none
   }
-
-  scene.entries.keys().filter(id => {
-    scene.begins(id) and tracks.get(id) is some(track) and (track.since is not none) == while_on
-  })
 }
