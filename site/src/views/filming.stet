@@ -1,12 +1,12 @@
 // The screen where the shoot days are set, beside the sheets that they give.
 import icons { Icon }
 import extra/sortable
-import ../rules/clashes
 import ../rules/scenes { Scene, SceneId }
 import ../rules/schedule { Slot }
 import ../rules/sheets { Sheet, plan }
 import ../rules/ticks
 import ../workshop
+import ./labels { ClashBadge }
 import ./schedule_box { ScheduleBox }
 import ./sheet { DayPage, SheetPage }
 
@@ -127,9 +127,7 @@ view SheetButton(sheet: Sheet) {
     on.click={Window.scroll_to("sheet-{scene.id}")}
   >
     <strong>{scene.label()}</strong>
-    if not clashes.flagged(sheet.look).is_empty() {
-      <span class="badge warning">"Clash"</span>
-    }
+    <ClashBadge look={sheet.look}/>
     if sheet.setup is some(setup) {
       <small class="aside">{setup.changes.size().with_noun("change", "changes")}</small>
     }

@@ -8,6 +8,11 @@ pub view Number(id: BlockId, design: Design) {
   <span class="block-number" data-kind={design.shape.kind.name}>{id}</span>
 }
 
+// Marks a scene in a list, if its look has a clash.
+pub view ClashBadge(look: Look) {
+  if not clashes.flagged(look).is_empty() { <span class="badge warning">"Clash"</span> }
+}
+
 // Says which pieces claim each contested spot.
 pub view ClashWarnings(look: Look) {
   for warning in clash_warnings(look) {

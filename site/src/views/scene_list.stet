@@ -4,9 +4,9 @@ import extra/sortable
 import widgets/toasts
 import ../hand
 import ../questions
-import ../rules/clashes
 import ../rules/scenes { Scene, SceneId }
 import ../workshop
+import ./labels { ClashBadge }
 
 pub view SceneList() {
   live board = sortable.board(
@@ -51,9 +51,7 @@ view SceneButton(scene: Scene) {
     on.click={workshop.open_scene(at)}
   >
     <strong>{scene.label()}</strong>
-    if not clashes.flagged(workshop.looks[at]).is_empty() {
-      <span class="badge warning">"Clash"</span>
-    }
+    <ClashBadge look={workshop.looks[at]}/>
     <small class="aside">"Day {scene.day}"</small>
     <span class="title">{scene.title}</span>
   </button>

@@ -57,8 +57,8 @@ em { display: block; white-space: pre-line }
 .day-body { display: grid; grid-template-columns: 1fr 2fr; gap: 1rem 2.5rem; align-items: start }
 .day-body li { padding: .36em 0; border-top: 1px solid var(--border) }
 .scenes b { flex: 0 0 4.4em }
-.scenes .badge, .times { flex: none; margin-inline-start: auto }
-.scenes .badge + .badge { margin-inline-start: 0 }
+.scenes :global(.badge), .times { flex: none; margin-inline-start: auto }
+.scenes :global(.badge) + .badge { margin-inline-start: 0 }
 .times { padding-inline-start: .6em; color: var(--muted-foreground) }
 .times.again { color: var(--foreground); font-weight: 700 }
 

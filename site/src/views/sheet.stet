@@ -2,7 +2,6 @@
 import icons { Icon }
 import ../rules/blocks { BlockId, Design, Piece, from_the_skin_out, in_order }
 import ../rules/changes { ChangeList }
-import ../rules/clashes
 import ../rules/ready { Need }
 import ../rules/sheets { DayPlan, Sheet }
 import ../rules/spots { Side }
@@ -10,7 +9,7 @@ import ../rules/wording
 import ../screens
 import ../workshop
 import ./figure { Figure }
-import ./labels { ClashWarnings, Number }
+import ./labels { ClashBadge, ClashWarnings, Number }
 
 // `day` counts from 0.
 pub view DayPage(day: Size, plan: DayPlan) {
@@ -48,9 +47,7 @@ pub view DayPage(day: Size, plan: DayPlan) {
               <li class.unprinted={sheet.setup is none}>
                 <b>{sheet.scene.label()}</b>
                 <span>" {sheet.scene.title} "</span>
-                if not clashes.flagged(sheet.look).is_empty() {
-                  <span class="badge warning">"Clash"</span>
-                }
+                <ClashBadge look={sheet.look}/>
                 if sheet.setup is none { <ShotBadge/> }
               </li>
             }

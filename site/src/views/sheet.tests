@@ -1,6 +1,6 @@
 import test_tabs { BrowserTab, css }
 import ./helpers {
-  alter, day_names, open_saved, open_sheets, printed, shoot_days, start_new_book, total,
+  alter, day_names, open_saved, open_sheets, printed, shoot_days, start_new_book, tick, total,
 }
 
 with test_tabs
@@ -31,6 +31,16 @@ test "each day opens with a page that lists its scenes, and marks those with a c
     "Sc 21A Crossing the braided river",
   ]
   expect tab.count(css(".day-page .badge")) == 1
+}
+
+// The two badges are drawn by different files, and sheet.css has to reach both.
+test "a scene's badges sit together at the end of its line" {
+  tab = open_sheets()
+  tick(tab, "38")
+  line = tab.bounding_box(css("#day-3 .scenes li:first-child"))
+  [clash, shot] = tab.bounding_boxes(css("#day-3 .scenes .badge")) else panic("it has both")
+  expect (shot.x + shot.width - line.x - line.width).abs() < 1.0
+  expect 0.0 < shot.x - clash.x - clash.width < 10.0
 }
 
 test "a day has a line for each block, with how often it goes on and each of its stages" {
