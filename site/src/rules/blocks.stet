@@ -1,6 +1,7 @@
 // The things that a crew can put on the creature.
 import json { Json }
 import ./healing { Healing, Stage }
+import ./ids { max_id }
 import ./spots { Spot }
 import ./tidy
 
@@ -43,7 +44,7 @@ pub table Shape | label: Str    | kind: Kind  | course: Course? {
 }
 
 // A block keeps its number in every scene, and the sheets call it by that.
-pub type BlockId = Int where 1 <= it <= 1_000_000
+pub type BlockId = Int where 1 <= it <= max_id
 pub type Percent = Int where 50 <= it <= 200
 pub type Degrees = Int where -180 <= it <= 180
 

@@ -123,12 +123,12 @@ pub fn standing(scenes: [Scene], at: Size, id: BlockId) -> Standing? {
   }
 
   worn = try (try tracks_after(scenes[..at + 1]).get(id)).worn()
-  began = try scenes[..at + 1].find_last_where(scene => scene.entries.get(id) is some(:begin(_)))
+  began = try scenes[..at + 1].find_last_where(scene => scene.begins(id))
   before = copy tracks_after(scenes[..at]).get(id)
-  origin: Origin = match scenes[at].entries.get(id) {
-    some(:begin(_)) => if before?.since is none { :new } else { :renewed }
-    some(_) => :altered
-    none => :carried
+  origin: Origin = if scenes[at].begins(id) {
+    if before?.since is none { :new } else { :renewed }
+  } else {
+    if scenes[at].entries.has(id) { :altered } else { :carried }
   }
 
   holds = Setting.all.filter(setting => scenes[at].holds(id, setting))

@@ -1,4 +1,4 @@
-// Numbers for new blocks and scenes.
+// The one limit on the ids of blocks and scenes, and how a new id is chosen.
 pub const max_id = 1_000_000
 
 pub type Id = Int where 1 <= it <= max_id

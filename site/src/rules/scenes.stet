@@ -2,12 +2,13 @@
 // and carry.stet works it out.
 import json { Json }
 import ./blocks { BlockId }
+import ./ids { max_id }
 import ./versions { Setting, Version }
 
 pub const max_day = 99_999
 
 pub type Day = Int where 1 <= it <= max_day, "A story day is a whole number from 1 to 99,999."
-pub type SceneId = Int where 1 <= it <= 1_000_000
+pub type SceneId = Int where 1 <= it <= max_id
 
 pub type Entry =
   | begin(Version)   // It goes on, and its healing counts from this scene's day.

@@ -199,7 +199,7 @@ view Cell(id: BlockId, at: Int) {
   <button
     class="plain bar"
     class.clash={is_clash}
-    class.begins={scene.entries.get(id) is some(:begin(_))}
+    class.begins={scene.begins(id)}
     data-kind={piece.design.shape.kind.name}
     aria-label={description}
     data-tip={description}
