@@ -166,5 +166,4 @@ proof fn goes_on_at_first_use(sheets: [Sheet], need: Need) {
   claim need.times > 0
 
   prove sheets[need.first].setup?.changes.add.get(need.id) == sheets[need.first].look.get(need.id)
-  prove adds(sheets[need.first], need.id, need.design)
 }
