@@ -56,6 +56,9 @@ pub fn plan(book: Book) -> List<DayPlan> {
   // Each list runs from the setup before. A day's first starts from the bare creature.
   claim every day in result { run_from_bare(day.to_shoot()) }
 
+  // A day's setups are counted from 1, passing over its shot scenes.
+  claim every day in result { are_numbered(day.to_shoot()) }
+
   (all, days) = (looks(book.story.scenes), book.schedule())
   prove every index, day in days {
     every id in day.scenes { book.story.ids().has(id) }
@@ -77,6 +80,10 @@ pub spec fn run_from_bare(sheets: [Sheet]) -> Bool {
   }
 }
 
+spec fn are_numbered(sheets: [Sheet]) -> Bool {
+  every index, sheet in sheets { sheet.setup?.number == index + 1 }
+}
+
 // Each list turns the setup before into exactly its own.
 pub proof fn can_be_followed(sheets: [Sheet], index: Size, id: BlockId) {
   require run_from_bare(sheets) and index < sheets.size
@@ -91,13 +98,14 @@ fn day_sheets(book: Book, all: [Look], day: Size, ids: [SceneId]) -> List<Sheet>
   proved require all.size == book.story.scenes.size and every id in ids { book.story.ids().has(id) }
   claim never panics
   claim are_sheets_of(result, ids, book, all)
-  claim run_from_bare(with_setups(result))
+  claim run_from_bare(with_setups(result)) and are_numbered(with_setups(result))
 
   count = ids.count(id => not book.is_shot(id))
   var sheets = List<Sheet>(), number = 0, last: Size? = none
   for place, id in ids {
     invariant are_sheets_of(sheets, ids[..place], book, all)
-    invariant with_setups(sheets).last()?.at == last and 0 <= number <= place
+    invariant with_setups(sheets).last()?.at == last
+    invariant number == with_setups(sheets).size and are_numbered(with_setups(sheets))
     invariant run_from_bare(with_setups(sheets))
 
     at = book.place_of(id)
