@@ -30,13 +30,6 @@ fn like(pieces: Look, id: BlockId, design: Design) -> read Piece? {
   if piece.design.sits_like(design) { piece } else { none }
 }
 
-// Whether a sheet's list puts the block on, in this design's shape, spot, size and turn.
-fn adds(sheet: Sheet, id: BlockId, design: Design) -> Bool {
-  claim result == (sheet.setup is some(setup) and like(setup.changes.add, id, design) is not none)
-
-  sheet.setup is some(setup) and like(setup.changes.add, id, design) is not none
-}
-
 // `sheets` are those of a day's scenes that are still to be shot.
 pub fn needs(sheets: [Sheet]) -> List<Need> {
   claim never panics
@@ -102,7 +95,11 @@ spec fn is_first_use(sheets: [Sheet], need: Need) -> Bool {
 // The lists put the piece on as many times as its line says, which has its stages and crew notes.
 spec fn is_tallied(sheets: [Sheet], need: Need) -> Bool {
   uses = uses_of(sheets, need.id, need.design)
-  need.times == sheets.count(sheet => adds(sheet, need.id, need.design))
+  added = sheets.count(sheet => {
+    sheet.setup is some(setup) and like(setup.changes.add, need.id, need.design) is not none
+  })
+
+  need.times == added
     and are_firsts(need.stages, uses.map(piece => piece.stage))
     and are_firsts(need.notes, uses.map(piece => piece.design.detail).filter(note => note != ""))
 }
@@ -123,7 +120,9 @@ fn need_of(sheets: [Sheet], first: Size, id: BlockId, design: Design) -> Need {
     id,
     first,
     design,
-    times: sheets.count(sheet => adds(sheet, id, design)),
+    times: sheets.count(sheet => {
+      sheet.setup is some(setup) and like(setup.changes.add, id, design) is not none
+    }),
     stages: firsts(uses.map(piece => piece.stage)),
     notes: firsts(uses.map(piece => piece.design.detail).filter(note => note != "")),
   }
