@@ -123,6 +123,14 @@ pub fn standing(scenes: [Scene], at: Size, id: BlockId) -> Standing? {
   }
 
   worn = try (try tracks_after(scenes[..at + 1]).get(id)).worn()
+
+  // A block that's on has begun, so this finds a scene.
+  prove any scene in scenes[..at + 1] { scene.begins(id) } by {
+    if every scene in scenes[..at + 1] { not scene.begins(id) } {
+      carry.never_shows_early(scenes[..at + 1], id)
+    }
+  }
+
   began = try scenes[..at + 1].find_last_where(scene => scene.begins(id))
   before = copy tracks_after(scenes[..at]).get(id)
   origin: Origin = if scenes[at].begins(id) {
